@@ -1,0 +1,91 @@
+// The library's numbered revisions, in order.
+
+// Numbers rise with time, and may skip. A revision's predecessor is the one before it in the list.
+pub type Revision = Int where it >= 0
+
+pub type Revisions {
+  pub readonly numbers: List<Revision> = [],
+  titles: Map<Revision, Text> = Map(),
+}
+  claim every i in 0..@numbers.size {
+    every j in 0..i { @numbers[j] < @numbers[i] }
+  }
+
+pub type ListError = bad_line(Int) | gap(newest_known: Revision, oldest_listed: Revision)
+
+pub ListError is Shown {
+  fn text(self) -> LogLine {
+    match self {
+      :bad_line(number) => "line {number} doesn't begin with a revision's number"
+      :gap(known, listed) => "it begins at {listed}, so revisions after {known} may be missing"
+    }
+  }
+}
+
+pub fn Revisions.new() -> Revisions { Revisions {} }
+
+// Adds the revisions of a listing, which has a line such as "1042 Inline the comparator" for each,
+// in any order. Revisions that it leaves out are kept. Returns whether anything changed.
+pub fn Revisions.merge(edit self, listing: Str) -> Bool {
+  claim every number in old @numbers { @numbers.has(number) }
+
+  entries = parse(listing)
+
+  // With revisions missing from the list, one that isn't a predecessor would pass for one.
+  if @numbers.last() is some(known)
+      and entries.first() is some((oldest, _))
+      and oldest - 1 > known {
+    fail ListError.gap(known, oldest)
+  }
+
+  var has_changed = false
+  for (number, title) in entries {
+    if @titles.get(number) is some(known) and known == title { continue }
+    @insert(number)
+    @titles[number] = title
+    has_changed = true
+  }
+
+  has_changed
+}
+
+fn Revisions.insert(edit self, number: Revision) {
+  claim every known in old @numbers { @numbers.has(known) }
+  claim @numbers.has(number)
+
+  at = @numbers.partition_point(known => known < number)
+  if at == @numbers.size or @numbers[at] != number { @numbers.insert(at, number) }
+}
+
+// Returns each line's number and title, oldest first.
+fn parse(listing: Str) -> List<(Revision, Text)> {
+  var entries = List<(Revision, Text)>()
+  for index, line in listing.lines() {
+    digits = line.words().first() else continue
+    number = parse_number(digits) else fail ListError.bad_line(index + 1)
+    entries.push((number, line.trim().trim_prefix(digits).trim()))
+  }
+
+  entries.sort_by_int(((number, _)) => number)
+  entries
+}
+
+fn parse_number(digits: Str) -> Revision? { Revision.of(try digits.parse_digits(10)) }
+
+// Returns where a revision is in `numbers`.
+pub fn Revisions.position(self, number: Revision) -> Size? {
+  claim if result is some(at) { at < @numbers.size and @numbers[at] == number }
+
+  at = @numbers.partition_point(known => known < number)
+  if at < @numbers.size and @numbers[at] == number { at } else { none }
+}
+
+// Returns "" for a revision that has no title.
+pub fn Revisions.title(self, number: Revision) -> Str { @titles.get(number) else "" }
+
+// Returns a listing that `merge` reads.
+pub fn Revisions.listing(self) -> Text {
+  var listing = ""
+  for number in @numbers { listing.add("{number} {@title(number)}\n") }
+  listing
+}

@@ -1,0 +1,39 @@
+fn listed(listing: Str) -> Revisions {
+  var revisions = Revisions()
+  _ = revisions.merge(listing)
+  revisions
+}
+
+test "a listing may be in any order, skip numbers and leave out titles" {
+  revisions = listed("30\tThird change\r\n\n  4  First \n12\n4 First")
+  expect revisions.numbers == [4, 12, 30]
+  expect revisions.listing() == "4 First\n12 \n30 Third change\n"
+  expect revisions.position(12) == 1 and revisions.position(13) is none
+}
+
+test "a later listing adds revisions and forgets none" {
+  var revisions = listed("1 a\n2 b\n5 e")
+  expect revisions.merge("5 e\n3 c\n8 h")
+  expect revisions.numbers == [1, 2, 3, 5, 8]
+  expect not revisions.merge("8 h") and not revisions.merge("")
+}
+
+test "a listing with a bad line adds nothing" {
+  var revisions = listed("1")
+  bad = each("r3", "-3", "3x", "99999999999999999999")
+  expect revisions.merge("2\n{bad}") fails :bad_line(2)
+  expect revisions.numbers == [1]
+}
+
+test "a listing that may have skipped some revisions is refused" {
+  var revisions = listed("1\n2")
+  expect revisions.merge("4\n5") fails :gap(2, 4)
+  expect revisions.merge("3\n5")
+}
+
+test "a listing reads back" (numbers: List<Revision>, title: Text) {
+  one_line = title.replace("\n", " ")
+  revisions = listed(numbers.map(number => "{number} {one_line}\n").join(""))
+  expect Set.of(revisions.numbers) == Set.of(numbers)
+  expect listed(revisions.listing()) == revisions
+}
