@@ -1,0 +1,94 @@
+// The timings of one turn: reading them, and deciding when there are enough.
+import ./policy { Percent, Policy }
+
+// A time in whatever unit the benchmark prints. Only ratios matter.
+pub type Timing = Int where it >= 1
+pub type Samples = List<Timing> where it.size > 0
+
+// What a benchmark's samples come to. `low` to `high` is the middle half of them, so an outlier
+// drops out once there are four.
+pub data Band { low: Timing, median: Timing, high: Timing }
+
+pub fn Band.of(samples: Samples) -> Band {
+  claim result.low <= result.median <= result.high
+
+  sorted = samples.sorted()
+  last = sorted.size - 1
+  trimmed = sorted.size / 4
+  Band { low: sorted[trimmed], median: sorted[last / 2], high: sorted[last - trimmed] }
+}
+
+// Whether `time` is more than `percent` above `base`.
+pub fn exceeds(time: Timing, base: Timing, percent: Percent) -> Bool {
+  claim result == (time * 100 > base * (100 + percent))
+
+  i128(time - base) * 100 > i128(base) * percent
+}
+
+pub fn Band.is_steady(self, policy: Policy) -> Bool {
+  not exceeds(@high, @low, policy.noise_percent)
+}
+
+// Compares the ends that are nearest each other, so that noise can't pass for a slowdown.
+pub fn Band.is_slower_than(self, other: Band, policy: Policy) -> Bool {
+  exceeds(@low, other.high, policy.slowdown_percent)
+}
+
+pub type OutputError = empty | not_utf8 | bad_line(Int) | repeated_name(Int)
+
+pub OutputError is Shown {
+  fn text(self) -> LogLine {
+    match self {
+      :empty => "it printed no timings"
+      :not_utf8 => "its output isn't UTF-8"
+      :bad_line(number) => "line {number} isn't a name and a whole number above 0"
+      :repeated_name(number) => "line {number} repeats a benchmark's name"
+    }
+  }
+}
+
+// Reads one run's output, which has a line such as "sort/small 1250" for each benchmark.
+fn parse(output: [u8]) -> Map<Text, Timing> {
+  text = output.utf8() else fail OutputError.not_utf8
+  var timings = Map<Text, Timing>()
+  for index, line in text.lines() {
+    if line.is_blank() { continue }
+    [name, digits] = line.words().list() else fail OutputError.bad_line(index + 1)
+    timing = parse_timing(digits) else fail OutputError.bad_line(index + 1)
+    if timings.has(name) { fail OutputError.repeated_name(index + 1) }
+    timings[name] = timing
+  }
+
+  if timings.is_empty() { fail OutputError.empty }
+  timings
+}
+
+fn parse_timing(digits: Str) -> Timing? { Timing.of(try digits.parse_digits(10)) }
+
+// The runs of a turn so far. Each run gives a benchmark at most one sample.
+pub type Runs { count: Size = 0, pub readonly samples: Map<Text, Samples> = Map() }
+
+pub fn Runs.new() -> Runs { Runs {} }
+
+pub fn Runs.add(edit self, output: [u8]) {
+  for name, timing in parse(output) {
+    if edit @samples.get(name) is some(samples) {
+      samples.push(timing)
+    } else {
+      @samples[name] = [timing]
+    }
+  }
+
+  @count += 1
+}
+
+// A turn goes on until every benchmark has enough samples and is steady, or until `max_runs`.
+pub fn Runs.needs_another(self, policy: Policy) -> Bool {
+  claim if @count < policy.min_runs { result }
+  claim if @count >= policy.max_runs { not result }
+
+  if @count < policy.min_runs { return true }
+  @count < policy.max_runs and @samples.any((_, samples) => {
+    samples.size < policy.min_runs or not Band.of(samples).is_steady(policy)
+  })
+}
