@@ -1,0 +1,26 @@
+// Builds lists and histories for the other tests. The machine is "m", and the benchmark "sort".
+import ./history { Failure, History, Outcome, Turn }
+import ./revisions { Revision, Revisions }
+import ./timings { Samples, Timing }
+
+pub fn revisions_up_to(newest: Revision) -> Revisions {
+  var list = Revisions()
+  _ = list.merge(List.filled_by(newest + 1, number => "{number}\n").join(""))
+  list
+}
+
+pub fn sampled(revision: Revision, samples: Samples) -> Turn {
+  Turn { machine: "m", revision, outcome: :measured(Map.of_pairs([("sort", samples)])) }
+}
+
+pub fn timed(revision: Revision, time: Timing) -> Turn { sampled(revision, [time, time, time]) }
+
+pub fn broken(revision: Revision) -> Turn {
+  Turn { machine: "m", revision, outcome: :failed(Failure { kind: :build, detail: "" }) }
+}
+
+pub fn history_of(turns: [Turn]) -> History {
+  var past = History("m")
+  for turn in turns { past.add(turn) }
+  past
+}
