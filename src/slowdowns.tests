@@ -1,0 +1,64 @@
+import ./helpers { history_of, sampled, timed }
+import ./history { Turn }
+
+fn slowdowns_after(turns: [Turn]) -> List<Slowdown> {
+  find(history_of(turns).benchmarks["sort"], Policy {})
+}
+
+fn ranges_after(turns: [Turn]) -> List<(Int, Int)> {
+  slowdowns_after(turns).map(slowdown => (slowdown.good.revision, slowdown.bad.revision))
+}
+
+// Revision n takes `times[n]`.
+fn ranges(times: [Int]) -> List<(Int, Int)> {
+  ranges_after(List.filled_by(times.size, revision => timed(revision, times[revision])))
+}
+
+test "each step up is found, and a step down isn't" {
+  expect ranges([100, 100, 120, 120, 90, 90, 110, 130]) == [(1, 2), (5, 6), (6, 7)]
+  expect ranges([100]) == [] and ranges([100, 105, 100, 105]) == []
+}
+
+test "a blip isn't a slowdown" { expect ranges([100, 150, 100]) == [] }
+
+test "small steps that add up are a slowdown" {
+  expect ranges([100, 100, 102, 104, 106, 106]) == [(1, 4)]
+}
+
+test "the order of the turns doesn't matter" {
+  expect ranges_after([timed(90, 120), timed(0, 100), timed(45, 100)]) == [(45, 90)]
+}
+
+test "a revision that was slow only once isn't slow" {
+  expect ranges_after([timed(0, 100), timed(9, 150), timed(9, 100)]) == []
+  expect ranges_after([timed(0, 100), timed(9, 100), timed(9, 150)]) == []
+}
+
+test "a noisy revision is neither fast nor slow" {
+  expect ranges_after([timed(0, 100), sampled(5, [100, 120, 120]), timed(9, 120)]) == [(0, 9)]
+}
+
+test "a slowdown that was mended is still found, and has recovered" {
+  turns = [timed(0, 100), timed(1, 120), timed(2, 120)]
+  expect not slowdowns_after(turns)[0].has_recovered(Policy {})
+  expect slowdowns_after(turns + [timed(3, 101)])[0].has_recovered(Policy {})
+}
+
+type Level = Int where 0 <= it <= 6
+
+test "matches a search of every pair" (levels: List<Level>) {
+  times = [100] + levels.map(level => 100 + 2 * level)
+  var expected = List<(Int, Int)>(), floor = 0
+  for bad in 0..times.size {
+    lasting = min(times[bad], times.get(bad + 1) else times[bad])
+    for good in reverse floor..bad {
+      if lasting * 100 > times[good] * 105 {
+        expected.push((good, bad))
+        floor = bad
+        break
+      }
+    }
+  }
+
+  expect ranges(times) == expected
+}
