@@ -72,13 +72,18 @@ fn parse(listing: Str) -> List<(Revision, Text)> {
 
 fn parse_number(digits: Str) -> Revision? { Revision.of(try digits.parse_digits(10)) }
 
-// Returns where a revision is in `numbers`.
-pub fn Revisions.position(self, number: Revision) -> Size? {
-  claim if result is some(at) { at < @numbers.size and @numbers[at] == number }
+// Returns the revisions that are after `older` and before `newer`.
+pub fn Revisions.between(self, older: Revision, newer: Revision) -> [Revision] {
+  claim every number in result { older < number < newer }
+  claim if result.is_empty() {
+    every number in @numbers { not (older < number < newer) }
+  }
 
-  at = @numbers.partition_point(known => known < number)
-  if at < @numbers.size and @numbers[at] == number { at } else { none }
+  later = @numbers[@numbers.partition_point(number => number <= older)..]
+  later[..later.partition_point(number => number < newer)]
 }
+
+pub fn Revisions.has(self, number: Revision) -> Bool { @titles.has(number) }
 
 // Returns "" for a revision that has no title.
 pub fn Revisions.title(self, number: Revision) -> Str { @titles.get(number) else "" }

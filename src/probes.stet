@@ -1,0 +1,70 @@
+// Chooses which revision to measure: the newest, the baseline, or one that narrows a slowdown.
+import ./history { History }
+import ./policy { Policy }
+import ./revisions { Revision, Revisions }
+import ./slowdowns { Slowdown }
+
+// A failure may have been a fluke, so a revision that stands in the way gets a second turn.
+const max_tries = 2
+
+// Returns the newest revision that's untried, unless a newer one has been measured.
+pub fn fresh(list: Revisions, past: History) -> Revision? {
+  // The newest revision is never passed over.
+  claim if list.numbers.last() is some(newest) and not past.measured.has(newest) {
+    if past.turns_on(newest).is_empty() { result == newest }
+  }
+
+  for revision in reverse list.numbers {
+    if past.measured.has(revision) { break }
+    if past.turns_on(revision).is_empty() { return revision }
+  }
+
+  none
+}
+
+// Returns the oldest revision that's untried, unless an older one has been measured. It gives the
+// first fresh timings something to be compared with.
+pub fn baseline(list: Revisions, past: History) -> Revision? {
+  for revision in list.numbers {
+    if past.measured.has(revision) { break }
+    if past.turns_on(revision).is_empty() { return revision }
+  }
+
+  none
+}
+
+// Returns none if the slowdown's range can't be narrowed any further.
+pub fn narrowing(list: Revisions, past: History, slowdown: Slowdown, policy: Policy) -> Revision? {
+  (good, bad) = (slowdown.good.revision, slowdown.bad.revision)
+
+  // A steady point inside the range is part of the way up, so only the two ends can still move.
+  steady = slowdown.between.filter(point => point.band.is_steady(policy))
+  halving(list.between(good, steady.first()?.revision else bad), past)
+    else halving(list.between(steady.last()?.revision else return none, bad), past)
+}
+
+fn halving(candidates: [Revision], past: History) -> Revision? {
+  claim if result is some(revision) { candidates.has(revision) }
+
+  middle_of_longest_untried(candidates, past) else candidates.first_where(revision => {
+    not past.measured.has(revision) and past.turns_on(revision).size < max_tries
+  })
+}
+
+// With nothing tried, this is the middle. Otherwise it's well clear of the failures, since broken
+// revisions tend to come in a row.
+fn middle_of_longest_untried(candidates: [Revision], past: History) -> Revision? {
+  claim if result is some(revision) { candidates.has(revision) }
+
+  var start = 0, longest = 0, middle: Revision? = none
+  for at, revision in candidates {
+    if not past.turns_on(revision).is_empty() {
+      start = at + 1
+    } else if at + 1 - start > longest {
+      longest = at + 1 - start
+      middle = candidates[start + longest / 2]
+    }
+  }
+
+  middle
+}
