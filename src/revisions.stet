@@ -83,6 +83,12 @@ pub fn Revisions.between(self, older: Revision, newer: Revision) -> [Revision] {
   later[..later.partition_point(number => number < newer)]
 }
 
+// Returns none for the oldest revision, and for one that isn't listed.
+pub fn Revisions.predecessor(self, number: Revision) -> Revision? {
+  at = @numbers.partition_point(known => known < number)
+  if 0 < at < @numbers.size and @numbers[at] == number { @numbers[at - 1] } else { none }
+}
+
 pub fn Revisions.has(self, number: Revision) -> Bool { @titles.has(number) }
 
 // Returns "" for a revision that has no title.

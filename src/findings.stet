@@ -1,0 +1,140 @@
+// Decides what each slowdown needs next, and who is to blame for it.
+import ./history { History, Reading, Series }
+import ./policy { Policy }
+import ./probes
+import ./revisions { Revision, Revisions }
+import ./slowdowns { Slowdown }
+import ./timings { Band }
+
+// The first three cases hold the revision to measure next.
+pub type Status =
+  | suspected(Revision)  // The newest measured revision has been slow in just one turn.
+  | narrowing(Revision)
+  | confirming(Revision)  // The range is as narrow as it gets, and its ends are measured again.
+  | unreproduced          // That didn't show the slowdown, and it's too soon to try again.
+  | range                 // It's confirmed, but can't be pinned on one revision.
+  | culprit               // The slowdown's bad revision is to blame.
+
+pub data Finding { benchmark: Text, slowdown: Slowdown, status: Status }
+
+pub fn Status.next_revision(self) -> Revision? {
+  match self {
+    :suspected(revision) | :narrowing(revision) | :confirming(revision) => revision
+    :unreproduced | :range | :culprit => none
+  }
+}
+
+// Returns one machine's findings, oldest first.
+pub fn of(list: Revisions, past: History, policy: Policy) -> List<Finding> {
+  claim every finding in result {
+    if finding.status is :culprit { is_fair_blame(list, past, finding, policy) }
+  }
+
+  var found = List<Finding>()
+  for benchmark, series in past.benchmarks {
+    for slowdown in take slowdowns.find(series, policy) {
+      status = assess(list, past, series, slowdown, policy)
+      found.push(Finding { benchmark, slowdown, status })
+    }
+  }
+
+  found.sort_by_int(finding => finding.slowdown.bad.revision)
+  found
+}
+
+spec fn is_fair_blame(list: Revisions, past: History, finding: Finding, policy: Policy) -> Bool {
+  past.benchmarks.get(finding.benchmark) is some(series)
+    and is_next(list, finding.slowdown.good.revision, finding.slowdown.bad.revision)
+    and was_reproduced(series, finding.slowdown, policy)
+}
+
+spec fn is_next(list: Revisions, good: Revision, bad: Revision) -> Bool {
+  any at in 1..list.numbers.size { list.numbers[at - 1] == good and list.numbers[at] == bad }
+}
+
+// The bad revision was slow, then the good one was fast, and then the bad one was slow again. No
+// single spell in which the machine is slow, however long, can produce that.
+spec fn was_reproduced(series: Series, slowdown: Slowdown, policy: Policy) -> Bool {
+  series.get(slowdown.good.revision) is some(good)
+    and series.get(slowdown.bad.revision) is some(bad)
+    and any fast in good {
+      fast.runs >= policy.min_runs
+        and any slow in bad { slow.turn < fast.turn and is_evidence(slow, fast, policy) }
+        and any slow in bad { slow.turn > fast.turn and is_evidence(slow, fast, policy) }
+    }
+}
+
+spec fn is_evidence(slow: Reading, fast: Reading, policy: Policy) -> Bool {
+  slow.runs >= policy.min_runs
+    and slow.band.low * 100 > fast.band.high * (100 + policy.slowdown_percent)
+}
+
+fn assess(
+  list: Revisions,
+  past: History,
+  series: Series,
+  slowdown: Slowdown,
+  policy: Policy,
+) -> Status {
+  claim if result is :culprit { is_next(list, slowdown.good.revision, slowdown.bad.revision) }
+  claim if result is :culprit | :range { was_reproduced(series, slowdown, policy) }
+
+  (good, bad) = (slowdown.good.revision, slowdown.bad.revision)
+  if slowdown.latest.revision == bad and past.turns_on(bad).last() == series[bad][0].turn {
+    return :suspected(bad)
+  }
+
+  if probes.narrowing(list, past, slowdown, policy) is some(probe) { return :narrowing(probe) }
+  if missing_evidence(series, slowdown, policy) is some(needed) {
+    return if needed.is_due(past) { :confirming(needed.revision) } else { :unreproduced }
+  }
+
+  if list.predecessor(bad) == good { :culprit } else { :range }
+}
+
+// A revision has to be measured again, later than this turn.
+data Needed { revision: Revision, after_turn: Size }
+
+// Returns the next step of "slow, fast, slow again", or none if all three have been seen.
+fn missing_evidence(series: Series, slowdown: Slowdown, policy: Policy) -> Needed? {
+  claim if result is none { was_reproduced(series, slowdown, policy) }
+
+  (good, bad) = (slowdown.good.revision, slowdown.bad.revision)
+  (good_readings, bad_readings) = (series[good], series[bad])
+  var latest_fast_turn: Size? = none
+  for fast in good_readings {
+    if fast.runs < policy.min_runs { continue }
+    if not bad_readings.any(slow => slow.turn < fast.turn and is_slower(slow, fast.band, policy)) {
+      continue
+    }
+
+    if bad_readings.any(slow => slow.turn > fast.turn and is_slower(slow, fast.band, policy)) {
+      return none
+    }
+
+    latest_fast_turn = fast.turn
+  }
+
+  if latest_fast_turn is some(turn) { return Needed { revision: bad, after_turn: turn } }
+  if bad_readings.first_where(slow => is_slower(slow, slowdown.good.band, policy)) is some(slow) {
+    return Needed { revision: good, after_turn: slow.turn }
+  }
+
+  // `min_runs` has been raised since the bad revision's fastest turn.
+  short = bad_readings.last_where(reading => reading.runs < policy.min_runs)
+    else panic("the fastest turn was slower, so it must be short of runs")
+  Needed { revision: bad, after_turn: short.turn }
+}
+
+fn is_slower(reading: Reading, band: Band, policy: Policy) -> Bool {
+  reading.runs >= policy.min_runs and reading.band.is_slower_than(band, policy)
+}
+
+// The first two attempts are due at once, and then the pause between them doubles. So a machine
+// that was slow for a while gets another look, and one that stays slow wastes few turns.
+fn Needed.is_due(self, past: History) -> Bool {
+  attempts = past.turns_on(@revision).filter(turn => turn > @after_turn)
+  first = attempts.first() else return true
+  last = attempts[attempts.size - 1]
+  past.turn_count - 1 - last >= last - first
+}

@@ -1,0 +1,61 @@
+import ./helpers { broken, history_of, revisions_up_to, sampled, timed }
+import ./history { Turn }
+
+fn status_after(turns: [Turn], policy: Policy = Policy {}) -> Status {
+  [finding] = of(revisions_up_to(100), history_of(turns), policy) else panic("one finding")
+  finding.status
+}
+
+test "a slow newest revision is measured again before it's investigated" {
+  turns = [timed(0, 100), timed(10, 120)]
+  expect status_after(turns) == :suspected(10)
+  expect status_after(turns + [timed(10, 120)]) == :narrowing(5)
+  expect status_after(turns + [timed(11, 120)]) == :narrowing(5)
+}
+
+test "blame takes slow, fast and slow again" {
+  turns = [timed(4, 100), timed(9, 120), timed(5, 120)]
+  expect status_after(turns) == :confirming(4)
+  expect status_after(turns + [timed(4, 100)]) == :confirming(5)
+  expect status_after(turns + [timed(4, 100), timed(5, 120)]) == :culprit
+}
+
+test "a range with a broken revision in it blames nobody" {
+  turns = [timed(6, 120), timed(4, 100), broken(5), broken(5), timed(6, 120)]
+  expect status_after(turns) == :range
+}
+
+test "a predecessor is the previous revision in the list, until one turns up in between" {
+  var list = Revisions()
+  _ = list.merge("10\n20")
+  past = history_of([timed(20, 120), timed(10, 100), timed(20, 120)])
+  expect of(list, past, Policy {})[0].status == :culprit
+  _ = list.merge("15")
+  expect of(list, past, Policy {})[0].status == :narrowing(15)
+}
+
+test "a machine that has become slower blames nobody, and tries again less and less often" {
+  var turns: List<Turn> = [timed(4, 100), timed(4, 100), timed(5, 120), timed(5, 120)]
+  var attempts = List<Int>()
+  for turn in 4..70 {
+    if status_after(turns) is :unreproduced {
+      turns.push(timed(9, 120))
+    } else {
+      expect status_after(turns) == :confirming(4)
+      attempts.push(turn)
+      turns.push(each(timed(4, 120), broken(4)))
+    }
+
+    if attempts.size == 5 { break }
+  }
+
+  expect attempts == [4, 5, 7, 11, 19]
+}
+
+test "a turn with too few runs is no evidence" {
+  short = [sampled(5, [120, 120]), sampled(4, [100, 100]), sampled(5, [120, 120])]
+  expect status_after(short, Policy { min_runs: 2 }) == :culprit
+  expect status_after(short) == :confirming(5)
+  expect status_after(short + [timed(5, 120)]) == :confirming(4)
+  expect status_after(short + [timed(5, 120), timed(4, 100), timed(5, 120)]) == :culprit
+}
