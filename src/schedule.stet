@@ -1,0 +1,119 @@
+// Shares one machine's turns between fresh work and investigations.
+import ./policy { Positive }
+import ./revisions { Revision }
+
+pub type Subject = baseline | slowdown(benchmark: Text, good: Revision, bad: Revision)
+
+// Something to investigate, and the revision that it needs measured next.
+pub data Lead { subject: Subject, revision: Revision }
+pub data Investigation { lead: Lead, waited: Size }
+pub type Job = fresh(Revision) | investigate(Lead)
+
+pub fn Job.revision(self) -> Revision {
+  match self {
+    :fresh(revision) => revision
+    :investigate(lead) => lead.revision
+  }
+}
+
+// The open investigations stand in line. At worst they alternate with fresh work, so each place
+// further back means two more turns of waiting.
+pub type Schedule {
+  pub readonly max_wait: Positive,
+  pub readonly open: List<Investigation> = [],
+  pub readonly fresh_waited: Size = 0,
+}
+  // Nothing waits more than the configured number of turns.
+  claim @fresh_waited <= 1 <= @max_wait
+  claim every investigation in @open { investigation.waited <= @max_wait }
+
+  // Nor will it have to.
+  claim 2 * @open.size <= @max_wait + 1
+  claim every place, investigation in @open {
+    investigation.waited + 2 * place + @fresh_waited <= @max_wait
+  }
+
+pub fn Schedule.new(max_wait: Positive) -> Schedule { Schedule { max_wait } }
+
+// Closes the investigations that have no lead any more, and opens the first of the other leads.
+pub fn Schedule.follow(edit self, leads: [Lead]) {
+  claim @max_wait == old @max_wait and @fresh_waited == old @fresh_waited
+  claim @open.is_empty() == leads.is_empty()
+
+  // An investigation that goes on isn't dropped, and its wait doesn't start again.
+  claim every earlier in old @open {
+    if leads.any(lead => continues(lead.subject, earlier.lead.subject)) {
+      @open.any(
+        now => now.waited == earlier.waited and continues(now.lead.subject, earlier.lead.subject)
+      )
+    }
+  }
+
+  var open = List<Investigation>()
+  for earlier in @open {
+    lead = leads.first_where(each => continues(each.subject, earlier.lead.subject)) else continue
+    open.push(Investigation { lead, waited: earlier.waited })
+  }
+
+  for lead in leads {
+    if 2 * open.size >= @max_wait { break }
+    if not open.any(other => other.lead == lead) { open.push(Investigation { lead, waited: 0 }) }
+  }
+
+  @open = open
+}
+
+// A slowdown's range changes as it's measured, so it's recognized by overlap.
+fn continues(now: Subject, earlier: Subject) -> Bool {
+  match earlier {
+    :baseline => now is :baseline
+    :slowdown(name, good, bad) =>
+      now is :slowdown(other, from, to) and other == name and from < bad and good < to
+  }
+}
+
+// Gives the turn to fresh work, unless there's none or an investigation can't wait any longer.
+pub fn Schedule.take_turn(edit self, fresh: Revision?) -> Job? {
+  claim @max_wait == old @max_wait
+  claim (result is none) == (fresh is none and (old @open).is_empty())
+
+  // The waits are counted truly.
+  claim @fresh_waited
+    == if fresh is none or result is some(:fresh(_)) { 0 } else { old @fresh_waited + 1 }
+  claim if result is some(:fresh(revision)) { fresh == revision and have_waited(old @open, @open) }
+  claim if result is some(:investigate(lead)) {
+    (old @open).first()?.lead == lead
+      and @open.last() == Investigation { lead, waited: 0 }
+      and have_waited((old @open)[1..], @open[..@open.size - 1])
+  }
+
+  if fresh is some(revision) and not @is_urgent() {
+    @open = after_waiting(@open)
+    @fresh_waited = 0
+    return :fresh(revision)
+  }
+
+  if @open.is_empty() {
+    @fresh_waited = 0
+    return none
+  }
+
+  lead = copy @open[0].lead
+  @open = after_waiting(@open[1..]) + [Investigation { lead, waited: 0 }]
+  @fresh_waited = if fresh is none { 0 } else { 1 }
+  :investigate(lead)
+}
+
+fn Schedule.is_urgent(self) -> Bool {
+  any place, investigation in @open { investigation.waited + 2 * place >= @max_wait }
+}
+
+fn after_waiting(line: [Investigation]) -> List<Investigation> {
+  line.map(each => Investigation { lead: each.lead, waited: each.waited + 1 })
+}
+
+spec fn have_waited(before: [Investigation], after: [Investigation]) -> Bool {
+  after.size == before.size and every place in 0..before.size {
+    after[place].lead == before[place].lead and after[place].waited == before[place].waited + 1
+  }
+}

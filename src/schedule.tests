@@ -1,0 +1,59 @@
+fn lead_for(number: Revision) -> Lead {
+  Lead { subject: :slowdown("sort", number * 10, number * 10 + 10), revision: number }
+}
+
+// Returns who gets each of ten turns, with "f" for fresh work.
+fn turns(max_wait: Positive, lead_count: Size, fresh: Revision?) -> Text {
+  var schedule = Schedule(max_wait), order = ""
+  for _ in 0..10 {
+    schedule.follow(List.filled_by(lead_count, number => lead_for(number)))
+    order.add(match schedule.take_turn(fresh) {
+      none => "-"
+      some(:fresh(_)) => "f"
+      some(:investigate(lead)) => "{lead.revision}"
+    })
+  }
+
+  order
+}
+
+test "fresh work comes first, until an investigation has waited its limit" {
+  expect turns(4, 0, 99) == "ffffffffff"
+  expect turns(4, 1, 99) == "ffff0ffff0"
+  expect turns(4, 2, 99) == "ff0f1ff0f1"
+  expect turns(1, 1, 99) == "f0f0f0f0f0"
+}
+
+test "spare turns go round the open investigations, and the rest queue" {
+  expect turns(5, 9, none) == "0120120120"
+  expect turns(5, 0, none) == "----------"
+}
+
+test "an investigation keeps its place as its range narrows" {
+  var schedule = Schedule(1)
+  schedule.follow([lead_for(1)])
+  expect schedule.take_turn(99) == :fresh(99)
+  narrower = Lead { subject: :slowdown("sort", 15, 20), revision: 17 }
+  schedule.follow([lead_for(0), narrower])
+  expect schedule.take_turn(99) == :investigate(narrower)
+}
+
+type Wait = Int where 1 <= it <= 8
+data Demand { has_fresh: Bool, has_lead: [Bool; 6] }
+
+test "nothing waits too long, as counted from outside" (max_wait: Wait, demands: List<Demand>) {
+  var schedule = Schedule(max_wait), waits = [0; 6], fresh_wait = 0
+  for demand in demands {
+    for _ in 0..5 {
+      schedule.follow([0, 1, 2, 3, 4, 5].filter(n => demand.has_lead[n]).map(n => lead_for(n)))
+      job = schedule.take_turn(if demand.has_fresh { 99 } else { none })
+      fresh_wait = if demand.has_fresh and job != :fresh(99) { fresh_wait + 1 } else { 0 }
+      for n in 0..6 {
+        is_open = schedule.open.any(each => each.lead == lead_for(n))
+        waits[n] = if is_open and job != :investigate(lead_for(n)) { waits[n] + 1 } else { 0 }
+      }
+
+      expect fresh_wait <= 1 and waits.all(wait => wait <= max_wait)
+    }
+  }
+}
