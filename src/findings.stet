@@ -112,7 +112,8 @@ fn missing_evidence(series: Series, slowdown: Slowdown, policy: Policy) -> Neede
       return none
     }
 
-    latest_fast_turn = fast.turn
+    // A turn that only beat a slow spell's timings is no use, and has to be repeated itself.
+    if slowdown.bad.band.is_slower_than(fast.band, policy) { latest_fast_turn = fast.turn }
   }
 
   if latest_fast_turn is some(turn) { return Needed { revision: bad, after_turn: turn } }

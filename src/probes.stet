@@ -22,12 +22,15 @@ pub fn fresh(list: Revisions, past: History) -> Revision? {
   none
 }
 
-// Returns the oldest revision that's untried, unless an older one has been measured. It gives the
-// first fresh timings something to be compared with.
+// Returns the oldest revision that builds, which the first fresh timings are compared with. Had the
+// machine been slow in that one turn, it would hide slowdowns, so the baseline is due again each
+// time that the number of turns has doubled.
 pub fn baseline(list: Revisions, past: History) -> Revision? {
   for revision in list.numbers {
-    if past.measured.has(revision) { break }
-    if past.turns_on(revision).is_empty() { return revision }
+    last_turn = past.turns_on(revision).last() else return revision
+    if past.measured.has(revision) {
+      return if past.turn_count / 2 > last_turn { revision } else { none }
+    }
   }
 
   none

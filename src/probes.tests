@@ -23,6 +23,12 @@ test "the baseline is the oldest revision that builds" {
   expect baseline(list, history_of([broken(0), timed(1, 100)])) is none
 }
 
+test "the baseline is due again when the number of turns has doubled" {
+  turns = [timed(9, 100), timed(0, 100), timed(8, 100)]
+  expect baseline(revisions_up_to(9), history_of(turns)) is none
+  expect baseline(revisions_up_to(9), history_of(turns[..] + [timed(7, 100)])) == 0
+}
+
 test "a probe halves the range, until its ends are neighbors" {
   ends = [timed(0, 100), timed(100, 120)]
   expect probe_after(ends) == 50

@@ -1,0 +1,29 @@
+// Picks one machine's next job.
+import ./findings
+import ./history { History }
+import ./policy { Policy }
+import ./probes
+import ./revisions { Revisions }
+import ./schedule { Job, Lead, Schedule }
+
+// Returns none if there's nothing to do until the list changes.
+pub fn next_job(edit line: Schedule, list: Revisions, past: History, policy: Policy) -> Job? {
+  line.follow(leads(list, past, policy))
+  line.take_turn(probes.fresh(list, past))
+}
+
+// Oldest first, so that new slowdowns can't keep an old one from being opened.
+fn leads(list: Revisions, past: History, policy: Policy) -> List<Lead> {
+  var found = List<Lead>()
+  if probes.baseline(list, past) is some(revision) {
+    found.push(Lead { subject: :baseline, revision })
+  }
+
+  for finding in findings.of(list, past, policy) {
+    revision = finding.status.next_revision() else continue
+    (good, bad) = (finding.slowdown.good.revision, finding.slowdown.bad.revision)
+    found.push(Lead { subject: :slowdown(finding.benchmark, good, bad), revision })
+  }
+
+  found
+}

@@ -1,0 +1,135 @@
+// These tests play a machine against a made-up library whose true culprits are known.
+import ./findings { Status }
+import ./helpers { broken, history_of, revisions_up_to, timed }
+import ./history { Turn }
+
+type Lab { line: Schedule = Schedule(4), past: History = history_of([]) }
+
+// `measure` gets the revision and the turn's number. Returns false if there was nothing to do.
+fn Lab.step(edit self, list: Revisions, measure: fn(Int, Int) -> Turn) -> Bool {
+  job = next_job(edit @line, list, @past, Policy {}) else return false
+  @past.add(measure(job.revision(), @past.turn_count))
+  true
+}
+
+fn Lab.work_until_idle(edit self, list: Revisions, measure: fn(Int, Int) -> Turn) {
+  while @step(list, measure) { expect @past.turn_count < 2000 }
+}
+
+fn Lab.results(self, list: Revisions) -> List<(Int, Int, Status)> {
+  findings.of(list, @past, Policy {})
+    .map(each => (each.slowdown.good.revision, each.slowdown.bad.revision, each.status))
+}
+
+// Each culprit adds far more than the threshold.
+fn time_at(revision: Int, culprits: [Int]) -> Int {
+  100 + 30 * Set.of(culprits).count(culprit => culprit <= revision)
+}
+
+test "one culprit among 1,024 revisions takes at most 17 turns" {
+  culprit = each(1, 2, 333, 512, 1023, 1024)
+  list = revisions_up_to(1024)
+  var lab = Lab {}
+  lab.work_until_idle(list, (revision, _) => timed(revision, time_at(revision, [culprit])))
+  expect lab.results(list) == [(culprit - 1, culprit, :culprit)]
+
+  // The newest twice, the baseline three times, ten halvings and two confirmations.
+  expect lab.past.turn_count <= 17
+}
+
+type Number = Int where 1 <= it <= 30
+type Batch = Int where 1 <= it <= 30
+
+test "every slowdown ends at the narrowest range that builds" (
+  culprits: Set<Number>,
+  unbuildable: Set<Number>,
+  arriving_per_turn: Batch,
+) {
+  steps = culprits.keys().first_items(8).sorted()
+  measure_times = List.filled_by(31, revision => time_at(revision, steps))
+  var lab = Lab {}, list = Revisions()
+  for newest in 0..31 {
+    _ = list.merge("{newest}")
+    if newest % arriving_per_turn != 0 { continue }
+    _ = lab.step(list, (revision, _) => turn_for(revision, measure_times, unbuildable))
+  }
+
+  lab.work_until_idle(list, (revision, _) => turn_for(revision, measure_times, unbuildable))
+
+  var expected = List<(Int, Int, Status)>(), good = 0
+  for bad in 1..=30 {
+    if unbuildable.has(bad) { continue }
+    if measure_times[bad] > measure_times[good] {
+      expected.push((good, bad, if bad == good + 1 { :culprit } else { :range }))
+    }
+
+    good = bad
+  }
+
+  expect lab.results(list) == expected
+}
+
+fn turn_for(revision: Int, times: [Int], unbuildable: Set<Number>) -> Turn {
+  if unbuildable.any(each => each == revision) { return broken(revision) }
+  timed(revision, times[revision])
+}
+
+// The machine takes half as long again for `length` turns from `start`.
+fn in_spell(revision: Int, turn: Int, culprits: [Int], start: Int, length: Int) -> Turn {
+  time = time_at(revision, culprits)
+  timed(revision, if start <= turn < start + length { time * 3 / 2 } else { time })
+}
+
+test "no slow spell gets an innocent revision blamed, at any time" {
+  for culprit in [1, 7, 12, 16, 99] {
+    for start in 0..12 {
+      for length in [1, 2, 3, 4, 5, 7, 10, 9999] {
+        var lab = Lab {}, list = revisions_up_to(16)
+        for turn in 0..60 {
+          if turn % 5 == 4 { _ = list.merge("{list.numbers.size}") }
+          _ = lab.step(list, (revision, at) => in_spell(revision, at, [culprit], start, length))
+          expect lab.results(list).all(((_, bad, status)) => status != :culprit or bad == culprit)
+        }
+      }
+    }
+  }
+}
+
+test "the true culprit is found once a slow spell has passed" {
+  for culprit in [1, 7, 12, 16] {
+    for start in 0..12 {
+      for length in 1..10 {
+        var lab = Lab {}, list = revisions_up_to(16)
+        for _ in 0..20 {
+          lab.work_until_idle(
+            list,
+            (revision, at) => in_spell(revision, at, [culprit], start, length),
+          )
+          _ = list.merge("{list.numbers.size}")
+        }
+
+        expect lab.results(list) == [(culprit - 1, culprit, :culprit)]
+      }
+    }
+  }
+}
+
+test "a flood of revisions doesn't stop an investigation, nor the other way round" {
+  var lab = Lab {}, list = Revisions(), fresh_wait = 0
+  for turn in 0..100 {
+    for number in turn * 10..turn * 10 + 10 { _ = list.merge("{number}") }
+    _ = lab.step(list, (revision, _) => timed(revision, time_at(revision, [3, 104, 105, 217])))
+    fresh_wait = if lab.past.measured.has(turn * 10 + 9) { 0 } else { fresh_wait + 1 }
+    expect fresh_wait <= 1
+  }
+
+  expect lab.results(list) == [3, 104, 105, 217].map(bad => (bad - 1, bad, Status.culprit))
+}
+
+test "whatever the timings are, the work comes to an end" (times: List<u8>) {
+  var lab = Lab {}
+  lab.work_until_idle(revisions_up_to(20), (revision, turn) => {
+    time = if times.is_empty() { 0 } else { Int(times[turn % times.size]) }
+    if time == 0 { broken(revision) } else { timed(revision, time) }
+  })
+}
