@@ -16,7 +16,7 @@ pub fn sampled(revision: Revision, samples: Samples) -> Turn {
 pub fn timed(revision: Revision, time: Timing) -> Turn { sampled(revision, [time, time, time]) }
 
 pub fn broken(revision: Revision) -> Turn {
-  Turn { machine: "m", revision, outcome: :failed(Failure { kind: :build, detail: "" }) }
+  Turn { machine: "m", revision, outcome: :failed(Failure { kind: :build, detail: "exit code 2" }) }
 }
 
 pub fn history_of(turns: [Turn]) -> History {

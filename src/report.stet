@@ -1,0 +1,60 @@
+// Words one machine's findings for a person.
+import printf
+import ./findings { Finding }
+import ./history { History }
+import ./policy { Policy }
+import ./revisions { Revision, Revisions }
+
+pub fn for_machine(list: Revisions, past: History, policy: Policy) -> Text {
+  var lines: List<Text> = ["{past.machine}: {progress(list, past)}"]
+  found = findings.of(list, past, policy)
+  if found.is_empty() and past.measured.size > 1 { lines.push("  no slowdowns") }
+  for finding in found {
+    lines.push("  {finding.benchmark}: {change(finding, policy)}")
+    lines.push("    {verdict(list, finding)}")
+    for revision in list.between(finding.slowdown.good.revision, finding.slowdown.bad.revision) {
+      if failure_line(past, revision) is some(line) { lines.push("    {line}") }
+    }
+  }
+
+  if list.numbers.last() is some(newest) and failure_line(past, newest) is some(line) {
+    lines.push("  the newest revision failed: {line}")
+  }
+
+  // Titles, names and error messages are other people's text.
+  lines.map(line => printf.replace_control_chars(line) + "\n").join("")
+}
+
+fn progress(list: Revisions, past: History) -> Text {
+  newest = past.measured.keys().max() else return "nothing measured yet"
+  "measured {past.measured.size} of {list.numbers.size.with_noun("revision", "revisions")}, up to r{newest}"
+}
+
+fn change(finding: Finding, policy: Policy) -> Text {
+  (before, after) = (finding.slowdown.good.band.median, finding.slowdown.bad.band.median)
+  percent = F64(after - before) * 100.0 / F64(before)
+  recovery = if finding.slowdown.has_recovered(policy) { ", since recovered" } else { "" }
+  "{percent.to_fixed(1)}% slower ({before} -> {after}){recovery}"
+}
+
+fn verdict(list: Revisions, finding: Finding) -> Text {
+  (good, bad) = (finding.slowdown.good.revision, finding.slowdown.bad.revision)
+
+  // Even a range of one is given by its ends, since only a culprit is named alone.
+  count = list.between(good, bad).size + 1
+  span = "after r{good}, up to r{bad} ({count.with_noun("revision", "revisions")})"
+  match finding.status {
+    :culprit => "culprit: r{bad} {list.title(bad)}".trim()
+    :range => "narrowest range: {span}"
+    :suspected(_) => "seen only once: {span}"
+    :narrowing(_) => "still narrowing: {span}"
+    :confirming(_) => "still confirming: {span}"
+    :unreproduced => "not reproduced, perhaps because the machine's speed changed: {span}"
+  }
+}
+
+fn failure_line(past: History, revision: Revision) -> Text? {
+  if past.measured.has(revision) { return none }
+  failure = try past.failures.get(revision)
+  "r{revision} {failure.kind.description}: {failure.detail}"
+}

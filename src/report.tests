@@ -1,0 +1,48 @@
+import ./helpers { broken, history_of, revisions_up_to, timed }
+import ./history { Turn }
+
+fn report_after(turns: [Turn]) -> Text {
+  var list = revisions_up_to(9)
+  _ = list.merge("5 Check bounds \u{1b}twice")
+  for_machine(list, history_of(turns), Policy {})
+}
+
+fn verdict_after(turns: [Turn]) -> Text { report_after(turns).lines()[2].trim() }
+
+test "a culprit is named with its title" {
+  expect report_after([timed(5, 250), timed(4, 200), timed(5, 250)]) == """
+    m: measured 2 of 10 revisions, up to r5
+      sort: 25.0% slower (200 -> 250)
+        culprit: r5 Check bounds \u{fffd}twice
+
+    """
+}
+
+test "a range says what stands in the way" {
+  turns = [timed(6, 120), timed(4, 100), broken(5), broken(5), timed(6, 120), timed(7, 120)]
+  expect report_after(turns[..] + [timed(8, 100), broken(9)]) == """
+    m: measured 4 of 10 revisions, up to r8
+      sort: 20.0% slower (100 -> 120), since recovered
+        narrowest range: after r4, up to r6 (2 revisions)
+        r5 won't build: exit code 2
+      the newest revision failed: r9 won't build: exit code 2
+
+    """
+}
+
+test "unfinished work gives the range so far" {
+  expect verdict_after([timed(0, 100), timed(9, 120)])
+    == "seen only once: after r0, up to r9 (9 revisions)"
+  turns = [timed(4, 100), timed(9, 120), timed(9, 120)]
+  expect verdict_after(turns) == "still narrowing: after r4, up to r9 (5 revisions)"
+  expect verdict_after(turns[..] + [timed(5, 120)])
+    == "still confirming: after r4, up to r5 (1 revision)"
+  expect verdict_after(turns[..] + [timed(5, 120), timed(4, 120), timed(4, 120)])
+    .starts_with("not reproduced")
+}
+
+test "no news" {
+  expect report_after([]) == "m: nothing measured yet\n"
+  expect report_after([timed(0, 100), timed(9, 100)])
+    == "m: measured 2 of 10 revisions, up to r9\n  no slowdowns\n"
+}
