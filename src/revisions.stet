@@ -89,8 +89,6 @@ pub fn Revisions.predecessor(self, number: Revision) -> Revision? {
   if 0 < at < @numbers.size and @numbers[at] == number { @numbers[at - 1] } else { none }
 }
 
-pub fn Revisions.has(self, number: Revision) -> Bool { @titles.has(number) }
-
 // Returns "" for a revision that has no title.
 pub fn Revisions.title(self, number: Revision) -> Str { @titles.get(number) else "" }
 

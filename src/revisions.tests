@@ -8,7 +8,6 @@ test "a listing may be in any order, skip numbers and leave out titles" {
   revisions = listed("30\tThird change\r\n\n  4  First \n12\n4 First")
   expect revisions.numbers == [4, 12, 30]
   expect revisions.listing() == "4 First\n12 \n30 Third change\n"
-  expect revisions.has(12) and not revisions.has(13)
   expect revisions.between(4, 30) == [12] and revisions.between(12, 30).is_empty()
 }
 

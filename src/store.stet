@@ -1,0 +1,62 @@
+// The state folder. It has revisions.txt, and machines/NAME/ with a file for each finished turn.
+// Each file is saved whole or not at all, so a crash leaves nothing to repair.
+import error
+import io
+import json
+import ./history { History, Turn }
+import ./revisions { Revisions }
+
+// Keeps a second sentry out for as long as the result is held.
+pub fn lock(state: Path) -> io.Lock {
+  io.make_folders(state)
+  io.lock("{state}/lock", 0s) catch io.Error { reason: :busy, .. } {
+    fail error.other("another sentry is using {state.display()}")
+  }
+}
+
+pub fn load_revisions(state: Path) -> Revisions {
+  path: Path = "{state}/revisions.txt"
+  var list = Revisions()
+  listing = io.read_text(path) catch io.Error { reason: :missing, .. } { return list }
+  _ = list.merge(listing) catch e { fail error.other("{path.display()}: {e}") }
+  list
+}
+
+pub fn save_revisions(state: Path, list: Revisions) {
+  io.save("{state}/revisions.txt", list.listing())
+}
+
+// One machine's history, and the folder that it's saved in.
+pub type Journal { pub readonly past: History, folder: Path, last_number: Int }
+
+pub fn Journal.load(state: Path, machine: Str) -> Journal {
+  var journal = Journal {
+    past: History(machine),
+    folder: "{state}/machines/{machine}",
+    last_number: 0,
+  }
+
+  names = io.list_names(journal.folder) catch io.Error { reason: :missing, .. } { return journal }
+
+  // Other names, such as those of interrupted saves, are passed over.
+  for (number, name) in names.filter_map(each => (try turn_number(each), copy each)).sorted() {
+    path: Path = "{journal.folder}/{name}"
+    saved = io.read(path)
+    journal.past.add(json.decode_saved<Turn>(saved)) catch e {
+      fail error.other("{path.display()}: {e}")
+    }
+
+    journal.last_number = number
+  }
+
+  journal
+}
+
+fn turn_number(name: Str) -> Int? { (try name.strip_suffix(".json")).parse_digits(10) }
+
+pub fn Journal.record(edit self, turn: Turn) {
+  @past.add(turn)
+  @last_number = @last_number.checked_add(1) else fail error.other("no turn numbers are left")
+  io.make_folders(@folder)
+  io.save("{@folder}/{@last_number.zero_pad(8)}.json", json.encode(turn))
+}
