@@ -66,7 +66,7 @@ fn parse(output: [u8]) -> Map<Text, Timing> {
 fn parse_timing(digits: Str) -> Timing? { Timing.of(try digits.parse_digits(10)) }
 
 // The runs of a turn so far. Each run gives a benchmark at most one sample.
-pub type Runs { count: Size = 0, pub readonly samples: Map<Text, Samples> = Map() }
+pub type Runs { count: Size = 0, samples: Map<Text, Samples> = Map() }
 
 pub fn Runs.new() -> Runs { Runs {} }
 
@@ -91,4 +91,11 @@ pub fn Runs.needs_another(self, policy: Policy) -> Bool {
   @count < policy.max_runs and @samples.any((_, samples) => {
     samples.size < policy.min_runs or not Band.of(samples).is_steady(policy)
   })
+}
+
+// Returns the samples of each benchmark that has enough of them.
+pub fn Runs.finish(take self, policy: Policy) -> Map<Text, Samples> {
+  var kept = take @samples
+  kept.retain((_, samples) => samples.size >= policy.min_runs)
+  kept
 }

@@ -1,0 +1,53 @@
+// Runs the operator's shell lines.
+import error
+import exec
+
+pub type Ending = succeeded(output: List<u8>) | failed(detail: Text) | hung(detail: Text)
+
+// A command that prints without end mustn't take the sentry down with it.
+const max_output_bytes = 256 << 20
+
+// How long a command has to clean up, between SIGTERM and SIGKILL.
+pub const grace = 2s
+
+data TooMuchOutput {}
+
+// Runs `line` with `arguments` as $1, $2 and so on, and kills whatever it leaves running. Fails if
+// the task is canceled or the shell can't be started, since neither is the command's fault.
+pub fn run(line: Str, arguments: [Text], timeout: Duration, keeps_output: Bool = true) -> Ending {
+  command = exec.any_program("sh", ["-c", line, "sentry"] + arguments)
+  var output = List<u8>()
+  ran = exec.run_streaming(
+    command,
+    exec.Start { group: :tree(0s) },
+    timeout: timeout,
+    stop: exec.StopOptions { grace },
+    chunk => if keeps_output {
+      if output.size + chunk.size > max_output_bytes { fail TooMuchOutput {} }
+      output.extend(chunk)
+    },
+  ) catch e {
+    match e {
+      exec.RunError(stopped) => stopped.result
+      TooMuchOutput(_) => return :failed("it printed over {max_output_bytes >> 20} MiB")
+    }
+  }
+
+  match ran.status {
+    :exited(0) => :succeeded(output)
+    :exited(code) => :failed(with_last_error("exit code {code}", ran))
+    :killed(signal) => :failed(with_last_error("killed by signal {signal}", ran))
+    :timed_out => :hung("killed after {timeout}")
+    :needs_terminal => :failed("it tried to use the terminal")
+    :too_large => panic("streamed output has no limit")
+    :canceled => fail NoAnswer {}
+    :not_runnable => fail error.other("sh can't be run")
+    :failed(cause) => fail error.other("sh didn't start: {cause}")
+  }
+}
+
+fn with_last_error(summary: Str, ran: exec.RunResult) -> Text {
+  errors = ran.error.utf8_lossy()
+  last = errors.trim().lines().last() else return summary
+  "{summary}: {last.trim()}"
+}
