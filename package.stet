@@ -4,3 +4,5 @@ stet 55 sha384:26ddffcae810c9e652173bd82c143449b901fbec22662ef3d37be99e9c436ea6b
 limits src/main.stet
   may read $--config
   may edit $--state
+  may run sh -c *
+  only src/shell may use exec.any_program

@@ -1,11 +1,16 @@
-// sentry report --config FILE --state FOLDER
+// sentry (once | report) --config FILE --state FOLDER
 import cli
 import error
 import io
 import settings
+import sockets
+import tasks
 import ./config { Config }
+import ./poller { Board, Noticeboard }
 import ./report
+import ./shell
 import ./store { Journal }
+import ./worker { Worker }
 
 // Benchmarks a library's newest revisions, and tracks each slowdown to the change that caused it.
 data Sentry {
@@ -15,7 +20,14 @@ data Sentry {
 }
 
 type Command =
-  | report  // print the culprits and ranges that have been found so far
+  | once(Work)  // poll once, work until every machine is idle, and print the report
+  | report      // print the culprits and ranges that have been found so far
+
+data Work {
+  retry_failed: Bool,  // give the revisions that failed in earlier runs a fresh start
+}
+
+Work is cli.Cli
 
 Sentry is cli.Cli {
   config as "--config FILE", state as "--state FOLDER", command as "COMMAND"
@@ -34,12 +46,39 @@ fn print_report(setup: Config, state: Path) {
   io.write_stdout(sections.join("\n"))
 }
 
+fn run_once(setup: Config, state: Path, work: Work) {
+  _lock = store.lock(state)
+  var workers = setup.machines.map(machine => Worker.load(setup, machine, state, work.retry_failed))
+  with Board = Noticeboard(store.load_revisions(state)) {
+    if not poller.poll(setup, state) { fail error.other("there's no list of revisions to work on") }
+    tasks.each(edit workers, (_, worker) => { _ = worker.work_until_idle(setup) })
+  }
+
+  print_report(setup, state)
+}
+
+fn run(command: Command, setup: Config, state: Path) -> u8 {
+  match command {
+    :once(work) => run_once(setup, state, work)
+    :report => print_report(setup, state)
+  }
+
+  0
+}
+
 fn main() -> u8 {
   options = cli.read<Sentry>("sentry") catch e { return cli.report(e) }
   setup = settings.json_file<Config>(options.config.path()) catch e {
     return io.report(2, "sentry: {e}")
   }
 
-  print_report(setup, options.state.path()) catch e { return io.report(1, "sentry: {e}") }
-  0
+  // A signal cancels the work, which then needs long enough to stop its commands.
+  (exit_code, received) = sockets.until_signal([:int, :term, :hup], shell.grace * 3, () => {
+    run(options.command, setup, options.state.path()) catch e {
+      if tasks.is_canceled() { 1 } else { io.report(1, "sentry: {e}") }
+    }
+  })
+
+  if received is some(signal) { Signals.exit_with_signal(signal) }
+  exit_code
 }

@@ -1,5 +1,10 @@
 // These tests run the real main on a simulated machine.
-import server/scenarios { CommandResult, run_command, write_file }
+import exec { Script }
+import server/scenarios {
+  CommandResult, run_command, set_disk_fault, start_command, wait, write_file,
+}
+
+with scenarios
 
 const two_machines = """
   \{"revisions": "list", "machines": [
@@ -23,7 +28,7 @@ fn write_turn(file: Str, machine: Str, revision: Int, time: Int) {
   )
 }
 
-test "the report is made from the saved turns, in the order of their numbers" with scenarios {
+test "the report is made from the saved turns, in the order of their numbers" {
   with_sentry(() => {
     write_file("state/revisions.txt", "1 First\n2 Second\n")
     write_turn("arm/9.json", "arm", 2, 150)
@@ -43,7 +48,7 @@ test "the report is made from the saved turns, in the order of their numbers" wi
   })
 }
 
-test "state that's missing, damaged or from another machine is refused" with scenarios {
+test "state that's missing, damaged or from another machine is refused" {
   with_sentry(() => {
     expect sentry("report")
       == CommandResult { exit_code: 1, stderr: "sentry: there's no folder state\n" }
@@ -59,7 +64,7 @@ test "state that's missing, damaged or from another machine is refused" with sce
   })
 }
 
-test "a bad config is refused with its reason" with scenarios {
+test "a bad config is refused with its reason" {
   with_sentry(() => {
     for (from, to, reason) in [
       (`"x86"`, `"ARM"`, "different names"),
@@ -74,5 +79,132 @@ test "a bad config is refused with its reason" with scenarios {
       refusal = sentry("report")
       expect refusal.exit_code == 2 and refusal.stderr.contains(reason)
     }
+  })
+}
+
+// Makes the commands that have all of these arguments print `output`, after `delay`.
+fn script(arguments: [Text], output: Str, delay: Duration = 1s) {
+  Exec.register("sh", Script { steps: [:sleep(delay), :stdout(output)] }, arguments)
+}
+
+fn list_up_to(newest: Int) {
+  script(["list"], List.filled_by(newest, at => "{at + 1} Change {at + 1}\n").join(""))
+}
+
+// Revision 6 slows sort down on arm alone, and x86 is ten times slower throughout.
+fn script_library() {
+  list_up_to(8)
+  script(["build"], "")
+  script(["measure", "x86"], "sort 1000\nhash 500\n")
+  script(["measure", "arm"], "sort 120\nhash 50\n")
+  for revision in 1..6 {
+    script(["measure", "arm", "{revision}"], "sort 100\nhash 50\n")
+  }
+}
+
+const final_report = """
+  arm: measured 5 of 8 revisions, up to r8
+    sort: 20.0% slower (100 -> 120)
+      culprit: r6 Change 6
+
+  x86: measured 2 of 8 revisions, up to r8
+    no slowdowns
+
+  """
+
+fn start_sentry(command: Str) -> scenarios.HostProcess {
+  start_command("{command} --config sentry.json --state state")
+}
+
+fn builds_on(machine: Str) -> List<Text> {
+  Exec.calls.filter(call => call[2] == "build" and call[5] == machine).map(call => copy call[4])
+}
+
+test "each machine is judged by its own timings, and nothing is measured twice over" {
+  with_sentry(() => {
+    script_library()
+    first = sentry("once")
+    expect first.exit_code == 0 and first.stdout == final_report
+    expect first.stderr.contains("arm: r5 measured (sort is slower in r8 than in r1)\n")
+    expect builds_on("x86") == ["8", "1"]
+    expect sentry("once") == CommandResult { stdout: final_report }
+  })
+}
+
+test "a hung machine holds up no other, and its revision is stepped around" {
+  with_sentry(() => {
+    script_library()
+    script(["ping"], "")
+    script(["measure", "x86", "8"], "", delay: 24h)
+    process = start_sentry("once")
+    wait(5m)
+    expect sentry("report").stdout.contains("culprit: r6")
+    expect process.wait_for_exit(6m) == 0
+    expect builds_on("x86").first_items(2) == ["8", "7"]
+    expect process.stdout().contains("r8 hung: a run was killed after 600s")
+  })
+}
+
+test "a second sentry is kept out, and SIGTERM counts against no revision" {
+  with_sentry(() => {
+    script_library()
+    script(["build"], "", delay: 10m)
+    process = start_sentry("once")
+    wait(1m)
+    expect sentry("once")
+      == CommandResult { exit_code: 1, stderr: "sentry: another sentry is using state\n" }
+    process.signal(:term)
+    expect process.wait_for_exit(5s) == 143 and process.stderr() == ""
+    script(["build"], "")
+    expect sentry("once").stdout == final_report
+  })
+}
+
+test "once fails without a list, or if it can't save" {
+  with_sentry(() => {
+    script(["list"], "oops")
+    refusal = sentry("once")
+    expect refusal.exit_code == 1 and refusal.stderr.contains("line 1 doesn't begin")
+
+    script_library()
+    process = start_sentry("once")
+    wait(3s)
+    set_disk_fault(:full)
+    expect process.wait_for_exit(1m) == 1 and process.stdout() == ""
+    set_disk_fault(:ok)
+    expect sentry("once").stdout == final_report
+  })
+}
+
+test "whatever fails, a turn that was logged is kept, and the next run finishes" {
+  with_sentry(() => {
+    script_library()
+    script(["ping"], "")
+    var log = ""
+    simulate(() => { log = sentry("once").stderr })
+    for machine in ["arm", "x86"] {
+      for number in 1..=log.count("{machine}: r") {
+        expect scenarios.read_file("state/machines/{machine}/{number.zero_pad(8)}.json") is not none
+      }
+    }
+
+    so_far = sentry("report").stdout
+    expect so_far.count("culprit") == so_far.count("culprit: r6")
+
+    // A build that a fault keeps failing looks just like a broken revision.
+    last = sentry("once --retry-failed")
+    expect last.exit_code == 0 and last.stdout.contains("culprit: r6 Change 6\n\nx86")
+    expect last.stdout.count("slower") == 1
+  })
+}
+
+test "a revision that failed twice by bad luck can be tried again" {
+  with_sentry(() => {
+    script_library()
+    faults = "killed(child_halfway, 22), killed(child_halfway, 43)"
+    killed = simulate(replay: faults, () => sentry("once"))
+    expect killed.stdout.contains("r5 won't build: killed by signal 9")
+    expect sentry("once") == CommandResult { stdout: killed.stdout }
+    expect sentry("once --retry-failed").stdout.contains("culprit: r6")
   })
 }

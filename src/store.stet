@@ -29,7 +29,8 @@ pub fn save_revisions(state: Path, list: Revisions) {
 // One machine's history, and the folder that it's saved in.
 pub type Journal { pub readonly past: History, folder: Path, last_number: Int }
 
-pub fn Journal.load(state: Path, machine: Str) -> Journal {
+// With `skips_failures`, the history leaves out the turns that failed, as if they were never taken.
+pub fn Journal.load(state: Path, machine: Str, skips_failures: Bool = false) -> Journal {
   var journal = Journal {
     past: History(machine),
     folder: "{state}/machines/{machine}",
@@ -42,11 +43,10 @@ pub fn Journal.load(state: Path, machine: Str) -> Journal {
   for (number, name) in names.filter_map(each => (try turn_number(each), copy each)).sorted() {
     path: Path = "{journal.folder}/{name}"
     saved = io.read(path)
-    journal.past.add(json.decode_saved<Turn>(saved)) catch e {
-      fail error.other("{path.display()}: {e}")
-    }
-
+    turn = json.decode_saved<Turn>(saved) catch e { fail error.other("{path.display()}: {e}") }
     journal.last_number = number
+    if skips_failures and turn.outcome is :failed(_) { continue }
+    journal.past.add(turn) catch e { fail error.other("{path.display()}: {e}") }
   }
 
   journal
