@@ -1,4 +1,4 @@
-// sentry (once | report) --config FILE --state FOLDER
+// sentry (watch | once | report) --config FILE --state FOLDER
 import cli
 import error
 import io
@@ -20,8 +20,9 @@ data Sentry {
 }
 
 type Command =
-  | once(Work)  // poll once, work until every machine is idle, and print the report
-  | report      // print the culprits and ranges that have been found so far
+  | watch(Work)  // keep polling and measuring until stopped
+  | once(Work)   // poll once, work until every machine is idle, and print the report
+  | report       // print the culprits and ranges that have been found so far
 
 data Work {
   retry_failed: Bool,  // give the revisions that failed in earlier runs a fresh start
@@ -46,9 +47,27 @@ fn print_report(setup: Config, state: Path) {
   io.write_stdout(sections.join("\n"))
 }
 
+fn load_workers(setup: Config, state: Path, work: Work) -> List<Worker> {
+  setup.machines.map(machine => Worker.load(setup, machine, state, work.retry_failed))
+}
+
+// Ends only when it's canceled, or when one of its tasks fails.
+fn watch(setup: Config, state: Path, work: Work) {
+  _lock = store.lock(state)
+  var workers = load_workers(setup, state, work)
+  with Board = Noticeboard(store.load_revisions(state)) {
+    // If this gives no list, the machines carry on with the saved one.
+    _ = poller.poll(setup, state)
+    _ = tasks.all(
+      () => tasks.each(edit workers, (_, worker) => worker.keep_working(setup)),
+      () => poller.keep_polling(setup, state),
+    )
+  }
+}
+
 fn run_once(setup: Config, state: Path, work: Work) {
   _lock = store.lock(state)
-  var workers = setup.machines.map(machine => Worker.load(setup, machine, state, work.retry_failed))
+  var workers = load_workers(setup, state, work)
   with Board = Noticeboard(store.load_revisions(state)) {
     if not poller.poll(setup, state) { fail error.other("there's no list of revisions to work on") }
     tasks.each(edit workers, (_, worker) => { _ = worker.work_until_idle(setup) })
@@ -59,6 +78,7 @@ fn run_once(setup: Config, state: Path, work: Work) {
 
 fn run(command: Command, setup: Config, state: Path) -> u8 {
   match command {
+    :watch(work) => watch(setup, state, work)
     :once(work) => run_once(setup, state, work)
     :report => print_report(setup, state)
   }

@@ -208,3 +208,59 @@ test "a revision that failed twice by bad luck can be tried again" {
     expect sentry("once --retry-failed").stdout.contains("culprit: r6")
   })
 }
+
+test "watch wakes its idle machines when a revision arrives" {
+  with_sentry(() => {
+    script_library()
+    list_up_to(3)
+    process = start_sentry("watch")
+    wait(5m)
+    expect builds_on("arm") == ["3", "1"] and builds_on("x86") == ["3", "1"]
+    list_up_to(8)
+    wait(5m)
+    expect builds_on("arm")[2] == "8" and builds_on("x86") == ["3", "1", "8"]
+    expect sentry("report").stdout.contains("culprit: r6")
+    process.signal(:int)
+    expect process.wait_for_exit(5s) == 130
+  })
+}
+
+test "polling goes on during a turn, and the next turn takes the newest revision" {
+  with_sentry(() => {
+    script_library()
+    script(["build"], "", delay: 5m)
+    list_up_to(2)
+    process = start_sentry("watch")
+    for newest in 3..=5 {
+      wait(70s)
+      list_up_to(newest)
+    }
+
+    wait(3m)
+    expect builds_on("arm") == ["2", "5"] and builds_on("x86") == ["2", "5"]
+    process.signal(:kill)
+  })
+}
+
+test "watch outlasts a listing that hangs or is damaged, but stops if it can't save one" {
+  with_sentry(() => {
+    script_library()
+    script(["list"], "", delay: 24h)
+    process = start_sentry("watch")
+    wait(90s)
+    script(["list"], "1\noops")
+    wait(1m)
+    expect process.stderr() == """
+      couldn't list the revisions: killed after 60s
+      ignored the list of revisions: line 2 doesn't begin with a revision's number
+
+      """
+
+    list_up_to(8)
+    wait(5m)
+    expect sentry("report").stdout == final_report
+    set_disk_fault(:full)
+    list_up_to(9)
+    expect process.wait_for_exit(2m) == 1 and not builds_on("arm").has("9")
+  })
+}

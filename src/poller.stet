@@ -1,4 +1,5 @@
 // Fetches the list of revisions, and shares it with the machines' tasks.
+import system { unquoted_line }
 import tasks
 import ./config { Config }
 import ./revisions { Revisions }
@@ -31,12 +32,16 @@ pub fn wait_for_change(seen_version: Int) -> Bool {
   posted.wait_until(forever, () => Board.version() != seen_version)
 }
 
+pub fn keep_polling(setup: Config, state: Path) {
+  while tasks.sleep(setup.poll_seconds) is :woke { _ = poll(setup, state) }
+}
+
 // Returns false, having logged why, if the command didn't give a usable list.
 pub fn poll(setup: Config, state: Path) -> Bool {
   output = match shell.run(setup.revisions, [], setup.poll_timeout_seconds) {
     :succeeded(printed) => printed
     :failed(detail) | :hung(detail) => {
-      Log.line("couldn't list the revisions: {detail}")
+      Log.line("couldn't list the revisions: {unquoted_line(detail)}")
       return false
     }
   }

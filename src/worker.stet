@@ -18,6 +18,13 @@ pub fn Worker.load(setup: Config, machine: Machine, state: Path, retry_failed: B
   }
 }
 
+pub fn Worker.keep_working(edit self, setup: Config) {
+  loop {
+    version = @work_until_idle(setup)
+    if not poller.wait_for_change(version) { return }
+  }
+}
+
 // Takes turns until there's nothing to do, and returns the version of the list that this is so for.
 pub fn Worker.work_until_idle(edit self, setup: Config) -> Int {
   loop {
