@@ -27,3 +27,11 @@ pub fn measure(machine: Machine, revision: Revision, policy: Policy) -> Outcome 
 
   :measured(runs.finish(policy))
 }
+
+// Returns none if the machine is up, or has no command to tell.
+pub fn why_unreachable(machine: Machine, timeout: Duration) -> Text? {
+  match shell.run(try machine.reachable, [machine.name], timeout, keeps_output: false) {
+    :succeeded(_) => none
+    :failed(detail) | :hung(detail) => detail
+  }
+}

@@ -70,10 +70,11 @@ fn run_once(setup: Config, state: Path, work: Work) {
   var workers = load_workers(setup, state, work)
   with Board = Noticeboard(store.load_revisions(state)) {
     if not poller.poll(setup, state) { fail error.other("there's no list of revisions to work on") }
-    tasks.each(edit workers, (_, worker) => { _ = worker.work_until_idle(setup) })
+    tasks.each(edit workers, (_, worker) => { _ = worker.work_until_paused(setup) })
   }
 
   print_report(setup, state)
+  if workers.any(worker => worker.is_down) { fail error.other("a machine was unreachable") }
 }
 
 fn run(command: Command, setup: Config, state: Path) -> u8 {

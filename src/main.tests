@@ -94,6 +94,7 @@ fn list_up_to(newest: Int) {
 // Revision 6 slows sort down on arm alone, and x86 is ten times slower throughout.
 fn script_library() {
   list_up_to(8)
+  script(["ping"], "")
   script(["build"], "")
   script(["measure", "x86"], "sort 1000\nhash 500\n")
   script(["measure", "arm"], "sort 120\nhash 50\n")
@@ -134,7 +135,6 @@ test "each machine is judged by its own timings, and nothing is measured twice o
 test "a hung machine holds up no other, and its revision is stepped around" {
   with_sentry(() => {
     script_library()
-    script(["ping"], "")
     script(["measure", "x86", "8"], "", delay: 24h)
     process = start_sentry("once")
     wait(5m)
@@ -179,7 +179,6 @@ test "once fails without a list, or if it can't save" {
 test "whatever fails, a turn that was logged is kept, and the next run finishes" {
   with_sentry(() => {
     script_library()
-    script(["ping"], "")
     var log = ""
     simulate(() => { log = sentry("once").stderr })
     for machine in ["arm", "x86"] {
@@ -201,10 +200,13 @@ test "whatever fails, a turn that was logged is kept, and the next run finishes"
 test "a revision that failed twice by bad luck can be tried again" {
   with_sentry(() => {
     script_library()
-    faults = "killed(child_halfway, 22), killed(child_halfway, 43)"
-    killed = simulate(replay: faults, () => sentry("once"))
-    expect killed.stdout.contains("r5 won't build: killed by signal 9")
-    expect sentry("once") == CommandResult { stdout: killed.stdout }
+    for _ in 0..2 {
+      Exec.register_once("sh", Script { code: 137 }, ["build", "arm", "5"])
+    }
+
+    unlucky = sentry("once")
+    expect unlucky.stdout.contains("r5 won't build: exit code 137")
+    expect sentry("once") == CommandResult { stdout: unlucky.stdout }
     expect sentry("once --retry-failed").stdout.contains("culprit: r6")
   })
 }
@@ -262,5 +264,25 @@ test "watch outlasts a listing that hangs or is damaged, but stops if it can't s
     set_disk_fault(:full)
     list_up_to(9)
     expect process.wait_for_exit(2m) == 1 and not builds_on("arm").has("9")
+  })
+}
+
+test "a machine that's down fails no revision, holds up no other, and resumes when it's back" {
+  with_sentry(() => {
+    script_library()
+    Exec.register("sh", Script { code: 255, steps: [:stderr("no route")] }, ["ping"])
+    partial = sentry("once")
+    expect partial.exit_code == 1
+    expect partial.stdout.starts_with("arm: nothing measured yet\n\nx86: measured 2")
+
+    process = start_sentry("watch")
+    wait(5m)
+    expect process.stderr() == "arm: unreachable: exit code 255: no route\n"
+    expect builds_on("arm").is_empty()
+    script(["ping"], "")
+    wait(5m)
+    expect process.stderr().count("arm: reachable again\n") == 1
+    expect sentry("report").stdout == final_report
+    process.signal(:kill)
   })
 }

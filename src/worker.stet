@@ -1,5 +1,6 @@
 // Keeps one machine busy. Each machine has a Worker of its own, and they share only the list.
 import system { unquoted_line }
+import tasks
 import ./bench
 import ./config { Config, Machine }
 import ./history { Outcome, Turn }
@@ -8,7 +9,12 @@ import ./poller { Board }
 import ./schedule { Job, Schedule }
 import ./store { Journal }
 
-pub type Worker { machine: Machine, journal: Journal, line: Schedule }
+pub type Worker {
+  machine: Machine,
+  journal: Journal,
+  line: Schedule,
+  pub readonly is_down: Bool = false,
+}
 
 pub fn Worker.load(setup: Config, machine: Machine, state: Path, retry_failed: Bool) -> Worker {
   Worker {
@@ -20,21 +26,37 @@ pub fn Worker.load(setup: Config, machine: Machine, state: Path, retry_failed: B
 
 pub fn Worker.keep_working(edit self, setup: Config) {
   loop {
-    version = @work_until_idle(setup)
-    if not poller.wait_for_change(version) { return }
+    can_resume = match @work_until_paused(setup) {
+      :idle(version) => poller.wait_for_change(version)
+      :unreachable => tasks.sleep(setup.poll_seconds) is :woke
+    }
+
+    if not can_resume { return }
   }
 }
 
-// Takes turns until there's nothing to do, and returns the version of the list that this is so for.
-pub fn Worker.work_until_idle(edit self, setup: Config) -> Int {
+pub type Pause = idle(list_version: Int) | unreachable
+
+pub fn Worker.work_until_paused(edit self, setup: Config) -> Pause {
   loop {
+    // Otherwise a machine that's down would fail one good revision after another.
+    @check_machine(setup)
+    if @is_down { return :unreachable }
+
     edition = Board.latest()
     job = planner.next_job(edit @line, edition.list.value, @journal.past, setup.policy)
-      else return edition.version
+      else return :idle(edition.version)
     outcome = bench.measure(@machine, job.revision(), setup.policy)
     @journal.record(Turn { machine: @machine.name, revision: job.revision(), outcome })
     @log("r{job.revision()} {summary(outcome)} ({purpose(job)})")
   }
+}
+
+fn Worker.check_machine(edit self, setup: Config) {
+  problem = bench.why_unreachable(@machine, setup.poll_timeout_seconds)
+  if problem is some(reason) and not @is_down { @log("unreachable: {unquoted_line(reason)}") }
+  if problem is none and @is_down { @log("reachable again") }
+  @is_down = problem is not none
 }
 
 fn Worker.log(self, message: LogLine) { Log.line("{unquoted_line(@machine.name)}: {message}") }
