@@ -139,8 +139,8 @@ test "a hung machine holds up no other, and its revision is stepped around" {
     process = start_sentry("once")
     wait(5m)
     expect sentry("report").stdout.contains("culprit: r6")
-    expect process.wait_for_exit(6m) == 0
-    expect builds_on("x86").first_items(2) == ["8", "7"]
+    expect process.wait_for_exit(16m) == 0
+    expect builds_on("x86").first_items(3) == ["8", "7", "8"]
     expect process.stdout().contains("r8 hung: a run was killed after 600s")
   })
 }

@@ -7,19 +7,22 @@ import ./slowdowns { Slowdown }
 // A failure may have been a fluke, so a revision that stands in the way gets a second turn.
 const max_tries = 2
 
-// Returns the newest revision that's untried, unless a newer one has been measured.
+// Returns a revision that's newer than all the measured ones: the newest that's untried, or else
+// the newest that has another try left.
 pub fn fresh(list: Revisions, past: History) -> Revision? {
   // The newest revision is never passed over.
   claim if list.numbers.last() is some(newest) and not past.measured.has(newest) {
     if past.turns_on(newest).is_empty() { result == newest }
   }
 
+  var retry: Revision? = none
   for revision in reverse list.numbers {
     if past.measured.has(revision) { break }
     if past.turns_on(revision).is_empty() { return revision }
+    if retry is none and is_worth_trying(revision, past, max_tries) { retry = revision }
   }
 
-  none
+  retry
 }
 
 // Returns the oldest revision that builds, which the first fresh timings are compared with. Had the
@@ -49,19 +52,22 @@ pub fn narrowing(list: Revisions, past: History, slowdown: Slowdown, policy: Pol
 fn halving(candidates: [Revision], past: History) -> Revision? {
   claim if result is some(revision) { candidates.has(revision) }
 
-  middle_of_longest_untried(candidates, past) else candidates.first_where(revision => {
-    not past.measured.has(revision) and past.turns_on(revision).size < max_tries
-  })
+  middle_of_longest_stretch(candidates, past, 1)
+    else middle_of_longest_stretch(candidates, past, max_tries)
+}
+
+fn is_worth_trying(revision: Revision, past: History, tries: Int) -> Bool {
+  not past.measured.has(revision) and past.turns_on(revision).size < tries
 }
 
 // With nothing tried, this is the middle. Otherwise it's well clear of the failures, since broken
 // revisions tend to come in a row.
-fn middle_of_longest_untried(candidates: [Revision], past: History) -> Revision? {
+fn middle_of_longest_stretch(candidates: [Revision], past: History, tries: Int) -> Revision? {
   claim if result is some(revision) { candidates.has(revision) }
 
   var start = 0, longest = 0, middle: Revision? = none
   for at, revision in candidates {
-    if not past.turns_on(revision).is_empty() {
+    if not is_worth_trying(revision, past, tries) {
       start = at + 1
     } else if at + 1 - start > longest {
       longest = at + 1 - start

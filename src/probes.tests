@@ -11,7 +11,8 @@ test "fresh work is the newest revision, or the newest that may build" {
   list = revisions_up_to(9)
   expect fresh(list, history_of([timed(2, 100)])) == 9
   expect fresh(list, history_of([timed(2, 100), broken(9)])) == 8
-  expect fresh(list, history_of([timed(8, 100), broken(9)])) is none
+  expect fresh(list, history_of([timed(8, 100), broken(9)])) == 9
+  expect fresh(list, history_of([timed(8, 100), broken(9), broken(9)])) is none
   expect fresh(list, history_of([timed(9, 100)])) is none
   expect fresh(Revisions(), history_of([])) is none
 }
@@ -45,8 +46,14 @@ test "a probe keeps clear of revisions that won't build" {
 test "a broken revision gets one more try, once nothing else is left" {
   turns = [timed(0, 100), timed(3, 120), broken(1)]
   expect probe_after(turns) == 2
-  expect probe_after(turns + [broken(2)]) == 1
+  expect probe_after(turns + [broken(2)]) == 2
+  expect probe_after(turns + [broken(2), broken(2)]) == 1
   expect probe_after(turns + [broken(2), broken(1), broken(2)]) is none
+}
+
+test "second tries halve the range too, as after an outage that failed all of it" {
+  outage = List.filled_by(99, at => broken(at + 1))
+  expect probe_after(outage + [timed(0, 100), timed(100, 120)]) == 50
 }
 
 test "a gradual slowdown is narrowed from its ends" {
