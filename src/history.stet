@@ -1,6 +1,7 @@
 // All that one machine has measured. Everything else that the sentry knows is worked out from this.
 import json { Json }
 import ./revisions { Revision }
+import ./schedule { Schedule }
 import ./timings { Band, Samples }
 
 pub table FailureKind | description: Str {
@@ -11,7 +12,15 @@ pub table FailureKind | description: Str {
 
 pub data Failure { kind: FailureKind, detail: Text }
 pub type Outcome = measured(Map<Text, Samples>) | failed(Failure)
-pub data Turn { machine: Text, revision: Revision, outcome: Outcome }
+
+pub data Turn {
+  machine: Text,
+  revision: Revision,
+  outcome: Outcome,
+  // The work that was left waiting, and for how long. A restart carries on from here.
+  line: Schedule? = none,
+}
+
 pub Turn is Json { is_saved = true }
 
 // One benchmark's result in one turn. A machine's turns are numbered from 0.

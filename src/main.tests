@@ -286,3 +286,40 @@ test "a machine that's down fails no revision, holds up no other, and resumes wh
     process.signal(:kill)
   })
 }
+
+test "an investigation's wait goes on through restarts" {
+  with_sentry(() => {
+    script_library()
+    script(["build"], "", delay: 1m)
+    var log = ""
+
+    // Each run has a new revision, and time to finish just one turn.
+    for newest in 2..=6 {
+      list_up_to(newest)
+      process = start_sentry("watch")
+      wait(90s)
+      process.signal(:kill)
+      _ = process.wait_for_exit(1s)
+      log.add(process.stderr())
+    }
+
+    expect log.lines().filter(line => line.starts_with("x86")).last_items(2)
+      == ["x86: r5 measured (fresh)", "x86: r1 measured (baseline)"]
+  })
+}
+
+test "a new limit on waiting replaces the saved one" {
+  with_sentry(() => {
+    script_library()
+    list_up_to(3)
+    expect sentry("once").exit_code == 0
+    write_file(
+      "sentry.json",
+      two_machines.replace(`"list"`, `"list", "policy": {"max_wait_turns": 1}`),
+    )
+    list_up_to(4)
+    expect sentry("once").exit_code == 0
+    expect scenarios.read_file("state/machines/x86/00000003.json") is some(saved)
+      and saved.contains(`"max_wait":1`)
+  })
+}

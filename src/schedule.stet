@@ -1,4 +1,5 @@
 // Shares one machine's turns between fresh work and investigations.
+import json { Json }
 import ./policy { Positive }
 import ./revisions { Revision }
 
@@ -32,6 +33,8 @@ pub type Schedule {
   claim every place, investigation in @open {
     investigation.waited + 2 * place + @fresh_waited <= @max_wait
   }
+
+pub Schedule is Json
 
 pub fn Schedule.new(max_wait: Positive) -> Schedule { Schedule { max_wait } }
 

@@ -5,6 +5,7 @@ import io
 import json
 import ./history { History, Turn }
 import ./revisions { Revisions }
+import ./schedule { Schedule }
 
 // Keeps a second sentry out for as long as the result is held.
 pub fn lock(state: Path) -> io.Lock {
@@ -27,7 +28,12 @@ pub fn save_revisions(state: Path, list: Revisions) {
 }
 
 // One machine's history, and the folder that it's saved in.
-pub type Journal { pub readonly past: History, folder: Path, last_number: Int }
+pub type Journal {
+  pub readonly past: History,
+  pub readonly saved_line: Schedule? = none,
+  folder: Path,
+  last_number: Int,
+}
 
 // With `skips_failures`, the history leaves out the turns that failed, as if they were never taken.
 pub fn Journal.load(state: Path, machine: Str, skips_failures: Bool = false) -> Journal {
@@ -45,6 +51,7 @@ pub fn Journal.load(state: Path, machine: Str, skips_failures: Bool = false) -> 
     saved = io.read(path)
     turn = json.decode_saved<Turn>(saved) catch e { fail error.other("{path.display()}: {e}") }
     journal.last_number = number
+    journal.saved_line = turn.line
     if skips_failures and turn.outcome is :failed(_) { continue }
     journal.past.add(turn) catch e { fail error.other("{path.display()}: {e}") }
   }
@@ -56,6 +63,7 @@ fn turn_number(name: Str) -> Int? { (try name.strip_suffix(".json")).parse_digit
 
 pub fn Journal.record(edit self, turn: Turn) {
   @past.add(turn)
+  @saved_line = turn.line
   @last_number = @last_number.checked_add(1) else fail error.other("no turn numbers are left")
   io.make_folders(@folder)
   io.save("{@folder}/{@last_number.zero_pad(8)}.json", json.encode(turn))

@@ -17,11 +17,11 @@ pub type Worker {
 }
 
 pub fn Worker.load(setup: Config, machine: Machine, state: Path, retry_failed: Bool) -> Worker {
-  Worker {
-    machine,
-    journal: Journal.load(state, machine.name, skips_failures: retry_failed),
-    line: Schedule(setup.policy.max_wait_turns),
-  }
+  journal = Journal.load(state, machine.name, skips_failures: retry_failed)
+  max_wait = setup.policy.max_wait_turns
+  var line = Schedule(max_wait)
+  if journal.saved_line is some(saved) and saved.max_wait == max_wait { line = saved }
+  Worker { machine, journal, line }
 }
 
 pub fn Worker.keep_working(edit self, setup: Config) {
@@ -47,7 +47,13 @@ pub fn Worker.work_until_paused(edit self, setup: Config) -> Pause {
     job = planner.next_job(edit @line, edition.list.value, @journal.past, setup.policy)
       else return :idle(edition.version)
     outcome = bench.measure(@machine, job.revision(), setup.policy)
-    @journal.record(Turn { machine: @machine.name, revision: job.revision(), outcome })
+    @journal.record(Turn {
+      machine: @machine.name,
+      revision: job.revision(),
+      outcome,
+      line: copy @line,
+    })
+
     @log("r{job.revision()} {summary(outcome)} ({purpose(job)})")
   }
 }
