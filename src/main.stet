@@ -41,7 +41,9 @@ fn print_report(setup: Config, state: Path) {
   for machine in setup.machines {
     // A running sentry saves a revision before any turn on it, so the turns are read first.
     journal = Journal.load(state, machine.name)
-    sections.push(report.for_machine(store.load_revisions(state), journal.past, setup.policy))
+    list = store.load_revisions(state)
+    line = journal.line(setup.policy.max_wait_turns)
+    sections.push(report.for_machine(list, journal.past, line, setup.policy))
   }
 
   io.write_stdout(sections.join("\n"))

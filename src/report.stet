@@ -2,16 +2,20 @@
 import printf
 import ./findings { Finding }
 import ./history { History }
+import ./planner
 import ./policy { Policy }
 import ./revisions { Revision, Revisions }
+import ./schedule { Schedule }
 
-pub fn for_machine(list: Revisions, past: History, policy: Policy) -> Text {
+pub fn for_machine(list: Revisions, past: History, waiting: Schedule, policy: Policy) -> Text {
   var lines: List<Text> = ["{past.machine}: {progress(list, past)}"]
   found = findings.of(list, past, policy)
   if found.is_empty() and past.measured.size > 1 { lines.push("  no slowdowns") }
+  upcoming = planner.upcoming(waiting, list, past, policy)
   for finding in found {
+    is_queued = finding.status.next_revision() is some(next) and not upcoming.has(next)
     lines.push("  {finding.benchmark}: {change(finding, policy)}")
-    lines.push("    {verdict(list, finding)}")
+    lines.push("    {verdict(list, finding)}{if is_queued { ", queued" } else { "" }}")
     for revision in list.between(finding.slowdown.good.revision, finding.slowdown.bad.revision) {
       if failure_line(past, revision) is some(line) { lines.push("    {line}") }
     }
@@ -49,7 +53,7 @@ fn verdict(list: Revisions, finding: Finding) -> Text {
     :suspected(_) => "seen only once: {span}"
     :narrowing(_) => "still narrowing: {span}"
     :confirming(_) => "still confirming: {span}"
-    :unreproduced => "not reproduced, perhaps because the machine's speed changed: {span}"
+    :unreproduced => "not reproduced, perhaps because the machine slowed down or failed: {span}"
   }
 }
 

@@ -4,7 +4,7 @@ import ./history { Turn }
 fn report_after(turns: [Turn]) -> Text {
   var list = revisions_up_to(9)
   _ = list.merge("5 Check bounds \u{1b}twice")
-  for_machine(list, history_of(turns), Policy {})
+  for_machine(list, history_of(turns), Schedule(4), Policy {})
 }
 
 fn verdict_after(turns: [Turn]) -> Text { report_after(turns).lines()[2].trim() }
@@ -39,6 +39,15 @@ test "unfinished work gives the range so far" {
     == "still confirming: after r4, up to r5 (1 revision)"
   expect verdict_after(turns[..] + [timed(5, 120), timed(4, 120), timed(4, 120)])
     .starts_with("not reproduced")
+}
+
+test "a slowdown that there's no room for in the line is marked as queued" {
+  turns = [timed(3, 120), timed(6, 140), timed(9, 160), timed(9, 160), timed(0, 100)]
+  expect report_after(turns).lines().filter(line => line.contains("narrowing")) == [
+    "    still narrowing: after r0, up to r3 (3 revisions)",
+    "    still narrowing: after r3, up to r6 (3 revisions)",
+    "    still narrowing: after r6, up to r9 (3 revisions), queued",
+  ]
 }
 
 test "no news" {

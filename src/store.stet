@@ -4,6 +4,7 @@ import error
 import io
 import json
 import ./history { History, Turn }
+import ./policy { Positive }
 import ./revisions { Revisions }
 import ./schedule { Schedule }
 
@@ -30,7 +31,7 @@ pub fn save_revisions(state: Path, list: Revisions) {
 // One machine's history, and the folder that it's saved in.
 pub type Journal {
   pub readonly past: History,
-  pub readonly saved_line: Schedule? = none,
+  saved_line: Schedule? = none,
   folder: Path,
   last_number: Int,
 }
@@ -60,6 +61,11 @@ pub fn Journal.load(state: Path, machine: Str, skips_failures: Bool = false) -> 
 }
 
 fn turn_number(name: Str) -> Int? { (try name.strip_suffix(".json")).parse_digits(10) }
+
+// Returns the line that the last turn left, or an empty one if the limit has changed since.
+pub fn Journal.line(self, max_wait: Positive) -> Schedule {
+  if @saved_line is some(saved) and saved.max_wait == max_wait { saved } else { Schedule(max_wait) }
+}
 
 pub fn Journal.record(edit self, turn: Turn) {
   @past.add(turn)

@@ -18,9 +18,7 @@ pub type Worker {
 
 pub fn Worker.load(setup: Config, machine: Machine, state: Path, retry_failed: Bool) -> Worker {
   journal = Journal.load(state, machine.name, skips_failures: retry_failed)
-  max_wait = setup.policy.max_wait_turns
-  var line = Schedule(max_wait)
-  if journal.saved_line is some(saved) and saved.max_wait == max_wait { line = saved }
+  line = journal.line(setup.policy.max_wait_turns)
   Worker { machine, journal, line }
 }
 
