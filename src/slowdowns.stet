@@ -21,33 +21,57 @@ pub fn find(series: Series, policy: Policy) -> List<Slowdown> {
   points = points_of(series)
   latest = points.last() else return []
   var found = List<Slowdown>()
+  fastest_later = fastest_after_each(points)
 
-  // The fastest point since the last slowdown. Asking it first keeps the search linear.
+  // The fastest point since the last slowdown. Asking it first keeps the search quick.
   var fastest = 0
+
+  // A rise from before this point passes through a steady one, and so is gradual.
+  var step_start = 0
   for bad, point in points {
-    next = points.get(bad + 1)
-    if stays_slower(point, next, points[fastest], policy) {
-      good = points[..bad].find_last_where(earlier => stays_slower(point, next, earlier, policy))
-        else panic("the fastest point is one")
+    // A step lasts if the next point is slow too. But in a long history, some lucky point is far
+    // below two unlucky ones, so a gradual rise lasts only if every later point is slow.
+    start = start_of_rise(points[..=bad], step_start, fastest, points.get(bad + 1), policy)
+      else start_of_rise(points[..=bad], fastest, fastest, fastest_later[bad], policy)
+    if start is some(good) {
       found.push(Slowdown {
         good: points[good],
         between: points[good + 1..bad],
         bad: point,
         latest,
       })
-
-      fastest = bad
-    } else if point.band.high <= points[fastest].band.high {
-      fastest = bad
     }
+
+    if start is not none or point.band.high <= points[fastest].band.high { fastest = bad }
+    if start is not none or point.band.is_steady(policy) { step_start = bad }
   }
 
   found
 }
 
-// A slow point is only a blip if the next one is fast again.
-fn stays_slower(point: Point, next: Point?, earlier: Point, policy: Policy) -> Bool {
-  if next is some(later) and is_back(later, earlier, policy) { return false }
+// Returns the last place, at `from` or after, that both the last point and `later` are slower than.
+fn start_of_rise(points: [Point], from: Int, fastest: Int, later: Point?, policy: Policy) -> Int? {
+  point = points[points.size - 1]
+  if not stays_slower(point, later, points[fastest], policy) { return none }
+  from
+    + (try points[from..].find_last_where(earlier => stays_slower(point, later, earlier, policy)))
+}
+
+fn fastest_after_each(points: [Point]) -> List<Point?> {
+  var found = List<Point?>(), fastest: Point? = none
+  for point in reverse points {
+    found.push(fastest)
+    if fastest is some(later) and later.band.median <= point.band.median { continue }
+    fastest = point
+  }
+
+  found.reverse()
+  found
+}
+
+// A slow point is only a blip if the later one is fast again.
+fn stays_slower(point: Point, later: Point?, earlier: Point, policy: Policy) -> Bool {
+  if later is some(witness) and is_back(witness, earlier, policy) { return false }
   point.band.is_slower_than(earlier.band, policy)
 }
 

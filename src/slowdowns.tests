@@ -25,6 +25,17 @@ test "small steps that add up are a slowdown" {
   expect ranges([100, 100, 102, 104, 106, 106]) == [(1, 4)]
 }
 
+test "one lucky revision and two unlucky ones aren't a gradual slowdown" {
+  expect ranges([100, 97, 100, 100, 102, 102, 100]) == []
+
+  // Until a later one is measured, nothing shows that it was luck.
+  expect ranges([100, 97, 100, 100, 102, 102]) == [(1, 4)]
+}
+
+test "a gradual slowdown is still found if it wavers on the way up" {
+  expect ranges([100, 103, 106, 106, 104, 107, 108]) == [(0, 5)]
+}
+
 test "the order of the turns doesn't matter" {
   expect ranges_after([timed(90, 120), timed(0, 100), timed(45, 100)]) == [(45, 90)]
 }
@@ -50,9 +61,9 @@ test "matches a search of every pair" (levels: List<Level>) {
   times = [100] + levels.map(level => 100 + 2 * level)
   var expected = List<(Int, Int)>(), floor = 0
   for bad in 0..times.size {
-    lasting = min(times[bad], times.get(bad + 1) else times[bad])
     for good in reverse floor..bad {
-      if lasting * 100 > times[good] * 105 {
+      lasting = if good == bad - 1 { times[bad..].first_items(2) } else { times[bad..] }
+      if lasting.all(time => time * 100 > times[good] * 105) {
         expected.push((good, bad))
         floor = bad
         break
