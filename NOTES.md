@@ -3,11 +3,13 @@
 ## Open questions
 - **What if more slowdowns are waiting than the limit on waiting can serve?** No schedule gives ten
   investigations a turn in every four. So a machine keeps at most `(max_wait_turns + 1) / 2` open,
-  the limit holds for each of those, and the others queue, oldest first, until one closes.
+  the limit holds for each of those, and the others queue, oldest first, until one closes. The
+  report marks them as queued.
 - **What is a turn?** Here it's one machine building one revision and running its benchmarks until
   they're steady.
 - **What makes a slowdown lasting?** Here, the next measured revision is slow too. If there's none
-  yet, the slow revision has to be slow again in a second turn.
+  yet, the slow revision has to be slow again in a second turn. A rise that's spread over several
+  measured revisions counts only while every later one is slow.
 
 ## Rules that must always hold
 1. Timings from different machines are never compared.
@@ -19,3 +21,24 @@
    revisions which won't build allow.
 6. A hung run is killed with all that it started, and holds up no other machine.
 7. A finished turn survives a crash or a power cut.
+
+## Other rules
+- A revision's predecessor is the one before it in the list. Numbers may skip, and lines may come
+  in any order. A revision that has been listed once is never forgotten.
+- A listing is logged and ignored if it has a bad line, or if it begins more than one number after
+  the newest known revision, since some may then be missing.
+- Fresh work is the newest revision, or if that fails, the one before it, and so on. Revisions that
+  were passed over are measured only if an investigation needs them.
+- The oldest revision that builds is the baseline. It takes an investigation's place in line, and is
+  measured again whenever the machine's number of turns has doubled.
+- A revision counts by its fastest turn, since interference only slows a machine down.
+- A revision that won't build, fails or hangs is stepped around. It gets a second try if it's newer
+  than all the measured ones, or if nothing else can narrow a range.
+- A slowdown that doesn't show again when its ends are remeasured is reported as not reproduced,
+  and is tried again after pauses that double, counted in turns.
+- A slowdown that came in one step stays in the report after it's mended, as "since recovered".
+- A benchmark that fewer than `min_runs` of a turn's runs print is left out of that turn.
+- A hung command gets SIGTERM, and SIGKILL two seconds later. A listing or a run that prints over
+  256 MiB is stopped and fails.
+- Stopping the sentry drops the turns in progress, which count against no revision.
+- Waits carry on through a restart, unless `max_wait_turns` has changed.
