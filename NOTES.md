@@ -1,28 +1,24 @@
 # Notes
 
-## Open questions
-- **What if more slowdowns are waiting than the limit on waiting can serve?** No schedule gives ten
-  investigations a turn in every four. So a machine keeps at most `(max_wait_turns + 1) / 2` open,
-  the limit holds for each of those, and the others queue, oldest first, until one closes. The
-  report marks them as queued.
-- **What is a turn?** Here it's one machine building one revision and running its benchmarks until
-  they're steady.
-- **What makes a slowdown lasting?** Here, the next measured revision is slow too. If there's none
-  yet, the slow revision has to be slow again in a second turn. A rise that's spread over several
-  measured revisions counts only while every later one is slow.
-
 ## Rules that must always hold
 1. Timings from different machines are never compared.
 2. A single revision is blamed only when it and its immediate predecessor have both been measured
    enough times.
 3. A spell in which a machine is slow doesn't get an innocent revision blamed.
-4. Neither new revisions nor open investigations wait more than the configured number of turns.
+4. Neither new revisions nor open investigations wait more than the configured number of turns. A
+   machine keeps at most `(max_wait_turns + 1) / 2` investigations open. The others queue, oldest
+   first, until one closes, and the report marks them as queued.
 5. A lasting slowdown is tracked to its culprit by halving, or to the narrowest range that the
    revisions which won't build allow.
 6. A hung run is killed with all that it started, and holds up no other machine.
 7. A finished turn survives a crash or a power cut.
 
 ## Other rules
+- A turn is one machine building one revision and running its benchmarks until they're steady, or
+  until `max_runs`.
+- A slowdown is lasting if the next measured revision is slow too. If there's none yet, the slow
+  revision has to be slow again in a second turn. A rise that's spread over several measured
+  revisions counts only while every later one is slow.
 - A revision's predecessor is the one before it in the list. Numbers may skip, and lines may come
   in any order. A revision that has been listed once is never forgotten.
 - A listing is logged and ignored if it has a bad line, or if it begins more than one number after
