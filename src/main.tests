@@ -323,3 +323,65 @@ test "a new limit on waiting replaces the saved one" {
       and saved.contains(`"max_wait":1`)
   })
 }
+
+const one_machine =
+  `{"revisions": "list", "machines": [{"name": "m", "build": "build", "measure": "measure"}]}`
+
+// sort takes 1000 before the culprit and 1200 from it on.
+fn script_culprit(culprit: Int, newest: Int) {
+  write_file("sentry.json", one_machine)
+  script(["list"], List.filled_by(newest, at => "{at + 1}\n").join(""))
+  script(["build"], "")
+  script(["measure"], "sort 1200\n")
+  for revision in 1..culprit { script(["measure", "{revision}"], "sort 1000\n") }
+}
+
+// In the revision's next turns, every second run takes 1300 in place of 1000.
+fn disturb(revision: Int, turns: Int) {
+  for run in 0..turns * 10 {
+    output = "sort {if run % 2 == 0 { 1000 } else { 1300 }}\n"
+    Exec.register_once("sh", Script { steps: [:stdout(output)] }, ["measure", "{revision}"])
+  }
+}
+
+const r3_is_blamed = """
+  m: measured 3 of 3 revisions, up to r3
+    sort: 20.0% slower (1000 -> 1200)
+      culprit: r3
+
+  """
+
+test "a noisy revision inside a range is measured again until it's steady" {
+  noisy_turns = each(1, 2)
+  with_sentry(() => {
+    script_culprit(3, newest: 3)
+    disturb(2, noisy_turns)
+    expect sentry("once").stdout == r3_is_blamed
+  })
+}
+
+test "a range that noise left wide in an earlier run is narrowed" {
+  with_sentry(() => {
+    script_culprit(3, newest: 3)
+    write_file("state/revisions.txt", "1 \n2 \n3 \n")
+    for at, (revision, time) in [(3, 1200), (1, 1000), (3, 1200)] {
+      write_turn("m/0000000{at + 1}.json", "m", revision, time)
+    }
+
+    write_file(
+      "state/machines/m/00000004.json",
+      `{"machine":"m","revision":2,"outcome":{"measured":{"sort":[1000,1300,1000,1300,1000,1300,1000,1300,1000,1300]}},"line":{"max_wait":4,"open":[{"lead":{"subject":{"slowdown":["sort",1,3]},"revision":2},"waited":0}],"fresh_waited":0}}`,
+    )
+    expect sentry("once").stdout == r3_is_blamed
+  })
+}
+
+test "a noisy first turn on the baseline hides no slowdown" {
+  (newest, culprit) = each((2, 2), (100, 37))
+  with_sentry(() => {
+    script_culprit(culprit, newest)
+    disturb(1, turns: 1)
+    expect sentry("once").stdout.lines()[1..]
+      == ["  sort: 20.0% slower (1000 -> 1200)", "    culprit: r{culprit}"]
+  })
+}
