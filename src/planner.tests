@@ -1,6 +1,6 @@
 // These tests play a machine against a made-up library whose true culprits are known.
 import ./findings { Status }
-import ./helpers { broken, history_of, revisions_up_to, timed }
+import ./helpers { broken, history_of, revisions_up_to, sampled, timed }
 import ./history { Turn }
 
 type Lab { line: Schedule = Schedule(4), past: History = history_of([]) }
@@ -45,33 +45,76 @@ test "every slowdown ends at the narrowest range that builds" (
   unbuildable: Set<Number>,
   arriving_per_turn: Batch,
 ) {
+  times = times_with(culprits)
+  lab = follow_library(arriving_per_turn, (revision, _) => turn_for(revision, times, unbuildable))
+  expect lab.results(revisions_up_to(30)) == true_results(times, unbuildable)
+}
+
+fn times_with(culprits: Set<Number>) -> List<Int> {
   steps = culprits.keys().first_items(8).sorted()
-  measure_times = List.filled_by(31, revision => time_at(revision, steps))
+  List.filled_by(31, revision => time_at(revision, steps))
+}
+
+// Works while revisions 0 to 30 arrive, and then until there's nothing left to do.
+fn follow_library(arriving_per_turn: Batch, measure: fn(Int, Int) -> Turn) -> Lab {
   var lab = Lab {}, list = Revisions()
   for newest in 0..31 {
     _ = list.merge("{newest}")
-    if newest % arriving_per_turn != 0 { continue }
-    _ = lab.step(list, (revision, _) => turn_for(revision, measure_times, unbuildable))
+    if newest % arriving_per_turn == 0 { _ = lab.step(list, measure) }
   }
 
-  lab.work_until_idle(list, (revision, _) => turn_for(revision, measure_times, unbuildable))
+  lab.work_until_idle(list, measure)
+  lab
+}
 
+fn true_results(times: [Int], unbuildable: Set<Number>) -> List<(Int, Int, Status)> {
   var expected = List<(Int, Int, Status)>(), good = 0
   for bad in 1..=30 {
     if unbuildable.has(bad) { continue }
-    if measure_times[bad] > measure_times[good] {
+    if times[bad] > times[good] {
       expected.push((good, bad, if bad == good + 1 { :culprit } else { :range }))
     }
 
     good = bad
   }
 
-  expect lab.results(list) == expected
+  expected
 }
 
 fn turn_for(revision: Int, times: [Int], unbuildable: Set<Number>) -> Turn {
   if unbuildable.any(each => each == revision) { return broken(revision) }
   timed(revision, times[revision])
+}
+
+type Delay = Int where 0 <= it <= 60
+type Spread = Int where 4 <= it <= 60
+
+// In percent, what a disturbance adds to every run, and how much more to one or two of the three.
+data Noise { delay: Delay, spread: Spread, slows_most_runs: Bool }
+
+fn disturbed(revision: Int, time: Int, noise: Noise) -> Turn {
+  low = time * (100 + noise.delay) / 100
+  high = low * (100 + noise.spread) / 100
+  sampled(revision, [low, if noise.slows_most_runs { high } else { low }, high])
+}
+
+test "one noisy turn changes no verdict, whenever it falls" (
+  culprits: Set<Number>,
+  unbuildable: Set<Number>,
+  arriving_per_turn: Batch,
+  noise: Noise,
+) {
+  times = times_with(culprits)
+  for noisy_turn in 0..2000 {
+    lab = follow_library(arriving_per_turn, (revision, turn) => {
+      clean = turn_for(revision, times, unbuildable)
+      if turn != noisy_turn or clean.outcome is :failed(_) { return clean }
+      disturbed(revision, times[revision], noise)
+    })
+
+    expect lab.results(revisions_up_to(30)) == true_results(times, unbuildable)
+    if noisy_turn >= lab.past.turn_count { break }
+  }
 }
 
 // The machine takes half as long again for `length` turns from `start`.
