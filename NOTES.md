@@ -12,6 +12,9 @@
    revisions which won't build allow.
 6. A hung run is killed with all that it started, and holds up no other machine.
 7. A finished turn survives a crash or a power cut.
+8. One noisy turn, whenever it falls, is never why a range stays wide or a slowdown since the
+   baseline is missed.
+9. However noisy a machine is, `once` comes to an end.
 
 ## Other rules
 - A turn is one machine building one revision and running its benchmarks until they're steady, or
@@ -28,6 +31,11 @@
 - The oldest revision that builds is the baseline. It takes an investigation's place in line, and is
   measured again whenever the machine's number of turns has doubled.
 - A revision counts by its fastest turn, since interference only slows a machine down.
+- A benchmark is noisy at a revision if it's noisy in that fastest turn. A noisy revision inside a
+  range is measured again, until that benchmark is steady there or the revision has had three turns
+  in all, failed ones included. That comes after the untried revisions, and before second tries.
+- The baseline gets the same repeats if any of its benchmarks is noisy. All repeats are an
+  investigation's work.
 - A revision that won't build, fails or hangs is stepped around. It gets a second try if it's newer
   than all the measured ones, or if nothing else can narrow a range.
 - A slowdown that doesn't show again when its ends are remeasured is reported as not reproduced,

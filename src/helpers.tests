@@ -15,6 +15,11 @@ pub fn sampled(revision: Revision, samples: Samples) -> Turn {
 
 pub fn timed(revision: Revision, time: Timing) -> Turn { sampled(revision, [time, time, time]) }
 
+// One run of the three takes 30% longer.
+pub fn unsteady(revision: Revision, time: Timing) -> Turn {
+  sampled(revision, [time, time * 13 / 10, time])
+}
+
 pub fn broken(revision: Revision) -> Turn {
   Turn { machine: "m", revision, outcome: :failed(Failure { kind: :build, detail: "exit code 2" }) }
 }

@@ -26,7 +26,7 @@ pub fn upcoming(
 // Oldest first, so that new slowdowns can't keep an old one from being opened.
 fn leads(list: Revisions, past: History, policy: Policy) -> List<Lead> {
   var found = List<Lead>()
-  if probes.baseline(list, past) is some(revision) {
+  if probes.baseline(list, past, policy) is some(revision) {
     found.push(Lead { subject: :baseline, revision })
   }
 

@@ -2,10 +2,13 @@
 import ./history { History }
 import ./policy { Policy }
 import ./revisions { Revision, Revisions }
-import ./slowdowns { Slowdown }
+import ./slowdowns { Point, Slowdown }
 
 // A failure may have been a fluke, so a revision that stands in the way gets a second turn.
 const max_tries = 2
+
+// Noise may pass too, so a noisy revision that stands in the way gets this many turns in all.
+const max_turns_while_noisy = 3
 
 // Returns a revision that's newer than all the measured ones: the newest that's untried, or else
 // the newest that has another try left.
@@ -27,12 +30,17 @@ pub fn fresh(list: Revisions, past: History) -> Revision? {
 
 // Returns the oldest revision that builds, which the first fresh timings are compared with. Had the
 // machine been slow in that one turn, it would hide slowdowns, so the baseline is due again each
-// time that the number of turns has doubled.
-pub fn baseline(list: Revisions, past: History) -> Revision? {
+// time that the number of turns has doubled. Noise would hide them too, and is repeated at once.
+pub fn baseline(list: Revisions, past: History, policy: Policy) -> Revision? {
   for revision in list.numbers {
     last_turn = past.turns_on(revision).last() else return revision
     if past.measured.has(revision) {
-      return if past.turn_count / 2 > last_turn { revision } else { none }
+      is_due = past.turn_count / 2 > last_turn or past.benchmarks.any((_, series) => {
+        series.get(revision) is some(readings)
+          and is_worth_repeating(Point.of(revision, readings), past, policy)
+      })
+
+      return if is_due { revision } else { none }
     }
   }
 
@@ -41,6 +49,13 @@ pub fn baseline(list: Revisions, past: History) -> Revision? {
 
 // Returns none if the slowdown's range can't be narrowed any further.
 pub fn narrowing(list: Revisions, past: History, slowdown: Slowdown, policy: Policy) -> Revision? {
+  // An untried revision comes first, since it may leave the noisy ones outside the range.
+  probe = unmeasured(list, past, slowdown, policy)
+  if probe is some(revision) and past.turns_on(revision).is_empty() { return revision }
+  noisy_obstacle(slowdown, past, policy) else probe
+}
+
+fn unmeasured(list: Revisions, past: History, slowdown: Slowdown, policy: Policy) -> Revision? {
   (good, bad) = (slowdown.good.revision, slowdown.bad.revision)
 
   // A steady point inside the range is part of the way up, so only the two ends can still move.
@@ -54,6 +69,16 @@ fn halving(candidates: [Revision], past: History) -> Revision? {
 
   middle_of_longest_stretch(candidates, past, 1)
     else middle_of_longest_stretch(candidates, past, max_tries)
+}
+
+// Returns the middle one of the noisy revisions in a range that have a turn left.
+fn noisy_obstacle(slowdown: Slowdown, past: History, policy: Policy) -> Revision? {
+  noisy = slowdown.between.filter(point => is_worth_repeating(point, past, policy))
+  noisy.get(noisy.size / 2)?.revision
+}
+
+fn is_worth_repeating(point: Point, past: History, policy: Policy) -> Bool {
+  not point.band.is_steady(policy) and past.turns_on(point.revision).size < max_turns_while_noisy
 }
 
 fn is_worth_trying(revision: Revision, past: History, tries: Int) -> Bool {

@@ -1,10 +1,15 @@
-import ./helpers { broken, history_of, revisions_up_to, sampled, timed }
+import ./helpers { broken, history_of, revisions_up_to, sampled, timed, unsteady }
 import ./history { Turn }
+import ./timings { Samples }
 
 fn probe_after(turns: [Turn]) -> Revision? {
   past = history_of(turns)
   [slowdown] = slowdowns.find(past.benchmarks["sort"], Policy {}) else panic("one slowdown")
   narrowing(revisions_up_to(100), past, slowdown, Policy {})
+}
+
+fn baseline_after(turns: [Turn]) -> Revision? {
+  baseline(revisions_up_to(9), history_of(turns), Policy {})
 }
 
 test "fresh work is the newest revision, or the newest that may build" {
@@ -18,16 +23,25 @@ test "fresh work is the newest revision, or the newest that may build" {
 }
 
 test "the baseline is the oldest revision that builds" {
-  list = revisions_up_to(9)
-  expect baseline(list, history_of([timed(9, 100)])) == 0
-  expect baseline(list, history_of([broken(0)])) == 1
-  expect baseline(list, history_of([broken(0), timed(1, 100)])) is none
+  expect baseline_after([timed(9, 100)]) == 0
+  expect baseline_after([broken(0)]) == 1
+  expect baseline_after([broken(0), timed(1, 100)]) is none
 }
 
 test "the baseline is due again when the number of turns has doubled" {
   turns = [timed(9, 100), timed(0, 100), timed(8, 100)]
-  expect baseline(revisions_up_to(9), history_of(turns)) is none
-  expect baseline(revisions_up_to(9), history_of(turns[..] + [timed(7, 100)])) == 0
+  expect baseline_after(turns) is none
+  expect baseline_after(turns[..] + [timed(7, 100)]) == 0
+}
+
+test "a baseline with any noisy benchmark is due again, until it's steady or has had three turns" {
+  benchmarks = Map<Text, Samples>.of_pairs([("sort", [100, 100, 100]), ("hash", [40, 40, 52])])
+  noisy_hash = Turn { machine: "m", revision: 0, outcome: :measured(benchmarks) }
+  expect baseline_after([noisy_hash]) == 0
+  expect baseline_after([noisy_hash, noisy_hash]) == 0
+  expect baseline_after([noisy_hash, noisy_hash, noisy_hash]) is none
+  expect baseline_after([noisy_hash, broken(0), broken(0)]) is none
+  expect baseline_after([unsteady(0, 100), timed(0, 100)]) is none
 }
 
 test "a probe halves the range, until its ends are neighbors" {
@@ -66,4 +80,26 @@ test "a gradual slowdown is narrowed from its ends" {
 test "a noisy revision is stepped around" {
   noisy = [1, 99].map(revision => sampled(revision, [100, 110, 120]))
   expect probe_after([timed(0, 100), timed(100, 120)] + noisy) == 50
+}
+
+test "a noisy revision in a range gets three turns in all, before a broken one's second try" {
+  turns = [timed(0, 100), timed(3, 120), broken(2), unsteady(1, 100)]
+  expect probe_after(turns) == 1
+  expect probe_after(turns + [unsteady(1, 100)]) == 1
+  expect probe_after(turns + [unsteady(1, 100), each(unsteady(1, 100), broken(1))]) == 2
+  expect probe_after(turns + [timed(1, 100)]) == 2
+}
+
+test "a steady turn in a slow spell doesn't settle a noisy revision" {
+  expect probe_after([timed(0, 100), timed(2, 120), unsteady(1, 100), timed(1, 150)]) == 1
+}
+
+test "repeats halve a range that's all noise" {
+  spell = List.filled_by(99, at => unsteady(at + 1, 100))
+  expect probe_after(spell + [timed(0, 100), timed(100, 120)]) == 50
+}
+
+test "a noisy revision in the middle of a gradual slowdown is measured again" {
+  expect probe_after([timed(0, 100), timed(1, 103), unsteady(2, 100), timed(3, 103), timed(4, 106)])
+    == 2
 }

@@ -1,10 +1,16 @@
 // Finds the lasting slowdowns in one benchmark's readings.
-import ./history { Series }
+import ./history { Reading, Series }
 import ./policy { Policy }
 import ./revisions { Revision }
 import ./timings { Band, exceeds }
 
 pub data Point { revision: Revision, band: Band }
+
+// Interference only ever slows a machine down, so a revision counts by its fastest turn.
+pub fn Point.of(revision: Revision, readings: [Reading]) -> Point {
+  best = readings.min_by(reading => reading.band.high) else panic("a revision has a reading")
+  Point { revision, band: best.band }
+}
 
 // `bad` is slower than `good`, and no two revisions that are closer together show that. There are
 // points `between` them only if it came on gradually, or if those were too noisy to tell.
@@ -82,14 +88,9 @@ fn is_back(later: Point, earlier: Point, policy: Policy) -> Bool {
 
 pub fn Slowdown.has_recovered(self, policy: Policy) -> Bool { is_back(@latest, @good, policy) }
 
-// Interference only ever slows a machine down, so a revision counts by its fastest turn.
 fn points_of(series: Series) -> List<Point> {
   var points = List<Point>()
-  for revision, readings in series {
-    best = readings.min_by(reading => reading.band.high) else panic("a revision has a reading")
-    points.push(Point { revision, band: best.band })
-  }
-
+  for revision, readings in series { points.push(Point.of(revision, readings)) }
   points.sort_by_int(point => point.revision)
   points
 }
