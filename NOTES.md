@@ -36,6 +36,8 @@
   in all, failed ones included. That comes after the untried revisions, and before second tries.
 - The baseline gets the same repeats if any of its benchmarks is noisy. All repeats are an
   investigation's work.
+- Under any range, finished or not, the report lists the revisions between its ends that have failed
+  or are noisy in that benchmark, oldest first. The ends themselves aren't listed.
 - A revision that won't build, fails or hangs is stepped around. It gets a second try if it's newer
   than all the measured ones, or if nothing else can narrow a range.
 - A slowdown that doesn't show again when its ends are remeasured is reported as not reproduced,

@@ -336,10 +336,10 @@ fn script_culprit(culprit: Int, newest: Int) {
   for revision in 1..culprit { script(["measure", "{revision}"], "sort 1000\n") }
 }
 
-// In the revision's next turns, every second run takes 1300 in place of 1000.
-fn disturb(revision: Int, turns: Int) {
+// In the revision's next turns, the runs print `usual` and `delayed` by turns.
+fn disturb(revision: Int, turns: Int, usual: Str = "sort 1000", delayed: Str = "sort 1300") {
   for run in 0..turns * 10 {
-    output = "sort {if run % 2 == 0 { 1000 } else { 1300 }}\n"
+    output = if run % 2 == 0 { usual } else { delayed }
     Exec.register_once("sh", Script { steps: [:stdout(output)] }, ["measure", "{revision}"])
   }
 }
@@ -383,5 +383,58 @@ test "a noisy first turn on the baseline hides no slowdown" {
     disturb(1, turns: 1)
     expect sentry("once").stdout.lines()[1..]
       == ["  sort: 20.0% slower (1000 -> 1200)", "    culprit: r{culprit}"]
+  })
+}
+
+test "a revision that's noisy in three turns is given as the reason for a range" {
+  with_sentry(() => {
+    script_culprit(3, newest: 3)
+    disturb(2, turns: 3)
+    expect sentry("once").stdout == """
+      m: measured 3 of 3 revisions, up to r3
+        sort: 20.0% slower (1000 -> 1200)
+          narrowest range: after r1, up to r3 (2 revisions)
+          r2 is too noisy to tell
+
+      """
+    expect builds_on("m").count(revision => revision == "2") == 3
+  })
+}
+
+test "once and report both list a noisy revision beside a broken one" {
+  with_sentry(() => {
+    script_culprit(4, newest: 4)
+    disturb(2, turns: 9)
+    Exec.register("sh", Script { code: 2 }, ["build", "3"])
+    for command in ["once", "report"] {
+      expect sentry(command).stdout == """
+        m: measured 3 of 4 revisions, up to r4
+          sort: 20.0% slower (1000 -> 1200)
+            narrowest range: after r1, up to r4 (3 revisions)
+            r2 is too noisy to tell
+            r3 won't build: exit code 2
+
+        """
+    }
+  })
+}
+
+test "a benchmark that's always noisy doesn't hold up the verdict on another" {
+  with_sentry(() => {
+    script_culprit(3, newest: 3)
+    for (revision, time) in [(1, 1000), (2, 1000), (3, 1200)] {
+      disturb(revision, 9, "sort {time}\nhash 400", "sort {time}\nhash 520")
+    }
+
+    expect sentry("once").stdout == r3_is_blamed
+  })
+}
+
+test "a baseline that stays noisy gets three turns, and adds nothing to the report" {
+  with_sentry(() => {
+    script_culprit(3, newest: 2)
+    for revision in [1, 2] { disturb(revision, turns: 9) }
+    expect sentry("once").stdout == "m: measured 2 of 2 revisions, up to r2\n  no slowdowns\n"
+    expect builds_on("m") == ["2", "1", "1", "1"]
   })
 }

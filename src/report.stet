@@ -6,6 +6,7 @@ import ./planner
 import ./policy { Policy }
 import ./revisions { Revision, Revisions }
 import ./schedule { Schedule }
+import ./slowdowns { Slowdown }
 
 pub fn for_machine(list: Revisions, past: History, waiting: Schedule, policy: Policy) -> Text {
   var lines: List<Text> = ["{past.machine}: {progress(list, past)}"]
@@ -16,9 +17,7 @@ pub fn for_machine(list: Revisions, past: History, waiting: Schedule, policy: Po
     is_queued = finding.status.next_revision() is some(next) and not upcoming.has(next)
     lines.push("  {finding.benchmark}: {change(finding, policy)}")
     lines.push("    {verdict(list, finding)}{if is_queued { ", queued" } else { "" }}")
-    for revision in list.between(finding.slowdown.good.revision, finding.slowdown.bad.revision) {
-      if failure_line(past, revision) is some(line) { lines.push("    {line}") }
-    }
+    for line in obstacles(list, past, finding.slowdown, policy) { lines.push("    {line}") }
   }
 
   if list.numbers.last() is some(newest) and failure_line(past, newest) is some(line) {
@@ -55,6 +54,15 @@ fn verdict(list: Revisions, finding: Finding) -> Text {
     :confirming(_) => "still confirming: {span}"
     :unreproduced => "not reproduced, perhaps because the machine slowed down or failed: {span}"
   }
+}
+
+// Returns a line for each revision inside the range that's noisy or has failed, oldest first.
+fn obstacles(list: Revisions, past: History, slowdown: Slowdown, policy: Policy) -> List<Text> {
+  bands = Map.of(slowdown.between, point => (point.revision, point.band))
+  list.between(slowdown.good.revision, slowdown.bad.revision).filter_map(revision => {
+    is_noisy = bands.get(revision) is some(band) and not band.is_steady(policy)
+    if is_noisy { "r{revision} is too noisy to tell" } else { failure_line(past, revision) }
+  })
 }
 
 fn failure_line(past: History, revision: Revision) -> Text? {

@@ -1,5 +1,6 @@
-import ./helpers { broken, history_of, revisions_up_to, timed }
+import ./helpers { broken, history_of, revisions_up_to, timed, unsteady }
 import ./history { Turn }
+import ./timings { Samples }
 
 fn report_after(turns: [Turn]) -> Text {
   var list = revisions_up_to(9)
@@ -26,6 +27,39 @@ test "a range says what stands in the way" {
         narrowest range: after r4, up to r6 (2 revisions)
         r5 won't build: exit code 2
       the newest revision failed: r9 won't build: exit code 2
+
+    """
+}
+
+test "noisy and failed revisions come in one list, oldest first" {
+  obstacles = [unsteady(4, 100), broken(3), unsteady(2, 100)]
+  expect report_after([timed(5, 120), timed(1, 100), timed(5, 120)] + obstacles).lines()[2..] == [
+    "    still narrowing: after r1, up to r5 (4 revisions)",
+    "    r2 is too noisy to tell",
+    "    r3 won't build: exit code 2",
+    "    r4 is too noisy to tell",
+  ]
+}
+
+fn sort_and_hash(revision: Revision, sort: Samples, hash: Samples) -> Turn {
+  Turn {
+    machine: "m",
+    revision,
+    outcome: :measured(Map.of_pairs([("sort", sort), ("hash", hash)])),
+  }
+}
+
+test "noise in one benchmark neither holds up another's range nor is listed under it" {
+  slow = sort_and_hash(3, [106, 106, 106], [48, 48, 48])
+  fast = sort_and_hash(1, [100, 100, 100], [40, 40, 40])
+  mixed = sort_and_hash(2, [103, 103, 103], [40, 52, 40])
+  expect report_after([slow, fast, slow, mixed]) == """
+    m: measured 3 of 10 revisions, up to r3
+      sort: 6.0% slower (100 -> 106)
+        narrowest range: after r1, up to r3 (2 revisions)
+      hash: 20.0% slower (40 -> 48)
+        still narrowing: after r1, up to r3 (2 revisions)
+        r2 is too noisy to tell
 
     """
 }
