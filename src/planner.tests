@@ -1,6 +1,6 @@
 // These tests play a machine against a made-up library whose true culprits are known.
 import ./findings { Status }
-import ./helpers { broken, history_of, revisions_up_to, sampled, timed }
+import ./helpers { broken, history_of, revisions_up_to, sampled, timed, unsteady }
 import ./history { Turn }
 
 type Lab { line: Schedule = Schedule(4), past: History = history_of([]) }
@@ -115,6 +115,25 @@ test "one noisy turn changes no verdict, whenever it falls" (
     expect lab.results(revisions_up_to(30)) == true_results(times, unbuildable)
     if noisy_turn >= lab.past.turn_count { break }
   }
+}
+
+// Carries on from `turns` until there's nothing left to do. Revision n takes `times[n]`.
+fn results_after(turns: [Turn], times: [Int]) -> List<(Int, Int, Status)> {
+  list = revisions_up_to(times.size - 1)
+  var lab = Lab { past: history_of(turns) }
+  lab.work_until_idle(list, (revision, _) => timed(revision, times[revision]))
+  lab.results(list)
+}
+
+test "a noisy turn on a revision that mended a slowdown doesn't hide its return" {
+  turns = [timed(0, 1000), timed(1, 1200), timed(2, 1200), unsteady(3, 1000)]
+  expect results_after(turns, [1000, 1200, 1200, 1000, 1200])
+    == [(0, 1, :culprit), (3, 4, :culprit)]
+}
+
+test "a noisy turn on a range's good end doesn't keep it wide" {
+  noisy = each(sampled(1, [1000, 1000, 1100]), sampled(1, [1075, 1075, 1100]))
+  expect results_after([timed(3, 1160), noisy], [1150, 1000, 1125, 1160]) == [(1, 2, :culprit)]
 }
 
 // The machine takes half as long again for `length` turns from `start`.
