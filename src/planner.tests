@@ -136,6 +136,35 @@ test "a noisy turn on a range's good end doesn't keep it wide" {
   expect results_after([timed(3, 1160), noisy], [1150, 1000, 1125, 1160]) == [(1, 2, :culprit)]
 }
 
+type Level = Int where 0 <= it <= 8
+
+// Which revisions get measured depends on the noise, so the run is compared with the same turns
+// undisturbed. Only the fastest run tells of a speedup, so this noise leaves one run alone.
+test "one noisy turn hides nothing in a library that also gets faster" (
+  levels: [Level; 10],
+  arriving_per_turn: Batch,
+  spread: Spread,
+  slows_most_runs: Bool,
+) {
+  times = List.filled_by(31, revision => 1000 + 30 * levels[revision * 10 / 31])
+  noise = Noise { delay: 0, spread, slows_most_runs }
+  for noisy_turn in 0..2000 {
+    var undisturbed = List<Turn>()
+    lab = follow_library(arriving_per_turn, (revision, turn) => {
+      clean = timed(revision, times[revision])
+      undisturbed.push(clean)
+      if turn == noisy_turn { disturbed(revision, times[revision], noise) } else { clean }
+    })
+
+    results = lab.results(revisions_up_to(30))
+    for (good, bad, _) in Lab { past: history_of(undisturbed) }.results(revisions_up_to(30)) {
+      expect results.has((good, bad, if bad == good + 1 { :culprit } else { :range }))
+    }
+
+    if noisy_turn >= lab.past.turn_count { break }
+  }
+}
+
 // The machine takes half as long again for `length` turns from `start`.
 fn in_spell(revision: Int, turn: Int, culprits: [Int], start: Int, length: Int) -> Turn {
   time = time_at(revision, culprits)
