@@ -34,8 +34,11 @@
 - A benchmark is noisy at a revision if it's noisy in that fastest turn. A noisy revision inside a
   range is measured again, until that benchmark is steady there or the revision has had three turns
   in all, failed ones included. That comes after the untried revisions, and before second tries.
-- The baseline gets the same repeats if any of its benchmarks is noisy. All repeats are an
-  investigation's work.
+- The same repeats, which are all an investigation's work, go to:
+  - the baseline, if any of its benchmarks is noisy
+  - a range's noisy good end, if anything inside the range has been measured
+  - a noisy revision whose faster runs would make a later, steady one a slowdown. The report says
+    nothing of that slowdown until it shows.
 - Under any range, finished or not, the report lists the revisions between its ends that have failed
   or are noisy in that benchmark, oldest first. The ends themselves aren't listed.
 - A revision that won't build, fails or hangs is stepped around. It gets a second try if it's newer

@@ -3,11 +3,12 @@ import ./history { History, Reading, Series }
 import ./policy { Policy }
 import ./probes
 import ./revisions { Revision, Revisions }
-import ./slowdowns { Slowdown }
+import ./slowdowns { Point, Slowdown }
 import ./timings { Band }
 
-// The first three cases hold the revision to measure next.
+// The first four cases hold the revision to measure next.
 pub type Status =
+  | possible(Revision)   // Nothing shows it yet, but noise at its good end may be hiding it.
   | suspected(Revision)  // The newest measured revision has been slow in just one turn.
   | narrowing(Revision)
   | confirming(Revision)  // The range is as narrow as it gets, and its ends are measured again.
@@ -19,7 +20,8 @@ pub data Finding { benchmark: Text, slowdown: Slowdown, status: Status }
 
 pub fn Status.next_revision(self) -> Revision? {
   match self {
-    :suspected(revision) | :narrowing(revision) | :confirming(revision) => revision
+    :possible(revision) | :suspected(revision) | :narrowing(revision) | :confirming(revision) =>
+      revision
     :unreproduced | :range | :culprit => none
   }
 }
@@ -32,7 +34,14 @@ pub fn of(list: Revisions, past: History, policy: Policy) -> List<Finding> {
 
   var found = List<Finding>()
   for benchmark, series in past.benchmarks {
-    for slowdown in take slowdowns.find(series, policy) {
+    points = slowdowns.points_of(series)
+    seen = slowdowns.find(points, policy)
+    for slowdown in take hidden_by_noise(points, seen, past, policy) {
+      status = Status.possible(slowdown.good.revision)
+      found.push(Finding { benchmark, slowdown, status })
+    }
+
+    for slowdown in take seen {
       status = assess(list, past, series, slowdown, policy)
       found.push(Finding { benchmark, slowdown, status })
     }
@@ -40,6 +49,21 @@ pub fn of(list: Revisions, past: History, policy: Policy) -> List<Finding> {
 
   found.sort_by_int(finding => finding.slowdown.bad.revision)
   found
+}
+
+// No earlier revision can stand in for a noisy one that's faster than they are. So a slowdown from
+// there isn't seen until that revision has been measured again.
+fn hidden_by_noise(
+  points: [Point],
+  seen: [Slowdown],
+  past: History,
+  policy: Policy,
+) -> List<Slowdown> {
+  possible =
+    slowdowns.possible(points, policy, point => probes.is_worth_repeating(point, past, policy))
+  possible.filter(slowdown => {
+    not seen.any(other => other.good.revision <= slowdown.good.revision < other.bad.revision)
+  })
 }
 
 spec fn is_fair_blame(list: Revisions, past: History, finding: Finding, policy: Policy) -> Bool {

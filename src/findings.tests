@@ -1,4 +1,4 @@
-import ./helpers { broken, history_of, revisions_up_to, sampled, timed }
+import ./helpers { broken, history_of, revisions_up_to, sampled, timed, unsteady }
 import ./history { Turn }
 
 fn status_after(turns: [Turn], policy: Policy = Policy {}) -> Status {
@@ -58,4 +58,21 @@ test "a turn with too few runs is no evidence" {
   expect status_after(short) == :confirming(5)
   expect status_after(short + [timed(5, 120)]) == :confirming(4)
   expect status_after(short + [timed(5, 120), timed(4, 100), timed(5, 120)]) == :culprit
+}
+
+fn statuses_after(turns: [Turn]) -> List<Status> {
+  of(revisions_up_to(100), history_of(turns), Policy {}).map(finding => finding.status)
+}
+
+test "a noisy revision that may be hiding a slowdown gets three turns in all" {
+  turns = [timed(0, 120), unsteady(5, 100), timed(9, 120)]
+  expect statuses_after(turns) == [:possible(5)]
+  expect statuses_after(turns + [unsteady(5, 100)]) == [:possible(5)]
+  expect statuses_after(turns + [unsteady(5, 100), unsteady(5, 100)]) == []
+}
+
+test "noise that can't be hiding a slowdown, or is all that a benchmark gives, costs no turns" {
+  expect statuses_after([timed(0, 100), unsteady(5, 100), timed(9, 100)]) == []
+  expect statuses_after([timed(0, 120), unsteady(5, 100), unsteady(9, 120)]) == []
+  expect statuses_after([timed(5, 120), unsteady(4, 80), timed(5, 120)]) == [:culprit]
 }

@@ -71,13 +71,16 @@ fn halving(candidates: [Revision], past: History) -> Revision? {
     else middle_of_longest_stretch(candidates, past, max_tries)
 }
 
-// Returns the middle one of the noisy revisions in a range that have a turn left.
+// Returns the middle one of the noisy revisions in a range that have a turn left. The good end
+// counts too, since its noise may be why the points after it don't look slower.
 fn noisy_obstacle(slowdown: Slowdown, past: History, policy: Policy) -> Revision? {
-  noisy = slowdown.between.filter(point => is_worth_repeating(point, past, policy))
+  if slowdown.between.is_empty() { return none }
+  noisy =
+    ([slowdown.good] + slowdown.between).filter(point => is_worth_repeating(point, past, policy))
   noisy.get(noisy.size / 2)?.revision
 }
 
-fn is_worth_repeating(point: Point, past: History, policy: Policy) -> Bool {
+pub fn is_worth_repeating(point: Point, past: History, policy: Policy) -> Bool {
   not point.band.is_steady(policy) and past.turns_on(point.revision).size < max_turns_while_noisy
 }
 

@@ -4,7 +4,8 @@ import ./timings { Samples }
 
 fn probe_after(turns: [Turn]) -> Revision? {
   past = history_of(turns)
-  [slowdown] = slowdowns.find(past.benchmarks["sort"], Policy {}) else panic("one slowdown")
+  points = slowdowns.points_of(past.benchmarks["sort"])
+  [slowdown] = slowdowns.find(points, Policy {}) else panic("one slowdown")
   narrowing(revisions_up_to(100), past, slowdown, Policy {})
 }
 

@@ -10,7 +10,7 @@ import ./slowdowns { Slowdown }
 
 pub fn for_machine(list: Revisions, past: History, waiting: Schedule, policy: Policy) -> Text {
   var lines: List<Text> = ["{past.machine}: {progress(list, past)}"]
-  found = findings.of(list, past, policy)
+  found = findings.of(list, past, policy).filter(finding => finding.status is not :possible(_))
   if found.is_empty() and past.measured.size > 1 { lines.push("  no slowdowns") }
   upcoming = planner.upcoming(waiting, list, past, policy)
   for finding in found {
@@ -49,6 +49,7 @@ fn verdict(list: Revisions, finding: Finding) -> Text {
   match finding.status {
     :culprit => "culprit: r{bad} {list.title(bad)}".trim()
     :range => "narrowest range: {span}"
+    :possible(_) => panic("a slowdown that nothing shows isn't reported")
     :suspected(_) => "seen only once: {span}"
     :narrowing(_) => "still narrowing: {span}"
     :confirming(_) => "still confirming: {span}"

@@ -84,6 +84,11 @@ test "a slowdown that there's no room for in the line is marked as queued" {
   ]
 }
 
+test "a slowdown that noise may be hiding isn't reported" {
+  expect report_after([unsteady(0, 100), timed(9, 120)])
+    == "m: measured 2 of 10 revisions, up to r9\n  no slowdowns\n"
+}
+
 test "no news" {
   expect report_after([]) == "m: nothing measured yet\n"
   expect report_after([timed(0, 100), timed(9, 100)])

@@ -23,8 +23,7 @@ pub data Slowdown {
 }
 
 // Returns slowdowns that don't overlap, oldest first.
-pub fn find(series: Series, policy: Policy) -> List<Slowdown> {
-  points = points_of(series)
+pub fn find(points: [Point], policy: Policy) -> List<Slowdown> {
   latest = points.last() else return []
   var found = List<Slowdown>()
   fastest_later = fastest_after_each(points)
@@ -53,6 +52,22 @@ pub fn find(series: Series, policy: Policy) -> List<Slowdown> {
   }
 
   found
+}
+
+// Returns the slowdowns that would begin at a doubted point, if it were as fast as its band allows.
+// They have to end at a steady point, or an erratic benchmark would be full of them.
+pub fn possible(points: [Point], policy: Policy, is_doubted: fn(Point) -> Bool) -> List<Slowdown> {
+  doubted = Set.of(points.filter(is_doubted).map(point => point.revision))
+  if doubted.is_empty() { return [] }
+  at_best = points.map(point => {
+    if is_doubted(point) { Point { ..point, band: Band.of([point.band.low]) } } else { point }
+  })
+
+  find(at_best, policy).filter(slowdown => {
+    doubted.has(slowdown.good.revision)
+      and not doubted.has(slowdown.bad.revision)
+      and slowdown.bad.band.is_steady(policy)
+  })
 }
 
 // Returns the last place, at `from` or after, that both the last point and `later` are slower than.
@@ -88,7 +103,8 @@ fn is_back(later: Point, earlier: Point, policy: Policy) -> Bool {
 
 pub fn Slowdown.has_recovered(self, policy: Policy) -> Bool { is_back(@latest, @good, policy) }
 
-fn points_of(series: Series) -> List<Point> {
+// Returns a point for each revision, oldest first.
+pub fn points_of(series: Series) -> List<Point> {
   var points = List<Point>()
   for revision, readings in series { points.push(Point.of(revision, readings)) }
   points.sort_by_int(point => point.revision)

@@ -2,7 +2,7 @@ import ./helpers { history_of, sampled, timed }
 import ./history { Turn }
 
 fn slowdowns_after(turns: [Turn]) -> List<Slowdown> {
-  find(history_of(turns).benchmarks["sort"], Policy {})
+  find(points_of(history_of(turns).benchmarks["sort"]), Policy {})
 }
 
 fn ranges_after(turns: [Turn]) -> List<(Int, Int)> {
