@@ -1,7 +1,7 @@
 // Decides what each slowdown needs next, and who is to blame for it.
 import ./history { History, Reading, Series }
 import ./policy { Policy }
-import ./probes
+import ./probes { has_outlasted_noise }
 import ./revisions { Revision, Revisions }
 import ./slowdowns { Point, Slowdown }
 import ./timings { Band }
@@ -30,6 +30,11 @@ pub fn Status.next_revision(self) -> Revision? {
 pub fn of(list: Revisions, past: History, policy: Policy) -> List<Finding> {
   claim every finding in result {
     if finding.status is :culprit { is_fair_blame(list, past, finding, policy) }
+  }
+
+  // A range isn't given up on while a noisy revision inside it has had fewer than three turns.
+  claim every finding in result {
+    if finding.status is :range { has_outlasted_noise(finding.slowdown, past, policy) }
   }
 
   var found = List<Finding>()
@@ -102,6 +107,7 @@ fn assess(
 ) -> Status {
   claim if result is :culprit { is_next(list, slowdown.good.revision, slowdown.bad.revision) }
   claim if result is :culprit | :range { was_reproduced(series, slowdown, policy) }
+  claim if result is :range { has_outlasted_noise(slowdown, past, policy) }
 
   (good, bad) = (slowdown.good.revision, slowdown.bad.revision)
   if slowdown.latest.revision == bad and past.turns_on(bad).last() == series[bad][0].turn {

@@ -224,3 +224,40 @@ test "whatever the timings are, the work comes to an end" (times: List<u8>) {
     if time == 0 { broken(revision) } else { timed(revision, time) }
   })
 }
+
+test "however noisy the turns are, the work ends with each range's noise tried three times" (
+  culprits: Set<Number>,
+  arriving_per_turn: Batch,
+  noises: List<Noise?>,
+) {
+  times = times_with(culprits)
+  lab = follow_library(arriving_per_turn, (revision, turn) => {
+    noise = if noises.is_empty() { none } else { noises[turn % noises.size] }
+    disturbed(revision, times[revision], noise else return timed(revision, times[revision]))
+  })
+
+  for finding in findings.of(revisions_up_to(30), lab.past, Policy {}) {
+    for point in finding.slowdown.between {
+      expect point.band.is_steady(Policy {}) or lab.past.turns_on(point.revision).size >= 3
+    }
+  }
+}
+
+test "repeats share the turns with a flood of revisions, like any investigation" {
+  var lab = Lab {
+    past: history_of([timed(2, 120), timed(0, 100), timed(2, 120), unsteady(1, 100)]),
+  }
+
+  for newest in 3..15 {
+    _ = lab.step(revisions_up_to(newest), (revision, _) => {
+      if revision == 1 {
+        unsteady(1, 100)
+      } else {
+        timed(revision, if revision == 0 { 100 } else { 120 })
+      }
+    })
+  }
+
+  // Each of the two repeats waits its limit of four turns.
+  expect lab.past.turns_on(1) == [3, 8, 13]
+}

@@ -49,10 +49,19 @@ pub fn baseline(list: Revisions, past: History, policy: Policy) -> Revision? {
 
 // Returns none if the slowdown's range can't be narrowed any further.
 pub fn narrowing(list: Revisions, past: History, slowdown: Slowdown, policy: Policy) -> Revision? {
+  claim if result is none { has_outlasted_noise(slowdown, past, policy) }
+
   // An untried revision comes first, since it may leave the noisy ones outside the range.
   probe = unmeasured(list, past, slowdown, policy)
   if probe is some(revision) and past.turns_on(revision).is_empty() { return revision }
   noisy_obstacle(slowdown, past, policy) else probe
+}
+
+pub spec fn has_outlasted_noise(slowdown: Slowdown, past: History, policy: Policy) -> Bool {
+  every point in slowdown.between {
+    point.band.high * 100 <= point.band.low * (100 + policy.noise_percent)
+      or past.turns_on(point.revision).size >= 3
+  }
 }
 
 fn unmeasured(list: Revisions, past: History, slowdown: Slowdown, policy: Policy) -> Revision? {
@@ -74,6 +83,9 @@ fn halving(candidates: [Revision], past: History) -> Revision? {
 // Returns the middle one of the noisy revisions in a range that have a turn left. The good end
 // counts too, since its noise may be why the points after it don't look slower.
 fn noisy_obstacle(slowdown: Slowdown, past: History, policy: Policy) -> Revision? {
+  claim if result is none { has_outlasted_noise(slowdown, past, policy) }
+  claim if result is some(revision) { past.turns_on(revision).size < 3 }
+
   if slowdown.between.is_empty() { return none }
   noisy =
     ([slowdown.good] + slowdown.between).filter(point => is_worth_repeating(point, past, policy))
