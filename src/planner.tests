@@ -136,6 +136,11 @@ test "a noisy turn on a range's good end doesn't keep it wide" {
   expect results_after([timed(3, 1160), noisy], [1150, 1000, 1125, 1160]) == [(1, 2, :culprit)]
 }
 
+test "a noisy turn after a blip doesn't hide the gradual slowdown around it" {
+  turns = [timed(0, 1000), timed(1, 1200), sampled(2, [1030, 1300, 1300])]
+  expect results_after(turns, [1000, 1200, 1030, 1060]) == [(0, 3, :range)]
+}
+
 type Level = Int where 0 <= it <= 8
 
 // Which revisions get measured depends on the noise, so the run is compared with the same turns
