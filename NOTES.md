@@ -37,6 +37,7 @@
 - The same repeats, which are all an investigation's work, go to:
   - the baseline, if any of its benchmarks is noisy
   - a range's noisy good end, if anything inside the range has been measured
+  - a noisy revision that makes a slowdown look lasting, though its faster runs don't
   - a noisy revision whose faster runs would make a later, steady one a slowdown. The report says
     nothing of that slowdown until it shows.
 - Under any range, finished or not, the report lists the revisions between its ends that have failed

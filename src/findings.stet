@@ -11,7 +11,7 @@ pub type Status =
   | possible(Revision)   // Nothing shows it yet, but noise at its good end may be hiding it.
   | suspected(Revision)  // The newest measured revision has been slow in just one turn.
   | narrowing(Revision)
-  | confirming(Revision)  // The range is as narrow as it gets, and its ends are measured again.
+  | confirming(Revision)  // The range is as narrow as it gets, and its evidence is measured again.
   | unreproduced          // That didn't show the slowdown, and it's too soon to try again.
   | range                 // It's confirmed, but can't be pinned on one revision.
   | culprit               // The slowdown's bad revision is to blame.
@@ -118,6 +118,11 @@ fn assess(
   if missing_evidence(series, slowdown, policy) is some(needed) {
     return if needed.is_due(past) { :confirming(needed.revision) } else { :unreproduced }
   }
+
+  // Noise can make a blip look lasting, and so hide a rise that runs through it.
+  noisy =
+    slowdown.weak_witnesses.first_where(point => probes.is_worth_repeating(point, past, policy))
+  if noisy is some(witness) { return :confirming(witness.revision) }
 
   if list.predecessor(bad) == good { :culprit } else { :range }
 }

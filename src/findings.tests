@@ -76,3 +76,12 @@ test "noise that can't be hiding a slowdown, or is all that a benchmark gives, c
   expect statuses_after([timed(0, 120), unsteady(5, 100), unsteady(9, 120)]) == []
   expect statuses_after([timed(5, 120), unsteady(4, 80), timed(5, 120)]) == [:culprit]
 }
+
+test "a noisy revision that makes a slowdown look lasting gets three turns in all" {
+  turns = [timed(5, 120), timed(4, 100), timed(5, 120)]
+  weak = sampled(6, [100, 130, 130])
+  expect status_after(turns + [weak, weak]) == :confirming(6)
+  expect status_after(turns + [weak, weak, weak]) == :culprit
+  expect status_after(turns + [unsteady(6, 120)]) == :culprit
+  expect status_after(turns + [timed(6, 120), sampled(7, [100, 130, 130])]) == :culprit
+}

@@ -18,6 +18,8 @@ pub data Slowdown {
   good: Point,
   between: List<Point>,
   bad: Point,
+  // The later points that show it to be lasting, though their faster runs don't.
+  weak_witnesses: List<Point>,
   // The newest point of all. It's `bad` itself if nothing later has been measured.
   latest: Point,
 }
@@ -36,13 +38,17 @@ pub fn find(points: [Point], policy: Policy) -> List<Slowdown> {
   for bad, point in points {
     // A step lasts if the next point is slow too. But in a long history, some lucky point is far
     // below two unlucky ones, so a gradual rise lasts only if every later point is slow.
-    start = start_of_rise(points[..=bad], step_start, fastest, points.get(bad + 1), policy)
-      else start_of_rise(points[..=bad], fastest, fastest, fastest_later[bad], policy)
+    step = start_of_rise(points[..=bad], step_start, fastest, points.get(bad + 1), policy)
+    start = step else start_of_rise(points[..=bad], fastest, fastest, fastest_later[bad], policy)
     if start is some(good) {
+      witnesses = if step is none { points[bad + 1..] } else { points[bad + 1..].first_items(1) }
       found.push(Slowdown {
         good: points[good],
         between: points[good + 1..bad],
         bad: point,
+        weak_witnesses: witnesses.filter(
+          later => not later.band.is_slower_than(points[good].band, policy)
+        ),
         latest,
       })
     }
