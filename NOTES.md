@@ -1,5 +1,13 @@
 # Notes
 
+## Open questions
+- **Should every noisy turn be repeated?** Say that a revision is faster than those before it, the
+  next measured one is slow again, and a disturbance slowed nearly every run of the fast one's only
+  turn. Then nothing hints at the speedup, so it gets no repeat, and the slowdown after it is missed
+  in spite of rule 8. The same goes for the first timings of a benchmark that the baseline lacks.
+  Repeating every noisy turn would close that gap, but one benchmark that's always noisy would then
+  triple the turns on every revision. So it isn't done.
+
 ## Rules that must always hold
 1. Timings from different machines are never compared.
 2. A single revision is blamed only when it and its immediate predecessor have both been measured

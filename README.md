@@ -54,6 +54,16 @@ processes, so give the remote command its own `timeout`.
 | `policy.slowdown_percent` | 5 | A slowdown is more than this. Keep it at five times the usual difference between turns or more, or spare turns go to chasing noise |
 | `policy.max_wait_turns` | 4 | The most turns in a row that fresh work or an open investigation waits. A machine keeps half this many investigations open, rounded up, and queues the rest |
 
+## Noise
+If a revision's timings are still noisy after `max_runs`, and that keeps a slowdown's range wide or
+may be hiding one, the revision is measured again. That goes on until the benchmark is steady there,
+or the revision has had three turns in all. The baseline, which is the oldest revision that builds,
+gets the same if any of its benchmarks is noisy.
+
+A revision inside a range that's still noisy gets a line such as `r2 is too noisy to tell`. A
+baseline that stays noisy can hide a slowdown, and the report doesn't mention it. So can any noisy
+revision that's faster than those before it.
+
 NOTES.md has the finer rules.
 
 ## What's proved, and what isn't
@@ -63,6 +73,9 @@ Proved:
 - A finding blames a revision only if it was slow, then the one before it in the list was fast, and
   then it was slow again, with at least `min_runs` runs on record for each of those three turns.
   Turning runs into those records, and findings into the report, is only tested.
+- A finding calls its range the narrowest only if each revision that it has timings for inside the
+  range is steady or has had three turns. Collecting those timings, and stopping at three turns, are
+  only tested.
 - The scheduler makes fresh work wait at most one turn, and an open investigation at most
   `max_wait_turns`. It gives a turn to something whenever it's offered any work, and an untried
   newest revision is always the fresh work. Recognizing an investigation as its range narrows, and
@@ -71,6 +84,8 @@ Proved:
 Only tested:
 - Slowdowns are found, and are halved down to their culprit or the narrowest range that builds.
 - Noisy runs are repeated, and one slow spell gets nobody blamed.
+- One noisy turn leaves no range wide, and hides no slowdown since the baseline. NOTES.md has the one
+  exception, as an open question. However noisy a machine is, `once` comes to an end.
 - Hung runs are killed with all that they started, and hold up no other machine.
 - A finished turn survives a crash or a power cut, on a simulated disk.
 
