@@ -17,7 +17,7 @@
    machine keeps at most `(max_wait_turns + 1) / 2` investigations open. The others queue, oldest
    first, until one closes, and the report marks them as queued.
 5. A lasting slowdown is tracked to its culprit by halving, or to the narrowest range that the
-   revisions which won't build allow.
+   revisions which won't build or stay noisy allow.
 6. A hung run is killed with all that it started, and holds up no other machine.
 7. A finished turn survives a crash or a power cut.
 8. One noisy turn, whenever it falls, is never why a range stays wide or a slowdown since the
