@@ -438,3 +438,50 @@ test "a baseline that stays noisy gets three turns, and adds nothing to the repo
     expect builds_on("m") == ["2", "1", "1", "1"]
   })
 }
+
+// The library has two revisions. A run of r1 prints `before`, and a run of r2 prints `after`.
+fn script_pair(before: Str, after: Str) {
+  script_culprit(2, newest: 2)
+  script(["measure", "1"], before)
+  script(["measure", "2"], after)
+}
+
+// The revision's next turn is steady, so it has three runs.
+fn steady_turn(revision: Int, output: Str) {
+  for _ in 0..3 {
+    Exec.register_once("sh", Script { steps: [:stdout(output)] }, ["measure", "{revision}"])
+  }
+}
+
+test "a revision isn't blamed against a turn of its own that wasn't slower" {
+  with_sentry(() => {
+    script_pair("sort 1000", "sort 1100")
+    steady_turn(2, "sort 1100")
+    disturb(2, turns: 1)
+    expect sentry("once").stdout == """
+      m: measured 2 of 2 revisions, up to r2
+        sort: 10.0% slower (1000 -> 1100)
+          too noisy to tell: after r1, up to r2 (1 revision)
+
+      """
+    expect builds_on("m") == ["2", "1", "2"]
+  })
+}
+
+test "each benchmark's noisy turn has to be slower by more than the threshold" {
+  with_sentry(() => {
+    script_pair("hash 1000\nsort 1000", "hash 1200\nsort 1200")
+    steady_turn(2, "hash 1200\nsort 1200")
+    disturb(2, 1, "hash 1051\nsort 1050", "hash 1400\nsort 1400")
+    for command in ["once", "report"] {
+      expect sentry(command).stdout == """
+        m: measured 2 of 2 revisions, up to r2
+          hash: 20.0% slower (1000 -> 1200)
+            culprit: r2
+          sort: 20.0% slower (1000 -> 1200)
+            too noisy to tell: after r1, up to r2 (1 revision)
+
+        """
+    }
+  })
+}
