@@ -32,6 +32,14 @@ pub fn of(list: Revisions, past: History, policy: Policy) -> List<Finding> {
     if finding.status is :culprit { is_fair_blame(list, past, finding, policy) }
   }
 
+  // Nobody is blamed against a turn of their own that wasn't slower.
+  claim every finding in result {
+    if finding.status is :culprit {
+      past.benchmarks.get(finding.benchmark) is some(series)
+        and was_always_slower(series, finding.slowdown, policy)
+    }
+  }
+
   // A range isn't given up on while a noisy revision inside it has had fewer than three turns.
   claim every finding in result {
     if finding.status is :range { has_outlasted_noise(finding.slowdown, past, policy) }
@@ -93,6 +101,15 @@ spec fn was_reproduced(series: Series, slowdown: Slowdown, policy: Policy) -> Bo
     }
 }
 
+spec fn was_always_slower(series: Series, slowdown: Slowdown, policy: Policy) -> Bool {
+  series.get(slowdown.good.revision) is some(good)
+    and series.get(slowdown.bad.revision) is some(bad)
+    and every own in bad {
+      own.runs < policy.min_runs
+        or any fast in good { fast.runs >= policy.min_runs and is_evidence(own, fast, policy) }
+    }
+}
+
 spec fn is_evidence(slow: Reading, fast: Reading, policy: Policy) -> Bool {
   slow.runs >= policy.min_runs
     and slow.band.low * 100 > fast.band.high * (100 + policy.slowdown_percent)
@@ -107,6 +124,7 @@ fn assess(
 ) -> Status {
   claim if result is :culprit { is_next(list, slowdown.good.revision, slowdown.bad.revision) }
   claim if result is :culprit | :range { was_reproduced(series, slowdown, policy) }
+  claim if result is :culprit { was_always_slower(series, slowdown, policy) }
   claim if result is :range { has_outlasted_noise(slowdown, past, policy) }
 
   (good, bad) = (slowdown.good.revision, slowdown.bad.revision)
