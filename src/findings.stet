@@ -6,13 +6,14 @@ import ./revisions { Revision, Revisions }
 import ./slowdowns { Point, Slowdown }
 import ./timings { Band }
 
-// The first four cases hold the revision to measure next.
+// A case that holds a revision wants it measured next.
 pub type Status =
   | possible(Revision)   // Nothing shows it yet, but noise at its good end may be hiding it.
   | suspected(Revision)  // The newest measured revision has been slow in just one turn.
   | narrowing(Revision)
   | confirming(Revision)  // The range is as narrow as it gets, and its evidence is measured again.
   | unreproduced          // That didn't show the slowdown, and it's too soon to try again.
+  | too_noisy(Revision?)  // A turn of the bad revision is no slower than its predecessor's fastest.
   | range                 // It's confirmed, but can't be pinned on one revision.
   | culprit               // The slowdown's bad revision is to blame.
 
@@ -22,6 +23,7 @@ pub fn Status.next_revision(self) -> Revision? {
   match self {
     :possible(revision) | :suspected(revision) | :narrowing(revision) | :confirming(revision) =>
       revision
+    :too_noisy(repeat) => repeat
     :unreproduced | :range | :culprit => none
   }
 }
@@ -105,8 +107,9 @@ spec fn was_always_slower(series: Series, slowdown: Slowdown, policy: Policy) ->
   series.get(slowdown.good.revision) is some(good)
     and series.get(slowdown.bad.revision) is some(bad)
     and every own in bad {
-      own.runs < policy.min_runs
-        or any fast in good { fast.runs >= policy.min_runs and is_evidence(own, fast, policy) }
+      own.runs < policy.min_runs or any fast in good {
+        fast.runs >= policy.min_runs and is_evidence(own, fast, policy)
+      }
     }
 }
 
@@ -133,16 +136,42 @@ fn assess(
   }
 
   if probes.narrowing(list, past, slowdown, policy) is some(probe) { return :narrowing(probe) }
-  if missing_evidence(series, slowdown, policy) is some(needed) {
-    return if needed.is_due(past) { :confirming(needed.revision) } else { :unreproduced }
-  }
 
   // Noise can make a blip look lasting, and so hide a rise that runs through it.
   noisy =
     slowdown.weak_witnesses.first_where(point => probes.is_worth_repeating(point, past, policy))
-  if noisy is some(witness) { return :confirming(witness.revision) }
 
-  if list.predecessor(bad) == good { :culprit } else { :range }
+  is_single = list.predecessor(bad) == good
+  (before, after) = (full_turns(series[good], policy), full_turns(series[bad], policy))
+  faster = faster_than_all(before, after, policy)
+  if is_single and faster.is_empty() and not before.is_empty() {
+    return :too_noisy(second_look(before, slowdown.good, past, policy) else noisy?.revision)
+  }
+
+  if missing_evidence(series, slowdown, policy) is some(needed) {
+    return if needed.is_due(past) { :confirming(needed.revision) } else { :unreproduced }
+  }
+
+  if noisy is some(witness) { return :confirming(witness.revision) }
+  if is_single { :culprit } else { :range }
+}
+
+fn full_turns(readings: [Reading], policy: Policy) -> List<Reading> {
+  readings.filter(reading => reading.runs >= policy.min_runs)
+}
+
+// Returns the turns in `before` that every turn in `after` is slower than.
+fn faster_than_all(before: [Reading], after: [Reading], policy: Policy) -> List<Reading> {
+  before.filter(fast => after.all(slow => slow.band.is_slower_than(fast.band, policy)))
+}
+
+// Returns the good revision if it has just one full turn, and that shows signs of a disturbance.
+// Otherwise that one turn could cost the culprit.
+fn second_look(full: [Reading], good: Point, past: History, policy: Policy) -> Revision? {
+  [only] = full else return none
+  is_disturbed = not only.band.is_steady(policy) or only.band.is_slower_than(good.band, policy)
+  needed = Needed { revision: good.revision, after_turn: only.turn }
+  if is_disturbed and needed.is_due(past) { good.revision } else { none }
 }
 
 // A revision has to be measured again, later than this turn.

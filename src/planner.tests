@@ -117,6 +117,26 @@ test "one noisy turn changes no verdict, whenever it falls" (
   }
 }
 
+test "one noisy turn doesn't cost a culprit whose own turns differ a little" {
+  list = revisions_up_to(2)
+  for spread in 4..=20 {
+    for noisy_turn in 0..10 {
+      var lab = Lab {}
+      lab.work_until_idle(list, (revision, turn) => {
+        time = if revision == 2 { 1200 } else { 1000 }
+        if turn == noisy_turn {
+          return disturbed(revision, time, Noise { delay: 0, spread, slows_most_runs: false })
+        }
+
+        if revision == 2 and turn > 0 { return sampled(2, [1180, 1180, 1203]) }
+        timed(revision, time)
+      })
+
+      expect lab.results(list) == [(1, 2, :culprit)]
+    }
+  }
+}
+
 // Carries on from `turns` until there's nothing left to do. Revision n takes `times[n]`.
 fn results_after(turns: [Turn], times: [Int]) -> List<(Int, Int, Status)> {
   list = revisions_up_to(times.size - 1)

@@ -53,6 +53,7 @@ fn verdict(list: Revisions, finding: Finding) -> Text {
     :suspected(_) => "seen only once: {span}"
     :narrowing(_) => "still narrowing: {span}"
     :confirming(_) => "still confirming: {span}"
+    :too_noisy(_) => "too noisy to tell: {span}"
     :unreproduced => "not reproduced, perhaps because the machine slowed down or failed: {span}"
   }
 }
