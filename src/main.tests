@@ -485,3 +485,34 @@ test "each benchmark's noisy turn has to be slower by more than the threshold" {
     }
   })
 }
+
+const not_reproduced = "not reproduced, perhaps because the machine slowed down or failed: after r1, up to r2 (1 revision)"
+
+test "a revision isn't blamed on one lucky turn of its predecessor" {
+  with_sentry(() => {
+    script_pair("sort 1000", "sort 1000")
+    steady_turn(1, "sort 930")
+    expect sentry("once").stdout == """
+      m: measured 2 of 2 revisions, up to r2
+        sort: 7.5% slower (930 -> 1000)
+          {not_reproduced}
+
+      """
+    expect builds_on("m") == ["2", "1", "2", "1", "1"]
+  })
+}
+
+test "the predecessor's second turn has to beat the revision's noisy turn too" {
+  with_sentry(() => {
+    script_pair("sort 1050", "sort 1200")
+    steady_turn(1, "sort 1000")
+    steady_turn(2, "sort 1200")
+    disturb(2, 1, "sort 1100", "sort 1400")
+    expect sentry("once").stdout == """
+      m: measured 2 of 2 revisions, up to r2
+        sort: 20.0% slower (1000 -> 1200)
+          {not_reproduced}
+
+      """
+  })
+}
