@@ -34,7 +34,8 @@ pub fn of(list: Revisions, past: History, policy: Policy) -> List<Finding> {
     if finding.status is :culprit { is_fair_blame(list, past, finding, policy) }
   }
 
-  // Nobody is blamed against a turn of their own that wasn't slower.
+  // Nobody is blamed on one lucky turn of the predecessor, or against a turn of their own that
+  // wasn't slower.
   claim every finding in result {
     if finding.status is :culprit {
       past.benchmarks.get(finding.benchmark) is some(series)
@@ -103,14 +104,16 @@ spec fn was_reproduced(series: Series, slowdown: Slowdown, policy: Policy) -> Bo
     }
 }
 
+// The good revision has two turns that every turn of the bad one is slower than.
 spec fn was_always_slower(series: Series, slowdown: Slowdown, policy: Policy) -> Bool {
   series.get(slowdown.good.revision) is some(good)
     and series.get(slowdown.bad.revision) is some(bad)
-    and every own in bad {
-      own.runs < policy.min_runs or any fast in good {
-        fast.runs >= policy.min_runs and is_evidence(own, fast, policy)
-      }
-    }
+    and good.count(fast => beats_every_turn(fast, bad, policy)) >= 2
+}
+
+spec fn beats_every_turn(fast: Reading, bad: [Reading], policy: Policy) -> Bool {
+  fast.runs >= policy.min_runs
+    and every own in bad { own.runs < policy.min_runs or is_evidence(own, fast, policy) }
 }
 
 spec fn is_evidence(slow: Reading, fast: Reading, policy: Policy) -> Bool {

@@ -190,6 +190,28 @@ test "one noisy turn hides nothing in a library that also gets faster" (
   }
 }
 
+type Luck = Int where 1 <= it <= 60
+
+test "one lucky turn never gets an innocent revision blamed, whenever it falls" (
+  culprits: Set<Number>,
+  arriving_per_turn: Batch,
+  percent_faster: Luck,
+) {
+  times = times_with(culprits)
+  for lucky_turn in 0..2000 {
+    lab = follow_library(arriving_per_turn, (revision, turn) => {
+      percent = if turn == lucky_turn { 100 - percent_faster } else { 100 }
+      timed(revision, times[revision] * percent / 100)
+    })
+
+    for (good, bad, status) in lab.results(revisions_up_to(30)) {
+      expect status != :culprit or times[bad] > times[good]
+    }
+
+    if lucky_turn >= lab.past.turn_count { break }
+  }
+}
+
 // The machine takes half as long again for `length` turns from `start`.
 fn in_spell(revision: Int, turn: Int, culprits: [Int], start: Int, length: Int) -> Turn {
   time = time_at(revision, culprits)
