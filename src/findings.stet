@@ -145,27 +145,43 @@ fn assess(
     slowdown.weak_witnesses.first_where(point => probes.is_worth_repeating(point, past, policy))
 
   is_single = list.predecessor(bad) == good
-  (before, after) = (full_turns(series[good], policy), full_turns(series[bad], policy))
-  faster = faster_than_all(before, after, policy)
+  before = full_turns(series[good], policy)
+  faster = faster_than_all(series[good], series[bad], policy)
   if is_single and faster.is_empty() and not before.is_empty() {
     return :too_noisy(second_look(before, slowdown.good, past, policy) else noisy?.revision)
   }
 
-  if missing_evidence(series, slowdown, policy) is some(needed) {
-    return if needed.is_due(past) { :confirming(needed.revision) } else { :unreproduced }
+  reproduced_in = match evidence(series, slowdown, policy) {
+    :missing(needed) => return needed.status(past)
+    :complete(turn) => turn
   }
 
   if noisy is some(witness) { return :confirming(witness.revision) }
-  if is_single { :culprit } else { :range }
+  if not is_single { return :range }
+  if faster.size >= 2 { return :culprit }
+
+  // One fast turn may have been luck. The attempts at another count from when the evidence last
+  // changed. If any turn of the bad revision began them anew, two investigations could keep each
+  // other going forever.
+  closest = full_turns(series[bad], policy).min_by(slow => slow.band.low)
+    else panic("a reproduced slowdown has full turns")
+  after_turn = max(reproduced_in, max(faster[0].turn, closest.turn))
+  Needed { revision: good, after_turn }.status(past)
 }
 
+// A turn is full if it has `min_runs` runs. Others are left from before that was raised.
 fn full_turns(readings: [Reading], policy: Policy) -> List<Reading> {
   readings.filter(reading => reading.runs >= policy.min_runs)
 }
 
-// Returns the turns in `before` that every turn in `after` is slower than.
-fn faster_than_all(before: [Reading], after: [Reading], policy: Policy) -> List<Reading> {
-  before.filter(fast => after.all(slow => slow.band.is_slower_than(fast.band, policy)))
+// Returns the full turns in `good` that every full turn in `bad` is slower than.
+fn faster_than_all(good: [Reading], bad: [Reading], policy: Policy) -> List<Reading> {
+  claim result.size == good.count(fast => beats_every_turn(fast, bad, policy))
+
+  good.filter(fast => {
+    fast.runs >= policy.min_runs
+      and bad.all(slow => slow.runs < policy.min_runs or is_slower(slow, fast.band, policy))
+  })
 }
 
 // Returns the good revision if it has just one full turn, and that shows signs of a disturbance.
@@ -180,9 +196,11 @@ fn second_look(full: [Reading], good: Point, past: History, policy: Policy) -> R
 // A revision has to be measured again, later than this turn.
 data Needed { revision: Revision, after_turn: Size }
 
-// Returns the next step of "slow, fast, slow again", or none if all three have been seen.
-fn missing_evidence(series: Series, slowdown: Slowdown, policy: Policy) -> Needed? {
-  claim if result is none { was_reproduced(series, slowdown, policy) }
+// The next step of "slow, fast, slow again", or the turn that made the third.
+type Evidence = missing(Needed) | complete(turn: Size)
+
+fn evidence(series: Series, slowdown: Slowdown, policy: Policy) -> Evidence {
+  claim if result is :complete(_) { was_reproduced(series, slowdown, policy) }
 
   (good, bad) = (slowdown.good.revision, slowdown.bad.revision)
   (good_readings, bad_readings) = (series[good], series[bad])
@@ -193,27 +211,31 @@ fn missing_evidence(series: Series, slowdown: Slowdown, policy: Policy) -> Neede
       continue
     }
 
-    if bad_readings.any(slow => slow.turn > fast.turn and is_slower(slow, fast.band, policy)) {
-      return none
-    }
+    again =
+      bad_readings.first_where(slow => slow.turn > fast.turn and is_slower(slow, fast.band, policy))
+    if again is some(slow) { return :complete(slow.turn) }
 
     // A turn that only beat a slow spell's timings is no use, and has to be repeated itself.
     if slowdown.bad.band.is_slower_than(fast.band, policy) { latest_fast_turn = fast.turn }
   }
 
-  if latest_fast_turn is some(turn) { return Needed { revision: bad, after_turn: turn } }
+  if latest_fast_turn is some(turn) { return :missing(Needed { revision: bad, after_turn: turn }) }
   if bad_readings.first_where(slow => is_slower(slow, slowdown.good.band, policy)) is some(slow) {
-    return Needed { revision: good, after_turn: slow.turn }
+    return :missing(Needed { revision: good, after_turn: slow.turn })
   }
 
   // `min_runs` has been raised since the bad revision's fastest turn.
   short = bad_readings.last_where(reading => reading.runs < policy.min_runs)
     else panic("the fastest turn was slower, so it must be short of runs")
-  Needed { revision: bad, after_turn: short.turn }
+  :missing(Needed { revision: bad, after_turn: short.turn })
 }
 
 fn is_slower(reading: Reading, band: Band, policy: Policy) -> Bool {
   reading.runs >= policy.min_runs and reading.band.is_slower_than(band, policy)
+}
+
+fn Needed.status(self, past: History) -> Status {
+  if @is_due(past) { :confirming(@revision) } else { :unreproduced }
 }
 
 // The first two attempts are due at once, and then the pause between them doubles. So a machine

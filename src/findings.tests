@@ -28,7 +28,7 @@ test "a range with a broken revision in it blames nobody" {
 test "a predecessor is the previous revision in the list, until one turns up in between" {
   var list = Revisions()
   _ = list.merge("10\n20")
-  past = history_of([timed(20, 120), timed(10, 100), timed(20, 120)])
+  past = history_of([timed(20, 120), timed(10, 100), timed(20, 120), timed(10, 100)])
   expect of(list, past, Policy {})[0].status == :culprit
   _ = list.merge("15")
   expect of(list, past, Policy {})[0].status == :narrowing(15)
@@ -54,10 +54,12 @@ test "a machine that has become slower blames nobody, and tries again less and l
 
 test "a turn with too few runs is no evidence" {
   short = [sampled(5, [120, 120]), sampled(4, [100, 100]), sampled(5, [120, 120])]
-  expect status_after(short, Policy { min_runs: 2 }) == :culprit
+  expect status_after(short + [sampled(4, [100, 100])], Policy { min_runs: 2 }) == :culprit
   expect status_after(short) == :confirming(5)
   expect status_after(short + [timed(5, 120)]) == :confirming(4)
-  expect status_after(short + [timed(5, 120), timed(4, 100), timed(5, 120)]) == :culprit
+  reproduced = short[..] + [timed(5, 120), timed(4, 100), timed(5, 120)]
+  expect status_after(reproduced) == :confirming(4)
+  expect status_after(reproduced + [timed(4, 100)]) == :culprit
 }
 
 fn statuses_after(turns: [Turn]) -> List<Status> {
@@ -74,11 +76,12 @@ test "a noisy revision that may be hiding a slowdown gets three turns in all" {
 test "noise that can't be hiding a slowdown, or is all that a benchmark gives, costs no turns" {
   expect statuses_after([timed(0, 100), unsteady(5, 100), timed(9, 100)]) == []
   expect statuses_after([timed(0, 120), unsteady(5, 100), unsteady(9, 120)]) == []
-  expect statuses_after([timed(5, 120), unsteady(4, 80), timed(5, 120)]) == [:culprit]
+  expect statuses_after([timed(5, 120), unsteady(4, 80), timed(5, 120), unsteady(4, 80)])
+    == [:culprit]
 }
 
 test "a noisy revision that makes a slowdown look lasting gets three turns in all" {
-  turns = [timed(5, 120), timed(4, 100), timed(5, 120)]
+  turns = [timed(5, 120), timed(4, 100), timed(5, 120), timed(4, 100)]
   weak = sampled(6, [100, 130, 130])
   expect status_after(turns + [weak, weak]) == :confirming(6)
   expect status_after(turns + [weak, weak, weak]) == :culprit
@@ -117,4 +120,40 @@ test "a predecessor gets another turn if its only full one was disturbed" {
 test "a noisy revision that makes a slowdown look lasting is repeated even if nobody is blamed" {
   turns = [timed(5, 120), timed(4, 100), unsteady(5, 100)]
   expect status_after(turns + [sampled(6, [100, 130, 130])]) == :too_noisy(6)
+}
+
+test "blame takes two turns of the predecessor that every turn of the revision is slower than" {
+  turns = [timed(5, 120), timed(4, 100), timed(5, 120)]
+  expect status_after(turns) == :confirming(4)
+  expect status_after(turns + [sampled(4, [100, 100, 114])]) == :culprit
+  expect status_after(turns + [sampled(4, [100, 100, 115])]) == :confirming(4)
+  expect status_after(turns + [timed(4, 110), unsteady(5, 115)]) == :confirming(4)
+}
+
+test "a predecessor that's short of a fast turn is tried twice at once, and then less and less" {
+  // Neither its earlier turns nor more of the slow revision's change that.
+  var turns: List<Turn> = [timed(5, 120), timed(4, 100), timed(4, 120), broken(4), timed(5, 120)]
+  attempt = each(timed(4, 120), unsteady(4, 100), broken(4))
+  other_work = each(timed(9, 120), timed(5, 120))
+  var attempts = List<Int>()
+  for turn in 5..30 {
+    if status_after(turns) is :unreproduced {
+      turns.push(other_work)
+    } else {
+      expect status_after(turns) == :confirming(4)
+      attempts.push(turn)
+      turns.push(attempt)
+    }
+  }
+
+  expect attempts == [5, 6, 8, 12, 20]
+  expect status_after(turns + [timed(4, 100)]) == :culprit
+}
+
+test "a predecessor gets two attempts at once, however late it comes to be short of a fast turn" {
+  slow_spell = List.filled(4, timed(4, 120))
+  turns = [timed(5, 120), timed(4, 100), timed(5, 120), timed(4, 110)] + slow_spell
+  expect status_after(turns) == :culprit
+  expect status_after(turns + [unsteady(5, 115), timed(4, 120)]) == :confirming(4)
+  expect status_after(turns + [unsteady(5, 115), timed(4, 120), timed(4, 120)]) == :unreproduced
 }

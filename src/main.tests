@@ -33,8 +33,9 @@ test "the report is made from the saved turns, in the order of their numbers" {
     write_file("state/revisions.txt", "1 First\n2 Second\n")
     write_turn("arm/9.json", "arm", 2, 150)
     write_turn("arm/10.json", "arm", 1, 100)
-    write_turn("arm/11.json", "arm", 2, 150)
-    write_file("state/machines/arm/12.json.saving~", "\{")
+    write_turn("arm/11.json", "arm", 1, 100)
+    write_turn("arm/12.json", "arm", 2, 150)
+    write_file("state/machines/arm/13.json.saving~", "\{")
     expect sentry("report") == CommandResult {
       stdout: """
         arm: measured 2 of 2 revisions, up to r2
@@ -514,5 +515,55 @@ test "the predecessor's second turn has to beat the revision's noisy turn too" {
           {not_reproduced}
 
       """
+  })
+}
+
+test "a true slowdown is still blamed after a lucky turn of the predecessor" {
+  with_sentry(() => {
+    script_pair("sort 1000", "sort 1200")
+    steady_turn(1, "sort 930")
+    expect sentry("once").stdout == """
+      m: measured 2 of 2 revisions, up to r2
+        sort: 29.0% slower (930 -> 1200)
+          culprit: r2
+
+      """
+  })
+}
+
+test "a disturbed second turn of the predecessor doesn't cost the culprit" {
+  with_sentry(() => {
+    script_culprit(3, newest: 3)
+    steady_turn(2, "sort 1000")
+    disturb(2, turns: 1)
+    expect sentry("once").stdout == r3_is_blamed
+  })
+}
+
+test "a disturbed turn of the culprit doesn't clear it" {
+  with_sentry(() => {
+    script_culprit(2, newest: 2)
+    steady_turn(2, "sort 1200")
+    disturb(2, 1, "sort 1200", "sort 1560")
+    expect sentry("once").stdout == """
+      m: measured 2 of 2 revisions, up to r2
+        sort: 20.0% slower (1000 -> 1200)
+          culprit: r2
+
+      """
+  })
+}
+
+test "a culprit that an earlier run named on one fast turn faces the same rule" {
+  (time, verdict) = each((930, "culprit: r2"), (1000, not_reproduced))
+  with_sentry(() => {
+    script_pair("sort {time}", "sort 1000")
+    write_file("state/revisions.txt", "1 \n2 \n")
+    write_turn("m/00000001.json", "m", 2, 1000)
+    write_turn("m/00000002.json", "m", 1, 930)
+    write_turn("m/00000003.json", "m", 2, 1000)
+    expect sentry("report").stdout.lines()[2]
+      == "    still confirming: after r1, up to r2 (1 revision)"
+    expect sentry("once").stdout.lines()[2] == "    {verdict}"
   })
 }

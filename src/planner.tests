@@ -2,6 +2,7 @@
 import ./findings { Status }
 import ./helpers { broken, history_of, revisions_up_to, sampled, timed, unsteady }
 import ./history { Turn }
+import ./timings { Samples }
 
 type Lab { line: Schedule = Schedule(4), past: History = history_of([]) }
 
@@ -269,6 +270,29 @@ test "whatever the timings are, the work comes to an end" (times: List<u8>) {
   lab.work_until_idle(revisions_up_to(20), (revision, turn) => {
     time = if times.is_empty() { 0 } else { Int(times[turn % times.size]) }
     if time == 0 { broken(revision) } else { timed(revision, time) }
+  })
+}
+
+// In steps of 3%: how far a turn's faster runs are above the usual time, and its slowest above
+// those.
+data Jitter { offset: Level, spread: Level }
+
+// Each investigation's turns add to the others' evidence, so they could keep each other going.
+test "however several benchmarks jitter, the work comes to an end" (
+  first_turns: List<[Jitter?; 3]>,
+  later_turns: [[Jitter?; 3]; 4],
+) {
+  var lab = Lab {}
+  lab.work_until_idle(revisions_up_to(3), (revision, turn) => {
+    var benchmarks = Map<Text, Samples>()
+    for number, drawn in first_turns.get(turn) else later_turns[revision] {
+      jitter = drawn else continue
+      low = 1000 + 60 * revision + 30 * jitter.offset
+      benchmarks["b{number}"] = [low, low, low + 30 * jitter.spread]
+    }
+
+    if benchmarks.is_empty() { return broken(revision) }
+    Turn { machine: "m", revision, outcome: :measured(benchmarks) }
   })
 }
 

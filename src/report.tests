@@ -11,7 +11,7 @@ fn report_after(turns: [Turn]) -> Text {
 fn verdict_after(turns: [Turn]) -> Text { report_after(turns).lines()[2].trim() }
 
 test "a culprit is named with its title" {
-  expect report_after([timed(5, 250), timed(4, 200), timed(5, 250)]) == """
+  expect report_after([timed(5, 250), timed(4, 200), timed(5, 250), timed(4, 200)]) == """
     m: measured 2 of 10 revisions, up to r5
       sort: 25.0% slower (200 -> 250)
         culprit: r5 Check bounds \u{fffd}twice
