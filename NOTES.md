@@ -1,17 +1,16 @@
 # Notes
 
 ## Open questions
-- **Should every noisy turn be repeated?** Say that a revision is faster than those before it, the
-  next measured one is slow again, and a disturbance slowed nearly every run of the fast one's only
-  turn. Then nothing hints at the speedup, so it gets no repeat, and the slowdown after it is missed
-  in spite of rule 8. The same goes for the first timings of a benchmark that the baseline lacks.
-  Repeating every noisy turn would close that gap, but one benchmark that's always noisy would then
-  triple the turns on every revision. So it isn't done.
+- **Should "too noisy to tell" wait for a second turn of the predecessor?** The verdict brings no more
+  turns, except where rule 8 needs one: if the predecessor's only turn with `min_runs` runs was
+  noisy, or slower than a shorter turn of its own, it gets a second. A lone turn that was slowed
+  evenly looks normal and gets none, so it can leave a slowdown near the threshold without a culprit.
 
 ## Rules that must always hold
 1. Timings from different machines are never compared.
 2. A single revision is blamed only when it and its immediate predecessor have both been measured
-   enough times.
+   enough times. Nobody is blamed on one lucky turn of the predecessor, or against a turn of their
+   own that wasn't slower.
 3. A spell in which a machine is slow doesn't get an innocent revision blamed.
 4. Neither new revisions nor open investigations wait more than the configured number of turns. A
    machine keeps at most `(max_wait_turns + 1) / 2` investigations open. The others queue, oldest
@@ -20,8 +19,12 @@
    revisions which won't build or stay noisy allow.
 6. A hung run is killed with all that it started, and holds up no other machine.
 7. A finished turn survives a crash or a power cut.
-8. One noisy turn, whenever it falls, is never why a range stays wide or a slowdown since the
-   baseline is missed.
+8. One noisy turn, whenever it falls, is never why a range stays wide, a culprit goes unnamed or a
+   slowdown since the baseline is missed. This covers disturbances that only slow runs down. Not
+   every noisy turn is repeated, so it has one exception. If a disturbance slows nearly every run of
+   the only turn of a revision that's faster than those before it, nothing hints at the speedup, and
+   a slowdown right after it is missed. The same goes for the first timings of a benchmark that the
+   baseline lacks.
 9. However noisy a machine is, `once` comes to an end.
 
 ## Other rules
@@ -38,7 +41,13 @@
   were passed over are measured only if an investigation needs them.
 - The oldest revision that builds is the baseline. It takes an investigation's place in line, and is
   measured again whenever the machine's number of turns has doubled.
-- A revision counts by its fastest turn, since interference only slows a machine down.
+- In finding slowdowns, and in the report's figures, a revision counts by its fastest turn, since
+  interference only slows a machine down.
+- "Too noisy to tell" is the verdict as soon as a turn shows it, even if other evidence is missing.
+  Turns that are taken for other reasons still count, so a faster one of the predecessor reopens it.
+  A turn with fewer than `min_runs` runs isn't the predecessor's fastest for this.
+- The attempts at a predecessor's second fast turn come after the other evidence, and include failed
+  turns. They begin anew if the slow revision has a turn whose faster runs beat all its earlier ones.
 - A benchmark is noisy at a revision if it's noisy in that fastest turn. A noisy revision inside a
   range is measured again, until that benchmark is steady there or the revision has had three turns
   in all, failed ones included. That comes after the untried revisions, and before second tries.

@@ -54,6 +54,23 @@ processes, so give the remote command its own `timeout`.
 | `policy.slowdown_percent` | 5 | A slowdown is more than this. Keep it at five times the usual difference between turns or more, or spare turns go to chasing noise |
 | `policy.max_wait_turns` | 4 | The most turns in a row that fresh work or an open investigation waits. A machine keeps half this many investigations open, rounded up, and queues the rest |
 
+## Blame
+One turn is slower than another if the middle half of its runs is more than `slowdown_percent` above
+all of the other's middle half. Every turn with `min_runs` runs of the benchmark counts, noisy or
+not. A revision is named as the culprit only if both of these hold:
+- It was slow, then its predecessor was fast, and then it was slow again.
+- Its predecessor has two turns that every turn of the revision is slower than.
+
+If some turn of the revision isn't slower than even the predecessor's fastest, the verdict is
+`too noisy to tell: after r1, up to r2 (1 revision)`, and the revision gets no more turns for that.
+Otherwise a predecessor that's short of such turns is measured again, beyond three turns if need be.
+Two attempts come at once. Then the slowdown is `not reproduced`, and is tried again after pauses
+that double. Culprits in an older state folder face the same rule. A wider range needs only the first
+kind of evidence, from its two ends.
+
+The rule has limits. Chance can still pass it, as when an innocent revision's predecessor is lucky
+twice. And a slowdown that's near a benchmark's jitter may get no culprit.
+
 ## Noise
 If a revision's timings are still noisy after `max_runs`, and that keeps a slowdown's range wide or
 may be hiding one, the revision is measured again. That goes on until the benchmark is steady there,
@@ -72,7 +89,8 @@ Proved:
   within one history is only tested.
 - A finding blames a revision only if it was slow, then the one before it in the list was fast, and
   then it was slow again, with at least `min_runs` runs on record for each of those three turns.
-  Turning runs into those records, and findings into the report, is only tested.
+  That predecessor also has two such turns on record that every such turn of the revision is slower
+  than. Turning runs into those records, and findings into the report, is only tested.
 - A finding calls its range the narrowest only if each revision that it has timings for inside the
   range is steady or has had three turns. Collecting those timings, and stopping at three turns, are
   only tested.
@@ -84,8 +102,10 @@ Proved:
 Only tested:
 - Slowdowns are found, and are halved down to their culprit or the narrowest range that builds.
 - Noisy runs are repeated, and one slow spell gets nobody blamed.
-- One noisy turn leaves no range wide, and hides no slowdown since the baseline. NOTES.md has the one
-  exception, as an open question. However noisy a machine is, `once` comes to an end.
+- A revision that can't be blamed gets the verdict and the further turns that are described above.
+- One noisy turn whose runs were only slowed down leaves no range wide, costs no culprit, and hides
+  no slowdown since the baseline. Rule 8 in NOTES.md has the one exception. However noisy a machine
+  is, `once` comes to an end.
 - Hung runs are killed with all that they started, and hold up no other machine.
 - A finished turn survives a crash or a power cut, on a simulated disk.
 
