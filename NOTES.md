@@ -68,4 +68,6 @@
 - A hung command gets SIGTERM, and SIGKILL two seconds later. A listing or a run that prints over
   256 MiB is stopped and fails.
 - Stopping the sentry drops the turns in progress, which count against no revision.
+- A slowdown holds one place in line. If two open ranges merge, the longer wait carries on and the
+  other place is freed. If one splits, its older part keeps the place, and the other part queues.
 - Waits carry on through a restart, unless `max_wait_turns` has changed.

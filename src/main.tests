@@ -377,6 +377,21 @@ test "a range that noise left wide in an earlier run is narrowed" {
   })
 }
 
+test "a line that an earlier run saved with one slowdown in both places still loads" {
+  with_sentry(() => {
+    script_culprit(3, newest: 3)
+    lead = `"lead":{"subject":{"slowdown":["sort",1,3]},"revision":2}`
+    line = "\"max_wait\":4,\"open\":[\{{lead},\"waited\":2},\{{lead},\"waited\":0}]"
+    write_file(
+      "state/machines/m/00000001.json",
+      `{"machine":"m","revision":3,"outcome":{"measured":{"sort":[1200,1200,1200]}},"line":{`
+        + line
+        + `}}`,
+    )
+    expect sentry("once").stdout == r3_is_blamed
+  })
+}
+
 test "a noisy first turn on the baseline hides no slowdown" {
   (newest, culprit) = each((2, 2), (100, 37))
   with_sentry(() => {

@@ -9,6 +9,7 @@ type Lab { line: Schedule = Schedule(4), past: History = history_of([]) }
 // `measure` gets the revision and the turn's number. Returns false if there was nothing to do.
 fn Lab.step(edit self, list: Revisions, measure: fn(Int, Int) -> Turn) -> Bool {
   job = next_job(edit @line, list, @past, Policy {}) else return false
+  expect @line.open.size < 2 or @line.open[0].lead.subject != @line.open[1].lead.subject
   @past.add(measure(job.revision(), @past.turn_count))
   true
 }
@@ -312,6 +313,22 @@ test "however noisy the turns are, the work ends with each range's noise tried t
       expect point.band.is_steady(Policy {}) or lab.past.turns_on(point.revision).size >= 3
     }
   }
+}
+
+test "ranges that noise makes overlap don't give one slowdown both places in the line" {
+  noises = [
+    Noise { delay: 24, spread: 4, slows_most_runs: false },
+    Noise { delay: 0, spread: 18, slows_most_runs: true },
+    Noise { delay: 5, spread: 13, slows_most_runs: false },
+  ]
+
+  // `Lab.step` checks the line at each turn.
+  lab = follow_library(1, (revision, turn) => {
+    time = time_at(revision, [4, 10])
+    disturbed(revision, time, noises.get(turn % 4) else return timed(revision, time))
+  })
+
+  expect lab.line.open.is_empty()
 }
 
 test "repeats share the turns with a flood of revisions, like any investigation" {

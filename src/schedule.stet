@@ -34,6 +34,9 @@ pub type Schedule {
     investigation.waited + 2 * place + @fresh_waited <= @max_wait
   }
 
+  // Nobody stands behind one that has waited less.
+  claim every place in 1..@open.size { @open[place - 1].waited >= @open[place].waited }
+
 pub Schedule is Json
 
 pub fn Schedule.new(max_wait: Positive) -> Schedule { Schedule { max_wait } }
@@ -43,36 +46,88 @@ pub fn Schedule.follow(edit self, leads: [Lead]) {
   claim @max_wait == old @max_wait and @fresh_waited == old @fresh_waited
   claim @open.is_empty() == leads.is_empty()
 
-  // An investigation that goes on isn't dropped, and its wait doesn't start again.
+  // Nothing holds two places.
+  claim every place, now in @open {
+    every ahead in 0..place { @open[ahead].lead.subject != now.lead.subject }
+  }
+
+  // An investigation that goes on isn't dropped, and its wait doesn't start again. If two merge,
+  // the longer wait carries on.
   claim every earlier in old @open {
-    if leads.any(lead => continues(lead.subject, earlier.lead.subject)) {
-      @open.any(
-        now => now.waited == earlier.waited and continues(now.lead.subject, earlier.lead.subject)
-      )
+    if leads.any(lead => overlaps(lead.subject, earlier.lead.subject)) {
+      any now in @open {
+        now.waited >= earlier.waited and overlaps(now.lead.subject, earlier.lead.subject)
+      }
     }
   }
 
+  // Nor can another take its place, however they overlap, while its own range is unchanged.
+  claim every earlier in old @open {
+    if leads.any(lead => lead.subject == earlier.lead.subject) {
+      any now in @open {
+        now.waited >= earlier.waited and now.lead.subject == earlier.lead.subject
+      }
+    }
+  }
+
+  // No wait is made up.
+  claim every now in @open {
+    now.waited == 0
+      or any earlier in old @open { now.waited == earlier.waited and carries_on(now, earlier) }
+  }
+
   var open = List<Investigation>()
-  for earlier in @open {
-    lead = leads.first_where(each => continues(each.subject, earlier.lead.subject)) else continue
+  for place, earlier in @open {
+    invariant place == @open.size or every ahead in open { ahead.waited >= @open[place].waited }
+
+    lead = successor(earlier.lead.subject, leads, open) else continue
     open.push(Investigation { lead, waited: earlier.waited })
   }
 
   for lead in leads {
     if 2 * open.size >= @max_wait { break }
-    if not open.any(other => other.lead == lead) { open.push(Investigation { lead, waited: 0 }) }
+    if not has_place(lead, open) { open.push(Investigation { lead, waited: 0 }) }
   }
 
   @open = open
 }
 
+// Returns the lead that an investigation goes on with, out of those that have no place yet.
+fn successor(earlier: Subject, leads: [Lead], open: [Investigation]) -> Lead? {
+  leads.first_where(lead => lead.subject == earlier and not has_place(lead, open))
+    else leads.first_where(lead => continues(lead.subject, earlier) and not has_place(lead, open))
+}
+
+fn has_place(lead: Lead, open: [Investigation]) -> Bool {
+  open.any(other => other.lead.subject == lead.subject)
+}
+
 // A slowdown's range changes as it's measured, so it's recognized by overlap.
 fn continues(now: Subject, earlier: Subject) -> Bool {
-  match earlier {
-    :baseline => now is :baseline
-    :slowdown(name, good, bad) =>
-      now is :slowdown(other, from, to) and other == name and from < bad and good < to
+  claim result == overlaps(now, earlier)
+
+  :slowdown(name, good, bad) = earlier else return now is :baseline
+  :slowdown(other, from, to) = now else return false
+  last_shared = min(bad, to)
+  other == name and good < last_shared and from < last_shared
+}
+
+spec fn carries_on(now: Investigation, earlier: Investigation) -> Bool {
+  now.lead.subject == earlier.lead.subject or overlaps(now.lead.subject, earlier.lead.subject)
+}
+
+// Both are the baseline, or both suspect one revision of slowing the same benchmark.
+spec fn overlaps(one: Subject, other: Subject) -> Bool {
+  match one {
+    :baseline => other is :baseline
+    :slowdown(name, _, _) => other is :slowdown(other_name, _, _)
+      and other_name == name
+      and any revision: Revision { suspects(one, revision) and suspects(other, revision) }
   }
+}
+
+spec fn suspects(subject: Subject, revision: Revision) -> Bool {
+  subject is :slowdown(_, good, bad) and good < revision <= bad
 }
 
 // Gives the turn to fresh work, unless there's none or an investigation can't wait any longer.

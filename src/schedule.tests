@@ -38,6 +38,37 @@ test "an investigation keeps its place as its range narrows" {
   expect schedule.take_turn(99) == :investigate(narrower)
 }
 
+fn range_lead(good: Revision, bad: Revision) -> Lead {
+  Lead { subject: :slowdown("sort", good, bad), revision: bad }
+}
+
+// Opens `first`, lets it wait a turn, and returns each lead and its wait once `then` has come.
+fn line_after(first: [Lead], then: [Lead]) -> List<(Lead, Int)> {
+  var schedule = Schedule(4)
+  schedule.follow(first)
+  _ = schedule.take_turn(99)
+  schedule.follow(then)
+  schedule.open.map(each => (copy each.lead, Int(each.waited)))
+}
+
+test "two investigations whose ranges merge take one place, and the queue gets the other" {
+  (merged, queued) = (range_lead(0, 20), range_lead(30, 40))
+  expect line_after([range_lead(0, 10), range_lead(10, 20), queued], [merged, queued])
+    == [(merged, 1), (queued, 0)]
+}
+
+test "an investigation doesn't lose its place to an older one that overlaps it" {
+  (older, newer) = (range_lead(2, 5), range_lead(4, 7))
+  expect line_after([older, newer], [older, newer]) == [(older, 1), (newer, 1)]
+  expect line_after([newer], [range_lead(0, 1), older, newer])
+    == [(newer, 1), (range_lead(0, 1), 0)]
+}
+
+test "when a range splits, its older part keeps the place" {
+  (older, newer, other) = (range_lead(0, 10), range_lead(10, 20), range_lead(30, 40))
+  expect line_after([range_lead(0, 20), other], [older, newer, other]) == [(older, 1), (other, 1)]
+}
+
 type Wait = Int where 1 <= it <= 8
 data Demand { has_fresh: Bool, has_lead: [Bool; 6] }
 
