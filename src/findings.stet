@@ -30,6 +30,12 @@ pub fn Status.next_revision(self) -> Revision? {
 
 // Returns one machine's findings, oldest first.
 pub fn of(list: Revisions, past: History, policy: Policy) -> List<Finding> {
+  claim every at, finding in result {
+    every before in 0..at {
+      result[before].slowdown.bad.revision <= finding.slowdown.bad.revision
+    }
+  }
+
   claim every finding in result {
     if finding.status is :culprit { is_fair_blame(list, past, finding, policy) }
   }

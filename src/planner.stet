@@ -1,14 +1,54 @@
 // Picks one machine's next job.
-import ./findings
+import ./findings { Finding }
 import ./history { History }
 import ./policy { Policy }
 import ./probes
 import ./revisions { Revision, Revisions }
-import ./schedule { Job, Lead, Schedule }
+import ./schedule { Job, Lead, Schedule, Subject, carries_on, overlaps }
 
 // Returns none if there's nothing to do until the list changes.
 pub fn next_job(edit line: Schedule, list: Revisions, past: History, policy: Policy) -> Job? {
+  spec fresh = probes.fresh(list, past)
+  spec wanted = leads(list, past, policy)
+  claim line.max_wait == old line.max_wait
+
+  // A machine is idle just when nothing is wanted, and otherwise does something that is.
+  claim (result is none) == (fresh is none and wanted.is_empty())
+  claim if result is some(:fresh(revision)) { fresh == revision }
+  claim if result is some(:investigate(lead)) { wanted.has(lead) }
+  claim every now in line.open { wanted.has(now.lead) }
+
+  // Fresh work gets this turn, or its wait goes up. A Schedule's own claims limit the waits.
+  claim fresh is none or result is some(:fresh(_)) or line.fresh_waited > old line.fresh_waited
+
+  // The same goes for each open investigation that goes on.
+  claim every earlier in old line.open {
+    if wanted.any(lead => overlaps(lead.subject, earlier.lead.subject)) {
+      any now in line.open {
+        overlaps(now.lead.subject, earlier.lead.subject)
+          and (result == :investigate(now.lead) or now.waited > earlier.waited)
+      }
+    }
+  }
+
+  // A lead queues only if the line is full, and then nothing newer is opened ahead of it.
+  claim every lead in wanted {
+    if not line.is_open(lead.subject) {
+      line.is_full() and every now in line.open {
+        order_of(now.lead) <= order_of(lead)
+          or any earlier in old line.open { carries_on(now, earlier) }
+      }
+    }
+  }
+
   line.follow(leads(list, past, policy))
+  prove every lead in wanted {
+    line.is_open(lead.subject) or every now in line.open {
+      order_of(now.lead) <= order_of(lead)
+        or any earlier in old line.open { carries_on(now, earlier) }
+    }
+  }
+
   line.take_turn(probes.fresh(list, past))
 }
 
@@ -25,6 +65,24 @@ pub fn upcoming(
 
 // Oldest first, so that new slowdowns can't keep an old one from being opened.
 fn leads(list: Revisions, past: History, policy: Policy) -> List<Lead> {
+  spec baseline = probes.baseline(list, past, policy)
+  spec all_findings = findings.of(list, past, policy)
+
+  // There's a lead for the baseline if it's due, for each finding that wants a turn, and no other.
+  claim if baseline is some(revision) { result.has(Lead { subject: :baseline, revision }) }
+  claim every finding in all_findings {
+    finding.status.next_revision() is none or any lead in result { is_lead_of(lead, finding) }
+  }
+
+  claim every lead in result {
+    (lead.subject is :baseline and baseline == lead.revision)
+      or any finding in all_findings { is_lead_of(lead, finding) }
+  }
+
+  claim every at, lead in result {
+    every before in 0..at { order_of(result[before]) <= order_of(lead) }
+  }
+
   var found = List<Lead>()
   if probes.baseline(list, past, policy) is some(revision) {
     found.push(Lead { subject: :baseline, revision })
@@ -37,4 +95,17 @@ fn leads(list: Revisions, past: History, policy: Policy) -> List<Lead> {
   }
 
   found
+}
+
+spec fn is_lead_of(lead: Lead, finding: Finding) -> Bool {
+  lead.subject is :slowdown(benchmark, good, bad)
+    and benchmark == finding.benchmark
+    and good == finding.slowdown.good.revision
+    and bad == finding.slowdown.bad.revision
+    and finding.status.next_revision() == lead.revision
+}
+
+// The baseline comes before every slowdown, and a slowdown is as old as its slow revision.
+spec fn order_of(lead: Lead) -> Int {
+  if lead.subject is :slowdown(_, _, bad) { bad } else { -1 }
 }

@@ -349,3 +349,24 @@ test "repeats share the turns with a flood of revisions, like any investigation"
   // Each of the two repeats waits its limit of four turns.
   expect lab.past.turns_on(1) == [3, 8, 13]
 }
+
+test "the queue opens oldest first, whichever benchmark was printed first" {
+  list = revisions_up_to(12)
+  var lab = Lab { line: Schedule(1) }, opened = List<Text>()
+  for revision in [12, 12, 8, 4, 0] { lab.past.add(three_slowdowns(revision)) }
+  while lab.step(list, (revision, _) => three_slowdowns(revision)) {
+    if lab.line.open[0].lead.subject is :slowdown(benchmark, _, _) { opened.push(benchmark) }
+  }
+
+  opened.dedup()
+  expect opened == ["early", "middle", "late"]
+}
+
+fn three_slowdowns(revision: Int) -> Turn {
+  var benchmarks = Map<Text, Samples>()
+  for (name, culprit) in [("late", 11), ("early", 3), ("middle", 7)] {
+    benchmarks[name] = List.filled(3, time_at(revision, [culprit]))
+  }
+
+  Turn { machine: "m", revision, outcome: :measured(benchmarks) }
+}

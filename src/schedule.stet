@@ -41,10 +41,27 @@ pub Schedule is Json
 
 pub fn Schedule.new(max_wait: Positive) -> Schedule { Schedule { max_wait } }
 
+pub spec fn Schedule.is_full(self) -> Bool { @open.size == (@max_wait + 1) / 2 }
+
+pub spec fn Schedule.is_open(self, subject: Subject) -> Bool {
+  any investigation in @open { investigation.lead.subject == subject }
+}
+
 // Closes the investigations that have no lead any more, and opens the first of the other leads.
 pub fn Schedule.follow(edit self, leads: [Lead]) {
   claim @max_wait == old @max_wait and @fresh_waited == old @fresh_waited
   claim @open.is_empty() == leads.is_empty()
+
+  // Only leads are open, and none queues while a place is free.
+  claim every now in @open { leads.has(now.lead) }
+  claim @is_full() or every lead in leads { @is_open(lead.subject) }
+
+  // The queue opens in order: a lead that's newly open comes before each one that's left out.
+  claim every at, lead in leads {
+    @is_open(lead.subject) or every now in @open {
+      leads[..at].has(now.lead) or any earlier in old @open { carries_on(now, earlier) }
+    }
+  }
 
   // Nothing holds two places.
   claim every place, now in @open {
@@ -112,12 +129,12 @@ fn continues(now: Subject, earlier: Subject) -> Bool {
   other == name and good < last_shared and from < last_shared
 }
 
-spec fn carries_on(now: Investigation, earlier: Investigation) -> Bool {
+pub spec fn carries_on(now: Investigation, earlier: Investigation) -> Bool {
   now.lead.subject == earlier.lead.subject or overlaps(now.lead.subject, earlier.lead.subject)
 }
 
 // Both are the baseline, or both suspect one revision of slowing the same benchmark.
-spec fn overlaps(one: Subject, other: Subject) -> Bool {
+pub spec fn overlaps(one: Subject, other: Subject) -> Bool {
   match one {
     :baseline => other is :baseline
     :slowdown(name, _, _) => other is :slowdown(other_name, _, _)
@@ -134,6 +151,11 @@ spec fn suspects(subject: Subject, revision: Revision) -> Bool {
 pub fn Schedule.take_turn(edit self, fresh: Revision?) -> Job? {
   claim @max_wait == old @max_wait
   claim (result is none) == (fresh is none and (old @open).is_empty())
+
+  // Nothing is opened or closed.
+  claim @open.size == (old @open).size
+  claim every now in @open { (old @open).any(earlier => earlier.lead == now.lead) }
+  claim every earlier in old @open { @open.any(now => now.lead == earlier.lead) }
 
   // The waits are counted truly.
   claim @fresh_waited
