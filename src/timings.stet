@@ -11,11 +11,42 @@ pub data Band { low: Timing, median: Timing, high: Timing }
 
 pub fn Band.of(samples: Samples) -> Band {
   claim result.low <= result.median <= result.high
+  claim result.is_middle_half_of(samples)
 
   sorted = samples.sorted()
   last = sorted.size - 1
   trimmed = sorted.size / 4
+  proof sorting_ranks(samples, sorted, trimmed)
+  proof sorting_ranks(samples, sorted, last / 2)
+  proof sorting_ranks(samples, sorted, last - trimmed)
   Band { low: sorted[trimmed], median: sorted[last / 2], high: sorted[last - trimmed] }
+}
+
+// `low` and `high` are the extremes once a quarter of the samples, rounded down, is left off each
+// end. Of two middle samples, `median` is the lower.
+pub spec fn Band.is_middle_half_of(self, samples: [Timing]) -> Bool {
+  quarter = samples.size / 4
+  has_rank(samples, @low, quarter)
+    and has_rank(samples, @median, (samples.size - 1) / 2)
+    and has_rank(samples, @high, samples.size - 1 - quarter)
+}
+
+// The fastest sample has rank 0.
+spec fn has_rank(samples: [Timing], time: Timing, rank: Int) -> Bool {
+  samples.count(each => each < time) <= rank < samples.count(each => each <= time)
+}
+
+proof fn sorting_ranks(samples: [Timing], sorted: [Timing], at: Int) {
+  require is_permutation(sorted, samples), 0 <= at < sorted.size
+  require every i in 0..sorted.size {
+    every j in 0..i { sorted[j] <= sorted[i] }
+  }
+
+  claim has_rank(samples, sorted[at], at)
+
+  prove sorted[at..].count(each => each < sorted[at]) == 0
+  prove sorted[..at + 1].count(each => each <= sorted[at]) == at + 1
+  prove has_rank(sorted, sorted[at], at)
 }
 
 // Whether `time` is more than `percent` above `base`.
@@ -65,13 +96,33 @@ fn parse(output: [u8]) -> Map<Text, Timing> {
 
 fn parse_timing(digits: Str) -> Timing? { Timing.of(try digits.parse_digits(10)) }
 
-// The runs of a turn so far. Each run gives a benchmark at most one sample.
-pub type Runs { count: Size = 0, samples: Map<Text, Samples> = Map() }
+// The runs of a turn so far.
+pub type Runs { pub readonly count: Size = 0, pub readonly samples: Map<Text, Samples> = Map() }
+  // Each run gives a benchmark at most one sample.
+  claim every _, samples in @samples { samples.size <= @count }
 
 pub fn Runs.new() -> Runs { Runs {} }
 
 pub fn Runs.add(edit self, output: [u8]) {
-  for name, timing in parse(output) {
+  claim if succeeds { @count == old @count + 1 } else { identical(self, old self) }
+
+  // Each benchmark gains the time that this run printed for it, and nothing else changes.
+  claim if parse(output) returns printed {
+    succeeds and every name: Text {
+      has_gained((old @samples).get(name), @samples.get(name), printed.get(name))
+    }
+  }
+
+  printed = parse(output)
+  for name, timing in printed {
+    invariant every each: Text {
+      has_gained(
+        (old @samples).get(each),
+        @samples.get(each),
+        if _rest.has(each) { none } else { printed.get(each) },
+      )
+    }
+
     if edit @samples.get(name) is some(samples) {
       samples.push(timing)
     } else {
@@ -82,10 +133,21 @@ pub fn Runs.add(edit self, output: [u8]) {
   @count += 1
 }
 
+spec fn has_gained(before: Samples?, after: Samples?, printed: Timing?) -> Bool {
+  time = printed else return after == before
+  after is some(now) and if before is some(had) { now == had + [time] } else { now == [time] }
+}
+
 // A turn goes on until every benchmark has enough samples and is steady, or until `max_runs`.
 pub fn Runs.needs_another(self, policy: Policy) -> Bool {
   claim if @count < policy.min_runs { result }
   claim if @count >= policy.max_runs { not result }
+  claim if policy.min_runs <= @count < policy.max_runs {
+    result == any _, samples in @samples {
+      samples.size < policy.min_runs
+        or Band.of(samples).high * 100 > Band.of(samples).low * (100 + policy.noise_percent)
+    }
+  }
 
   if @count < policy.min_runs { return true }
   @count < policy.max_runs and @samples.any((_, samples) => {
@@ -95,6 +157,12 @@ pub fn Runs.needs_another(self, policy: Policy) -> Bool {
 
 // Returns the samples of each benchmark that has enough of them.
 pub fn Runs.finish(take self, policy: Policy) -> Map<Text, Samples> {
+  claim every name, samples in result {
+    samples.size >= policy.min_runs and (old @samples).get(name) == samples
+  }
+
+  claim every name, samples in old @samples { samples.size < policy.min_runs or result.has(name) }
+
   var kept = take @samples
   kept.retain((_, samples) => samples.size >= policy.min_runs)
   kept
