@@ -38,6 +38,68 @@ pub type History {
   // The latest failure of each revision that has had one.
   pub readonly failures: Map<Revision, Failure> = Map(),
   turns: Map<Revision, List<Size>> = Map(),
+  // The turns as they were given to `add`, for claims to be about.
+  pub readonly taken: ProofOnly<List<Turn>> = proof_only([]),
+}
+  // Every turn was taken on this machine.
+  claim every turn in @taken { turn.machine == @machine }
+  claim @turn_count == @taken.size
+
+  // Each reading has the number, the count of runs and the middle half of a turn that was taken.
+  claim every name: Text {
+    every revision: Revision {
+      every reading in readings_in(@benchmarks, name, revision) {
+        @taken.get(reading.turn) is some(turn)
+          and turn.revision == revision
+          and turn.samples(name) is some(samples)
+          and reading.sums_up(samples)
+      }
+    }
+  }
+
+  // No turn is left out of the readings, and none is there twice.
+  claim every number, turn in @taken {
+    every name: Text {
+      turn.samples(name) is none
+        or any reading in readings_in(@benchmarks, name, turn.revision) { reading.turn == number }
+    }
+  }
+
+  claim every name: Text {
+    every revision: Revision { is_oldest_first(readings_in(@benchmarks, name, revision)) }
+  }
+
+  // The limits on tries and repeats count the turns that were really taken.
+  claim every revision: Revision {
+    (@turns.get(revision)?.size else 0) == @taken.count(turn => turn.revision == revision)
+  }
+
+  claim every revision: Revision {
+    @measured.has(revision)
+      == any turn in @taken { turn.revision == revision and turn.outcome is :measured(_) }
+  }
+
+pub spec fn Turn.samples(self, name: Text) -> Samples? {
+  if @outcome is :measured(benchmarks) { benchmarks.get(name) } else { none }
+}
+
+pub spec fn Reading.sums_up(self, samples: Samples) -> Bool {
+  @runs == samples.size and @band.is_middle_half_of(samples)
+}
+
+pub spec fn readings_in(
+  benchmarks: Map<Text, Series>,
+  name: Text,
+  revision: Revision,
+) -> [Reading] {
+  series = benchmarks.get(name) else return []
+  if series.get(revision) is some(readings) { readings } else { [] }
+}
+
+pub spec fn is_oldest_first(readings: [Reading]) -> Bool {
+  every at, reading in readings {
+    every before in 0..at { readings[before].turn < reading.turn }
+  }
 }
 
 pub data OtherMachine { name: Text }
@@ -46,31 +108,79 @@ pub OtherMachine is Shown {
   fn text(self) -> LogLine { "it was measured on another machine, {@name}" }
 }
 
-pub fn History.new(machine: Str) -> History { History { machine } }
+pub fn History.new(machine: Str) -> History {
+  claim result.machine == machine and result.taken.is_empty()
+
+  History { machine }
+}
 
 // This is the only way in for a timing, and every comparison is made within one History.
 pub fn History.add(edit self, turn: Turn) {
   claim fails == (turn.machine != old @machine)
   claim if fails { identical(self, old self) }
   claim @machine == old @machine
+  claim if succeeds { identical(@taken, old @taken + [turn]) }
 
   if turn.machine != @machine { fail OtherMachine { name: turn.machine } }
   match turn.outcome {
     :measured(benchmarks) => {
       @measured.add(turn.revision)
-      for name, samples in benchmarks {
-        reading = Reading { turn: @turn_count, runs: samples.size, band: Band.of(samples) }
-        @benchmarks.get_or_insert(name, Map()).get_or_insert(turn.revision, []).push(reading)
-      }
+      file_readings(edit @benchmarks, benchmarks, turn.revision, @turn_count)
     }
     :failed(failure) => @failures[turn.revision] = failure
   }
 
   @turns.get_or_insert(turn.revision, []).push(@turn_count)
   @turn_count += 1
+  @taken = proof_only(@taken + [turn])
+}
+
+fn file_readings(
+  edit benchmarks: Map<Text, Series>,
+  measured: Map<Text, Samples>,
+  revision: Revision,
+  turn: Size,
+) {
+  claim every name: Text {
+    every other: Revision {
+      is_filed(
+        readings_in(old benchmarks, name, other),
+        readings_in(benchmarks, name, other),
+        if other == revision { measured.get(name) } else { none },
+        turn,
+      )
+    }
+  }
+
+  for name, samples in measured {
+    invariant every each: Text {
+      every other: Revision {
+        is_filed(
+          readings_in(old benchmarks, each, other),
+          readings_in(benchmarks, each, other),
+          if other == revision and not _rest.has(each) { measured.get(each) } else { none },
+          turn,
+        )
+      }
+    }
+
+    reading = Reading { turn, runs: samples.size, band: Band.of(samples) }
+    benchmarks.get_or_insert(name, Map()).get_or_insert(revision, []).push(reading)
+  }
+}
+
+// `after` is `before`, with a reading of the samples at its end if there are any.
+spec fn is_filed(before: [Reading], after: [Reading], measured: Samples?, turn: Size) -> Bool {
+  samples = measured else return after == before
+  after.last() is some(last)
+    and after == before + [last]
+    and last.turn == turn
+    and last.sums_up(samples)
 }
 
 // Returns the turns that were spent on a revision, however they ended, oldest first.
 pub fn History.turns_on(self, revision: Revision) -> [Size] {
+  claim result.size == @taken.count(turn => turn.revision == revision)
+
   if @turns.get(revision) is some(turns) { turns } else { [] }
 }

@@ -25,6 +25,8 @@ pub fn Band.of(samples: Samples) -> Band {
 // `low` and `high` are the extremes once a quarter of the samples, rounded down, is left off each
 // end. Of two middle samples, `median` is the lower.
 pub spec fn Band.is_middle_half_of(self, samples: [Timing]) -> Bool {
+  opaque
+
   quarter = samples.size / 4
   has_rank(samples, @low, quarter)
     and has_rank(samples, @median, (samples.size - 1) / 2)
