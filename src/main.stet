@@ -6,11 +6,16 @@ import settings
 import sockets
 import tasks
 import ./config { Config }
+import ./history { History }
 import ./poller { Board, Noticeboard }
 import ./report
 import ./shell
 import ./store { Journal }
 import ./worker { Worker }
+
+// A timing gets into a history only from a saved turn, or from the worker that has just taken it.
+claim never uses History.add except [Journal.load, Journal.record]
+claim never uses Journal.record except [Worker.work_until_paused]
 
 // Benchmarks a library's newest revisions, and tracks each slowdown to the change that caused it.
 data Sentry {
@@ -35,6 +40,14 @@ Sentry is cli.Cli {
 }
 
 fn print_report(setup: Config, state: Path) {
+  // Each machine gets one section, which is made from its own history alone.
+  claim before report.for_machine(_, past, _, policy) {
+    setup.machines.get(report.for_machine.calls.size)?.name == past.machine
+      and policy == setup.policy
+  }
+
+  claim if succeeds { report.for_machine.calls.size == setup.machines.size }
+
   if not io.exists(state) { fail error.other("there's no folder {state.display()}") }
 
   var sections = List<Text>()

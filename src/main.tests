@@ -65,6 +65,17 @@ test "state that's missing, damaged or from another machine is refused" {
   })
 }
 
+test "no command works from another machine's timings" {
+  command = each("once", "once --retry-failed", "watch")
+  with_sentry(() => {
+    script_library()
+    write_turn("arm/1.json", "x86", 1, 100)
+    refusal = sentry(command)
+    expect refusal.exit_code == 1 and refusal.stderr.contains("measured on another machine, x86")
+    expect Exec.calls.is_empty()
+  })
+}
+
 test "a bad config is refused with its reason" {
   with_sentry(() => {
     for (from, to, reason) in [
@@ -130,6 +141,25 @@ test "each machine is judged by its own timings, and nothing is measured twice o
     expect first.stderr.contains("arm: r5 measured (sort is slower in r8 than in r1)\n")
     expect builds_on("x86") == ["8", "1"]
     expect sentry("once") == CommandResult { stdout: final_report }
+  })
+}
+
+test "whatever one machine measures, the other does the same work and reports the same" {
+  (before, after) = each((10, 10), (100, 120), (120, 100), (10, 5000))
+  first_after = each(2, 6, 8)
+  with_sentry(() => {
+    script_library()
+    for revision in 1..=8 {
+      time = if revision < first_after { before } else { after }
+      script(["measure", "x86", "{revision}"], "sort {time}\nhash {time}\n")
+    }
+
+    write_file("alone.json", one_machine.replace(`"m"`, `"arm"`))
+    alone = run_command("once --config alone.json --state alone")
+    builds_alone = builds_on("arm")
+    expect alone.stdout.contains("culprit: r6")
+    expect sentry("once").stdout.starts_with(alone.stdout + "\nx86: ")
+    expect builds_on("arm") == builds_alone + builds_alone
   })
 }
 

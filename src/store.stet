@@ -38,6 +38,13 @@ pub type Journal {
 
 // With `skips_failures`, the history leaves out the turns that failed, as if they were never taken.
 pub fn Journal.load(state: Path, machine: Str, skips_failures: Bool = false) -> Journal {
+  claim if succeeds { result.past.machine == machine }
+
+  // A turn that can't be read, or is another machine's, is never passed over in silence.
+  claim if succeeds {
+    io.read never failed and json.decode_saved never failed and History.add never failed
+  }
+
   var journal = Journal {
     past: History(machine),
     folder: "{state}/machines/{machine}",
@@ -64,10 +71,22 @@ fn turn_number(name: Str) -> Int? { (try name.strip_suffix(".json")).parse_digit
 
 // Returns the line that the last turn left, or an empty one if the limit has changed since.
 pub fn Journal.line(self, max_wait: Positive) -> Schedule {
+  claim result.max_wait == max_wait
+  claim if @saved_line is some(saved) and saved.max_wait == max_wait { result == saved }
+
   if @saved_line is some(saved) and saved.max_wait == max_wait { saved } else { Schedule(max_wait) }
 }
 
 pub fn Journal.record(edit self, turn: Turn) {
+  claim @past.machine == old @past.machine
+  claim if succeeds {
+    identical(@past.taken, old @past.taken + [turn]) and @saved_line == turn.line
+  }
+
+  claim if succeeds {
+    any io.save(_, saved, durable) returned _ { durable and saved == json.encode(turn) }
+  }
+
   @past.add(turn)
   @saved_line = turn.line
   @last_number = @last_number.checked_add(1) else fail error.other("no turn numbers are left")

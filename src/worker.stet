@@ -15,8 +15,14 @@ pub type Worker {
   line: Schedule,
   pub readonly is_down: Bool = false,
 }
+  // A machine's turns go in its own history, and no other.
+  claim @journal.past.machine == @machine.name
 
 pub fn Worker.load(setup: Config, machine: Machine, state: Path, retry_failed: Bool) -> Worker {
+  claim if succeeds {
+    result.machine == machine and result.line.max_wait == setup.policy.max_wait_turns
+  }
+
   journal = Journal.load(state, machine.name, skips_failures: retry_failed)
   line = journal.line(setup.policy.max_wait_turns)
   Worker { machine, journal, line }
@@ -36,6 +42,30 @@ pub fn Worker.keep_working(edit self, setup: Config) {
 pub type Pause = idle(list_version: Int) | unreachable
 
 pub fn Worker.work_until_paused(edit self, setup: Config) -> Pause {
+  // Each job is planned from this machine's history, once the one before it has been saved.
+  claim before planner.next_job(_, _, past, policy) {
+    past.machine == (old @machine).name
+      and policy == setup.policy
+      and Journal.record.calls.size == planner.next_job.calls.size
+      and Journal.record never failed
+  }
+
+  claim before bench.measure(machine, revision, policy) {
+    machine == old @machine
+      and policy == setup.policy
+      and last planner.next_job returned some(job)
+      and revision == job.revision()
+  }
+
+  // A turn is recorded once, with the machine and the revision that it was really taken on.
+  claim before Journal.record(_, turn) {
+    bench.measure.calls.size == Journal.record.calls.size + 1
+      and last bench.measure(machine, revision, _) returned outcome
+      and turn.machine == machine.name
+      and turn.revision == revision
+      and identical(turn.outcome, outcome)
+  }
+
   loop {
     // Otherwise a machine that's down would fail one good revision after another.
     @check_machine(setup)
