@@ -8,8 +8,19 @@ pub data Point { revision: Revision, band: Band }
 
 // Interference only ever slows a machine down, so a revision counts by its fastest turn.
 pub fn Point.of(revision: Revision, readings: [Reading]) -> Point {
+  claim result.revision == revision and is_fastest(result.band, readings)
+
   best = readings.min_by(reading => reading.band.high) else panic("a revision has a reading")
   Point { revision, band: best.band }
+}
+
+pub spec fn is_fastest(band: Band, readings: [Reading]) -> Bool {
+  any reading in readings { reading.band == band }
+    and every reading in readings { band.high <= reading.band.high }
+}
+
+pub spec fn Point.is_from(self, series: Series) -> Bool {
+  series.get(@revision) is some(readings) and is_fastest(@band, readings)
 }
 
 // `bad` is slower than `good`, and no two revisions that are closer together show that. There are
@@ -24,8 +35,40 @@ pub data Slowdown {
   latest: Point,
 }
 
+// Its ends are two of the points, and `between` is all of those that lie between them.
+pub spec fn Slowdown.is_span_of(self, points: [Point]) -> Bool {
+  any to in 0..points.size {
+    points[to] == @bad
+      and any from in 0..to { points[from] == @good and points[from + 1..to] == @between }
+  }
+}
+
+// The point at `at` is slower than the one before it, and the next one, if any, is typically so
+// too.
+spec fn is_lasting_step(points: [Point], at: Int, policy: Policy) -> Bool {
+  require 1 <= at < points.size
+
+  limit = points[at - 1].band.high * (100 + policy.slowdown_percent)
+  points[at].band.low * 100 > limit
+    and (at + 1 == points.size or points[at + 1].band.median * 100 > limit)
+}
+
 // Returns slowdowns that don't overlap, oldest first.
 pub fn find(points: [Point], policy: Policy) -> List<Slowdown> {
+  claim every slowdown in result { slowdown.is_span_of(points) }
+  claim every slowdown in result {
+    slowdown.bad.band.low * 100 > slowdown.good.band.high * (100 + policy.slowdown_percent)
+  }
+
+  // No lasting step is missed, or given a wider range.
+  claim every at in 1..points.size {
+    if is_lasting_step(points, at, policy) {
+      any slowdown in result {
+        slowdown.good == points[at - 1] and slowdown.bad == points[at]
+      }
+    }
+  }
+
   latest = points.last() else return []
   var found = List<Slowdown>()
   fastest_later = fastest_after_each(points)
@@ -36,6 +79,17 @@ pub fn find(points: [Point], policy: Policy) -> List<Slowdown> {
   // A rise from before this point passes through a steady one, and so is gradual.
   var step_start = 0
   for bad, point in points {
+    invariant every slowdown in found { slowdown.is_span_of(points) }
+    invariant 0 <= step_start <= max(bad - 1, 0) and 0 <= fastest <= max(bad - 1, 0)
+    invariant bad == 0 or points[fastest].band.high <= points[bad - 1].band.high
+    invariant every at in 1..bad {
+      if is_lasting_step(points, at, policy) {
+        any slowdown in found {
+          slowdown.good == points[at - 1] and slowdown.bad == points[at]
+        }
+      }
+    }
+
     // A step lasts if the next point is slow too. But in a long history, some lucky point is far
     // below two unlucky ones, so a gradual rise lasts only if every later point is slow.
     step = start_of_rise(points[..=bad], step_start, fastest, points.get(bad + 1), policy)
@@ -111,6 +165,15 @@ pub fn Slowdown.has_recovered(self, policy: Policy) -> Bool { is_back(@latest, @
 
 // Returns a point for each revision, oldest first.
 pub fn points_of(series: Series) -> List<Point> {
+  claim every point in result { point.is_from(series) }
+  claim every revision, _ in series {
+    any point in result { point.revision == revision }
+  }
+
+  claim every at, point in result {
+    every before in 0..at { result[before].revision < point.revision }
+  }
+
   var points = List<Point>()
   for revision, readings in series { points.push(Point.of(revision, readings)) }
   points.sort_by_int(point => point.revision)
