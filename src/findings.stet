@@ -1,7 +1,7 @@
 // Decides what each slowdown needs next, and who is to blame for it.
 import ./history { History, Reading, Series }
 import ./policy { Policy }
-import ./probes { has_outlasted_noise }
+import ./probes { has_outlasted_noise, has_tried_all }
 import ./revisions { Revision, Revisions }
 import ./slowdowns { Point, Slowdown }
 import ./timings { Band }
@@ -49,15 +49,28 @@ pub fn of(list: Revisions, past: History, policy: Policy) -> List<Finding> {
     }
   }
 
+  // A slowdown that's reported leaves out none of the revisions that were timed inside its range.
+  claim every finding in result {
+    if finding.status is not :possible(_) {
+      past.benchmarks.get(finding.benchmark) is some(series) and finding.slowdown.is_from(series)
+    }
+  }
+
   // A range isn't given up on while a noisy revision inside it has had fewer than three turns.
   claim every finding in result {
     if finding.status is :range { has_outlasted_noise(finding.slowdown, past, policy) }
+  }
+
+  // Nor while a revision that could narrow it is untried, or has failed only once.
+  claim every finding in result {
+    if finding.status is :range { has_tried_all(list, finding.slowdown, past, policy) }
   }
 
   var found = List<Finding>()
   for benchmark, series in past.benchmarks {
     points = slowdowns.points_of(series)
     seen = slowdowns.find(points, policy)
+    prove every slowdown in seen { slowdown.is_from(series) }
     for slowdown in take hidden_by_noise(points, seen, past, policy) {
       status = Status.possible(slowdown.good.revision)
       found.push(Finding { benchmark, slowdown, status })
@@ -138,6 +151,7 @@ fn assess(
   claim if result is :culprit | :range { was_reproduced(series, slowdown, policy) }
   claim if result is :culprit { was_always_slower(series, slowdown, policy) }
   claim if result is :range { has_outlasted_noise(slowdown, past, policy) }
+  claim if result is :range { has_tried_all(list, slowdown, past, policy) }
 
   (good, bad) = (slowdown.good.revision, slowdown.bad.revision)
   if slowdown.latest.revision == bad and past.turns_on(bad).last() == series[bad][0].turn {

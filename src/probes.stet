@@ -18,6 +18,13 @@ pub fn fresh(list: Revisions, past: History) -> Revision? {
     if past.turns_on(newest).is_empty() { result == newest }
   }
 
+  // Fresh work runs out: it's listed, has a try left, and is newer than all that were measured.
+  claim if result is some(revision) {
+    list.numbers.has(revision)
+      and not is_spent(revision, past)
+      and every other in list.numbers { other <= revision or not past.measured.has(other) }
+  }
+
   var retry: Revision? = none
   for revision in reverse list.numbers {
     if past.measured.has(revision) { break }
@@ -50,6 +57,11 @@ pub fn baseline(list: Revisions, past: History, policy: Policy) -> Revision? {
 // Returns none if the slowdown's range can't be narrowed any further.
 pub fn narrowing(list: Revisions, past: History, slowdown: Slowdown, policy: Policy) -> Revision? {
   claim if result is none { has_outlasted_noise(slowdown, past, policy) }
+  claim if result is none { has_tried_all(list, slowdown, past, policy) }
+  claim if result is some(revision) {
+    slowdown.encloses(revision) and list.numbers.has(revision) and not is_spent(revision, past)
+      or not slowdown.between.is_empty() and past.turns_on(revision).size < 3
+  }
 
   // An untried revision comes first, since it may leave the noisy ones outside the range.
   probe = unmeasured(list, past, slowdown, policy)
@@ -64,6 +76,28 @@ pub spec fn has_outlasted_noise(slowdown: Slowdown, past: History, policy: Polic
   }
 }
 
+// Only revisions that lie between two steady ones inside the range are passed over.
+pub spec fn has_tried_all(
+  list: Revisions,
+  slowdown: Slowdown,
+  past: History,
+  policy: Policy,
+) -> Bool {
+  every revision in list.numbers {
+    if slowdown.encloses(revision) and not is_spent(revision, past) {
+      any point in slowdown.between { point.revision <= revision and point.band.is_steady(policy) }
+        and any point in slowdown.between {
+          point.revision >= revision and point.band.is_steady(policy)
+        }
+    }
+  }
+}
+
+// It has been measured, or has failed twice.
+spec fn is_spent(revision: Revision, past: History) -> Bool {
+  past.measured.has(revision) or past.turns_on(revision).size >= 2
+}
+
 fn unmeasured(list: Revisions, past: History, slowdown: Slowdown, policy: Policy) -> Revision? {
   (good, bad) = (slowdown.good.revision, slowdown.bad.revision)
 
@@ -75,6 +109,14 @@ fn unmeasured(list: Revisions, past: History, slowdown: Slowdown, policy: Policy
 
 fn halving(candidates: [Revision], past: History) -> Revision? {
   claim if result is some(revision) { candidates.has(revision) }
+  claim if result is some(revision) { not is_spent(revision, past) }
+  claim if result is none {
+    every revision in candidates { is_spent(revision, past) }
+  }
+
+  claim if every revision in candidates { past.turns_on(revision).is_empty() } {
+    result == candidates.get(candidates.size / 2)
+  }
 
   middle_of_longest_stretch(candidates, past, 1)
     else middle_of_longest_stretch(candidates, past, max_tries)
@@ -104,9 +146,28 @@ fn is_worth_trying(revision: Revision, past: History, tries: Int) -> Bool {
 // revisions tend to come in a row.
 fn middle_of_longest_stretch(candidates: [Revision], past: History, tries: Int) -> Revision? {
   claim if result is some(revision) { candidates.has(revision) }
+  claim if result is some(revision) { is_worth_trying(revision, past, tries) }
+  claim if result is none {
+    every revision in candidates { not is_worth_trying(revision, past, tries) }
+  }
+
+  claim if every revision in candidates { is_worth_trying(revision, past, tries) } {
+    result == candidates.get(candidates.size / 2)
+  }
 
   var start = 0, longest = 0, middle: Revision? = none
   for at, revision in candidates {
+    invariant 0 <= start <= at and longest >= 0 and (middle is none) == (longest == 0)
+    invariant every each in start..at { is_worth_trying(candidates[each], past, tries) }
+    invariant if middle is some(chosen) { is_worth_trying(chosen, past, tries) }
+    invariant if middle is none {
+      every each in 0..at { not is_worth_trying(candidates[each], past, tries) }
+    }
+
+    invariant if every each in candidates { is_worth_trying(each, past, tries) } {
+      start == 0 and longest == at and (at == 0 or middle == candidates[at / 2])
+    }
+
     if not is_worth_trying(revision, past, tries) {
       start = at + 1
     } else if at + 1 - start > longest {

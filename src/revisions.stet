@@ -75,6 +75,11 @@ fn parse_number(digits: Str) -> Revision? { Revision.of(try digits.parse_digits(
 // Returns the revisions that are after `older` and before `newer`.
 pub fn Revisions.between(self, older: Revision, newer: Revision) -> [Revision] {
   claim every number in result { older < number < newer }
+  claim every number in result { @numbers.has(number) }
+  claim every number in @numbers {
+    if older < number < newer { result.has(number) }
+  }
+
   claim if result.is_empty() {
     every number in @numbers { not (older < number < newer) }
   }

@@ -43,6 +43,22 @@ pub spec fn Slowdown.is_span_of(self, points: [Point]) -> Bool {
   }
 }
 
+// Its ends and `between` are the fastest turns of just the revisions that were timed in its range.
+pub spec fn Slowdown.is_from(self, series: Series) -> Bool {
+  @good.is_from(series)
+    and @bad.is_from(series)
+    and every point in @between { point.is_from(series) and @encloses(point.revision) }
+    and every revision, _ in series {
+      if @encloses(revision) {
+        any point in @between { point.revision == revision }
+      }
+    }
+}
+
+pub spec fn Slowdown.encloses(self, revision: Revision) -> Bool {
+  @good.revision < revision < @bad.revision
+}
+
 // The point at `at` is slower than the one before it, and the next one, if any, is typically so
 // too.
 spec fn is_lasting_step(points: [Point], at: Int, policy: Policy) -> Bool {

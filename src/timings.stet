@@ -59,6 +59,8 @@ pub fn exceeds(time: Timing, base: Timing, percent: Percent) -> Bool {
 }
 
 pub fn Band.is_steady(self, policy: Policy) -> Bool {
+  claim result == (@high * 100 <= @low * (100 + policy.noise_percent))
+
   not exceeds(@high, @low, policy.noise_percent)
 }
 
