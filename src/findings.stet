@@ -1,4 +1,5 @@
 // Decides what each slowdown needs next, and who is to blame for it.
+import ./blame { beats_every_turn, is_guilty, is_on_record, was_reproduced }
 import ./history { History, Reading, Series }
 import ./policy { Policy }
 import ./probes { has_outlasted_noise, has_tried_all }
@@ -36,17 +37,9 @@ pub fn of(list: Revisions, past: History, policy: Policy) -> List<Finding> {
     }
   }
 
+  // Nobody is blamed unless the turns that were taken meet the whole rule.
   claim every finding in result {
-    if finding.status is :culprit { is_fair_blame(list, past, finding, policy) }
-  }
-
-  // Nobody is blamed on one lucky turn of the predecessor, or against a turn of their own that
-  // wasn't slower.
-  claim every finding in result {
-    if finding.status is :culprit {
-      past.benchmarks.get(finding.benchmark) is some(series)
-        and was_always_slower(series, finding.slowdown, policy)
-    }
+    if finding.status is :culprit { finding.is_fair_blame(list, past, policy) }
   }
 
   // A slowdown that's reported leaves out none of the revisions that were timed inside its range.
@@ -78,6 +71,11 @@ pub fn of(list: Revisions, past: History, policy: Policy) -> List<Finding> {
 
     for slowdown in take seen {
       status = assess(list, past, series, slowdown, policy)
+      spec (good, bad) = (slowdown.good.revision, slowdown.bad.revision)
+      prove if status is :culprit { is_guilty(list, past.taken, benchmark, good, bad, policy) } by {
+        blame.readings_show_guilt(list, past, benchmark, good, bad, policy)
+      }
+
       found.push(Finding { benchmark, slowdown, status })
     }
   }
@@ -101,43 +99,8 @@ fn hidden_by_noise(
   })
 }
 
-spec fn is_fair_blame(list: Revisions, past: History, finding: Finding, policy: Policy) -> Bool {
-  past.benchmarks.get(finding.benchmark) is some(series)
-    and is_next(list, finding.slowdown.good.revision, finding.slowdown.bad.revision)
-    and was_reproduced(series, finding.slowdown, policy)
-}
-
-spec fn is_next(list: Revisions, good: Revision, bad: Revision) -> Bool {
-  any at in 1..list.numbers.size { list.numbers[at - 1] == good and list.numbers[at] == bad }
-}
-
-// The bad revision was slow, then the good one was fast, and then the bad one was slow again. No
-// single spell in which the machine is slow, however long, can produce that.
-spec fn was_reproduced(series: Series, slowdown: Slowdown, policy: Policy) -> Bool {
-  series.get(slowdown.good.revision) is some(good)
-    and series.get(slowdown.bad.revision) is some(bad)
-    and any fast in good {
-      fast.runs >= policy.min_runs
-        and any slow in bad { slow.turn < fast.turn and is_evidence(slow, fast, policy) }
-        and any slow in bad { slow.turn > fast.turn and is_evidence(slow, fast, policy) }
-    }
-}
-
-// The good revision has two turns that every turn of the bad one is slower than.
-spec fn was_always_slower(series: Series, slowdown: Slowdown, policy: Policy) -> Bool {
-  series.get(slowdown.good.revision) is some(good)
-    and series.get(slowdown.bad.revision) is some(bad)
-    and good.count(fast => beats_every_turn(fast, bad, policy)) >= 2
-}
-
-spec fn beats_every_turn(fast: Reading, bad: [Reading], policy: Policy) -> Bool {
-  fast.runs >= policy.min_runs
-    and every own in bad { own.runs < policy.min_runs or is_evidence(own, fast, policy) }
-}
-
-spec fn is_evidence(slow: Reading, fast: Reading, policy: Policy) -> Bool {
-  slow.runs >= policy.min_runs
-    and slow.band.low * 100 > fast.band.high * (100 + policy.slowdown_percent)
+pub spec fn Finding.is_fair_blame(self, list: Revisions, past: History, policy: Policy) -> Bool {
+  is_guilty(list, past.taken, @benchmark, @slowdown.good.revision, @slowdown.bad.revision, policy)
 }
 
 fn assess(
@@ -147,9 +110,14 @@ fn assess(
   slowdown: Slowdown,
   policy: Policy,
 ) -> Status {
-  claim if result is :culprit { is_next(list, slowdown.good.revision, slowdown.bad.revision) }
-  claim if result is :culprit | :range { was_reproduced(series, slowdown, policy) }
-  claim if result is :culprit { was_always_slower(series, slowdown, policy) }
+  claim if result is :culprit {
+    is_on_record(list, series, slowdown.good.revision, slowdown.bad.revision, policy)
+  }
+
+  claim if result is :range {
+    was_reproduced(series[slowdown.good.revision], series[slowdown.bad.revision], policy)
+  }
+
   claim if result is :range { has_outlasted_noise(slowdown, past, policy) }
   claim if result is :range { has_tried_all(list, slowdown, past, policy) }
 
@@ -220,7 +188,9 @@ data Needed { revision: Revision, after_turn: Size }
 type Evidence = missing(Needed) | complete(turn: Size)
 
 fn evidence(series: Series, slowdown: Slowdown, policy: Policy) -> Evidence {
-  claim if result is :complete(_) { was_reproduced(series, slowdown, policy) }
+  claim if result is :complete(_) {
+    was_reproduced(series[slowdown.good.revision], series[slowdown.bad.revision], policy)
+  }
 
   (good, bad) = (slowdown.good.revision, slowdown.bad.revision)
   (good_readings, bad_readings) = (series[good], series[bad])

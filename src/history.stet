@@ -49,10 +49,7 @@ pub type History {
   claim every name: Text {
     every revision: Revision {
       every reading in readings_in(@benchmarks, name, revision) {
-        @taken.get(reading.turn) is some(turn)
-          and turn.revision == revision
-          and turn.samples(name) is some(samples)
-          and reading.sums_up(samples)
+        reading.is_from(@taken, name, revision)
       }
     }
   }
@@ -83,7 +80,14 @@ pub spec fn Turn.samples(self, name: Text) -> Samples? {
   if @outcome is :measured(benchmarks) { benchmarks.get(name) } else { none }
 }
 
-pub spec fn Reading.sums_up(self, samples: Samples) -> Bool {
+pub spec fn Reading.is_from(self, taken: [Turn], name: Text, revision: Revision) -> Bool {
+  taken.get(@turn) is some(turn)
+    and turn.revision == revision
+    and turn.samples(name) is some(samples)
+    and @sums_up(samples)
+}
+
+spec fn Reading.sums_up(self, samples: Samples) -> Bool {
   @runs == samples.size and @band.is_middle_half_of(samples)
 }
 
