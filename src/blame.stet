@@ -113,3 +113,14 @@ spec fn is_evidence(slow: Reading, fast: Reading, policy: Policy) -> Bool {
     and fast.runs >= policy.min_runs
     and slow.band.low * 100 > fast.band.high * (100 + policy.slowdown_percent)
 }
+
+// The good revision has a full turn, and for each one, a full turn of the bad one isn't slower.
+pub spec fn is_too_noisy(good: [Reading], bad: [Reading], policy: Policy) -> Bool {
+  any fast in good { fast.runs >= policy.min_runs } and every fast in good {
+    if fast.runs >= policy.min_runs {
+      any own in bad {
+        own.runs >= policy.min_runs and not is_evidence(own, fast, policy)
+      }
+    }
+  }
+}

@@ -1,10 +1,10 @@
 // Decides what each slowdown needs next, and who is to blame for it.
-import ./blame { beats_every_turn, is_guilty, is_on_record, was_reproduced }
-import ./history { History, Reading, Series }
+import ./blame { beats_every_turn, is_guilty, is_on_record, is_too_noisy, was_reproduced }
+import ./history { History, Reading, Series, is_oldest_first, readings_in }
 import ./policy { Policy }
 import ./probes { has_outlasted_noise, has_tried_all }
 import ./revisions { Revision, Revisions }
-import ./slowdowns { Point, Slowdown }
+import ./slowdowns { Point, Slowdown, is_lasting_step }
 import ./timings { Band }
 
 // A case that holds a revision wants it measured next.
@@ -37,51 +37,70 @@ pub fn of(list: Revisions, past: History, policy: Policy) -> List<Finding> {
     }
   }
 
-  // Nobody is blamed unless the turns that were taken meet the whole rule.
-  claim every finding in result {
-    if finding.status is :culprit { finding.is_fair_blame(list, past, policy) }
-  }
-
-  // A slowdown that's reported leaves out none of the revisions that were timed inside its range.
-  claim every finding in result {
-    if finding.status is not :possible(_) {
-      past.benchmarks.get(finding.benchmark) is some(series) and finding.slowdown.is_from(series)
-    }
-  }
-
-  // A range isn't given up on while a noisy revision inside it has had fewer than three turns.
-  claim every finding in result {
-    if finding.status is :range { has_outlasted_noise(finding.slowdown, past, policy) }
-  }
-
-  // Nor while a revision that could narrow it is untried, or has failed only once.
-  claim every finding in result {
-    if finding.status is :range { has_tried_all(list, finding.slowdown, past, policy) }
+  // No verdict is given without its grounds, and no culprit goes unnamed once they're all in.
+  claim every finding in result { finding.is_justified(list, past, policy) }
+  claim every benchmark, series in past.benchmarks {
+    names_each_culprit(result, list, past, benchmark, series, slowdowns.points_of(series), policy)
   }
 
   var found = List<Finding>()
-  for benchmark, series in past.benchmarks {
-    points = slowdowns.points_of(series)
-    seen = slowdowns.find(points, policy)
-    prove every slowdown in seen { slowdown.is_from(series) }
-    for slowdown in take hidden_by_noise(points, seen, past, policy) {
-      status = Status.possible(slowdown.good.revision)
-      found.push(Finding { benchmark, slowdown, status })
-    }
-
-    for slowdown in take seen {
-      status = assess(list, past, series, slowdown, policy)
-      spec (good, bad) = (slowdown.good.revision, slowdown.bad.revision)
-      prove if status is :culprit { is_guilty(list, past.taken, benchmark, good, bad, policy) } by {
-        blame.readings_show_guilt(list, past, benchmark, good, bad, policy)
-      }
-
-      found.push(Finding { benchmark, slowdown, status })
-    }
-  }
-
+  for benchmark, _ in past.benchmarks { found.append(of_benchmark(list, past, benchmark, policy)) }
   found.sort_by_int(finding => finding.slowdown.bad.revision)
   found
+}
+
+fn of_benchmark(list: Revisions, past: History, benchmark: Text, policy: Policy) -> List<Finding> {
+  require past.benchmarks.has(benchmark)
+  claim every finding in result { finding.is_justified(list, past, policy) }
+  claim past.benchmarks.get(benchmark) is some(series)
+    and names_each_culprit(
+      result,
+      list,
+      past,
+      benchmark,
+      series,
+      slowdowns.points_of(series),
+      policy,
+    )
+
+  series = past.benchmarks[benchmark]
+  points = slowdowns.points_of(series)
+  seen = slowdowns.find(points, policy)
+  prove every slowdown in seen { slowdown.is_from(series) }
+  possible = hidden_by_noise(points, seen, past, policy).map(slowdown => {
+    Finding { benchmark, slowdown, status: :possible(slowdown.good.revision) }
+  })
+
+  possible + seen.map(slowdown => judge(list, past, benchmark, slowdown, policy))
+}
+
+fn judge(
+  list: Revisions,
+  past: History,
+  benchmark: Text,
+  slowdown: Slowdown,
+  policy: Policy,
+) -> Finding {
+  spec good = slowdown.good.revision
+  spec bad = slowdown.bad.revision
+  proved require past.benchmarks.get(benchmark) is some(series) and slowdown.is_from(series)
+  claim result.benchmark == benchmark and result.slowdown == slowdown
+  claim result.is_justified(list, past, policy)
+  claim if is_on_record(list, past.benchmarks[benchmark], good, bad, policy)
+      and slowdown.between.is_empty() {
+    result.status is :culprit
+      or any point in slowdown.weak_witnesses { probes.is_worth_repeating(point, past, policy) }
+  }
+
+  series = past.benchmarks[benchmark]
+  prove series[good] == readings_in(past.benchmarks, benchmark, good)
+  prove series[bad] == readings_in(past.benchmarks, benchmark, bad)
+  status = assess(list, past, series, slowdown, policy)
+  prove if status is :culprit { is_guilty(list, past.taken, benchmark, good, bad, policy) } by {
+    blame.readings_show_guilt(list, past, benchmark, good, bad, policy)
+  }
+
+  Finding { benchmark, slowdown, status }
 }
 
 // No earlier revision can stand in for a noisy one that's faster than they are. So a slowdown from
@@ -99,8 +118,60 @@ fn hidden_by_noise(
   })
 }
 
-pub spec fn Finding.is_fair_blame(self, list: Revisions, past: History, policy: Policy) -> Bool {
-  is_guilty(list, past.taken, @benchmark, @slowdown.good.revision, @slowdown.bad.revision, policy)
+pub spec fn Finding.is_justified(self, list: Revisions, past: History, policy: Policy) -> Bool {
+  opaque
+
+  if @status is :possible(_) { return true }
+  (good, bad) = (@slowdown.good.revision, @slowdown.bad.revision)
+  series = past.benchmarks.get(@benchmark) else return false
+  @slowdown.is_from(series) and match @status {
+    :culprit => is_guilty(list, past.taken, @benchmark, good, bad, policy)
+    :too_noisy(_) => is_too_noisy(series[good], series[bad], policy)
+    :range => was_reproduced(series[good], series[bad], policy)
+      and has_outlasted_noise(@slowdown, past, policy)
+      and has_tried_all(list, @slowdown, past, policy)
+    else => true
+  }
+}
+
+spec fn names_each_culprit(
+  found: [Finding],
+  list: Revisions,
+  past: History,
+  benchmark: Text,
+  series: Series,
+  points: [Point],
+  policy: Policy,
+) -> Bool {
+  every at in 1..points.size {
+    if is_clear_case(list, past, series, points, at, policy) {
+      any finding in found {
+        finding.status is :culprit
+          and finding.benchmark == benchmark
+          and finding.slowdown.bad == points[at]
+      }
+    }
+  }
+}
+
+// The evidence for a step is all in, and the next point isn't a noisy one with turns left.
+spec fn is_clear_case(
+  list: Revisions,
+  past: History,
+  series: Series,
+  points: [Point],
+  at: Int,
+  policy: Policy,
+) -> Bool {
+  opaque
+
+  require 1 <= at < points.size
+
+  is_lasting_step(points, at, policy)
+    and is_on_record(list, series, points[at - 1].revision, points[at].revision, policy)
+    and if points.get(at + 1) is some(next) {
+      next.band.is_steady(policy) or past.turns_on(next.revision).size >= 3
+    }
 }
 
 fn assess(
@@ -110,14 +181,24 @@ fn assess(
   slowdown: Slowdown,
   policy: Policy,
 ) -> Status {
-  claim if result is :culprit {
+  spec good_readings = series[slowdown.good.revision]
+  spec bad_readings = series[slowdown.bad.revision]
+  proved require series.has(slowdown.good.revision) and series.has(slowdown.bad.revision)
+  proved require is_oldest_first(bad_readings)
+  proved require every reading in bad_readings {
+    past.turns_on(slowdown.bad.revision).last() is some(last) and reading.turn <= last
+  }
+
+  spec meets_rule =
     is_on_record(list, series, slowdown.good.revision, slowdown.bad.revision, policy)
+  claim if result is :culprit { meets_rule }
+  claim if meets_rule and slowdown.between.is_empty() {
+    result is :culprit
+      or any point in slowdown.weak_witnesses { probes.is_worth_repeating(point, past, policy) }
   }
 
-  claim if result is :range {
-    was_reproduced(series[slowdown.good.revision], series[slowdown.bad.revision], policy)
-  }
-
+  claim if result is :too_noisy(_) { is_too_noisy(good_readings, bad_readings, policy) }
+  claim if result is :range { was_reproduced(good_readings, bad_readings, policy) }
   claim if result is :range { has_outlasted_noise(slowdown, past, policy) }
   claim if result is :range { has_tried_all(list, slowdown, past, policy) }
 
@@ -188,9 +269,8 @@ data Needed { revision: Revision, after_turn: Size }
 type Evidence = missing(Needed) | complete(turn: Size)
 
 fn evidence(series: Series, slowdown: Slowdown, policy: Policy) -> Evidence {
-  claim if result is :complete(_) {
-    was_reproduced(series[slowdown.good.revision], series[slowdown.bad.revision], policy)
-  }
+  claim (result is :complete(_))
+    == was_reproduced(series[slowdown.good.revision], series[slowdown.bad.revision], policy)
 
   (good, bad) = (slowdown.good.revision, slowdown.bad.revision)
   (good_readings, bad_readings) = (series[good], series[bad])

@@ -71,6 +71,10 @@ pub type History {
     (@turns.get(revision)?.size else 0) == @taken.count(turn => turn.revision == revision)
   }
 
+  claim every number, turn in @taken {
+    @turns.get(turn.revision) is some(turns) and turns.last() is some(last) and number <= last
+  }
+
   claim every revision: Revision {
     @measured.has(revision)
       == any turn in @taken { turn.revision == revision and turn.outcome is :measured(_) }
@@ -185,6 +189,11 @@ spec fn is_filed(before: [Reading], after: [Reading], measured: Samples?, turn: 
 // Returns the turns that were spent on a revision, however they ended, oldest first.
 pub fn History.turns_on(self, revision: Revision) -> [Size] {
   claim result.size == @taken.count(turn => turn.revision == revision)
+  claim every name: Text {
+    every reading in readings_in(@benchmarks, name, revision) {
+      result.last() is some(last) and reading.turn <= last
+    }
+  }
 
   if @turns.get(revision) is some(turns) { turns } else { [] }
 }

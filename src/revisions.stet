@@ -90,6 +90,10 @@ pub fn Revisions.between(self, older: Revision, newer: Revision) -> [Revision] {
 
 // Returns none for the oldest revision, and for one that isn't listed.
 pub fn Revisions.predecessor(self, number: Revision) -> Revision? {
+  claim every at in 1..@numbers.size {
+    if @numbers[at] == number { result == @numbers[at - 1] }
+  }
+
   at = @numbers.partition_point(known => known < number)
   if 0 < at < @numbers.size and @numbers[at] == number { @numbers[at - 1] } else { none }
 }

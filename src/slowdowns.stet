@@ -61,12 +61,20 @@ pub spec fn Slowdown.encloses(self, revision: Revision) -> Bool {
 
 // The point at `at` is slower than the one before it, and the next one, if any, is typically so
 // too.
-spec fn is_lasting_step(points: [Point], at: Int, policy: Policy) -> Bool {
+pub spec fn is_lasting_step(points: [Point], at: Int, policy: Policy) -> Bool {
   require 1 <= at < points.size
 
   limit = points[at - 1].band.high * (100 + policy.slowdown_percent)
   points[at].band.low * 100 > limit
     and (at + 1 == points.size or points[at + 1].band.median * 100 > limit)
+}
+
+// It's the step up to the point at `at`, and no point but the next is a witness to it.
+pub spec fn Slowdown.is_step(self, points: [Point], at: Int) -> Bool {
+  points.get(at - 1) == @good
+    and points.get(at) == @bad
+    and @between.is_empty()
+    and every witness in @weak_witnesses { points.get(at + 1) == witness }
 }
 
 // Returns slowdowns that don't overlap, oldest first.
@@ -79,9 +87,7 @@ pub fn find(points: [Point], policy: Policy) -> List<Slowdown> {
   // No lasting step is missed, or given a wider range.
   claim every at in 1..points.size {
     if is_lasting_step(points, at, policy) {
-      any slowdown in result {
-        slowdown.good == points[at - 1] and slowdown.bad == points[at]
-      }
+      any slowdown in result { slowdown.is_step(points, at) }
     }
   }
 
@@ -100,9 +106,7 @@ pub fn find(points: [Point], policy: Policy) -> List<Slowdown> {
     invariant bad == 0 or points[fastest].band.high <= points[bad - 1].band.high
     invariant every at in 1..bad {
       if is_lasting_step(points, at, policy) {
-        any slowdown in found {
-          slowdown.good == points[at - 1] and slowdown.bad == points[at]
-        }
+        any slowdown in found { slowdown.is_step(points, at) }
       }
     }
 
