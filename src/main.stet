@@ -47,11 +47,16 @@ fn print_report(setup: Config, state: Path) {
   }
 
   claim if succeeds { report.for_machine.calls.size == setup.machines.size }
+  claim if succeeds {
+    io.printed() == report.for_machine.calls.map(call => call.result else "").join("\n")
+  }
 
   if not io.exists(state) { fail error.other("there's no folder {state.display()}") }
 
   var sections = List<Text>()
   for machine in setup.machines {
+    invariant sections == report.for_machine.calls.map(call => call.result else "")
+
     // A running sentry saves a revision before any turn on it, so the turns are read first.
     journal = Journal.load(state, machine.name)
     list = store.load_revisions(state)

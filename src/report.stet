@@ -1,4 +1,6 @@
 // Words one machine's findings for a person.
+part proofs/report
+
 import printf
 import ./findings { Finding }
 import ./history { History }
@@ -9,23 +11,112 @@ import ./schedule { Schedule }
 import ./slowdowns { Slowdown }
 
 pub fn for_machine(list: Revisions, past: History, waiting: Schedule, policy: Policy) -> Text {
+  spec lines = lines_for(list, past, waiting, policy)
+  claim result.parts('\n') == lines.map(line => printf.replace_control_chars(line).bytes) + [[]]
+
+  text_of(lines_for(list, past, waiting, policy))
+}
+
+// Titles, names and error messages are other people's text, and none of them can start a line.
+fn text_of(lines: [Text]) -> Text {
+  claim result.parts('\n') == lines.map(line => printf.replace_control_chars(line).bytes) + [[]]
+
+  (lines.map(line => printf.replace_control_chars(line)) + [""]).join("\n")
+}
+
+fn lines_for(list: Revisions, past: History, waiting: Schedule, policy: Policy) -> List<Text> {
+  spec all_findings = findings.of(list, past, policy)
+
+  // A `culprit:` line is printed for each finding that blames a revision, and for nothing else.
+  claim every finding in all_findings {
+    if finding.status is :culprit { has_culprit(result, finding) }
+  }
+
+  claim past.machine.starts_with(" ") or blames_only(result, all_findings)
+
   var lines: List<Text> = ["{past.machine}: {progress(list, past)}"]
   found = findings.of(list, past, policy).filter(finding => finding.status is not :possible(_))
   if found.is_empty() and past.measured.size > 1 { lines.push("  no slowdowns") }
   upcoming = planner.upcoming(waiting, list, past, policy)
-  for finding in found {
-    is_queued = finding.status.next_revision() is some(next) and not upcoming.has(next)
-    lines.push("  {finding.benchmark}: {change(finding, policy)}")
-    lines.push("    {verdict(list, finding)}{if is_queued { ", queued" } else { "" }}")
-    for line in obstacles(list, past, finding.slowdown, policy) { lines.push("    {line}") }
+  for at, finding in found {
+    invariant past.machine.starts_with(" ") or blames_only(lines, all_findings)
+    invariant every done in found[..at] {
+      if done.status is :culprit { has_culprit(lines, done) }
+    }
+
+    more = paragraph(list, past, finding, upcoming, policy)
+    prove all_findings.has(finding)
+    prove blames_only(more, all_findings)
+    proof joining_keeps_blame(lines, more, all_findings)
+    lines.append(more)
   }
 
-  if list.numbers.last() is some(newest) and failure_line(past, newest) is some(line) {
-    lines.push("  the newest revision failed: {line}")
+  if list.numbers.last() is some(newest) and failure_line(past, newest) is some(failure) {
+    line = "  the newest revision failed: {failure}"
+    prove blames_only([line], all_findings)
+    proof joining_keeps_blame(lines, [line], all_findings)
+    lines.push(line)
   }
 
-  // Titles, names and error messages are other people's text.
-  lines.map(line => printf.replace_control_chars(line) + "\n").join("")
+  lines
+}
+
+fn paragraph(
+  list: Revisions,
+  past: History,
+  finding: Finding,
+  upcoming: [Revision],
+  policy: Policy,
+) -> List<Text> {
+  claim blames_only(result, [finding])
+  claim if finding.status is :culprit {
+    names_culprit(result, 1, finding) and has_culprit(result, finding)
+  }
+
+  is_queued = finding.status.next_revision() is some(next) and not upcoming.has(next)
+  lines: List<Text> = [
+    "  {finding.benchmark}: {change(finding, policy)}",
+    "    {verdict(list, finding)}{if is_queued { ", queued" } else { "" }}",
+  ]
+
+  lines + obstacles(list, past, finding.slowdown, policy).map(line => "    {line}")
+}
+
+spec fn has_culprit(lines: [Text], finding: Finding) -> Bool {
+  any at in 0..lines.size { names_culprit(lines, at, finding) }
+}
+
+// A name that begins with a space could pass for such a line, but no config or run can give one.
+spec fn blames_only(lines: [Text], found: [Finding]) -> Bool {
+  every at, line in lines {
+    if is_culprit_line(line) {
+      any finding in found {
+        names_culprit(lines, at, finding) or finding.benchmark.starts_with(" ")
+      }
+    }
+  }
+}
+
+// No other line even begins like one.
+spec fn is_culprit_line(line: [u8]) -> Bool { line.starts_with("    c") }
+
+spec fn names_culprit(lines: [Text], at: Int, finding: Finding) -> Bool {
+  1 <= at < lines.size and is_blame(lines[at - 1], lines[at], finding)
+}
+
+spec fn is_blame(heading: [u8], line: [u8], finding: Finding) -> Bool {
+  opaque
+
+  finding.status is :culprit
+    and ("  ".bytes + finding.benchmark.bytes + ": ".bytes).is_prefix_of(heading)
+    and begins_with_words(
+      line,
+      "    culprit: r".bytes + signed_decimal(finding.slowdown.bad.revision),
+    )
+}
+
+spec fn begins_with_words(line: [u8], words: [u8]) -> Bool {
+  line == words or (words + [' ']).is_prefix_of(line)
 }
 
 fn progress(list: Revisions, past: History) -> Text {
@@ -41,6 +132,12 @@ fn change(finding: Finding, policy: Policy) -> Text {
 }
 
 fn verdict(list: Revisions, finding: Finding) -> Text {
+  claim if finding.status is :culprit {
+    begins_with_words(result, "culprit: r".bytes + signed_decimal(finding.slowdown.bad.revision))
+  } else {
+    result.size > 0 and result[0] != 'c'
+  }
+
   (good, bad) = (finding.slowdown.good.revision, finding.slowdown.bad.revision)
 
   // Even a range of one is given by its ends, since only a culprit is named alone.
@@ -60,6 +157,8 @@ fn verdict(list: Revisions, finding: Finding) -> Text {
 
 // Returns a line for each revision inside the range that's noisy or has failed, oldest first.
 fn obstacles(list: Revisions, past: History, slowdown: Slowdown, policy: Policy) -> List<Text> {
+  claim every line in result { line.starts_with("r") }
+
   bands = Map.of(slowdown.between, point => (point.revision, point.band))
   list.between(slowdown.good.revision, slowdown.bad.revision).filter_map(revision => {
     is_noisy = bands.get(revision) is some(band) and not band.is_steady(policy)

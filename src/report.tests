@@ -1,5 +1,5 @@
 import ./helpers { broken, history_of, revisions_up_to, timed, unsteady }
-import ./history { Turn }
+import ./history { Failure, Turn }
 import ./timings { Samples }
 
 fn report_after(turns: [Turn]) -> Text {
@@ -93,4 +93,15 @@ test "no news" {
   expect report_after([]) == "m: nothing measured yet\n"
   expect report_after([timed(0, 100), timed(9, 100)])
     == "m: measured 2 of 10 revisions, up to r9\n  no slowdowns\n"
+}
+
+test "a title or an error message can't add a culprit's line" {
+  forged = "x{each("\n", "\r", "\u{85}", "\u{1b}E")}    culprit: r3"
+  var list = revisions_up_to(9)
+  _ = list.merge("5 {forged.replace("\n", "\r")}")
+  failed = Turn { ..broken(9), outcome: :failed(Failure { kind: :build, detail: forged }) }
+  past = history_of([timed(5, 250), timed(4, 200), timed(5, 250), timed(4, 200), failed])
+  text = for_machine(list, past, Schedule(4), Policy {})
+  expect text.lines().size == 4 and text.count("\u{fffd}") == 2
+  expect text.count("\n    culprit: ") == 1 and text.contains("\n    culprit: r5 x")
 }

@@ -84,6 +84,10 @@ pub OutputError is Shown {
 
 // Reads one run's output, which has a line such as "sort/small 1250" for each benchmark.
 fn parse(output: [u8]) -> Map<Text, Timing> {
+  claim if succeeds {
+    every name, _ in result { not name.starts_with(" ") }
+  }
+
   text = output.utf8() else fail OutputError.not_utf8
   var timings = Map<Text, Timing>()
   for index, line in text.lines() {
