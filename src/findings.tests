@@ -157,3 +157,22 @@ test "a predecessor gets two attempts at once, however late it comes to be short
   expect status_after(turns + [unsteady(5, 115), timed(4, 120)]) == :confirming(4)
   expect status_after(turns + [unsteady(5, 115), timed(4, 120), timed(4, 120)]) == :unreproduced
 }
+
+test "the attempts at a predecessor's second fast turn count from its first" {
+  // Its turn at 110 was only faster than the revision's two slow ones.
+  turns = [timed(5, 130), unsteady(5, 112), timed(4, 110), timed(5, 130)]
+  since = [timed(4, 110), timed(4, 110), timed(4, 100), timed(4, 110)]
+  expect status_after(turns[..] + since) == :confirming(4)
+  expect status_after(turns[..] + since + [timed(4, 110)]) == :unreproduced
+}
+
+test "any later noisy revision that makes a gradual rise look lasting is repeated" {
+  turns = [timed(2, 106), timed(0, 100), timed(1, 103), timed(2, 106), timed(3, 106)]
+  expect status_after(turns) == :range
+  expect status_after(turns + [sampled(4, [100, 130, 130])]) == :confirming(4)
+}
+
+test "a revision that has stayed noisy is no reason to repeat an earlier one" {
+  erratic = List.filled(3, unsteady(9, 120))
+  expect statuses_after(erratic + [timed(0, 120), unsteady(5, 100)]) == []
+}

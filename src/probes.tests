@@ -23,6 +23,12 @@ test "fresh work is the newest revision, or the newest that may build" {
   expect fresh(Revisions(), history_of([])) is none
 }
 
+test "second tries at fresh work begin with the newest" {
+  turns = [timed(7, 100), broken(9), broken(8)]
+  expect fresh(revisions_up_to(9), history_of(turns)) == 9
+  expect fresh(revisions_up_to(9), history_of(turns + [broken(9)])) == 8
+}
+
 test "the baseline is the oldest revision that builds" {
   expect baseline_after([timed(9, 100)]) == 0
   expect baseline_after([broken(0)]) == 1

@@ -1,4 +1,4 @@
-import ./helpers { broken, history_of, revisions_up_to, timed, unsteady }
+import ./helpers { broken, history_of, revisions_up_to, sampled, timed, unsteady }
 import ./history { Failure, Turn }
 import ./timings { Samples }
 
@@ -104,4 +104,27 @@ test "a title or an error message can't add a culprit's line" {
   text = for_machine(list, past, Schedule(4), Policy {})
   expect text.lines().size == 4 and text.count("\u{fffd}") == 2
   expect text.count("\n    culprit: ") == 1 and text.contains("\n    culprit: r5 x")
+}
+
+test "a revision is listed by its latest failure, and not at all once it has been measured" {
+  ends = [timed(4, 100), timed(6, 120), timed(6, 120)]
+  hung = Turn { ..broken(5), outcome: :failed(Failure { kind: :hang, detail: "killed" }) }
+  expect report_after(ends + [broken(5), hung]).lines()[3..] == ["    r5 hung: killed"]
+  expect report_after([broken(9), timed(9, 100)]) == "m: measured 1 of 10 revisions, up to r9\n"
+}
+
+test "the figures are the medians of each end's fastest turn" {
+  turns = [sampled(4, [199, 200, 201]), timed(4, 210), timed(5, 300), sampled(5, [248, 250, 252])]
+  expect report_after(turns).lines()[1] == "  sort: 25.0% slower (200 -> 250)"
+}
+
+test "an older slowdown is marked as queued while a newer one holds the only place" {
+  var line = Schedule(1)
+  line.follow([schedule.Lead { subject: :slowdown("sort", 6, 9), revision: 8 }])
+  past = history_of([timed(3, 120), timed(6, 120), timed(9, 160), timed(9, 160), timed(0, 100)])
+  text = for_machine(revisions_up_to(9), past, line, Policy {})
+  expect text.lines().filter(each => each.contains("narrowing")) == [
+    "    still narrowing: after r0, up to r3 (3 revisions), queued",
+    "    still narrowing: after r6, up to r9 (3 revisions)",
+  ]
 }

@@ -29,6 +29,10 @@ test "a listing that may have skipped some revisions is refused" {
   var revisions = listed("1\n2")
   expect revisions.merge("4\n5") fails :gap(2, 4)
   expect revisions.merge("3\n5")
+
+  // It begins at its lowest number, wherever that line is.
+  expect revisions.merge("9\n7") fails :gap(5, 7)
+  expect revisions.merge("9\n6")
 }
 
 test "a listing reads back" (numbers: List<Revision>, title: Text) {

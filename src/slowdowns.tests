@@ -55,6 +55,16 @@ test "a slowdown that was mended is still found, and has recovered" {
   expect slowdowns_after(turns + [timed(3, 101)])[0].has_recovered(Policy {})
 }
 
+test "whether a slowdown lasts goes by the typical run of the later revisions" {
+  step = [timed(0, 100), timed(1, 120)]
+  expect ranges_after(step + [sampled(2, [100, 100, 130])]) == []
+  expect ranges_after(step + [sampled(2, [100, 130, 130])]) == [(0, 1)]
+
+  gradual = [timed(0, 100), timed(1, 103), timed(2, 106), timed(3, 106)]
+  expect ranges_after(gradual + [sampled(4, [100, 100, 130])]) == []
+  expect ranges_after(gradual + [sampled(4, [100, 130, 130])]) == [(0, 2)]
+}
+
 type Level = Int where 0 <= it <= 6
 
 test "matches a search of every pair" (levels: List<Level>) {
