@@ -1,3 +1,4 @@
+import error
 import exec { FakeExec, FakeStreams, Script, Scripts }
 import tasks
 
@@ -54,4 +55,14 @@ test "a turn that's interrupted has no outcome" {
     1m,
     () => outcome_with(Script { steps: [:sleep(2m)] }, Script {}),
   ) fails NoAnswer {}
+}
+
+test "a shell that can't be started counts against no revision" {
+  Exec.spawn.answer_next(each(:not_runnable, :failed(:missing)))
+  expect outcome_with(Script {}, prints("sort 100")) fails error.Error { .. }
+}
+
+test "a machine is down if the check on it hangs" {
+  Exec.register("sh", Script { steps: [:sleep(24h)] }, ["ping"])
+  expect why_unreachable(Machine { ..arm, reachable: "ping" }, 1m) == "killed after 60s"
 }

@@ -3,6 +3,7 @@ import exec { Script }
 import server/scenarios {
   CommandResult, run_command, set_disk_fault, start_command, wait, write_file,
 }
+import unix { SignalKind }
 
 with scenarios
 
@@ -191,6 +192,19 @@ test "a second sentry is kept out, and SIGTERM counts against no revision" {
   })
 }
 
+test "each signal that stops the sentry gives its commands SIGTERM first" {
+  (signal, exit_code) = each((SignalKind.hup, 129), (SignalKind.int, 130), (SignalKind.term, 143))
+  with_sentry(() => {
+    script_library()
+    script(["build"], "", delay: 10m)
+    process = start_sentry("watch")
+    wait(30s)
+    process.signal(signal)
+    expect process.wait_for_exit(5s) == exit_code
+    expect Exec.signals.count(sent => sent == :term) == 2
+  })
+}
+
 test "once fails without a list, or if it can't save" {
   with_sentry(() => {
     script(["list"], "oops")
@@ -239,6 +253,49 @@ test "a revision that failed twice by bad luck can be tried again" {
     expect unlucky.stdout.contains("r5 won't build: exit code 137")
     expect sentry("once") == CommandResult { stdout: unlucky.stdout }
     expect sentry("once --retry-failed").stdout.contains("culprit: r6")
+  })
+}
+
+test "retrying writes over no saved turn, even if the last ones failed" {
+  with_sentry(() => {
+    script_culprit(2, newest: 1)
+    Exec.register("sh", Script { code: 2 }, ["build"])
+    expect sentry("once").stdout.contains("r1 won't build")
+    script(["build"], "")
+    expect sentry("once --retry-failed").stdout == "m: measured 1 of 1 revision, up to r1\n"
+    for at, outcome in ["failed", "failed", "measured"] {
+      expect scenarios.read_file("state/machines/m/0000000{at + 1}.json") is some(saved)
+        and saved.contains(outcome)
+    }
+  })
+}
+
+test "a damaged list of revisions is refused, and left as it is" {
+  with_sentry(() => {
+    script_library()
+    write_file("state/revisions.txt", "1\noops\n")
+    for command in ["report", "once", "watch"] {
+      expect sentry(command) == CommandResult {
+        exit_code: 1,
+        stderr: "sentry: \"state/revisions.txt\": line 2 doesn't begin with a revision's number\n",
+      }
+    }
+
+    expect scenarios.read_file("state/revisions.txt") == "1\noops\n"
+  })
+}
+
+test "watch keeps a second sentry out too" {
+  with_sentry(() => {
+    script_library()
+    process = start_sentry("watch")
+    wait(5m)
+    for command in ["once", "watch"] {
+      expect sentry(command)
+        == CommandResult { exit_code: 1, stderr: "sentry: another sentry is using state\n" }
+    }
+
+    process.signal(:kill)
   })
 }
 
@@ -315,6 +372,19 @@ test "a machine that's down fails no revision, holds up no other, and resumes wh
     expect process.stderr().count("arm: reachable again\n") == 1
     expect sentry("report").stdout == final_report
     process.signal(:kill)
+  })
+}
+
+test "a machine that goes down in the middle of its work loses just that turn" {
+  with_sentry(() => {
+    script_library()
+    script(["build"], "", delay: 1m)
+    process = start_sentry("once")
+    wait(90s)
+    for command in ["ping", "build"] { Exec.register("sh", Script { code: 255 }, [command, "arm"]) }
+    Exec.register("sh", Script { code: 255 }, ["measure", "arm", "1"])
+    expect process.wait_for_exit(5m) == 1
+    expect builds_on("arm") == ["8", "1"]
   })
 }
 

@@ -40,7 +40,7 @@ pub type Journal {
 pub fn Journal.load(state: Path, machine: Str, skips_failures: Bool = false) -> Journal {
   claim if succeeds { result.past.machine == machine }
 
-  // A turn that can't be read, or is another machine's, is never passed over in silence.
+  // A turn that can't be read, or has another machine's timings, is never passed over in silence.
   claim if succeeds {
     io.read never failed and json.decode_saved never failed and History.add never failed
   }

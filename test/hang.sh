@@ -54,7 +54,30 @@ for signal in 15 9; do
   test ! -e state/machines
 done
 
-# When it prints without end.
+# A run that heeds SIGTERM has time to clean up.
+cat > tidy.sh <<'END'
+trap 'sleep 0.2; touch tidied; exit 1' TERM
+sleep 100 &
+echo $$ >> pids
+wait
+END
+
+configure 'exec sh tidy.sh' 60
+"$PROGRAM" once --config sentry.json --state state &
+sentry=$!
+eventually test -s pids
+kill -15 $sentry
+status=0
+wait $sentry || status=$?
+test $status = 143
+test -e tidied
+
+# A run that something else kills gives no timings, whatever it had printed.
+configure 'echo sort 100; kill -9 $$' 60
+"$PROGRAM" once --config sentry.json --state state > printed 2> log
+grep -q "r1 couldn't be measured: killed by signal 9" printed
+
+# A run that prints without end is stopped.
 configure yes 60
 "$PROGRAM" once --config sentry.json --state state > printed 2> log
 grep -q "r1 couldn't be measured: it printed over 256 MiB" printed
