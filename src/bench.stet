@@ -24,6 +24,12 @@ pub fn measure(machine: Machine, revision: Revision, policy: Policy) -> Outcome 
 
   claim before Runs.add(runs, _) { runs.count == shell.run.calls.size - 2 }
 
+  // The outcome is made of all of those runs.
+  claim before Runs.finish(runs, _) { runs.count == shell.run.calls.size - 1 }
+  claim if succeeds and result is :measured(benchmarks) {
+    last Runs.finish returned kept and identical(kept, benchmarks)
+  }
+
   // A benchmark has at least `min_runs` samples, and no more than there were runs.
   claim if succeeds and result is :measured(benchmarks) {
     every _, samples in benchmarks { policy.min_runs <= samples.size < shell.run.calls.size }
