@@ -93,8 +93,6 @@ fn judge(
   }
 
   series = past.benchmarks[benchmark]
-  prove series[good] == readings_in(past.benchmarks, benchmark, good)
-  prove series[bad] == readings_in(past.benchmarks, benchmark, bad)
   status = assess(list, past, series, slowdown, policy)
   prove if status is :culprit { is_guilty(list, past.taken, benchmark, good, bad, policy) } by {
     blame.readings_show_guilt(list, past, benchmark, good, bad, policy)

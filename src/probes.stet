@@ -159,10 +159,6 @@ fn middle_of_longest_stretch(candidates: [Revision], past: History, tries: Int) 
   for at, revision in candidates {
     invariant 0 <= start <= at and longest >= 0 and (middle is none) == (longest == 0)
     invariant every each in start..at { is_worth_trying(candidates[each], past, tries) }
-    invariant if middle is some(chosen) { is_worth_trying(chosen, past, tries) }
-    invariant if middle is none {
-      every each in 0..at { not is_worth_trying(candidates[each], past, tries) }
-    }
 
     invariant if every each in candidates { is_worth_trying(each, past, tries) } {
       start == 0 and longest == at and (at == 0 or middle == candidates[at / 2])

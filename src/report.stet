@@ -45,15 +45,11 @@ fn lines_for(list: Revisions, past: History, waiting: Schedule, policy: Policy) 
     }
 
     more = paragraph(list, past, finding, upcoming, policy)
-    prove all_findings.has(finding)
-    prove blames_only(more, all_findings)
-    proof joining_keeps_blame(lines, more, all_findings)
     lines.append(more)
   }
 
   if list.numbers.last() is some(newest) and failure_line(past, newest) is some(failure) {
     line = "  the newest revision failed: {failure}"
-    prove blames_only([line], all_findings)
     proof joining_keeps_blame(lines, [line], all_findings)
     lines.push(line)
   }

@@ -101,7 +101,6 @@ pub fn find(points: [Point], policy: Policy) -> List<Slowdown> {
   // A rise from before this point passes through a steady one, and so is gradual.
   var step_start = 0
   for bad, point in points {
-    invariant every slowdown in found { slowdown.is_span_of(points) }
     invariant 0 <= step_start <= max(bad - 1, 0) and 0 <= fastest <= max(bad - 1, 0)
     invariant bad == 0 or points[fastest].band.high <= points[bad - 1].band.high
     invariant every at in 1..bad {

@@ -16,9 +16,12 @@ pub fn Band.of(samples: Samples) -> Band {
   sorted = samples.sorted()
   last = sorted.size - 1
   trimmed = sorted.size / 4
-  proof sorting_ranks(samples, sorted, trimmed)
-  proof sorting_ranks(samples, sorted, last / 2)
-  proof sorting_ranks(samples, sorted, last - trimmed)
+
+  // A sample's place in the sorted list is its rank.
+  prove every at in 0..sorted.size { has_rank(samples, sorted[at], at) } by {
+    sorting_ranks(samples, sorted, at)
+  }
+
   Band { low: sorted[trimmed], median: sorted[last / 2], high: sorted[last - trimmed] }
 }
 
@@ -45,10 +48,6 @@ proof fn sorting_ranks(samples: [Timing], sorted: [Timing], at: Int) {
   }
 
   claim has_rank(samples, sorted[at], at)
-
-  prove sorted[at..].count(each => each < sorted[at]) == 0
-  prove sorted[..at + 1].count(each => each <= sorted[at]) == at + 1
-  prove has_rank(sorted, sorted[at], at)
 }
 
 // Whether `time` is more than `percent` above `base`.

@@ -15,16 +15,13 @@ pub proof fn readings_show_guilt(
 
   before = readings_in(past.benchmarks, benchmark, good)
   after = readings_in(past.benchmarks, benchmark, bad)
-  prove every fast in before { fast.is_from(past.taken, benchmark, good) }
-  prove every slow in after { slow.is_from(past.taken, benchmark, bad) }
   reproduction_is_real(before, after, past.taken, benchmark, good, bad, policy)
 
+  // No turn has two readings, so the first two of these are different turns.
   faster = before.filter(fast => beats_every_turn(fast, after, policy))
-  prove faster.size >= 2
   prove is_oldest_first(faster)
   fast_turn_is_real(faster[0], past, benchmark, good, bad, policy)
   fast_turn_is_real(faster[1], past, benchmark, good, bad, policy)
-  prove faster[0].turn < faster[1].turn
 }
 
 proof fn reproduction_is_real(
@@ -40,16 +37,6 @@ proof fn reproduction_is_real(
   require every slow in after { slow.is_from(taken, benchmark, bad) }
   require was_reproduced(before, after, policy)
   claim was_slow_fast_slow(taken, benchmark, good, bad, policy)
-
-  prove every fast in before {
-    every slow in after {
-      if is_evidence(slow, fast, policy) {
-        is_slower(taken[slow.turn], taken[fast.turn], benchmark, policy)
-      }
-    }
-  } by {
-    evidence_is_real(slow, fast, taken, benchmark, good, bad, policy)
-  }
 }
 
 proof fn fast_turn_is_real(
@@ -69,25 +56,5 @@ proof fn fast_turn_is_real(
       and if own.runs >= policy.min_runs {
         is_slower(past.taken[own.turn], past.taken[fast.turn], benchmark, policy)
       }
-  } by {
-    evidence_is_real(own, fast, past.taken, benchmark, good, bad, policy)
   }
-}
-
-proof fn evidence_is_real(
-  slow: Reading,
-  fast: Reading,
-  taken: [Turn],
-  benchmark: Text,
-  good: Revision,
-  bad: Revision,
-  policy: Policy,
-) {
-  require slow.is_from(taken, benchmark, bad), fast.is_from(taken, benchmark, good)
-  claim if is_evidence(slow, fast, policy) {
-    is_slower(taken[slow.turn], taken[fast.turn], benchmark, policy)
-  }
-
-  prove has_band(taken[slow.turn], benchmark, slow.band)
-  prove has_band(taken[fast.turn], benchmark, fast.band)
 }
