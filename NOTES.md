@@ -32,7 +32,8 @@
   until `max_runs`.
 - A slowdown is lasting if the next measured revision is slow too. If there's none yet, the slow
   revision has to be slow again in a second turn. A rise that's spread over several measured
-  revisions counts only while every later one is slow.
+  revisions counts only while every later one is slow. It's narrowed from its ends, so the untried
+  revisions between two steady ones inside it stay untried.
 - A revision's predecessor is the one before it in the list. Numbers may skip, and lines may come
   in any order. A revision that has been listed once is never forgotten.
 - A listing is logged and ignored if it has a bad line, or if it begins more than one number after
@@ -68,6 +69,7 @@
 - A hung command gets SIGTERM, and SIGKILL two seconds later. A listing or a run that prints over
   256 MiB is stopped and fails.
 - Stopping the sentry drops the turns in progress, which count against no revision.
+- A slowdown isn't marked as queued if an open investigation wants the same revision measured.
 - A slowdown holds one place in line. If two open ranges merge, the longer wait carries on and the
   other place is freed. If one splits, its older part keeps the place, and the other part queues.
 - Waits carry on through a restart, unless `max_wait_turns` has changed.

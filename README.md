@@ -85,22 +85,44 @@ NOTES.md has the finer rules.
 
 ## What's proved, and what isn't
 Proved:
-- A machine's history accepts exactly the turns that bear its name. That every comparison stays
-  within one history is only tested.
-- A finding blames a revision only if it was slow, then the one before it in the list was fast, and
-  then it was slow again, with at least `min_runs` runs on record for each of those three turns.
-  That predecessor also has two such turns on record that every such turn of the revision is slower
-  than. Turning runs into those records, and findings into the report, is only tested.
-- A finding calls its range the narrowest only if each revision that it has timings for inside the
-  range is steady or has had three turns. Collecting those timings, and stopping at three turns, are
+- **Machines.** A history holds only the turns that bear its machine's name. A turn runs that
+  machine's own commands, and is recorded once, under that name and the revision that was built. Each
+  machine's jobs, and its part of the report, are worked out from its history alone. That the commands
+  reach the right hardware is up to the config.
+- **Records.** A turn's samples are the times that its runs printed, at most one from each run. The
+  sentry keeps one reading for each benchmark in each turn, with that turn's number, count of runs
+  and middle half, and no others. Parsing a run's output, and reading saved turns back, are only
+  tested.
+- **Blame.** The report has a `culprit:` line, under its benchmark, for each finding that blames a
+  revision and for nothing else. The turns in that machine's history then meet the whole rule under
+  Blame, against the revision before it in the list. No title or error message can forge such a line.
+  A benchmark's name that was edited in a saved turn to begin with spaces could.
+- **Naming.** A step up that lasts is always found. Its culprit is named once the turns meet the rule,
+  unless the next measured revision is noisy and has turns left. The verdict is never `too noisy to
+  tell` if every turn of the revision was slower than some turn of its predecessor. That the sentry
+  goes on to take the turns that the rule needs is only tested.
+- **Ranges.** A finding calls its range the narrowest only if its ends were slow, fast and slow again,
+  and each revision that was timed inside it is steady in its fastest turn or has had three. Each
+  listed revision inside has also been measured or has failed twice, unless it lies between two steady
+  ones on a gradual rise.
+- **Waits.** Fresh work waits at most one turn, and an open investigation at most `max_wait_turns`.
+  Its wait carries on for as long as its next range shares a suspect with its last. A machine is idle
+  only if there's no fresh work, the baseline isn't due and no finding wants a turn. An untried newest
+  revision is always the fresh work. When the baseline is due, and carrying waits over a restart, are
   only tested.
-- The scheduler makes fresh work wait at most one turn, and an open investigation at most
-  `max_wait_turns`. It gives a turn to something whenever it's offered any work, and an untried
-  newest revision is always the fresh work. Recognizing an investigation as its range narrows, and
-  carrying waits over a restart, are only tested. A queued slowdown has no limit on its wait.
+- **The queue.** A slowdown queues only if every place is taken, each by something different. The
+  queue opens oldest first. A queued slowdown has no limit on its wait.
+- **Runs.** A turn builds once and has at most `max_runs` runs, and each command is given its time
+  limit. The turn is saved before the next is planned.
+
+The proofs are about calls that return, so they don't rule out a panic.
+
+Checked at run time, whenever it's read: the config, and each saved turn's machine, times and waits.
 
 Only tested:
-- Slowdowns are found, and are halved down to their culprit or the narrowest range that builds.
+- Slowdowns, gradual ones too, are halved all the way down to their culprit or the narrowest range
+  that builds.
+- The rest of the report: its figures, titles, other verdicts and `queued` marks.
 - Noisy runs are repeated, and one slow spell gets nobody blamed.
 - A revision that can't be blamed gets the verdict and the further turns that are described above.
 - One noisy turn whose runs were only slowed down leaves no range wide, costs no culprit, and hides
