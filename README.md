@@ -111,7 +111,8 @@ Proved:
   revision is always the fresh work. When the baseline is due, and carrying waits over a restart, are
   only tested.
 - **The queue.** A slowdown queues only if every place is taken, each by something different. The
-  queue opens oldest first. A queued slowdown has no limit on its wait.
+  queue opens oldest first, though that's only tested for the newer part of a range that has just
+  split. A queued slowdown has no limit on its wait.
 - **Runs.** A turn builds once and has at most `max_runs` runs, and each command is given its time
   limit. The turn is saved before the next is planned.
 

@@ -40,7 +40,7 @@ pub fn of(list: Revisions, past: History, policy: Policy) -> List<Finding> {
   // No verdict is given without its grounds, and no culprit goes unnamed once they're all in.
   claim every finding in result { finding.is_justified(list, past, policy) }
   claim every benchmark, series in past.benchmarks {
-    names_each_culprit(result, list, past, benchmark, series, slowdowns.points_of(series), policy)
+    covers_each_step(result, list, past, benchmark, series, slowdowns.points_of(series), policy)
   }
 
   var found = List<Finding>()
@@ -53,15 +53,7 @@ fn of_benchmark(list: Revisions, past: History, benchmark: Text, policy: Policy)
   require past.benchmarks.has(benchmark)
   claim every finding in result { finding.is_justified(list, past, policy) }
   claim past.benchmarks.get(benchmark) is some(series)
-    and names_each_culprit(
-      result,
-      list,
-      past,
-      benchmark,
-      series,
-      slowdowns.points_of(series),
-      policy,
-    )
+    and covers_each_step(result, list, past, benchmark, series, slowdowns.points_of(series), policy)
 
   series = past.benchmarks[benchmark]
   points = slowdowns.points_of(series)
@@ -85,7 +77,7 @@ fn judge(
   spec bad = slowdown.bad.revision
   proved require past.benchmarks.get(benchmark) is some(series) and slowdown.is_from(series)
   claim result.benchmark == benchmark and result.slowdown == slowdown
-  claim result.is_justified(list, past, policy)
+  claim result.status is not :possible(_) and result.is_justified(list, past, policy)
   claim if is_on_record(list, past.benchmarks[benchmark], good, bad, policy)
       and slowdown.between.is_empty() {
     result.status is :culprit
@@ -132,7 +124,8 @@ pub spec fn Finding.is_justified(self, list: Revisions, past: History, policy: P
   }
 }
 
-spec fn names_each_culprit(
+// Each lasting step has a finding, which names the culprit if the case is clear.
+spec fn covers_each_step(
   found: [Finding],
   list: Revisions,
   past: History,
@@ -142,9 +135,11 @@ spec fn names_each_culprit(
   policy: Policy,
 ) -> Bool {
   every at in 1..points.size {
-    if is_clear_case(list, past, series, points, at, policy) {
+    if is_lasting_step(points, at, policy) {
       any finding in found {
-        finding.status is :culprit
+        finding.status is not :possible(_)
+          and (finding.status is :culprit
+            or not is_clear_case(list, past, series, points, at, policy))
           and finding.benchmark == benchmark
           and finding.slowdown.bad == points[at]
       }
@@ -165,8 +160,7 @@ spec fn is_clear_case(
 
   require 1 <= at < points.size
 
-  is_lasting_step(points, at, policy)
-    and is_on_record(list, series, points[at - 1].revision, points[at].revision, policy)
+  is_on_record(list, series, points[at - 1].revision, points[at].revision, policy)
     and if points.get(at + 1) is some(next) {
       next.band.is_steady(policy) or past.turns_on(next.revision).size >= 3
     }
@@ -195,6 +189,7 @@ fn assess(
       or any point in slowdown.weak_witnesses { probes.is_worth_repeating(point, past, policy) }
   }
 
+  claim result is not :possible(_)
   claim if result is :too_noisy(_) { is_too_noisy(good_readings, bad_readings, policy) }
   claim if result is :range { was_reproduced(good_readings, bad_readings, policy) }
   claim if result is :range { has_outlasted_noise(slowdown, past, policy) }

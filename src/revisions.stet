@@ -11,6 +11,8 @@ pub type Revisions {
     every j in 0..i { @numbers[j] < @numbers[i] }
   }
 
+  claim every number, _ in @titles { @numbers.has(number) }
+
 pub type ListError = bad_line(Int) | gap(newest_known: Revision, oldest_listed: Revision)
 
 pub ListError is Shown {
@@ -28,6 +30,11 @@ pub fn Revisions.new() -> Revisions { Revisions {} }
 // in any order. Revisions that it leaves out are kept. Returns whether anything changed.
 pub fn Revisions.merge(edit self, listing: Str) -> Bool {
   claim every number in old @numbers { @numbers.has(number) }
+
+  // With a listed revision left out, the one before it would pass for a predecessor.
+  claim if succeeds and parse(listing) returns listed {
+    every entry in listed { @numbers.has(entry.0) }
+  }
 
   entries = parse(listing)
 

@@ -69,6 +69,11 @@ test "when a range splits, its older part keeps the place" {
   expect line_after([range_lead(0, 20), other], [older, newer, other]) == [(older, 1), (other, 1)]
 }
 
+test "the newer part of a split range queues behind an older slowdown" {
+  (oldest, older, newer) = (range_lead(0, 5), range_lead(10, 20), range_lead(20, 30))
+  expect line_after([range_lead(10, 30)], [oldest, older, newer]) == [(older, 1), (oldest, 0)]
+}
+
 type Wait = Int where 1 <= it <= 8
 data Demand { has_fresh: Bool, has_lead: [Bool; 6] }
 
