@@ -388,6 +388,20 @@ test "a machine that goes down in the middle of its work loses just that turn" {
   })
 }
 
+test "an outage during the oldest revision's turn hides no slowdown" {
+  with_sentry(() => {
+    script_library()
+    for revision in 2..6 { script(["measure", "arm", "{revision}"], "sort 120\n") }
+    Exec.register_once("sh", Script { code: 255, steps: [:sleep(1m)] }, ["build", "arm", "1"])
+    process = start_sentry("once")
+    wait(30s)
+    Exec.register("sh", Script { code: 255 }, ["ping"])
+    expect process.wait_for_exit(5m) == 1
+    script(["ping"], "")
+    expect sentry("once").stdout.contains("culprit: r2 Change 2")
+  })
+}
+
 test "an investigation's wait goes on through restarts" {
   with_sentry(() => {
     script_library()
