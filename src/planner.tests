@@ -88,6 +88,22 @@ fn turn_for(revision: Int, times: [Int], unbuildable: Set<Number>) -> Turn {
   timed(revision, times[revision])
 }
 
+test "one turn that fails by bad luck changes no verdict, whenever it falls" (
+  culprits: Set<Number>,
+  unbuildable: Set<Number>,
+  arriving_per_turn: Batch,
+) {
+  times = times_with(culprits)
+  for unlucky_turn in 0..2000 {
+    lab = follow_library(arriving_per_turn, (revision, turn) => {
+      if turn == unlucky_turn { broken(revision) } else { turn_for(revision, times, unbuildable) }
+    })
+
+    expect lab.results(revisions_up_to(30)) == true_results(times, unbuildable)
+    if unlucky_turn >= lab.past.turn_count { break }
+  }
+}
+
 type Delay = Int where 0 <= it <= 60
 type Spread = Int where 4 <= it <= 60
 

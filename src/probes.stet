@@ -39,6 +39,14 @@ pub fn fresh(list: Revisions, past: History) -> Revision? {
 // machine been slow in that one turn, it would hide slowdowns, so the baseline is due again each
 // time that the number of turns has doubled. Noise would hide them too, and is repeated at once.
 pub fn baseline(list: Revisions, past: History, policy: Policy) -> Revision? {
+  // No slowdown can be seen before the oldest measured revision, so none there is given up lightly.
+  claim if result is none {
+    every revision in list.numbers {
+      is_spent(revision, past)
+        or any older in list.numbers { older < revision and past.measured.has(older) }
+    }
+  }
+
   for revision in list.numbers {
     last_turn = past.turns_on(revision).last() else return revision
     if past.measured.has(revision) {
