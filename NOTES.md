@@ -61,7 +61,8 @@
 - Under any range, finished or not, the report lists the revisions between its ends that have failed
   or are noisy in that benchmark, oldest first. The ends themselves aren't listed.
 - A revision that won't build, fails or hangs is stepped around. It gets a second try if it's newer
-  than all the measured ones, or if nothing else can narrow a range.
+  or older than all the measured ones, or if nothing else can narrow a range. A turn that an outage
+  cuts short counts as a try, even with `reachable`.
 - A slowdown that doesn't show again when its ends are remeasured is reported as not reproduced,
   and is tried again after pauses that double, counted in turns.
 - A slowdown that came in one step stays in the report after it's mended, as "since recovered".

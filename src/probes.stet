@@ -38,6 +38,7 @@ pub fn fresh(list: Revisions, past: History) -> Revision? {
 // Returns the oldest revision that builds, which the first fresh timings are compared with. Had the
 // machine been slow in that one turn, it would hide slowdowns, so the baseline is due again each
 // time that the number of turns has doubled. Noise would hide them too, and is repeated at once.
+// When it isn't due, the older revisions that have failed get their second try.
 pub fn baseline(list: Revisions, past: History, policy: Policy) -> Revision? {
   // No slowdown can be seen before the oldest measured revision, so none there is given up lightly.
   claim if result is none {
@@ -47,6 +48,7 @@ pub fn baseline(list: Revisions, past: History, policy: Policy) -> Revision? {
     }
   }
 
+  var retry: Revision? = none
   for revision in list.numbers {
     last_turn = past.turns_on(revision).last() else return revision
     if past.measured.has(revision) {
@@ -55,11 +57,13 @@ pub fn baseline(list: Revisions, past: History, policy: Policy) -> Revision? {
           and is_worth_repeating(Point.of(revision, readings), past, policy)
       })
 
-      return if is_due { revision } else { none }
+      return if is_due { revision } else { retry }
     }
+
+    if retry is none and is_worth_trying(revision, past, max_tries) { retry = revision }
   }
 
-  none
+  retry
 }
 
 // Returns none if the slowdown's range can't be narrowed any further.

@@ -32,7 +32,14 @@ test "second tries at fresh work begin with the newest" {
 test "the baseline is the oldest revision that builds" {
   expect baseline_after([timed(9, 100)]) == 0
   expect baseline_after([broken(0)]) == 1
-  expect baseline_after([broken(0), timed(1, 100)]) is none
+  expect baseline_after([broken(0), broken(0), timed(1, 100)]) is none
+}
+
+test "revisions before the baseline get a second try, oldest first, until one builds" {
+  turns = [broken(0), broken(1), timed(2, 100)]
+  expect baseline_after(turns) == 0
+  expect baseline_after(turns + [broken(0)]) == 1
+  expect baseline_after(turns + [timed(0, 100)]) is none
 }
 
 test "the baseline is due again when the number of turns has doubled" {
