@@ -466,6 +466,18 @@ const r3_is_blamed = """
 
   """
 
+test "a listing from a mirror that's far behind gets no innocent revision blamed" {
+  with_sentry(() => {
+    script_culprit(5, newest: 9)
+    script(["list"], "8\n9\n")
+    expect sentry("once").exit_code == 0
+    script(["list"], "1\n2\n")
+    refusal = sentry("once")
+    expect not sentry("report").stdout.contains("culprit")
+    expect refusal.exit_code == 1 and refusal.stderr.contains("may be missing")
+  })
+}
+
 test "a noisy revision inside a range is measured again until it's steady" {
   noisy_turns = each(1, 2)
   with_sentry(() => {
