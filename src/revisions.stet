@@ -36,6 +36,15 @@ pub fn Revisions.merge(edit self, listing: Str) -> Bool {
     every entry in listed { @numbers.has(entry.0) }
   }
 
+  // Nor does a number pass for a skipped one, unless a listing has really skipped it.
+  claim if succeeds and parse(listing) returns listed {
+    every number: Revision {
+      if spans(@numbers, number) {
+        spans(old @numbers, number) or spans(listed.map(entry => entry.0), number)
+      }
+    }
+  }
+
   entries = parse(listing)
 
   // With revisions missing from the list, one that isn't a predecessor would pass for one.
@@ -54,6 +63,10 @@ pub fn Revisions.merge(edit self, listing: Str) -> Bool {
   }
 
   has_changed
+}
+
+spec fn spans(numbers: [Revision], number: Revision) -> Bool {
+  any older in numbers { older <= number } and any newer in numbers { newer >= number }
 }
 
 fn Revisions.insert(edit self, number: Revision) {
