@@ -36,8 +36,9 @@
   revisions between two steady ones inside it stay untried.
 - A revision's predecessor is the one before it in the list. Numbers may skip, and lines may come
   in any order. A revision that has been listed once is never forgotten.
-- A listing is logged and ignored if it has a bad line, or if it begins more than one number after
-  the newest known revision, since some may then be missing.
+- A listing is logged and ignored if it has a bad line. So is one that begins more than one number
+  after the newest known revision, or ends more than one before the oldest, since some may then be
+  missing.
 - Fresh work is the newest revision, or if that fails, the one before it, and so on. Revisions that
   were passed over are measured only if an investigation needs them.
 - The oldest revision that builds is the baseline. It takes an investigation's place in line, and is

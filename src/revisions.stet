@@ -13,13 +13,18 @@ pub type Revisions {
 
   claim every number, _ in @titles { @numbers.has(number) }
 
-pub type ListError = bad_line(Int) | gap(newest_known: Revision, oldest_listed: Revision)
+pub type ListError =
+  | bad_line(Int)
+  | gap(newest_known: Revision, oldest_listed: Revision)
+  | earlier_gap(newest_listed: Revision, oldest_known: Revision)
 
 pub ListError is Shown {
   fn text(self) -> LogLine {
     match self {
       :bad_line(number) => "line {number} doesn't begin with a revision's number"
       :gap(known, listed) => "it begins at {listed}, so revisions after {known} may be missing"
+      :earlier_gap(listed, known) =>
+        "it ends at {listed}, so revisions before {known} may be missing"
     }
   }
 }
@@ -54,8 +59,18 @@ pub fn Revisions.merge(edit self, listing: Str) -> Bool {
     fail ListError.gap(known, oldest)
   }
 
+  if @numbers.first() is some(known)
+      and entries.last() is some((newest, _))
+      and newest < known - 1 {
+    fail ListError.earlier_gap(newest, known)
+  }
+
   var has_changed = false
   for (number, title) in entries {
+    invariant every known in @numbers {
+      (old @numbers).has(known) or any entry in entries { entry.0 == known }
+    }
+
     if @titles.get(number) is some(known) and known == title { continue }
     @insert(number)
     @titles[number] = title
@@ -72,6 +87,7 @@ spec fn spans(numbers: [Revision], number: Revision) -> Bool {
 fn Revisions.insert(edit self, number: Revision) {
   claim every known in old @numbers { @numbers.has(known) }
   claim @numbers.has(number)
+  claim every known in @numbers { known == number or (old @numbers).has(known) }
 
   at = @numbers.partition_point(known => known < number)
   if at == @numbers.size or @numbers[at] != number { @numbers.insert(at, number) }

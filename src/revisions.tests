@@ -35,6 +35,13 @@ test "a listing that may have skipped some revisions is refused" {
   expect revisions.merge("9\n6")
 }
 
+test "a listing of older revisions has to reach the known ones" {
+  var revisions = listed("8\n9")
+  expect revisions.merge("6\n1") fails :earlier_gap(6, 8)
+  expect revisions.numbers == [8, 9]
+  expect revisions.merge("7\n4") and revisions.merge("1\n9")
+}
+
 test "a listing reads back" (numbers: List<Revision>, title: Text) {
   one_line = title.replace("\n", " ")
   revisions = listed(numbers.map(number => "{number} {one_line}\n").join(""))
