@@ -15,6 +15,13 @@ data TooMuchOutput {}
 // Runs `line` with `arguments` as $1, $2 and so on, and kills whatever it leaves running. Fails if
 // the task is canceled or the shell can't be started, since neither is the command's fault.
 pub fn run(line: Str, arguments: [Text], timeout: Duration, keeps_output: Bool = true) -> Ending {
+  // Output that may have been cut short is never used in silence, and half a line isn't used at
+  // all.
+  claim if succeeds and keeps_output and result is :succeeded(printed) {
+    (last exec.run_streaming returned ran and ran.complete)
+      or (Log.line called and (printed.is_empty() or printed.ends_with("\n")))
+  }
+
   command = exec.any_program("sh", ["-c", line, "sentry"] + arguments)
   var output = List<u8>()
   ran = exec.run_streaming(
