@@ -70,6 +70,9 @@
 - A benchmark that fewer than `min_runs` of a turn's runs print is left out of that turn.
 - A hung command gets SIGTERM, and SIGKILL two seconds later. A listing or a run that prints over
   256 MiB is stopped and fails.
+- Whatever a command leaves running is killed, so a build can't start a server for the runs. After a
+  listing or a run, it first gets two seconds to finish printing, within the command's time limit.
+  If it's killed then, that's logged, and the output is used unless it ends in the middle of a line.
 - Stopping the sentry drops the turns in progress, which count against no revision.
 - A slowdown isn't marked as queued if an open investigation wants the same revision measured.
 - A slowdown holds one place in line. If two open ranges merge, the longer wait carries on and the

@@ -7,7 +7,8 @@ pub type Ending = succeeded(output: List<u8>) | failed(detail: Text) | hung(deta
 // A command that prints without end mustn't take the sentry down with it.
 const max_output_bytes = 256 << 20
 
-// How long a command has to clean up, between SIGTERM and SIGKILL.
+// How long a command has to clean up, between SIGTERM and SIGKILL. Once it has exited, a filter
+// that it left running has as long to pass on the rest of its output.
 pub const grace = 2s
 
 data TooMuchOutput {}
@@ -18,7 +19,7 @@ pub fn run(line: Str, arguments: [Text], timeout: Duration, keeps_output: Bool =
   // Output that may have been cut short is never used in silence, and half a line isn't used at
   // all.
   claim if succeeds and keeps_output and result is :succeeded(printed) {
-    (last exec.run_streaming returned ran and ran.complete)
+    exec.run_streaming never failed
       or (Log.line called and (printed.is_empty() or printed.ends_with("\n")))
   }
 
@@ -26,7 +27,7 @@ pub fn run(line: Str, arguments: [Text], timeout: Duration, keeps_output: Bool =
   var output = List<u8>()
   ran = exec.run_streaming(
     command,
-    exec.Start { group: :tree(0s) },
+    exec.Start { group: :tree(if keeps_output { grace } else { 0s }) },
     timeout: timeout,
     stop: exec.StopOptions { grace },
     chunk => if keeps_output {
@@ -35,6 +36,8 @@ pub fn run(line: Str, arguments: [Text], timeout: Duration, keeps_output: Bool =
     },
   ) catch e {
     match e {
+      exec.RunError(stopped) if keeps_output and stopped.result.status is :exited(0) =>
+        return after_killing_leftovers(output)
       exec.RunError(stopped) => stopped.result
       TooMuchOutput(_) => return :failed("it printed over {max_output_bytes >> 20} MiB")
     }
@@ -51,6 +54,17 @@ pub fn run(line: Str, arguments: [Text], timeout: Duration, keeps_output: Bool =
     :not_runnable => fail error.other("sh can't be run")
     :failed(cause) => fail error.other("sh didn't start: {cause}")
   }
+}
+
+// There's no telling a stalled filter from a daemon that prints nothing, such as git and ssh leave.
+// Refusing the output of those would fail every poll or every run.
+fn after_killing_leftovers(take output: List<u8>) -> Ending {
+  if not output.is_empty() and not output.ends_with("\n") {
+    return :failed("it left a process running, and its output ends in the middle of a line")
+  }
+
+  Log.line("killed a process that a command left running, which may have had more to print")
+  :succeeded(output)
 }
 
 fn with_last_error(summary: Str, ran: exec.RunResult) -> Text {
