@@ -595,6 +595,14 @@ fn steady_turn(revision: Int, output: Str) {
   }
 }
 
+test "one turn that leaves a benchmark out doesn't cost the culprit" {
+  with_sentry(() => {
+    script_culprit(3, newest: 3)
+    steady_turn(2, "hash 400")
+    expect sentry("once").stdout == r3_is_blamed
+  })
+}
+
 test "a revision isn't blamed against a turn of its own that wasn't slower" {
   with_sentry(() => {
     script_pair("sort 1000", "sort 1100")
