@@ -88,7 +88,8 @@ pub spec fn has_outlasted_noise(slowdown: Slowdown, past: History, policy: Polic
   }
 }
 
-// Only revisions that lie between two steady ones inside the range are passed over.
+// Each revision inside the range has had two turns, unless this benchmark is steady there, or at
+// ones on both sides of it.
 pub spec fn has_tried_all(
   list: Revisions,
   slowdown: Slowdown,
@@ -96,7 +97,7 @@ pub spec fn has_tried_all(
   policy: Policy,
 ) -> Bool {
   every revision in list.numbers {
-    if slowdown.encloses(revision) and not is_spent(revision, past) {
+    if slowdown.encloses(revision) and past.turns_on(revision).size < 2 {
       any point in slowdown.between { point.revision <= revision and point.band.is_steady(policy) }
         and any point in slowdown.between {
           point.revision >= revision and point.band.is_steady(policy)
