@@ -16,7 +16,7 @@
    machine keeps at most `(max_wait_turns + 1) / 2` investigations open. The others queue, oldest
    first, until one closes, and the report marks them as queued.
 5. A lasting slowdown is tracked to its culprit by halving, or to the narrowest range that the
-   revisions which won't build or stay noisy allow.
+   revisions which won't build, lack its benchmark or stay noisy allow.
 6. A hung run is killed with all that it started, and holds up no other machine.
 7. A finished turn survives a crash or a power cut.
 8. One noisy turn, whenever it falls, is never why a range stays wide, a culprit goes unnamed or a
@@ -67,7 +67,8 @@
 - A slowdown that doesn't show again when its ends are remeasured is reported as not reproduced,
   and is tried again after pauses that double, counted in turns.
 - A slowdown that came in one step stays in the report after it's mended, as "since recovered".
-- A benchmark that fewer than `min_runs` of a turn's runs print is left out of that turn.
+- A benchmark that fewer than `min_runs` of a turn's runs print is left out of that turn. Inside a
+  range, a revision that lacks the benchmark gets a second try, as if it had failed.
 - A hung command gets SIGTERM, and SIGKILL two seconds later. A listing or a run that prints over
   256 MiB is stopped and fails.
 - Whatever a command leaves running is killed, so a build can't start a server for the runs. After a

@@ -4,7 +4,8 @@ import ./policy { Policy }
 import ./revisions { Revision, Revisions }
 import ./slowdowns { Point, Slowdown }
 
-// A failure may have been a fluke, so a revision that stands in the way gets a second turn.
+// A failure or a missing benchmark may have been a fluke, so a revision that stands in the way gets
+// a second turn.
 const max_tries = 2
 
 // Noise may pass too, so a noisy revision that stands in the way gets this many turns in all.
@@ -71,12 +72,12 @@ pub fn narrowing(list: Revisions, past: History, slowdown: Slowdown, policy: Pol
   claim if result is none { has_outlasted_noise(slowdown, past, policy) }
   claim if result is none { has_tried_all(list, slowdown, past, policy) }
   claim if result is some(revision) {
-    slowdown.encloses(revision) and list.numbers.has(revision) and not is_spent(revision, past)
+    slowdown.encloses(revision) and list.numbers.has(revision) and past.turns_on(revision).size < 2
       or not slowdown.between.is_empty() and past.turns_on(revision).size < 3
   }
 
   // An untried revision comes first, since it may leave the noisy ones outside the range.
-  probe = unmeasured(list, past, slowdown, policy)
+  probe = untimed(list, past, slowdown, policy)
   if probe is some(revision) and past.turns_on(revision).is_empty() { return revision }
   noisy_obstacle(slowdown, past, policy) else probe
 }
@@ -111,7 +112,7 @@ spec fn is_spent(revision: Revision, past: History) -> Bool {
   past.measured.has(revision) or past.turns_on(revision).size >= 2
 }
 
-fn unmeasured(list: Revisions, past: History, slowdown: Slowdown, policy: Policy) -> Revision? {
+fn untimed(list: Revisions, past: History, slowdown: Slowdown, policy: Policy) -> Revision? {
   (good, bad) = (slowdown.good.revision, slowdown.bad.revision)
 
   // A steady point inside the range is part of the way up, so only the two ends can still move.
@@ -122,9 +123,9 @@ fn unmeasured(list: Revisions, past: History, slowdown: Slowdown, policy: Policy
 
 fn halving(candidates: [Revision], past: History) -> Revision? {
   claim if result is some(revision) { candidates.has(revision) }
-  claim if result is some(revision) { not is_spent(revision, past) }
+  claim if result is some(revision) { past.turns_on(revision).size < 2 }
   claim if result is none {
-    every revision in candidates { is_spent(revision, past) }
+    every revision in candidates { past.turns_on(revision).size >= 2 }
   }
 
   claim if every revision in candidates { past.turns_on(revision).is_empty() } {
@@ -152,7 +153,7 @@ pub fn is_worth_repeating(point: Point, past: History, policy: Policy) -> Bool {
 }
 
 fn is_worth_trying(revision: Revision, past: History, tries: Int) -> Bool {
-  not past.measured.has(revision) and past.turns_on(revision).size < tries
+  past.turns_on(revision).size < tries
 }
 
 // With nothing tried, this is the middle. Otherwise it's well clear of the failures, since broken

@@ -79,6 +79,15 @@ test "a broken revision gets one more try, once nothing else is left" {
   expect probe_after(turns + [broken(2), broken(1), broken(2)]) is none
 }
 
+test "a revision that lacks the benchmark gets one more try too" {
+  only_hash = Map<Text, Samples>.of_pairs([("hash", [40, 40, 40])])
+  lacking = Turn { machine: "m", revision: 1, outcome: :measured(only_hash) }
+  turns = [timed(0, 100), timed(3, 120), lacking]
+  expect probe_after(turns) == 2
+  expect probe_after(turns + [timed(2, 120)]) == 1
+  expect probe_after(turns + [timed(2, 120), each(lacking, broken(1))]) is none
+}
+
 test "second tries halve the range too, as after an outage that failed all of it" {
   outage = List.filled_by(99, at => broken(at + 1))
   expect probe_after(outage + [timed(0, 100), timed(100, 120)]) == 50
