@@ -5,6 +5,27 @@
   turns, except where rule 8 needs one: if the predecessor's only turn with `min_runs` runs was
   noisy, or slower than a shorter turn of its own, it gets a second. A lone turn that was slowed
   evenly looks normal and gets none, so it can leave a slowdown near the threshold without a culprit.
+- **Should a benchmark that the baseline lacks get a baseline of its own?** If it's added in r20 and
+  slowed in r60, `once` on r1 to r100 says "no slowdowns". Finding where it began would cost a halving
+  for each new benchmark.
+- **Should the report say what it couldn't compare?** It says "no slowdowns" for such a benchmark, and
+  under a baseline that stays noisy. It gives no reason for a range that's wide because a revision
+  lacks the benchmark. Each could have a line.
+- **Should a named culprit stay in the report if the next measured revision is fast?** If r10 is
+  blamed while it's the newest, and r20 is measured next and is fast, r10 becomes a blip and drops
+  out. It could stay, as "since recovered".
+- **Should a turn that an outage cuts short count against its revision?** It does, so two outages on
+  one revision leave a range wide until `--retry-failed`. If it didn't, a revision that crashes its
+  machine would be tried for ever.
+- **Should the search for the baseline halve?** Each old revision that won't build is tried twice, so
+  500 of them cost 1,000 turns. With `max_wait_turns` below 3, every slowdown queues meanwhile.
+  Halving could miss the oldest one that builds.
+- **Should a command fail if it leaves a process running?** Its output is used, with a line in the
+  log, since git and ssh leave harmless ones. But a stalled filter's last lines are then lost.
+- **Should an odd list be refused?** An empty listing is accepted, so `once` exits with 0 after a
+  failed `git log | cut`. A stray line that begins with a large number is never forgotten, and if that
+  builds, no real revision below it is fresh work. A revisions.txt that has lost whole lines isn't
+  seen as damaged, so ranges are miscounted until a listing brings them back.
 
 ## Rules that must always hold
 1. Timings from different machines are never compared.
@@ -66,7 +87,8 @@
   cuts short counts as a try, even with `reachable`.
 - A slowdown that doesn't show again when its ends are remeasured is reported as not reproduced,
   and is tried again after pauses that double, counted in turns.
-- A slowdown that came in one step stays in the report after it's mended, as "since recovered".
+- A slowdown that came in one step stays in the report after it's mended, as "since recovered", if
+  the next measured revision was slow too.
 - A benchmark that fewer than `min_runs` of a turn's runs print is left out of that turn. Inside a
   range, a revision that lacks the benchmark gets a second try, as if it had failed.
 - A hung command gets SIGTERM, and SIGKILL two seconds later. A listing or a run that prints over

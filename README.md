@@ -45,7 +45,7 @@ processes, so give the remote command its own `timeout`.
 | `machines[].name` | | Letters, digits, `-` and `_`. Timings go by this name, so give new hardware a new one |
 | `machines[].build` | | Builds revision `$1` on machine `$2` |
 | `machines[].measure` | | Runs revision `$1` once on machine `$2`, and prints a line such as `sort/small 1250` for each benchmark. Times are whole numbers above 0, in any unit |
-| `machines[].reachable` | none | Succeeds if machine `$1` is up. Without it, an outage looks like broken revisions |
+| `machines[].reachable` | none | Succeeds if machine `$1` is up. With it, an outage fails only the turn that it cuts short. Without it, an outage looks like broken revisions |
 | `machines[].build_timeout_seconds` | 3600 | When a build counts as hung |
 | `machines[].run_timeout_seconds` | 600 | When one run of `measure` counts as hung |
 | `policy.min_runs` | 3 | The fewest runs in a turn. A turn is one build and its runs |
@@ -71,6 +71,10 @@ kind of evidence, from its two ends.
 The rule has limits. Chance can still pass it, as when an innocent revision's predecessor is lucky
 twice. And a slowdown that's near a benchmark's jitter may get no culprit.
 
+Only measured revisions are compared. So a benchmark that the oldest revision lacks is watched from
+the first measured one that has it. And if a slowdown is mended and then brought back between two
+measured revisions, only one of the two changes may be named.
+
 ## Noise
 If a revision's timings are still noisy after `max_runs`, and that keeps a slowdown's range wide or
 may be hiding one, the revision is measured again. That goes on until the benchmark is steady there,
@@ -93,28 +97,33 @@ Proved:
   sentry keeps one reading for each benchmark in each turn, with that turn's number, count of runs
   and middle half, and no others. Parsing a run's output, and reading saved turns back, are only
   tested.
+- **The list.** A listed revision is never lost, and listings with a gap between them are never
+  joined. That each listing is complete is up to the `revisions` command.
 - **Blame.** The report has a `culprit:` line, under its benchmark, for each finding that blames a
   revision and for nothing else. The turns in that machine's history then meet the whole rule under
   Blame, against the revision before it in the list. No title or error message can forge such a line.
   A benchmark's name that was edited in a saved turn to begin with spaces could.
-- **Naming.** A step up that lasts is always found. Its culprit is named once the turns meet the rule,
-  unless the next measured revision is noisy and has turns left. The verdict is never `too noisy to
-  tell` if every turn of the revision was slower than some turn of its predecessor. That the sentry
-  goes on to take the turns that the rule needs is only tested.
+- **Naming.** A lasting step up from one of a benchmark's measured revisions to the next is always
+  found. Its culprit is named once the turns meet the rule, unless the next measured revision is noisy
+  and has turns left. The verdict is never `too noisy to tell` if every turn of the revision was slower
+  than some turn of its predecessor. That the sentry goes on to take the turns that the rule needs is
+  only tested.
 - **Ranges.** A finding calls its range the narrowest only if its ends were slow, fast and slow again,
   and each revision that was timed inside it is steady in its fastest turn or has had three. Each
-  listed revision inside has also been measured or has failed twice, unless it lies between two steady
-  ones on a gradual rise.
+  listed revision inside that has no timings of the benchmark has had two turns, unless it lies
+  between two steady ones on a gradual rise.
 - **Waits.** Fresh work waits at most one turn, and an open investigation at most `max_wait_turns`.
   Its wait carries on for as long as its next range shares a suspect with its last. A machine is idle
   only if there's no fresh work, the baseline isn't due and no finding wants a turn. An untried newest
-  revision is always the fresh work. When the baseline is due, and carrying waits over a restart, are
-  only tested.
+  revision is always the fresh work, and those that it passes over may never be measured. The baseline
+  is due until every revision before the oldest measured one has failed twice. When it's due again,
+  and carrying waits over a restart, are only tested.
 - **The queue.** A slowdown queues only if every place is taken, each by something different. The
   queue opens oldest first, though that's only tested for the newer part of a range that has just
   split. A queued slowdown has no limit on its wait.
 - **Runs.** A turn builds once and has at most `max_runs` runs, and each command is given its time
-  limit. The turn is saved before the next is planned.
+  limit. The turn is saved before the next is planned. Output that may have been cut short isn't used
+  without a line in the log, and not at all if it ends in half a line.
 
 The proofs are about calls that return, so they don't rule out a panic.
 
@@ -124,7 +133,8 @@ Only tested:
 - Slowdowns, gradual ones too, are halved all the way down to their culprit or the narrowest range
   that builds.
 - The rest of the report: its figures, titles, other verdicts and `queued` marks.
-- Noisy runs are repeated, and one slow spell gets nobody blamed.
+- Noisy runs are repeated, one slow spell gets nobody blamed, and one turn that fails by bad luck
+  changes no verdict.
 - A revision that can't be blamed gets the verdict and the further turns that are described above.
 - One noisy turn whose runs were only slowed down leaves no range wide, costs no culprit, and hides
   no slowdown since the baseline. Rule 8 in NOTES.md has the one exception. However noisy a machine
