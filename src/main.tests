@@ -716,3 +716,65 @@ test "a culprit that an earlier run named on one fast turn faces the same rule" 
     expect sentry("once").stdout.lines()[2] == "    {verdict}"
   })
 }
+
+// sort always takes 1000. hash takes 500 from the revision that adds it, and 1000 from the culprit.
+fn script_added_hash(added: Int, culprit: Int, newest: Int) {
+  script_culprit(newest + 1, newest)
+  for revision in added..=newest {
+    time = if revision < culprit { 500 } else { 1000 }
+    script(["measure", "{revision}"], "sort 1000\nhash {time}\n")
+  }
+}
+
+fn hash_blamed_on(culprit: Int) -> Text {
+  "  hash: 100.0% slower (500 -> 1000)\n    culprit: r{culprit}\n"
+}
+
+test "a slowdown is found in a benchmark that's newer than the baseline" {
+  (added, culprit, newest) = each((2, 3, 3), (20, 60, 100), (20, 21, 100))
+  with_sentry(() => {
+    script_added_hash(added, culprit, newest)
+    first = sentry("once")
+    expect first.exit_code == 0 and first.stdout.cut('\n').1 == hash_blamed_on(culprit)
+    expect sentry("once") == CommandResult { stdout: first.stdout }
+  })
+}
+
+test "the search for a benchmark's start steps around a failure, and adding one is no slowdown" {
+  with_sentry(() => {
+    script_added_hash(4, culprit: 5, newest: 5)
+    Exec.register("sh", Script { code: 2 }, ["build", "3"])
+    script(["measure", "5"], "hash 1000\nsort 1000\nzip 9000\n")
+    expect sentry("once").stdout == """
+      m: measured 4 of 5 revisions, up to r5
+        hash: 100.0% slower (500 -> 1000)
+          culprit: r5
+
+      """
+  })
+}
+
+test "one turn that leaves a benchmark out doesn't move its start" {
+  added = each(1, 2)
+  with_sentry(() => {
+    script_added_hash(added, culprit: added + 1, newest: added + 1)
+    steady_turn(added, "sort 1000")
+    expect sentry("once").stdout.cut('\n').1 == hash_blamed_on(added + 1)
+  })
+}
+
+test "a benchmark that an earlier run never traced back gets its baseline" {
+  with_sentry(() => {
+    script_added_hash(20, culprit: 60, newest: 100)
+    write_file("state/revisions.txt", List.filled_by(100, at => "{at + 1} \n").join(""))
+    write_file(
+      "state/machines/m/00000001.json",
+      `{"machine":"m","revision":100,"outcome":{"measured":{"sort":[1000,1000,1000],"hash":[1000,1000,1000]}}}`,
+    )
+    write_file(
+      "state/machines/m/00000002.json",
+      `{"machine":"m","revision":1,"outcome":{"measured":{"sort":[1000,1000,1000]}},"line":{"max_wait":4,"open":[{"lead":{"subject":"baseline","revision":1},"waited":0}],"fresh_waited":0}}`,
+    )
+    expect sentry("once").stdout.cut('\n').1 == hash_blamed_on(60)
+  })
+}
