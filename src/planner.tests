@@ -135,6 +135,50 @@ test "one noisy turn changes no verdict, whenever it falls" (
   }
 }
 
+// Adds a benchmark that every revision has, and that never changes.
+fn with_old_benchmark(take turn: Turn) -> Turn {
+  if edit turn.outcome is :measured(benchmarks) { benchmarks["old"] = [50, 50, 50] }
+  turn
+}
+
+fn without_sort(revision: Int) -> Turn {
+  with_old_benchmark(Turn { machine: "m", revision, outcome: :measured(Map()) })
+}
+
+type Mishap = failure | omission | noise(Noise)
+
+test "slowdowns are found in a benchmark of any age, whichever turn goes wrong" (
+  added: Number,
+  culprits: Set<Number>,
+  unbuildable: Set<Number>,
+  arriving_per_turn: Batch,
+  mishap: Mishap,
+) {
+  times = times_with(culprits)
+  expected = true_results(times, unbuildable).filter(((good, _, _)) => good >= added)
+  for unlucky_turn in 0..2000 {
+    lab = follow_library(arriving_per_turn, (revision, turn) => {
+      clean = with_old_benchmark(turn_for(revision, times, unbuildable))
+      if clean.outcome is :failed(_) or (turn == unlucky_turn and mishap is :failure) {
+        return broken(revision)
+      }
+
+      if revision < added { return without_sort(revision) }
+      if turn != unlucky_turn { return clean }
+      if mishap is :noise(noise) {
+        return with_old_benchmark(disturbed(revision, times[revision], noise))
+      }
+
+      // If the last revision that builds leaves it out, nothing tells that from its removal.
+      is_last = unbuildable.count(each => each > revision) == 30 - revision
+      if is_last { clean } else { without_sort(revision) }
+    })
+
+    expect lab.results(revisions_up_to(30)) == expected
+    if unlucky_turn >= lab.past.turn_count { break }
+  }
+}
+
 test "one noisy turn doesn't cost a culprit whose own turns differ a little" {
   list = revisions_up_to(2)
   for spread in 4..=20 {

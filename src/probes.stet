@@ -1,5 +1,5 @@
 // Chooses which revision to measure: the newest, the baseline, or one that narrows a slowdown.
-import ./history { History }
+import ./history { History, Series }
 import ./policy { Policy }
 import ./revisions { Revision, Revisions }
 import ./slowdowns { Point, Slowdown }
@@ -49,6 +49,13 @@ pub fn baseline(list: Revisions, past: History, policy: Policy) -> Revision? {
     }
   }
 
+  // The same goes for the oldest revision that has timed a benchmark, whenever that was added.
+  claim if result is none {
+    every _, series in past.benchmarks {
+      if is_current(series, past) { is_traced_back(series, list, past) }
+    }
+  }
+
   var retry: Revision? = none
   for revision in list.numbers {
     last_turn = past.turns_on(revision).last() else return revision
@@ -65,6 +72,32 @@ pub fn baseline(list: Revisions, past: History, policy: Policy) -> Revision? {
   }
 
   retry
+}
+
+// The newest measured revision has the benchmark.
+spec fn is_current(series: Series, past: History) -> Bool {
+  any newest in past.measured {
+    series.has(newest) and every other in past.measured { other <= newest }
+  }
+}
+
+// Each revision before the benchmark's first timings has had two turns, or is older than a
+// measured one that has had two and still lacks it.
+spec fn is_traced_back(series: Series, list: Revisions, past: History) -> Bool {
+  every revision in list.numbers {
+    if predates(revision, series) and past.turns_on(revision).size < 2 {
+      any later in list.numbers {
+        revision < later
+          and predates(later, series)
+          and past.measured.has(later)
+          and past.turns_on(later).size >= 2
+      }
+    }
+  }
+}
+
+spec fn predates(revision: Revision, series: Series) -> Bool {
+  every timed, _ in series { revision < timed }
 }
 
 // Returns none if the slowdown's range can't be narrowed any further.
