@@ -5,10 +5,7 @@
   turns, except where rule 8 needs one: if the predecessor's only turn with `min_runs` runs was
   noisy, or slower than a shorter turn of its own, it gets a second. A lone turn that was slowed
   evenly looks normal and gets none, so it can leave a slowdown near the threshold without a culprit.
-- **Should a benchmark that the baseline lacks get a baseline of its own?** If it's added in r20 and
-  slowed in r60, `once` on r1 to r100 says "no slowdowns". Finding where it began would cost a halving
-  for each new benchmark.
-- **Should the report say what it couldn't compare?** It says "no slowdowns" for such a benchmark, and
+- **Should the report say what it couldn't compare?** It says "no slowdowns"
   under a baseline that stays noisy. It gives no reason for a range that's wide because a revision
   lacks the benchmark. Each could have a line.
 - **Should a named culprit stay in the report if the next measured revision is fast?** If r10 is
@@ -37,15 +34,16 @@
    machine keeps at most `(max_wait_turns + 1) / 2` investigations open. The others queue, oldest
    first, until one closes, and the report marks them as queued.
 5. A lasting slowdown is tracked to its culprit by halving, or to the narrowest range that the
-   revisions which won't build, lack its benchmark or stay noisy allow.
+   revisions which won't build, lack its benchmark or stay noisy allow. That goes for a benchmark of
+   any age, from the revision that added it onward.
 6. A hung run is killed with all that it started, and holds up no other machine.
 7. A finished turn survives a crash or a power cut.
 8. One noisy turn, whenever it falls, is never why a range stays wide, a culprit goes unnamed or a
    slowdown since the baseline is missed. This covers disturbances that only slow runs down. Not
    every noisy turn is repeated, so it has one exception. If a disturbance slows nearly every run of
    the only turn of a revision that's faster than those before it, nothing hints at the speedup, and
-   a slowdown right after it is missed. The same goes for the first timings of a benchmark that the
-   baseline lacks.
+   a slowdown right after it is missed. The same goes for the first timings of a benchmark that has
+   no baseline, because both the oldest and the newest measured revision lack it.
 9. However noisy a machine is, `once` comes to an end.
 
 ## Other rules
@@ -64,7 +62,11 @@
   were passed over are measured only if an investigation needs them.
 - The oldest revision that builds is the baseline. It takes an investigation's place in line, and is
   measured again whenever the machine's number of turns has doubled.
-- In finding slowdowns, and in the report's figures, a revision counts by its fastest turn, since
+- A newer benchmark's own baseline is measured again in the same way, once it has been found. All
+  the baselines share that one place: first the oldest revision that builds, and then the
+  benchmarks, in the order that the machine first timed them.
+- In the search for a benchmark's start, the untried revisions come first. Then the last revision
+  that lacks it, and the failed ones after that, get a second try. in the report's figures, a revision counts by its fastest turn, since
   interference only slows a machine down.
 - "Too noisy to tell" is the verdict as soon as a turn shows it, even if other evidence is missing.
   Turns that are taken for other reasons still count, so a faster one of the predecessor reopens it.

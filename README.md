@@ -71,15 +71,25 @@ kind of evidence, from its two ends.
 The rule has limits. Chance can still pass it, as when an innocent revision's predecessor is lucky
 twice. And a slowdown that's near a benchmark's jitter may get no culprit.
 
-Only measured revisions are compared. So a benchmark that the oldest revision lacks is watched from
-the first measured one that has it. And if a slowdown is mended and then brought back between two
+Only measured revisions are compared. So if a slowdown is mended and then brought back between two
 measured revisions, only one of the two changes may be named.
+
+## Baselines
+Slowdowns are tracked back to the baseline, which is the oldest revision that builds.
+
+A benchmark that the newest measured revision has, and the baseline lacks, gets a baseline of its
+own: the oldest revision that has it. That's found by halving, and benchmarks that were added
+together share those turns. Adding a benchmark is no slowdown.
+
+The halving takes it that a benchmark stays once it's added. One that comes and goes may get a later
+start, and a slowdown before that start is missed. It isn't traced back at all while the newest
+measured revision lacks it.
 
 ## Noise
 If a revision's timings are still noisy after `max_runs`, and that keeps a slowdown's range wide or
 may be hiding one, the revision is measured again. That goes on until the benchmark is steady there,
-or the revision has had three turns in all. The baseline, which is the oldest revision that builds,
-gets the same if any of its benchmarks is noisy.
+or the revision has had three turns in all. The baseline gets the same if any of its benchmarks is
+noisy, and a benchmark's own baseline does if that benchmark is.
 
 A revision inside a range that's still noisy gets a line such as `r2 is too noisy to tell`. A
 baseline that stays noisy can hide a slowdown, and the report doesn't mention it. So can any noisy

@@ -24,6 +24,16 @@ pub fn broken(revision: Revision) -> Turn {
   Turn { machine: "m", revision, outcome: :failed(Failure { kind: :build, detail: "exit code 2" }) }
 }
 
+// Adds a benchmark that every revision has, and that never changes.
+pub fn with_old_benchmark(take turn: Turn) -> Turn {
+  if edit turn.outcome is :measured(benchmarks) { benchmarks["old"] = [50, 50, 50] }
+  turn
+}
+
+pub fn without_sort(revision: Revision) -> Turn {
+  with_old_benchmark(Turn { machine: "m", revision, outcome: :measured(Map()) })
+}
+
 pub fn history_of(turns: [Turn]) -> History {
   var past = History("m")
   for turn in turns { past.add(turn) }

@@ -197,3 +197,9 @@ pub fn History.turns_on(self, revision: Revision) -> [Size] {
 
   if @turns.get(revision) is some(turns) { turns } else { [] }
 }
+
+// Returns the oldest and the newest revision that have been measured.
+pub fn History.measured_span(self) -> (Revision, Revision)? {
+  measured = @measured.keys()
+  (try measured.min(), try measured.max())
+}

@@ -1,6 +1,8 @@
 // These tests play a machine against a made-up library whose true culprits are known.
 import ./findings { Status }
-import ./helpers { broken, history_of, revisions_up_to, sampled, timed, unsteady }
+import ./helpers {
+  broken, history_of, revisions_up_to, sampled, timed, unsteady, with_old_benchmark, without_sort,
+}
 import ./history { Turn }
 import ./timings { Samples }
 
@@ -133,16 +135,6 @@ test "one noisy turn changes no verdict, whenever it falls" (
     expect lab.results(revisions_up_to(30)) == true_results(times, unbuildable)
     if noisy_turn >= lab.past.turn_count { break }
   }
-}
-
-// Adds a benchmark that every revision has, and that never changes.
-fn with_old_benchmark(take turn: Turn) -> Turn {
-  if edit turn.outcome is :measured(benchmarks) { benchmarks["old"] = [50, 50, 50] }
-  turn
-}
-
-fn without_sort(revision: Int) -> Turn {
-  with_old_benchmark(Turn { machine: "m", revision, outcome: :measured(Map()) })
 }
 
 type Mishap = failure | omission | noise(Noise)
@@ -429,4 +421,45 @@ fn three_slowdowns(revision: Int) -> Turn {
   }
 
   Turn { machine: "m", revision, outcome: :measured(benchmarks) }
+}
+
+// Each revision in `starts` adds a benchmark.
+fn growing_suite(revision: Int, starts: [Int]) -> Turn {
+  var benchmarks = Map<Text, Samples>()
+  for number, start in starts {
+    if start <= revision { benchmarks["b{number}"] = [100, 100, 100] }
+  }
+
+  with_old_benchmark(Turn { machine: "m", revision, outcome: :measured(benchmarks) })
+}
+
+test "benchmarks that were added together among 1,024 revisions share at most 16 turns" {
+  added = each(1, 2, 333, 512, 1023, 1024)
+  list = revisions_up_to(1024)
+  var lab = Lab {}
+  lab.work_until_idle(list, (revision, _) => growing_suite(revision, List.filled(20, added)))
+  expect lab.past.measured.has(added) and lab.results(list).is_empty()
+
+  // The newest, the oldest three times, ten halvings, a second try and a repeat of the start.
+  expect lab.past.turn_count <= 16
+}
+
+test "all the baselines share one place in line, and are found despite a flood of revisions" {
+  starts = [3, 14, 15, 92]
+  var lab = Lab {}, list = Revisions(), fresh_wait = 0
+  for turn in 0..200 {
+    for number in turn * 10..turn * 10 + 10 { _ = list.merge("{number}") }
+    _ = lab.step(list, (revision, _) => growing_suite(revision, starts))
+    fresh_wait = if lab.past.measured.has(turn * 10 + 9) { 0 } else { fresh_wait + 1 }
+    expect fresh_wait <= 1 and lab.line.open.size <= 1
+  }
+
+  expect starts.all(start => lab.past.measured.has(start))
+}
+
+test "the work comes to an end even if every revision adds a benchmark" {
+  starts = List.filled_by(40, at => at + 1)
+  var lab = Lab {}
+  lab.work_until_idle(revisions_up_to(40), (revision, _) => growing_suite(revision, starts))
+  expect lab.past.measured.size == 41
 }

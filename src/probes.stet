@@ -36,10 +36,8 @@ pub fn fresh(list: Revisions, past: History) -> Revision? {
   retry
 }
 
-// Returns the oldest revision that builds, which the first fresh timings are compared with. Had the
-// machine been slow in that one turn, it would hide slowdowns, so the baseline is due again each
-// time that the number of turns has doubled. Noise would hide them too, and is repeated at once.
-// When it isn't due, the older revisions that have failed get their second try.
+// Returns the revision to measure next to find or repeat a baseline, which is what the first fresh
+// timings are compared with. Noise there would hide slowdowns, and is repeated at once.
 pub fn baseline(list: Revisions, past: History, policy: Policy) -> Revision? {
   // No slowdown can be seen before the oldest measured revision, so none there is given up lightly.
   claim if result is none {
@@ -56,11 +54,16 @@ pub fn baseline(list: Revisions, past: History, policy: Policy) -> Revision? {
     }
   }
 
+  oldest_that_builds(list, past, policy) else start_of_newer_benchmark(list, past, policy)
+}
+
+// When that revision isn't due, the older ones that have failed get their second try.
+fn oldest_that_builds(list: Revisions, past: History, policy: Policy) -> Revision? {
   var retry: Revision? = none
   for revision in list.numbers {
-    last_turn = past.turns_on(revision).last() else return revision
+    if past.turns_on(revision).is_empty() { return revision }
     if past.measured.has(revision) {
-      is_due = past.turn_count / 2 > last_turn or past.benchmarks.any((_, series) => {
+      is_due = is_stale(revision, past) or past.benchmarks.any((_, series) => {
         series.get(revision) is some(readings)
           and is_worth_repeating(Point.of(revision, readings), past, policy)
       })
@@ -72,6 +75,52 @@ pub fn baseline(list: Revisions, past: History, policy: Policy) -> Revision? {
   }
 
   retry
+}
+
+// A benchmark that the newest measured revision has, and the oldest lacks, has a baseline of its
+// own. Those that were added together want the same revisions, and so share their turns.
+fn start_of_newer_benchmark(list: Revisions, past: History, policy: Policy) -> Revision? {
+  claim if result is none and past.measured_span() is some((first, last)) {
+    every _, series in past.benchmarks {
+      series.has(first) or not series.has(last) or is_traced_back(series, list, past)
+    }
+  }
+
+  (oldest, newest) = try past.measured_span()
+  for _, series in past.benchmarks {
+    if series.has(oldest) or not series.has(newest) { continue }
+    start = series.keys().min() else panic("the newest revision has timed it")
+    if earlier_start(start, list, past) is some(probe) { return probe }
+    if is_stale(start, past) or is_worth_repeating(Point.of(start, series[start]), past, policy) {
+      return start
+    }
+  }
+
+  none
+}
+
+// Halves back to the last revision that was measured without the benchmark. That one is a candidate
+// too, since it may have left the benchmark out by a fluke.
+fn earlier_start(start: Revision, list: Revisions, past: History) -> Revision? {
+  claim if result is none {
+    every revision in list.numbers {
+      if revision < start and past.turns_on(revision).size < 2 {
+        any later in list.numbers {
+          revision < later < start and past.measured.has(later) and past.turns_on(later).size >= 2
+        }
+      }
+    }
+  }
+
+  older = list.before(start)
+  lacking = older.find_last_where(revision => past.measured.has(revision))
+  halving(if lacking is some(at) { older[at..] } else { older }, past)
+}
+
+// Had the machine been slow in a baseline's turns, it would hide slowdowns. So a baseline is due
+// again each time that the number of turns has doubled.
+fn is_stale(revision: Revision, past: History) -> Bool {
+  past.turns_on(revision).last() is some(last_turn) and past.turn_count / 2 > last_turn
 }
 
 // The newest measured revision has the benchmark.

@@ -1,4 +1,6 @@
-import ./helpers { broken, history_of, revisions_up_to, sampled, timed, unsteady }
+import ./helpers {
+  broken, history_of, revisions_up_to, sampled, timed, unsteady, with_old_benchmark, without_sort,
+}
 import ./history { Turn }
 import ./timings { Samples }
 
@@ -56,6 +58,50 @@ test "a baseline with any noisy benchmark is due again, until it's steady or has
   expect baseline_after([noisy_hash, noisy_hash, noisy_hash]) is none
   expect baseline_after([noisy_hash, broken(0), broken(0)]) is none
   expect baseline_after([unsteady(0, 100), timed(0, 100)]) is none
+}
+
+// r0 lacks sort, and has had the last two turns, so it isn't due itself.
+fn own_baseline_after(turns: [Turn]) -> Revision? {
+  baseline_after(turns + [without_sort(0), without_sort(0)])
+}
+
+test "a newer benchmark's start is found by halving, around the failures" {
+  expect own_baseline_after([timed(9, 100)]) == 5
+  expect own_baseline_after([timed(9, 100), timed(5, 100)]) == 3
+  expect own_baseline_after([timed(9, 100), without_sort(5)]) == 7
+  expect own_baseline_after([timed(9, 100), broken(5), broken(3)]) == 7
+}
+
+test "what stands before a benchmark's start gets a second try, once nothing else is left" {
+  turns = [without_sort(3), without_sort(6), broken(8)]
+  expect own_baseline_after(turns + [timed(9, 100)]) == 7
+  tried = turns[..] + [without_sort(7), timed(9, 100)]
+  expect own_baseline_after(tried) == 8
+  expect own_baseline_after(tried + [broken(8)]) == 7
+  expect own_baseline_after(tried + [broken(8), timed(7, 100)]) == 6
+  expect own_baseline_after(tried + [broken(8), each(without_sort(7), broken(7))]) is none
+}
+
+test "a benchmark that the newest measured revision lacks isn't traced back" {
+  expect own_baseline_after([timed(8, 100), without_sort(9)]) is none
+  expect own_baseline_after([timed(8, 100), broken(9)]) == 4
+}
+
+test "a benchmark's own baseline gets three turns for its noise, and none for another's" {
+  noisy = unsteady(1, 100)
+  expect own_baseline_after([timed(9, 100), timed(5, 100), noisy]) == 1
+  expect own_baseline_after([timed(9, 100), noisy, noisy]) == 1
+  expect own_baseline_after([timed(9, 100), noisy, noisy, each(noisy, broken(1))]) is none
+
+  benchmarks = Map<Text, Samples>.of_pairs([("sort", [100, 100, 100]), ("old", [50, 50, 65])])
+  noisy_old = Turn { machine: "m", revision: 1, outcome: :measured(benchmarks) }
+  expect own_baseline_after([with_old_benchmark(timed(9, 100)), timed(5, 100), noisy_old]) is none
+}
+
+test "a benchmark's own baseline is due again when the number of turns has doubled" {
+  turns = [timed(9, 100), timed(5, 100), timed(1, 100)]
+  expect own_baseline_after(turns) is none
+  expect own_baseline_after(turns + [timed(9, 100)]) == 1
 }
 
 test "a probe halves the range, until its ends are neighbors" {

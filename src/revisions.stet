@@ -124,6 +124,13 @@ pub fn Revisions.between(self, older: Revision, newer: Revision) -> [Revision] {
   later[..later.partition_point(number => number < newer)]
 }
 
+pub fn Revisions.before(self, newer: Revision) -> [Revision] {
+  claim every number in result { number < newer and @numbers.has(number) }
+  claim every number in @numbers { number >= newer or result.has(number) }
+
+  @numbers[..@numbers.partition_point(number => number < newer)]
+}
+
 // Returns none for the oldest revision, and for one that isn't listed.
 pub fn Revisions.predecessor(self, number: Revision) -> Revision? {
   claim every at in 1..@numbers.size {
