@@ -778,3 +778,45 @@ test "a benchmark that an earlier run never traced back gets its baseline" {
     expect sentry("once").stdout.cut('\n').1 == hash_blamed_on(60)
   })
 }
+
+test "a baseline that stays noisy is reported if it may be hiding a slowdown" {
+  with_sentry(() => {
+    script_culprit(2, newest: 2)
+    disturb(1, turns: 9)
+    expect sentry("once").stdout
+      == "m: measured 2 of 2 revisions, up to r2\n  sort: may be slower, but r1 is too noisy to tell\n"
+    expect builds_on("m") == ["2", "1", "1", "1"]
+  })
+}
+
+test "each benchmark is judged by its own noisy baseline, and the lines are in order of name" {
+  with_sentry(() => {
+    script_culprit(2, newest: 3)
+    disturb(1, 9, "hash 1000\nsort 1000", "hash 1300\nsort 1300")
+    disturb(2, 9, "zip 1000\nhash 1050\nsort 1200", "zip 1300\nhash 1050\nsort 1200")
+    script(["measure", "3"], "zip 1051\nhash 1050\nsort 1200")
+    expect sentry("once").stdout == """
+      m: measured 3 of 3 revisions, up to r3
+        sort: may be slower, but r1 is too noisy to tell
+        zip: may be slower, but r2 is too noisy to tell
+
+      """
+  })
+}
+
+test "a noisy baseline's line follows the slowdowns, and isn't given for one that begins there" {
+  with_sentry(() => {
+    script_culprit(2, newest: 2)
+    disturb(1, 9, "hash 1000\nsort 1000", "hash 1300\nsort 1300")
+    script(["measure", "2"], "hash 1200\nsort 1500")
+    for command in ["once", "report"] {
+      expect sentry(command).stdout == """
+        m: measured 2 of 2 revisions, up to r2
+          sort: 50.0% slower (1000 -> 1500)
+            culprit: r2
+          hash: may be slower, but r1 is too noisy to tell
+
+        """
+    }
+  })
+}
