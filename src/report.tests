@@ -1,4 +1,4 @@
-import ./helpers { broken, history_of, revisions_up_to, sampled, timed, unsteady }
+import ./helpers { broken, history_of, revisions_up_to, sampled, timed, unsteady, without_sort }
 import ./history { Failure, Turn }
 import ./timings { Samples }
 
@@ -127,4 +127,69 @@ test "an older slowdown is marked as queued while a newer one holds the only pla
     "    still narrowing: after r0, up to r3 (3 revisions), queued",
     "    still narrowing: after r6, up to r9 (3 revisions)",
   ]
+}
+
+// In steps of 2.5%: how far a turn's faster runs are above the usual time, and its slowest above
+// those.
+type Steps = Int where 0 <= it <= 8
+data Jitter { offset: Steps, spread: Steps }
+
+// A revision's first turns time sort. The rest leave it out, or fail.
+type Jitters = List<Jitter> where it.size <= 3
+type Few = Int where 0 <= it <= 2
+data Tries { timed: Jitters, lacking: Few, failed: Few }
+
+// Each revision usually takes 5% longer than the last, so that comparisons fall near the threshold.
+fn Jitter.ends(self, revision: Int) -> (Int, Int) {
+  low = 1000 + 50 * revision + 25 * @offset
+  (low, low + 25 * @spread)
+}
+
+// Returns sort's baseline if that may be hiding a slowdown, going by README.md's words.
+fn doubtful_baseline(library: [Tries]) -> Int? {
+  oldest = try library.first_where(tries => tries.timed.size + tries.lacking > 0)
+  newest = try library.last_where(tries => tries.timed.size + tries.lacking > 0)
+  if oldest.timed.is_empty() and newest.timed.is_empty() { return none }
+
+  var fastest = List<(Int, Int)>()
+  for revision, tries in library {
+    jitter = tries.timed.min_by(each => each.offset + each.spread) else continue
+    fastest.push(jitter.ends(revision))
+  }
+
+  start = try library.find_where(tries => not tries.timed.is_empty())
+  (low, high) = fastest[0]
+  is_doubtful = high * 100 > low * 102
+    and library[start].timed.size + library[start].lacking + library[start].failed >= 3
+    and fastest.size > 1
+    and fastest[1..].all(((later, _)) => later * 100 > low * 105)
+  if is_doubtful { start } else { none }
+}
+
+test "the report owns up to a noisy baseline just when it may be hiding a slowdown" (
+  library: [Tries; 4],
+) {
+  var turns = List<Turn>()
+  for revision, tries in library {
+    for jitter in tries.timed {
+      (low, high) = jitter.ends(revision)
+      turns.push(sampled(revision, [low, low, high]))
+    }
+
+    turns.grow_by(tries.lacking, without_sort(revision))
+    turns.grow_by(tries.failed, broken(revision))
+
+    reported = findings.of(revisions_up_to(9), history_of(turns), Policy {})
+      .filter(finding => finding.status is not :possible(_))
+    var expected = List<Text>()
+    if doubtful_baseline(library[..=revision]) is some(start)
+        and not reported.any(finding => finding.slowdown.good.revision == start) {
+      expected.push("  sort: may be slower, but r{start} is too noisy to tell")
+    }
+
+    text = report_after(turns)
+    expect text.lines().filter(line => line.contains("may be")).join("\n") == expected.join("\n")
+    expect text.contains("no slowdowns")
+      == (reported.is_empty() and expected.is_empty() and history_of(turns).measured.size > 1)
+  }
 }
