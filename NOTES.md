@@ -5,9 +5,7 @@
   turns, except where rule 8 needs one: if the predecessor's only turn with `min_runs` runs was
   noisy, or slower than a shorter turn of its own, it gets a second. A lone turn that was slowed
   evenly looks normal and gets none, so it can leave a slowdown near the threshold without a culprit.
-- **Should the report say what it couldn't compare?** It says "no slowdowns"
-  under a baseline that stays noisy. It gives no reason for a range that's wide because a revision
-  lacks the benchmark. Each could have a line.
+- **Should the report say why a range is wide?** It gives no reason if a revision lacks the benchmark.
 - **Should a named culprit stay in the report if the next measured revision is fast?** If r10 is
   blamed while it's the newest, and r20 is measured next and is fast, r10 becomes a blip and drops
   out. It could stay, as "since recovered".
@@ -84,6 +82,9 @@
     nothing of that slowdown until it shows.
 - Under any range, finished or not, the report lists the revisions between its ends that have failed
   or are noisy in that benchmark, oldest first. The ends themselves aren't listed.
+- The "may be slower" line counts the baseline's failed turns among its three. While a baseline is
+  still being sought, it goes by the oldest revision that has timed the benchmark so far. A benchmark
+  that both the oldest and the newest measured revision lack has no baseline, and gets no such line.
 - A revision that won't build, fails or hangs is stepped around. It gets a second try if it's newer
   or older than all the measured ones, or if nothing else can narrow a range. A turn that an outage
   cuts short counts as a try, even with `reachable`.

@@ -91,9 +91,19 @@ may be hiding one, the revision is measured again. That goes on until the benchm
 or the revision has had three turns in all. The baseline gets the same if any of its benchmarks is
 noisy, and a benchmark's own baseline does if that benchmark is.
 
-A revision inside a range that's still noisy gets a line such as `r2 is too noisy to tell`. A
-baseline that stays noisy can hide a slowdown, and the report doesn't mention it. So can any noisy
-revision that's faster than those before it.
+A revision inside a range that's still noisy gets a line such as `r2 is too noisy to tell`.
+
+A baseline that stays noisy can hide a slowdown. So a benchmark gets a line such as
+`sort: may be slower, but r1 is too noisy to tell` if all of these hold, with each revision counted
+by its fastest turn:
+- It's still noisy at its baseline, which has had three turns or more.
+- No reported slowdown of it begins there.
+- Later revisions have timed it, and the middle half of every one is more than `slowdown_percent`
+  above the low end of the baseline's.
+
+These lines follow the slowdowns, in order of name, and bring no more turns. With one, `no slowdowns`
+isn't printed. Any other noisy revision that's faster than those before it can hide a slowdown too,
+and the report doesn't mention that.
 
 NOTES.md has the finer rules.
 
@@ -142,7 +152,8 @@ Checked at run time, whenever it's read: the config, and each saved turn's machi
 Only tested:
 - Slowdowns, gradual ones too, are halved all the way down to their culprit or the narrowest range
   that builds.
-- The rest of the report: its figures, titles, other verdicts and `queued` marks.
+- The rest of the report: its figures, titles, other verdicts, `queued` marks and `may be slower`
+  lines.
 - Noisy runs are repeated, one slow spell gets nobody blamed, and one turn that fails by bad luck
   changes no verdict.
 - A revision that can't be blamed gets the verdict and the further turns that are described above.

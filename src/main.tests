@@ -572,7 +572,7 @@ test "a benchmark that's always noisy doesn't hold up the verdict on another" {
   })
 }
 
-test "a baseline that stays noisy gets three turns, and adds nothing to the report" {
+test "a baseline that stays noisy gets three turns, and no line if nothing later is slower" {
   with_sentry(() => {
     script_culprit(3, newest: 2)
     for revision in [1, 2] { disturb(revision, turns: 9) }

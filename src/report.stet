@@ -2,6 +2,7 @@
 part proofs/report
 
 import printf
+import ./doubts { Doubt }
 import ./findings { Finding }
 import ./history { History }
 import ./planner
@@ -32,14 +33,18 @@ fn lines_for(list: Revisions, past: History, waiting: Schedule, policy: Policy) 
     if finding.status is :culprit { has_culprit(result, finding) }
   }
 
-  claim past.machine.starts_with(" ") or blames_only(result, all_findings)
+  claim has_forged_name(past) or blames_only(result, all_findings)
 
   var lines: List<Text> = ["{past.machine}: {progress(list, past)}"]
   found = findings.of(list, past, policy).filter(finding => finding.status is not :possible(_))
-  if found.is_empty() and past.measured.size > 1 { lines.push("  no slowdowns") }
+  doubted = doubts.of(past, found, policy)
+  if found.is_empty() and doubted.is_empty() and past.measured.size > 1 {
+    lines.push("  no slowdowns")
+  }
+
   upcoming = planner.upcoming(waiting, list, past, policy)
   for at, finding in found {
-    invariant past.machine.starts_with(" ") or blames_only(lines, all_findings)
+    invariant has_forged_name(past) or blames_only(lines, all_findings)
     invariant every done in found[..at] {
       if done.status is :culprit { has_culprit(lines, done) }
     }
@@ -47,6 +52,10 @@ fn lines_for(list: Revisions, past: History, waiting: Schedule, policy: Policy) 
     more = paragraph(list, past, finding, upcoming, policy)
     lines.append(more)
   }
+
+  warnings = doubted.map(doubt => doubt_line(doubt))
+  proof joining_keeps_blame(lines, warnings, all_findings)
+  lines.append(warnings)
 
   if list.numbers.last() is some(newest) and failure_line(past, newest) is some(failure) {
     line = "  the newest revision failed: {failure}"
@@ -78,6 +87,12 @@ fn paragraph(
   lines + obstacles(list, past, finding.slowdown, policy).map(line => "    {line}")
 }
 
+fn doubt_line(doubt: Doubt) -> Text {
+  claim doubt.benchmark.starts_with(" ") or not is_culprit_line(result)
+
+  "  {doubt.benchmark}: may be slower, but r{doubt.baseline} is too noisy to tell"
+}
+
 spec fn has_culprit(lines: [Text], finding: Finding) -> Bool {
   any at in 0..lines.size { names_culprit(lines, at, finding) }
 }
@@ -91,6 +106,10 @@ spec fn blames_only(lines: [Text], found: [Finding]) -> Bool {
       }
     }
   }
+}
+
+spec fn has_forged_name(past: History) -> Bool {
+  past.machine.starts_with(" ") or any name, _ in past.benchmarks { name.starts_with(" ") }
 }
 
 // No other line even begins like one.

@@ -89,6 +89,14 @@ test "a slowdown that noise may be hiding isn't reported" {
     == "m: measured 2 of 10 revisions, up to r9\n  no slowdowns\n"
 }
 
+test "a noisy baseline's line comes between a later slowdown and the newest revision's failure" {
+  later = [timed(5, 150), timed(4, 120), timed(5, 150), timed(4, 120), broken(9)]
+  expect report_after(List.filled(3, unsteady(0, 100)) + later).lines()[3..] == [
+    "  sort: may be slower, but r0 is too noisy to tell",
+    "  the newest revision failed: r9 won't build: exit code 2",
+  ]
+}
+
 test "no news" {
   expect report_after([]) == "m: nothing measured yet\n"
   expect report_after([timed(0, 100), timed(9, 100)])
