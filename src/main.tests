@@ -820,3 +820,18 @@ test "a noisy baseline's line follows the slowdowns, and isn't given for one tha
     }
   })
 }
+
+test "a predecessor's only turn doesn't cost the culprit, even if it looks undisturbed" {
+  with_sentry(() => {
+    script_pair("sort 1000", "sort 1100")
+    steady_turn(1, "sort 1045")
+    steady_turn(2, "sort 1100")
+    disturb(2, 9, "sort 1085", "sort 1105")
+    expect sentry("once").stdout == """
+      m: measured 2 of 2 revisions, up to r2
+        sort: 10.0% slower (1000 -> 1100)
+          culprit: r2
+
+      """
+  })
+}
