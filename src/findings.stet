@@ -116,11 +116,19 @@ pub spec fn Finding.is_justified(self, list: Revisions, past: History, policy: P
   series = past.benchmarks.get(@benchmark) else return false
   @slowdown.is_from(series) and match @status {
     :culprit => is_guilty(list, past.taken, @benchmark, good, bad, policy)
-    :too_noisy(_) => is_too_noisy(series[good], series[bad], policy)
+    :too_noisy(next) => is_too_noisy(series[good], series[bad], policy)
+      and (next == good or has_had_second_chance(series[good], past.turns_on(good), policy))
     :range => was_reproduced(series[good], series[bad], policy)
       and has_outlasted_noise(@slowdown, past, policy)
       and has_tried_all(list, @slowdown, past, policy)
     else => true
+  }
+}
+
+// A revision has two full turns, or has been tried twice since its only one.
+spec fn has_had_second_chance(readings: [Reading], turns: [Size], policy: Policy) -> Bool {
+  readings.count(reading => reading.runs >= policy.min_runs) >= 2 or any only in readings {
+    only.runs >= policy.min_runs and turns.count(turn => turn > only.turn) >= 2
   }
 }
 
@@ -191,6 +199,10 @@ fn assess(
 
   claim result is not :possible(_)
   claim if result is :too_noisy(_) { is_too_noisy(good_readings, bad_readings, policy) }
+  claim if result is :too_noisy(next) and next != slowdown.good.revision {
+    has_had_second_chance(good_readings, past.turns_on(slowdown.good.revision), policy)
+  }
+
   claim if result is :range { was_reproduced(good_readings, bad_readings, policy) }
   claim if result is :range { has_outlasted_noise(slowdown, past, policy) }
   claim if result is :range { has_tried_all(list, slowdown, past, policy) }
