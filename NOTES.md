@@ -1,10 +1,6 @@
 # Notes
 
 ## Open questions
-- **Should "too noisy to tell" wait for a second turn of the predecessor?** The verdict brings no more
-  turns, except where rule 8 needs one: if the predecessor's only turn with `min_runs` runs was
-  noisy, or slower than a shorter turn of its own, it gets a second. A lone turn that was slowed
-  evenly looks normal and gets none, so it can leave a slowdown near the threshold without a culprit.
 - **Should the report say why a range is wide?** It gives no reason if a revision lacks the benchmark.
 - **Should a named culprit stay in the report if the next measured revision is fast?** If r10 is
   blamed while it's the newest, and r20 is measured next and is fast, r10 becomes a blip and drops
@@ -69,6 +65,8 @@
 - "Too noisy to tell" is the verdict as soon as a turn shows it, even if other evidence is missing.
   Turns that are taken for other reasons still count, so a faster one of the predecessor reopens it.
   A turn with fewer than `min_runs` runs isn't the predecessor's fastest for this.
+- Under that verdict, a predecessor with just one full turn gets two attempts at a second at once.
+  If both fail, it's tried again after pauses that double.
 - The attempts at a predecessor's second fast turn come after the other evidence, and include failed
   turns. They begin anew if the slow revision has a turn whose faster runs beat all its earlier ones.
 - A benchmark is noisy at a revision if it's noisy in that fastest turn. A noisy revision inside a

@@ -63,10 +63,12 @@ not. A revision is named as the culprit only if both of these hold:
 
 If some turn of the revision isn't slower than even the predecessor's fastest, the verdict is
 `too noisy to tell: after r1, up to r2 (1 revision)`, and the revision gets no more turns for that.
-Otherwise a predecessor that's short of such turns is measured again, beyond three turns if need be.
-Two attempts come at once. Then the slowdown is `not reproduced`, and is tried again after pauses
-that double. Culprits in an older state folder face the same rule. A wider range needs only the first
-kind of evidence, from its two ends.
+But a predecessor with just one turn that counts gets a second, which may change the verdict.
+
+Without that verdict, a predecessor that's short of its two fast turns is measured again, beyond
+three turns if need be. Two attempts come at once. Then the slowdown is `not reproduced`, and is
+tried again after pauses that double. Culprits in an older state folder face the same rule. A wider
+range needs only the first kind of evidence, from its two ends.
 
 The rule has limits. Chance can still pass it, as when an innocent revision's predecessor is lucky
 twice. And a slowdown that's near a benchmark's jitter may get no culprit.

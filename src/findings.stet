@@ -222,7 +222,7 @@ fn assess(
   before = full_turns(series[good], policy)
   faster = faster_than_all(series[good], series[bad], policy)
   if is_single and faster.is_empty() and not before.is_empty() {
-    return :too_noisy(second_look(before, slowdown.good, past, policy) else noisy?.revision)
+    return :too_noisy(second_look(before, good, past) else noisy?.revision)
   }
 
   reproduced_in = match evidence(series, slowdown, policy) {
@@ -258,13 +258,12 @@ fn faster_than_all(good: [Reading], bad: [Reading], policy: Policy) -> List<Read
   })
 }
 
-// Returns the good revision if it has just one full turn, and that shows signs of a disturbance.
-// Otherwise that one turn could cost the culprit.
-fn second_look(full: [Reading], good: Point, past: History, policy: Policy) -> Revision? {
+// Returns the good revision if it has just one full turn. A turn that was slowed evenly looks like
+// any other, and could cost the culprit.
+fn second_look(full: [Reading], good: Revision, past: History) -> Revision? {
   [only] = full else return none
-  is_disturbed = not only.band.is_steady(policy) or only.band.is_slower_than(good.band, policy)
-  needed = Needed { revision: good.revision, after_turn: only.turn }
-  if is_disturbed and needed.is_due(past) { good.revision } else { none }
+  needed = Needed { revision: good, after_turn: only.turn }
+  if needed.is_due(past) { good } else { none }
 }
 
 // A revision has to be measured again, later than this turn.
@@ -316,6 +315,8 @@ fn Needed.status(self, past: History) -> Status {
 // The first two attempts are due at once, and then the pause between them doubles. So a machine
 // that was slow for a while gets another look, and one that stays slow wastes few turns.
 fn Needed.is_due(self, past: History) -> Bool {
+  claim result or past.turns_on(@revision).count(turn => turn > @after_turn) >= 2
+
   attempts = past.turns_on(@revision).filter(turn => turn > @after_turn)
   first = attempts.first() else return true
   last = attempts[attempts.size - 1]

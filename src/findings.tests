@@ -91,7 +91,8 @@ test "a noisy revision that makes a slowdown look lasting gets three turns in al
 
 test "a turn that's no slower than the predecessor's fastest ends the work, whenever it falls" {
   turns = [timed(5, 120), timed(4, 100)]
-  expect status_after(turns + [unsteady(5, 105)]) == :too_noisy(none)
+  expect status_after(turns + [unsteady(5, 105)]) == :too_noisy(4)
+  expect status_after(turns + [unsteady(5, 105), timed(4, 100)]) == :too_noisy(none)
   expect status_after(turns + [timed(5, 120), timed(4, 100), unsteady(5, 105)]) == :too_noisy(none)
   expect status_after(turns + [timed(5, 120), timed(4, 100), unsteady(5, 106)]) == :culprit
   expect status_after(turns + [unsteady(5, 105), timed(4, 99)]) == :confirming(5)
@@ -108,17 +109,18 @@ test "a wider range stands, whatever the other turns of its ends show" {
   expect status_after(turns + [unsteady(6, 100)]) == :range
 }
 
-test "a predecessor gets another turn if its only full one was disturbed" {
+test "a predecessor gets another turn if it has just one full one, disturbed or not" {
   turns = [timed(5, 1200), sampled(5, [1180, 1180, 1203])]
-  noisy = sampled(4, [1000, 1000, 1130])
-  expect status_after(turns + [noisy]) == :too_noisy(4)
-  expect status_after(turns + [noisy, noisy]) == :too_noisy(none)
-  expect status_after(turns + [noisy, broken(4), broken(4)]) == :too_noisy(none)
+  only = each(sampled(4, [1000, 1000, 1130]), timed(4, 1130))
+  expect status_after(turns + [only]) == :too_noisy(4)
+  expect status_after(turns + [only, only]) == :too_noisy(none)
+  expect status_after(turns + [only, broken(4)]) == :too_noisy(4)
+  expect status_after(turns + [only, broken(4), broken(4)]) == :too_noisy(none)
   expect status_after(turns + [sampled(4, [1000, 1000]), timed(4, 1200)]) == :too_noisy(4)
 }
 
 test "a noisy revision that makes a slowdown look lasting is repeated even if nobody is blamed" {
-  turns = [timed(5, 120), timed(4, 100), unsteady(5, 100)]
+  turns = [timed(5, 120), timed(4, 100), unsteady(5, 100), timed(4, 100)]
   expect status_after(turns + [sampled(6, [100, 130, 130])]) == :too_noisy(6)
 }
 

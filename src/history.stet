@@ -75,6 +75,10 @@ pub type History {
     @turns.get(turn.revision) is some(turns) and turns.last() is some(last) and number <= last
   }
 
+  claim every _, turns in @turns {
+    every number in turns { number < @turn_count }
+  }
+
   claim every revision: Revision {
     @measured.has(revision)
       == any turn in @taken { turn.revision == revision and turn.outcome is :measured(_) }
@@ -189,6 +193,7 @@ spec fn is_filed(before: [Reading], after: [Reading], measured: Samples?, turn: 
 // Returns the turns that were spent on a revision, however they ended, oldest first.
 pub fn History.turns_on(self, revision: Revision) -> [Size] {
   claim result.size == @taken.count(turn => turn.revision == revision)
+  claim every number in result { number < @turn_count }
   claim every name: Text {
     every reading in readings_in(@benchmarks, name, revision) {
       result.last() is some(last) and reading.turn <= last

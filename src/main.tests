@@ -614,7 +614,7 @@ test "a revision isn't blamed against a turn of its own that wasn't slower" {
           too noisy to tell: after r1, up to r2 (1 revision)
 
       """
-    expect builds_on("m") == ["2", "1", "2"]
+    expect builds_on("m") == ["2", "1", "2", "1"]
   })
 }
 
