@@ -835,3 +835,23 @@ test "a predecessor's only turn doesn't cost the culprit, even if it looks undis
       """
   })
 }
+
+test "an empty listing is logged and ignored, so once fails and watch carries on" {
+  with_sentry(() => {
+    script_culprit(3, newest: 3)
+    script(["list"], "\n")
+    ignored = "ignored the list of revisions: it's empty\n"
+    expect sentry("once") == CommandResult {
+      exit_code: 1,
+      stderr: "{ignored}sentry: there's no list of revisions to work on\n",
+    }
+
+    process = start_sentry("watch")
+    wait(30s)
+    expect process.stderr() == ignored
+    script(["list"], "1\n2\n3\n")
+    wait(5m)
+    expect sentry("report").stdout == r3_is_blamed
+    process.signal(:kill)
+  })
+}
