@@ -855,3 +855,33 @@ test "an empty listing is logged and ignored, so once fails and watch carries on
     process.signal(:kill)
   })
 }
+
+table ListingLine | printed: Str {
+  empty           | ""
+  spaces          | " \t"
+  breaks          | "\u{b}\u{c}\r"
+  revision        | " 2 Second"
+  complaint       | "fatal: not a git repository"
+}
+
+type Listing = List<ListingLine> where it.size <= 3
+
+test "once succeeds just if its listing has a revision and no bad line, whatever it knew before" (
+  listing: Listing,
+  has_run_before: Bool,
+) {
+  with_sentry(() => {
+    script_culprit(2, newest: 1)
+    if has_run_before { expect sentry("once").exit_code == 0 }
+    known = scenarios.read_file("state/revisions.txt")
+    script(["list"], listing.map(line => line.printed).join("\n"))
+    outcome = sentry("once")
+    if listing.has(:revision) and not listing.has(:complaint) {
+      expect outcome.exit_code == 0 and outcome.stdout.contains("up to r2")
+    } else {
+      expect outcome.exit_code == 1 and outcome.stdout == ""
+      expect outcome.stderr.starts_with("ignored the list of revisions: ")
+      expect scenarios.read_file("state/revisions.txt") == known
+    }
+  })
+}
