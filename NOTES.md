@@ -13,8 +13,8 @@
   Halving could miss the oldest one that builds.
 - **Should a command fail if it leaves a process running?** Its output is used, with a line in the
   log, since git and ssh leave harmless ones. But a stalled filter's last lines are then lost.
-- **Should an odd list be refused?** An empty listing is accepted, so `once` exits with 0 after a
-  failed `git log | cut`. A stray line that begins with a large number is never forgotten, and if that
+- **Should an odd list be refused?**
+  A stray line that begins with a large number is never forgotten, and if that
   builds, no real revision below it is fresh work. A revisions.txt that has lost whole lines isn't
   seen as damaged, so ranges are miscounted until a listing brings them back.
 
@@ -49,9 +49,9 @@
   revisions between two steady ones inside it stay untried.
 - A revision's predecessor is the one before it in the list. Numbers may skip, and lines may come
   in any order. A revision that has been listed once is never forgotten.
-- A listing is logged and ignored if it has a bad line. So is one that begins more than one number
-  after the newest known revision, or ends more than one before the oldest, since some may then be
-  missing.
+- A listing is logged and ignored if it has a bad line or no revisions. So is one that begins more
+  than one number after the newest known revision, or ends more than one before the oldest, since
+  some may then be missing.
 - Fresh work is the newest revision, or if that fails, the one before it, and so on. Revisions that
   were passed over are measured only if an investigation needs them.
 - The oldest revision that builds is the baseline. It takes an investigation's place in line, and is

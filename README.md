@@ -30,7 +30,8 @@ cause and start `watch` or `once` with `--retry-failed`.
 
 The exit code is 2 for a bad option or config. It's 1 if the state is in use, damaged or can't be
 saved, if `sh` won't start, or if `once` gets no list or finds a machine down. Slowdowns don't
-change it.
+change it. A listing that's empty or has a bad line is logged and ignored, so `once` exits with 1,
+and `watch` carries on.
 
 ## The config file
 It's JSON, like demo/sentry.json. Commands run under `sh` in the sentry's working folder, and fail

@@ -859,9 +859,10 @@ test "an empty listing is logged and ignored, so once fails and watch carries on
 table ListingLine | printed: Str {
   empty           | ""
   spaces          | " \t"
-  breaks          | "\u{b}\u{c}\r"
+  breaks          | "\u{c}\r"
   revision        | " 2 Second"
   complaint       | "fatal: not a git repository"
+  vertical_tab    | "\u{b}"
 }
 
 type Listing = List<ListingLine> where it.size <= 3
@@ -876,7 +877,7 @@ test "once succeeds just if its listing has a revision and no bad line, whatever
     known = scenarios.read_file("state/revisions.txt")
     script(["list"], listing.map(line => line.printed).join("\n"))
     outcome = sentry("once")
-    if listing.has(:revision) and not listing.has(:complaint) {
+    if listing.has(:revision) and not listing.any(line => line is :complaint | :vertical_tab) {
       expect outcome.exit_code == 0 and outcome.stdout.contains("up to r2")
     } else {
       expect outcome.exit_code == 1 and outcome.stdout == ""

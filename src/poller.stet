@@ -46,8 +46,15 @@ pub fn poll(setup: Config, state: Path) -> Bool {
     }
   }
 
+  // A pipeline can fail and still exit with 0.
+  listing = output.utf8_lossy()
+  if listing.is_blank() {
+    Log.line("ignored the list of revisions: it's empty")
+    return false
+  }
+
   var list = Board.latest().list.into_owned()
-  has_changed = list.merge(output.utf8_lossy()) catch e {
+  has_changed = list.merge(listing) catch e {
     Log.line("ignored the list of revisions: {e}")
     return false
   }
