@@ -1,22 +1,9 @@
 # Notes
 
 ## Open questions
-- **Should the report say why a range is wide?** It gives no reason if a revision lacks the benchmark.
-- **Should a named culprit stay in the report if the next measured revision is fast?** If r10 is
-  blamed while it's the newest, and r20 is measured next and is fast, r10 becomes a blip and drops
-  out. It could stay, as "since recovered".
-- **Should a turn that an outage cuts short count against its revision?** It does, so two outages on
-  one revision leave a range wide until `--retry-failed`. If it didn't, a revision that crashes its
-  machine would be tried for ever.
-- **Should the search for the baseline halve?** Each old revision that won't build is tried twice, so
-  500 of them cost 1,000 turns. With `max_wait_turns` below 3, every slowdown queues meanwhile.
-  Halving could miss the oldest one that builds.
-- **Should a command fail if it leaves a process running?** Its output is used, with a line in the
-  log, since git and ssh leave harmless ones. But a stalled filter's last lines are then lost.
-- **Should an odd list be refused?**
-  A stray line that begins with a large number is never forgotten, and if that
-  builds, no real revision below it is fresh work. A revisions.txt that has lost whole lines isn't
-  seen as damaged, so ranges are miscounted until a listing brings them back.
+- **Should the newest revision get a second try if it lacks a benchmark?** It gets none, since that
+  looks like the benchmark's removal. So if its one turn leaves a benchmark out by a fluke, `once` can
+  say "no slowdowns" without having compared it, until a newer revision is measured.
 
 ## Rules that must always hold
 1. Timings from different machines are never compared.
@@ -60,7 +47,8 @@
   the baselines share that one place: first the oldest revision that builds, and then the
   benchmarks, in the order that the machine first timed them.
 - In the search for a benchmark's start, the untried revisions come first. Then the last revision
-  that lacks it, and the failed ones after that, get a second try. in the report's figures, a revision counts by its fastest turn, since
+  that lacks it, and the failed ones after that, get a second try.
+- In finding slowdowns, and in the report's figures, a revision counts by its fastest turn, since
   interference only slows a machine down.
 - "Too noisy to tell" is the verdict as soon as a turn shows it, even if other evidence is missing.
   Turns that are taken for other reasons still count, so a faster one of the predecessor reopens it.

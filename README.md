@@ -33,10 +33,19 @@ saved, if `sh` won't start, or if `once` gets no list or finds a machine down. S
 change it. A listing that's empty or has a bad line is logged and ignored, so `once` exits with 1,
 and `watch` carries on.
 
+Don't edit the state folder by hand. It isn't guarded against that, so a revisions.txt that has lost
+whole lines, say, isn't seen as damaged.
+
 ## The config file
 It's JSON, like demo/sentry.json. Commands run under `sh` in the sentry's working folder, and fail
 by a nonzero exit code. They can reach a machine by `ssh`, but the sentry only kills local
 processes, so give the remote command its own `timeout`.
+
+A command may leave a process running, which is then killed. After a listing or a run, that process
+first gets two seconds to finish printing, and the command's time limit includes them.
+
+A number that has been listed is never forgotten, so make `build` fail for a revision that doesn't
+exist. If a stray large number builds, no real revision below it is fresh work.
 
 | Field | Default | Meaning |
 |-|-|-|
@@ -46,7 +55,7 @@ processes, so give the remote command its own `timeout`.
 | `machines[].name` | | Letters, digits, `-` and `_`. Timings go by this name, so give new hardware a new one |
 | `machines[].build` | | Builds revision `$1` on machine `$2` |
 | `machines[].measure` | | Runs revision `$1` once on machine `$2`, and prints a line such as `sort/small 1250` for each benchmark. Times are whole numbers above 0, in any unit |
-| `machines[].reachable` | none | Succeeds if machine `$1` is up. With it, an outage fails only the turn that it cuts short. Without it, an outage looks like broken revisions |
+| `machines[].reachable` | none | Succeeds if machine `$1` is up. With it, an outage fails only the turn that it cuts short, which counts as one of that revision's two tries. Without it, an outage looks like broken revisions |
 | `machines[].build_timeout_seconds` | 3600 | When a build counts as hung |
 | `machines[].run_timeout_seconds` | 600 | When one run of `measure` counts as hung |
 | `policy.min_runs` | 3 | The fewest runs in a turn. A turn is one build and its runs |
@@ -75,14 +84,21 @@ The rule has limits. Chance can still pass it, as when an innocent revision's pr
 twice. And a slowdown that's near a benchmark's jitter may get no culprit.
 
 Only measured revisions are compared. So if a slowdown is mended and then brought back between two
-measured revisions, only one of the two changes may be named.
+measured revisions, only one of the two changes may be named. And a culprit whose next measured
+revision is fast didn't last, and leaves the report.
+
+Under a range, the report lists the revisions inside it that failed or are noisy. A range that's wide
+because a revision lacks the benchmark gets no extra line.
 
 ## Baselines
-Slowdowns are tracked back to the baseline, which is the oldest revision that builds.
+Slowdowns are tracked back to the baseline, which is the oldest revision that builds. The search for
+it doesn't halve, and each older revision costs two turns, so list only revisions that are worth
+tracking.
 
 A benchmark that the newest measured revision has, and the baseline lacks, gets a baseline of its
 own: the oldest revision that has it. That's found by halving, and benchmarks that were added
-together share those turns. Adding a benchmark is no slowdown.
+together share those turns. Adding a benchmark is no slowdown. All the baselines share one
+investigation's place in line, which is the only place if `max_wait_turns` is below 3.
 
 The halving takes it that a benchmark stays once it's added. One that comes and goes may get a later
 start, and a slowdown before that start is missed. It isn't traced back at all while the newest
@@ -129,18 +145,22 @@ Proved:
 - **Naming.** A lasting step up from one of a benchmark's measured revisions to the next is always
   found. Its culprit is named once the turns meet the rule, unless the next measured revision is noisy
   and has turns left. The verdict is never `too noisy to tell` if every turn of the revision was slower
-  than some turn of its predecessor. That the sentry goes on to take the turns that the rule needs is
-  only tested.
+  than some turn of its predecessor. Under that verdict, a predecessor with just one turn that counts
+  is wanted again, until it has a second or has been tried twice more. That the sentry goes on to take
+  the other turns that the rule needs is only tested.
 - **Ranges.** A finding calls its range the narrowest only if its ends were slow, fast and slow again,
   and each revision that was timed inside it is steady in its fastest turn or has had three. Each
   listed revision inside that has no timings of the benchmark has had two turns, unless it lies
   between two steady ones on a gradual rise.
 - **Waits.** Fresh work waits at most one turn, and an open investigation at most `max_wait_turns`.
   Its wait carries on for as long as its next range shares a suspect with its last. A machine is idle
-  only if there's no fresh work, the baseline isn't due and no finding wants a turn. An untried newest
-  revision is always the fresh work, and those that it passes over may never be measured. The baseline
-  is due until every revision before the oldest measured one has failed twice. When it's due again,
-  and carrying waits over a restart, are only tested.
+  only if there's no fresh work, no baseline is due and no finding wants a turn. An untried newest
+  revision is always the fresh work, and those that it passes over may never be measured. Carrying
+  waits over a restart is only tested.
+- **Baselines.** The search goes on until every revision before the oldest measured one has failed
+  twice. For a benchmark that the newest measured revision has, it also goes on until each revision
+  before its first timings has had two turns, back to one that was measured without it. That the
+  search halves and ends, and when a baseline is repeated, are only tested.
 - **The queue.** A slowdown queues only if every place is taken, each by something different. The
   queue opens oldest first, though that's only tested for the newer part of a range that has just
   split. A queued slowdown has no limit on its wait.
@@ -154,7 +174,8 @@ Checked at run time, whenever it's read: the config, and each saved turn's machi
 
 Only tested:
 - Slowdowns, gradual ones too, are halved all the way down to their culprit or the narrowest range
-  that builds.
+  that builds, in a benchmark of any age.
+- An empty listing is logged and ignored.
 - The rest of the report: its figures, titles, other verdicts, `queued` marks and `may be slower`
   lines.
 - Noisy runs are repeated, one slow spell gets nobody blamed, and one turn that fails by bad luck
