@@ -140,7 +140,7 @@ test "an older slowdown is marked as queued while a newer one holds the only pla
 // In steps of 2.5%: how far a turn's faster runs are above the usual time, and its slowest above
 // those.
 type Steps = Int where 0 <= it <= 8
-data Jitter { offset: Steps, spread: Steps }
+data Jitter { offset: Steps, spread: Steps, slows_most_runs: Bool }
 
 // A revision's first turns time sort. The rest leave it out, or fail.
 type Jitters = List<Jitter> where it.size <= 3
@@ -181,7 +181,7 @@ test "the report owns up to a noisy baseline just when it may be hiding a slowdo
   for revision, tries in library {
     for jitter in tries.timed {
       (low, high) = jitter.ends(revision)
-      turns.push(sampled(revision, [low, low, high]))
+      turns.push(sampled(revision, [low, if jitter.slows_most_runs { high } else { low }, high]))
     }
 
     turns.grow_by(tries.lacking, without_sort(revision))
