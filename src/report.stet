@@ -73,10 +73,17 @@ fn paragraph(
   upcoming: [Revision],
   policy: Policy,
 ) -> List<Text> {
+  proved require past.benchmarks.has(finding.benchmark)
   claim blames_only(result, [finding])
   claim if finding.status is :culprit {
     names_culprit(result, 1, finding) and has_culprit(result, finding)
   }
+
+  // The mark goes by this benchmark's timings on this machine, and never comes without a mend.
+  spec series = past.benchmarks[finding.benchmark]
+  spec is_marked = result[0].ends_with(", since recovered")
+  claim is_marked == finding.slowdown.is_recovered_in(slowdowns.points_of(series), policy)
+  claim if is_marked { finding.slowdown.was_ever_back(series, policy) }
 
   is_queued = finding.status.next_revision() is some(next) and not upcoming.has(next)
   lines: List<Text> = [

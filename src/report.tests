@@ -1,6 +1,6 @@
 import ./helpers { broken, history_of, revisions_up_to, sampled, timed, unsteady, without_sort }
 import ./history { Failure, Turn }
-import ./timings { Samples }
+import ./timings { Band, Samples }
 
 fn report_after(turns: [Turn]) -> Text {
   var list = revisions_up_to(9)
@@ -199,5 +199,93 @@ test "the report owns up to a noisy baseline just when it may be hiding a slowdo
     expect text.lines().filter(line => line.contains("may be")).join("\n") == expected.join("\n")
     expect text.contains("no slowdowns")
       == (reported.is_empty() and expected.is_empty() and history_of(turns).measured.size > 1)
+  }
+}
+
+// A revision's usual time for one benchmark. Over 1000, the threshold is at 1050, and 1093 is the
+// least that's slower than 1040.
+table Pace | time: Int {
+  fast     | 1000
+  near     | 1040
+  edge     | 1050
+  slowish  | 1093
+  slow     | 1200
+}
+
+table Noise | delays: [Int; 3] {
+  quiet     | [0, 0, 0]
+  slight    | [0, 0, 1]
+  one_run   | [0, 0, 150]
+  most_runs | [0, 60, 60]
+}
+
+// A revision has a turn for each item of `turns`, so with none it hasn't timed the benchmark.
+type Noises = List<Noise> where it.size <= 2
+data Timed { pace: Pace, turns: Noises }
+
+fn Timed.band(self, noise: Noise) -> Band {
+  [low, median, high] = noise.delays
+  Band { low: @pace.time + low, median: @pace.time + median, high: @pace.time + high }
+}
+
+// Every revision has a turn that leaves sort out. The newest revisions are measured first.
+fn turns_of(library: [Timed]) -> List<Turn> {
+  var turns = List<Turn>()
+  for revision, sort in reverse library {
+    turns.push(without_sort(revision))
+    for noise in sort.turns {
+      band = sort.band(noise)
+      turns.push(sampled(revision, [band.low, band.median, band.high]))
+    }
+  }
+
+  turns
+}
+
+// Whether the slowdown from `good` to `bad` has recovered, going by README.md's words.
+fn earns_mark(library: [Timed], good: Int, bad: Int) -> Bool {
+  fastest = library.map(sort => sort.turns.map(noise => sort.band(noise)).min_by(band => band.high))
+  (some(fast), some(slow)) = (fastest[good], fastest[bad]) else panic("both ends were timed")
+  var is_back = false, in_a_row = 0
+  for timing in fastest[bad + 1..] {
+    band = timing else continue
+    is_back = band.median * 100 <= fast.high * 105
+    in_a_row = if is_back and slow.low * 100 > band.high * 105 { in_a_row + 1 } else { 0 }
+    if in_a_row == 2 { return true }
+  }
+
+  is_back
+}
+
+// Returns the ends of each reported slowdown, and whether it's marked.
+fn marks_after(turns: [Turn]) -> List<(Int, Int, Bool)> {
+  reported = findings.of(revisions_up_to(9), history_of(turns), Policy {})
+    .filter(finding => finding.status is not :possible(_))
+  text = report_after(turns)
+  headings = text.lines().filter(line => line.contains("% slower"))
+  expect headings.size == reported.size
+  List.filled_by(reported.size, at => {
+    slowdown = reported[at].slowdown
+    (slowdown.good.revision, slowdown.bad.revision, headings[at].ends_with(", since recovered"))
+  })
+}
+
+test "a slowdown is marked just when it has recovered" (later: [Timed; 7], slow_end: Pace) {
+  start: List<Pace> = [:fast, slow_end, slow_end]
+  library = start.map(pace => Timed { pace, turns: [:quiet] }) + later
+  for newest in 0..library.size {
+    for (good, bad, is_marked) in marks_after(turns_of(library[..=newest])) {
+      expect is_marked == earns_mark(library[..=newest], good, bad)
+    }
+  }
+}
+
+test "whatever follows a mend that has lasted, the slowdown stays in the report with its mark" (
+  later: [Timed; 5],
+) {
+  start: List<Pace> = [:fast, :slowish, :slowish, :near, :near]
+  library = start.map(pace => Timed { pace, turns: [:quiet] }) + later
+  for size in start.size..=library.size {
+    expect marks_after(turns_of(library[..size])).first() == (0, 1, true)
   }
 }

@@ -180,6 +180,33 @@ fn is_back(later: Point, earlier: Point, policy: Policy) -> Bool {
   not exceeds(later.band.median, earlier.band.high, policy.slowdown_percent)
 }
 
+// The rule for "since recovered", on all of the benchmark's points.
+pub spec fn Slowdown.is_recovered_in(self, points: [Point], policy: Policy) -> Bool {
+  (points.last() is some(newest) and @is_back_at(newest, policy))
+    or @has_lasting_mend(points, policy)
+}
+
+spec fn Slowdown.has_lasting_mend(self, points: [Point], policy: Policy) -> Bool {
+  any at in 1..points.size {
+    @is_mended_at(points[at - 1], policy) and @is_mended_at(points[at], policy)
+  }
+}
+
+spec fn Slowdown.is_mended_at(self, point: Point, policy: Policy) -> Bool {
+  @is_back_at(point, policy)
+    and @bad.band.low * 100 > point.band.high * (100 + policy.slowdown_percent)
+}
+
+spec fn Slowdown.is_back_at(self, point: Point, policy: Policy) -> Bool {
+  point.revision > @bad.revision
+    and point.band.median * 100 <= @good.band.high * (100 + policy.slowdown_percent)
+}
+
+// Some revision after the slow end was back in its fastest turn.
+pub spec fn Slowdown.was_ever_back(self, series: Series, policy: Policy) -> Bool {
+  any point: Point { point.is_from(series) and @is_back_at(point, policy) }
+}
+
 pub fn Slowdown.has_recovered(self, policy: Policy) -> Bool { is_back(@latest, @good, policy) }
 
 // Returns a point for each revision, oldest first.
