@@ -26,6 +26,10 @@
    a slowdown right after it is missed. The same goes for the first timings of a benchmark that has
    no baseline, because both the oldest and the newest measured revision lack it.
 9. However noisy a machine is, `once` comes to an end.
+10. Once a mend has lasted, a later change that slows the benchmark doesn't take the "since recovered"
+    mark away.
+11. A slowdown is never marked unless a later revision was back, in that benchmark and on that
+    machine.
 
 ## Other rules
 - A turn is one machine building one revision and running its benchmarks until they're steady, or
@@ -78,6 +82,10 @@
   and is tried again after pauses that double, counted in turns.
 - A slowdown that came in one step stays in the report after it's mended, as "since recovered", if
   the next measured revision was slow too.
+- That mark isn't saved, and goes by all the timings so far. So it can change if the slowdown's ends
+  or the two revisions that show the mend get a faster turn, or if a revision between those two is
+  measured and doesn't show it. A fastest turn counts for this even if `min_runs` has since been
+  raised above its runs.
 - A benchmark that fewer than `min_runs` of a turn's runs print is left out of that turn. Inside a
   range, a revision that lacks the benchmark gets a second try, as if it had failed.
 - A hung command gets SIGTERM, and SIGKILL two seconds later. A listing or a run that prints over

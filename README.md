@@ -90,6 +90,18 @@ revision is fast didn't last, and leaves the report.
 Under a range, the report lists the revisions inside it that failed or are noisy. A range that's wide
 because a revision lacks the benchmark gets no extra line.
 
+## Recovery
+Here each revision counts by its fastest turn, and those that haven't timed the benchmark are passed
+over. A revision is back if its median is at most `slowdown_percent` above the top of the middle half
+of the slowdown's fast end. A slowdown in the report, whatever its verdict, is marked
+`since recovered` if either of these holds:
+- The newest revision is back.
+- After its slow end, two revisions in a row are back, and the slow end is slower than each, by the
+  comparison under Blame. That mend has lasted, and keeps the mark whatever comes after it.
+
+So a mend that only one revision shows, or that gains too little, keeps the mark only while the
+newest revision is back.
+
 ## Baselines
 Slowdowns are tracked back to the baseline, which is the oldest revision that builds. The search for
 it doesn't halve, and each older revision costs two turns, so list only revisions that are worth
@@ -152,6 +164,10 @@ Proved:
   and each revision that was timed inside it is steady in its fastest turn or has had three. Each
   listed revision inside that has no timings of the benchmark has had two turns, unless it lies
   between two steady ones on a gradual rise.
+- **Recovery.** A slowdown's first line ends in `since recovered` just when the rule under Recovery
+  holds, and so never unless a later revision was back, in that benchmark and on that machine. Once a
+  mend has lasted, no timings of later revisions take the mark away. That the line gets into the
+  report whole, and that a mended slowdown stays there, are only tested.
 - **Waits.** Fresh work waits at most one turn, and an open investigation at most `max_wait_turns`.
   Its wait carries on for as long as its next range shares a suspect with its last. A machine is idle
   only if there's no fresh work, no baseline is due and no finding wants a turn. An untried newest

@@ -9,7 +9,7 @@ import ./planner
 import ./policy { Policy }
 import ./revisions { Revision, Revisions }
 import ./schedule { Schedule }
-import ./slowdowns { Slowdown }
+import ./slowdowns { Point, Slowdown }
 
 pub fn for_machine(list: Revisions, past: History, waiting: Schedule, policy: Policy) -> Text {
   spec lines = lines_for(list, past, waiting, policy)
@@ -43,13 +43,22 @@ fn lines_for(list: Revisions, past: History, waiting: Schedule, policy: Policy) 
   }
 
   upcoming = planner.upcoming(waiting, list, past, policy)
+
+  // A benchmark may have hundreds of findings, so its points are worked out just once.
+  var points_by_name = Map<Text, List<Point>>()
   for at, finding in found {
+    invariant every name, points in points_by_name {
+      past.benchmarks.get(name) is some(series) and points == slowdowns.points_of(series)
+    }
+
     invariant has_forged_name(past) or blames_only(lines, all_findings)
     invariant every done in found[..at] {
       if done.status is :culprit { has_culprit(lines, done) }
     }
 
-    more = paragraph(list, past, finding, upcoming, policy)
+    series = past.benchmarks[finding.benchmark]
+    points = points_by_name.get_or_insert_by(finding.benchmark, () => slowdowns.points_of(series))
+    more = paragraph(list, past, finding, points, upcoming, policy)
     lines.append(more)
   }
 
@@ -70,24 +79,25 @@ fn paragraph(
   list: Revisions,
   past: History,
   finding: Finding,
+  points: [Point],
   upcoming: [Revision],
   policy: Policy,
 ) -> List<Text> {
-  proved require past.benchmarks.has(finding.benchmark)
+  spec series = past.benchmarks[finding.benchmark]
+  proved require past.benchmarks.has(finding.benchmark) and points == slowdowns.points_of(series)
   claim blames_only(result, [finding])
   claim if finding.status is :culprit {
     names_culprit(result, 1, finding) and has_culprit(result, finding)
   }
 
   // The mark goes by this benchmark's timings on this machine, and never comes without a mend.
-  spec series = past.benchmarks[finding.benchmark]
   spec is_marked = result[0].ends_with(", since recovered")
   claim is_marked == finding.slowdown.is_recovered_in(slowdowns.points_of(series), policy)
   claim if is_marked { finding.slowdown.was_ever_back(series, policy) }
 
   is_queued = finding.status.next_revision() is some(next) and not upcoming.has(next)
   lines: List<Text> = [
-    "  {finding.benchmark}: {change(finding, policy)}",
+    "  {finding.benchmark}: {change(finding.slowdown, points, policy)}",
     "    {verdict(list, finding)}{if is_queued { ", queued" } else { "" }}",
   ]
 
@@ -146,10 +156,10 @@ fn progress(list: Revisions, past: History) -> Text {
   "measured {past.measured.size} of {list.numbers.size.with_noun("revision", "revisions")}, up to r{newest}"
 }
 
-fn change(finding: Finding, policy: Policy) -> Text {
-  (before, after) = (finding.slowdown.good.band.median, finding.slowdown.bad.band.median)
+fn change(slowdown: Slowdown, points: [Point], policy: Policy) -> Text {
+  (before, after) = (slowdown.good.band.median, slowdown.bad.band.median)
   percent = F64(after - before) * 100.0 / F64(before)
-  recovery = if finding.slowdown.has_recovered(policy) { ", since recovered" } else { "" }
+  recovery = if slowdown.has_recovered(points, policy) { ", since recovered" } else { "" }
   "{percent.to_fixed(1)}% slower ({before} -> {after}){recovery}"
 }
 

@@ -1,4 +1,6 @@
 // Finds the lasting slowdowns in one benchmark's readings.
+part proofs/slowdowns
+
 import ./history { Reading, Series }
 import ./policy { Policy }
 import ./revisions { Revision }
@@ -180,7 +182,28 @@ fn is_back(later: Point, earlier: Point, policy: Policy) -> Bool {
   not exceeds(later.band.median, earlier.band.high, policy.slowdown_percent)
 }
 
-// The rule for "since recovered", on all of the benchmark's points.
+// `points` is all of the benchmark's points, oldest first.
+pub fn Slowdown.has_recovered(self, points: [Point], policy: Policy) -> Bool {
+  claim result == @is_recovered_in(points, policy)
+
+  if points.last() is some(newest) and @is_later_and_back(newest, policy) { return true }
+  for at in 1..points.size {
+    if @is_mended_by(points[at - 1], policy) and @is_mended_by(points[at], policy) { return true }
+  }
+
+  false
+}
+
+fn Slowdown.is_later_and_back(self, point: Point, policy: Policy) -> Bool {
+  point.revision > @bad.revision and is_back(point, @good, policy)
+}
+
+// Near the threshold, jitter alone can bring a point back, so a mend has to be a real gain too.
+fn Slowdown.is_mended_by(self, point: Point, policy: Policy) -> Bool {
+  @is_later_and_back(point, policy) and @bad.band.is_slower_than(point.band, policy)
+}
+
+// The rule for "since recovered", in the terms that claims use.
 pub spec fn Slowdown.is_recovered_in(self, points: [Point], policy: Policy) -> Bool {
   (points.last() is some(newest) and @is_back_at(newest, policy))
     or @has_lasting_mend(points, policy)
@@ -206,8 +229,6 @@ spec fn Slowdown.is_back_at(self, point: Point, policy: Policy) -> Bool {
 pub spec fn Slowdown.was_ever_back(self, series: Series, policy: Policy) -> Bool {
   any point: Point { point.is_from(series) and @is_back_at(point, policy) }
 }
-
-pub fn Slowdown.has_recovered(self, policy: Policy) -> Bool { is_back(@latest, @good, policy) }
 
 // Returns a point for each revision, oldest first.
 pub fn points_of(series: Series) -> List<Point> {

@@ -49,10 +49,21 @@ test "a noisy revision is neither fast nor slow" {
   expect ranges_after([timed(0, 100), sampled(5, [100, 120, 120]), timed(9, 120)]) == [(0, 9)]
 }
 
+fn has_first_recovered(turns: [Turn]) -> Bool {
+  points = points_of(history_of(turns).benchmarks["sort"])
+  find(points, Policy {})[0].has_recovered(points, Policy {})
+}
+
 test "a slowdown that was mended is still found, and has recovered" {
   turns = [timed(0, 100), timed(1, 120), timed(2, 120)]
-  expect not slowdowns_after(turns)[0].has_recovered(Policy {})
-  expect slowdowns_after(turns + [timed(3, 101)])[0].has_recovered(Policy {})
+  expect not has_first_recovered(turns)
+  expect has_first_recovered(turns + [timed(3, 101)])
+}
+
+test "a mend hasn't lasted if a revision between the two that showed it turns out to be slow" {
+  turns = [timed(0, 100), timed(1, 120), timed(2, 120), timed(3, 100), timed(8, 100), timed(9, 130)]
+  expect has_first_recovered(turns)
+  expect not has_first_recovered(turns + [timed(5, 120)])
 }
 
 test "whether a slowdown lasts goes by the typical run of the later revisions" {
