@@ -1,9 +1,7 @@
 # Notes
 
 ## Open questions
-- **Should the newest revision get a second try if it lacks a benchmark?** It gets none, since that
-  looks like the benchmark's removal. So if its one turn leaves a benchmark out by a fluke, `once` can
-  say "no slowdowns" without having compared it, until a newer revision is measured.
+None.
 
 ## Rules that must always hold
 1. Timings from different machines are never compared.

@@ -116,6 +116,10 @@ The halving takes it that a benchmark stays once it's added. One that comes and 
 start, and a slowdown before that start is missed. It isn't traced back at all while the newest
 measured revision lacks it.
 
+A newest revision that lacks a benchmark gets no second try, since that looks like the benchmark's
+removal. So if its one turn leaves a benchmark out by a fluke, the report can say `no slowdowns`
+without having compared it, until a newer revision is measured.
+
 ## Noise
 If a revision's timings are still noisy after `max_runs`, and that keeps a slowdown's range wide or
 may be hiding one, the revision is measured again. That goes on until the benchmark is steady there,

@@ -763,6 +763,18 @@ test "one turn that leaves a benchmark out doesn't move its start" {
   })
 }
 
+test "a newest revision that lacks a benchmark gets no second try until a newer one is slow" {
+  with_sentry(() => {
+    script_added_hash(1, culprit: 2, newest: 2)
+    steady_turn(2, "sort 1000")
+    expect sentry("once").stdout == "m: measured 2 of 2 revisions, up to r2\n  no slowdowns\n"
+    expect builds_on("m") == ["2", "1"]
+
+    script_added_hash(1, culprit: 2, newest: 3)
+    expect sentry("once").stdout.cut('\n').1 == hash_blamed_on(2)
+  })
+}
+
 test "a benchmark that an earlier run never traced back gets its baseline" {
   with_sentry(() => {
     script_added_hash(20, culprit: 60, newest: 100)
