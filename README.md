@@ -157,7 +157,8 @@ Proved:
 - **Blame.** The report has a `culprit:` line, under its benchmark, for each finding that blames a
   revision and for nothing else. The turns in that machine's history then meet the whole rule under
   Blame, against the revision before it in the list. No title or error message can forge such a line.
-  A benchmark's name that was edited in a saved turn to begin with spaces could.
+  A benchmark's name that was edited in a saved turn to begin with spaces could. So "for nothing
+  else" isn't proved of a report that prints a name which begins with a space.
 - **Naming.** A lasting step up from one of a benchmark's measured revisions to the next is always
   found. Its culprit is named once the turns meet the rule, unless the next measured revision is noisy
   and has turns left. The verdict is never `too noisy to tell` if every turn of the revision was slower

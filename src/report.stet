@@ -27,13 +27,15 @@ fn text_of(lines: [Text]) -> Text {
 
 fn lines_for(list: Revisions, past: History, waiting: Schedule, policy: Policy) -> List<Text> {
   spec all_findings = findings.of(list, past, policy)
+  spec reported = all_findings.filter(finding => finding.status is not :possible(_))
+  spec is_forged = prints_forged_name(past.machine, reported, doubts.of(past, reported, policy))
 
   // A `culprit:` line is printed for each finding that blames a revision, and for nothing else.
   claim every finding in all_findings {
     if finding.status is :culprit { has_culprit(result, finding) }
   }
 
-  claim has_forged_name(past) or blames_only(result, all_findings)
+  claim is_forged or blames_only(result, all_findings)
 
   var lines: List<Text> = ["{past.machine}: {progress(list, past)}"]
   found = findings.of(list, past, policy).filter(finding => finding.status is not :possible(_))
@@ -51,7 +53,7 @@ fn lines_for(list: Revisions, past: History, waiting: Schedule, policy: Policy) 
       past.benchmarks.get(name) is some(series) and points == slowdowns.points_of(series)
     }
 
-    invariant has_forged_name(past) or blames_only(lines, all_findings)
+    invariant is_forged or blames_only(lines, all_findings)
     invariant every done in found[..at] {
       if done.status is :culprit { has_culprit(lines, done) }
     }
@@ -85,7 +87,7 @@ fn paragraph(
 ) -> List<Text> {
   spec series = past.benchmarks[finding.benchmark]
   proved require past.benchmarks.has(finding.benchmark) and points == slowdowns.points_of(series)
-  claim blames_only(result, [finding])
+  claim finding.benchmark.starts_with(" ") or blames_only(result, [finding])
   claim if finding.status is :culprit {
     names_culprit(result, 1, finding) and has_culprit(result, finding)
   }
@@ -114,19 +116,19 @@ spec fn has_culprit(lines: [Text], finding: Finding) -> Bool {
   any at in 0..lines.size { names_culprit(lines, at, finding) }
 }
 
-// A name that begins with a space could pass for such a line, but no config or run can give one.
 spec fn blames_only(lines: [Text], found: [Finding]) -> Bool {
   every at, line in lines {
     if is_culprit_line(line) {
-      any finding in found {
-        names_culprit(lines, at, finding) or finding.benchmark.starts_with(" ")
-      }
+      any finding in found { names_culprit(lines, at, finding) }
     }
   }
 }
 
-spec fn has_forged_name(past: History) -> Bool {
-  past.machine.starts_with(" ") or any name, _ in past.benchmarks { name.starts_with(" ") }
+// A name that begins with a space could pass for such a line, but no config or run can give one.
+spec fn prints_forged_name(machine: Str, reported: [Finding], doubted: [Doubt]) -> Bool {
+  machine.starts_with(" ")
+    or any finding in reported { finding.benchmark.starts_with(" ") }
+    or any doubt in doubted { doubt.benchmark.starts_with(" ") }
 }
 
 // No other line even begins like one.
