@@ -28,6 +28,11 @@ None.
     mark away.
 11. A slowdown is never marked unless a later revision was back, in that benchmark and on that
     machine.
+12. `alerts` shows each outstanding slowdown exactly once. An acceptance never hides one on another
+    machine, in another benchmark, or with a suspect that wasn't accepted.
+13. A slowdown never counts as announced unless a notice that covers it succeeded.
+14. Once `accept` or `reopen` has succeeded, no crash, running sentry or simultaneous command loses
+    it.
 
 ## Other rules
 - A turn is one machine building one revision and running its benchmarks until they're steady, or
@@ -96,3 +101,17 @@ None.
 - A slowdown holds one place in line. If two open ranges merge, the longer wait carries on and the
   other place is freed. If one splits, its older part keeps the place, and the other part queues.
 - Waits carry on through a restart, unless `max_wait_turns` has changed.
+- An acceptance or an announcement keeps the suspects that were listed when it was made. A number
+  that the list skipped isn't one, even if it's listed later. So `reopen` doesn't match it, and a
+  slowdown that has it as a suspect isn't covered.
+- One acceptance or announcement has to cover a slowdown alone. If several acceptances do, the report
+  gives the latest reason.
+- `accept --after` matches only a `narrowest range`, and without `--after` only a culprit matches.
+  A slowdown that's accepted is in no alert, so to change its reason, reopen it first.
+- `reopen` counts the slowdowns as they were accepted, even if they've since split or recovered, or
+  their machine has left the config.
+- `unconfirmed` doesn't count "may be slower" lines. In an alert, benchmark names go by their bytes.
+- `watch` first looks for notices right after its first poll, and `poll_seconds` is the pause after
+  each look's last notice. Each notice leaves out what was accepted or recovered before it began.
+- Notices go by all the saved turns, as `alerts` does, even with `--retry-failed` or while a machine
+  is down. A `once` that gets no list sends none.
