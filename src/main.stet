@@ -1,4 +1,4 @@
-// sentry (watch | once | report) --config FILE --state FOLDER
+// sentry (watch | once | report | alerts) --config FILE --state FOLDER
 import cli
 import error
 import io
@@ -11,6 +11,7 @@ import ./poller { Board, Noticeboard }
 import ./report
 import ./shell
 import ./store { Journal }
+import ./triage
 import ./worker { Worker }
 
 // A timing gets into a history only from a saved turn, or from the worker that has just taken it.
@@ -28,6 +29,7 @@ type Command =
   | watch(Work)  // keep polling and measuring until stopped
   | once(Work)   // poll once, work until every machine is idle, and print the report
   | report       // print the culprits and ranges that have been found so far
+  | alerts       // print the outstanding slowdowns, and exit with 3 if there are any
 
 data Work {
   retry_failed: Bool,  // give the revisions that failed in earlier runs a fresh start
@@ -51,7 +53,7 @@ fn print_report(setup: Config, state: Path) {
     io.printed() == report.for_machine.calls.map(call => call.result else "").join("\n")
   }
 
-  if not io.exists(state) { fail error.other("there's no folder {state.display()}") }
+  store.check_exists(state)
 
   var sections = List<Text>()
   for machine in setup.machines {
@@ -102,6 +104,7 @@ fn run(command: Command, setup: Config, state: Path) -> u8 {
     :watch(work) => watch(setup, state, work)
     :once(work) => run_once(setup, state, work)
     :report => print_report(setup, state)
+    :alerts => if triage.print_alerts(setup, state) { return 3 }
   }
 
   0

@@ -1004,3 +1004,89 @@ test "a mend lasts only if two revisions in a row are back, and the slow end is 
       """
   })
 }
+
+// Saves the turns that confirm each step up in `times`, which has a line for each benchmark: its
+// name, and then its time at r1, r2 and so on. A revision with "-" lacks that benchmark.
+fn write_history(machine: Str, times: Str) {
+  rows = times.lines().map(line => line.words().list())
+  newest = rows[0].size - 1
+  write_file("state/revisions.txt", List.filled_by(newest, at => "{at + 1}\n").join(""))
+  for turn in 0..2 * newest {
+    revision = newest - turn % newest
+    timings = rows
+      .filter(row => row[revision] != "-")
+      .map(row => "\"{row[0]}\":[{row[revision]},{row[revision]},{row[revision]}]")
+    outcome = "\{\"measured\":\{{timings.join(",")}}}"
+    write_file(
+      "state/machines/{machine}/{turn + 1}.json",
+      "\{\"machine\":\"{machine}\",\"revision\":{revision},\"outcome\":{outcome}}",
+    )
+  }
+}
+
+test "alerts go by slow end and then by fewest suspects, and lines by machine and then by name" {
+  with_sentry(() => {
+    write_file("sentry.json", two_machines.replace("arm", "z80"))
+    write_history("z80", "wide 100 - - 110\nsort 100 120 120 120\ncopy 100 200 200 300")
+    write_history("x86", "hash 100 100 - 150\nadd 10 11 11 11")
+    write_history("retired", "sort 100 100 500 500")
+    expect sentry("alerts") == CommandResult {
+      exit_code: 3,
+      stdout: """
+        culprit: r2
+          z80 copy: 100.0% slower (100 -> 200)
+          z80 sort: 20.0% slower (100 -> 120)
+          x86 add: 10.0% slower (10 -> 11)
+        culprit: r4
+          z80 copy: 50.0% slower (200 -> 300)
+        narrowest range: after r2, up to r4 (2 revisions)
+          x86 hash: 50.0% slower (100 -> 150)
+        narrowest range: after r1, up to r4 (3 revisions)
+          z80 wide: 10.0% slower (100 -> 110)
+
+        """,
+    }
+  })
+}
+
+test "alerts leaves out what has recovered, and counts what's unconfirmed" {
+  with_sentry(() => {
+    write_history("arm", "sort 100 120 120 100")
+    expect sentry("alerts") == CommandResult { stdout: "no alerts\n" }
+    write_turn("x86/1.json", "x86", 1, 100)
+    write_turn("x86/2.json", "x86", 2, 150)
+    write_turn("x86/3.json", "x86", 3, 150)
+    expect sentry("alerts") == CommandResult { stdout: "no alerts\nunconfirmed: 1\n" }
+
+    write_history("arm", "sort 100 120 120 120")
+    alert = "culprit: r2\n  arm sort: 20.0% slower (100 -> 120)\n"
+    expect sentry("alerts") == CommandResult { exit_code: 3, stdout: "{alert}unconfirmed: 1\n" }
+    write_turn("x86/4.json", "x86", 4, 100)
+    expect sentry("alerts") == CommandResult { exit_code: 3, stdout: alert }
+  })
+}
+
+test "a title can't add a line to an alert" {
+  with_sentry(() => {
+    write_history("arm", "sort 100 120")
+    write_file("state/revisions.txt", "1\n2 Tidy\rno alerts\n")
+    expect sentry("alerts").stdout
+      == "culprit: r2 Tidy\u{fffd}no alerts\n  arm sort: 20.0% slower (100 -> 120)\n"
+  })
+}
+
+test "the commands for alerts fail as report does" {
+  command = "alerts"
+  with_sentry(() => {
+    expect sentry(command).exit_code == 1 and sentry(command) == sentry("report")
+    for (file, exit_code) in [
+      ("state/machines/arm/1.json", 1),
+      ("state/revisions.txt", 1),
+      ("sentry.json", 2),
+    ] {
+      write_history("arm", "sort 100 120")
+      write_file(file, "oops")
+      expect sentry(command).exit_code == exit_code and sentry(command) == sentry("report")
+    }
+  })
+}

@@ -19,7 +19,7 @@ pub fn for_machine(list: Revisions, past: History, waiting: Schedule, policy: Po
 }
 
 // Titles, names and error messages are other people's text, and none of them can start a line.
-fn text_of(lines: [Text]) -> Text {
+pub fn text_of(lines: [Text]) -> Text {
   claim result.parts('\n') == lines.map(line => printf.replace_control_chars(line).bytes) + [[]]
 
   (lines.map(line => printf.replace_control_chars(line)) + [""]).join("\n")
@@ -98,8 +98,9 @@ fn paragraph(
   claim if is_marked { finding.slowdown.was_ever_back(series, policy) }
 
   is_queued = finding.status.next_revision() is some(next) and not upcoming.has(next)
+  recovery = if finding.slowdown.has_recovered(points, policy) { ", since recovered" } else { "" }
   lines: List<Text> = [
-    "  {finding.benchmark}: {change(finding.slowdown, points, policy)}",
+    "  {finding.benchmark}: {change(finding.slowdown)}{recovery}",
     "    {verdict(list, finding)}{if is_queued { ", queued" } else { "" }}",
   ]
 
@@ -158,14 +159,13 @@ fn progress(list: Revisions, past: History) -> Text {
   "measured {past.measured.size} of {list.numbers.size.with_noun("revision", "revisions")}, up to r{newest}"
 }
 
-fn change(slowdown: Slowdown, points: [Point], policy: Policy) -> Text {
+pub fn change(slowdown: Slowdown) -> Text {
   (before, after) = (slowdown.good.band.median, slowdown.bad.band.median)
   percent = F64(after - before) * 100.0 / F64(before)
-  recovery = if slowdown.has_recovered(points, policy) { ", since recovered" } else { "" }
-  "{percent.to_fixed(1)}% slower ({before} -> {after}){recovery}"
+  "{percent.to_fixed(1)}% slower ({before} -> {after})"
 }
 
-fn verdict(list: Revisions, finding: Finding) -> Text {
+pub fn verdict(list: Revisions, finding: Finding) -> Text {
   claim if finding.status is :culprit {
     begins_with_words(result, "culprit: r".bytes + signed_decimal(finding.slowdown.bad.revision))
   } else {

@@ -16,6 +16,10 @@ pub fn lock(state: Path) -> io.Lock {
   }
 }
 
+pub fn check_exists(state: Path) {
+  if not io.exists(state) { fail error.other("there's no folder {state.display()}") }
+}
+
 pub fn load_revisions(state: Path) -> Revisions {
   path: Path = "{state}/revisions.txt"
   var list = Revisions()
