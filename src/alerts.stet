@@ -1,9 +1,14 @@
 // Gathers every machine's outstanding slowdowns under their verdicts.
+import ./ledger { Ledger }
 import ./regressions { Regression }
 import ./report
 
 // The outstanding slowdowns that have one verdict.
 pub type Alert = List<Regression> where not it.is_empty()
+
+pub fn not_covered(found: [Regression], dealt_with: Ledger) -> List<Regression> {
+  found.filter(regression => not dealt_with.covers(regression.scope))
+}
 
 // Returns the alerts by slow end, and then by fewest suspects. Each keeps its slowdowns in order.
 pub fn of(found: [Regression]) -> List<Alert> {
@@ -22,8 +27,9 @@ pub fn text_of(alert: Alert) -> Text {
 // What the `alerts` command prints.
 pub data Summary { alerts: List<Alert>, unconfirmed: Size }
 
-pub fn Summary.of(found: [Regression]) -> Summary {
-  Summary { alerts: of(found), unconfirmed: found.count(each => each.verdict is :unconfirmed) }
+pub fn Summary.of(found: [Regression], accepted: Ledger) -> Summary {
+  open = not_covered(found, accepted)
+  Summary { alerts: of(open), unconfirmed: open.count(each => each.verdict is :unconfirmed) }
 }
 
 pub fn Summary.text(self) -> Text {

@@ -1,4 +1,4 @@
-// sentry (watch | once | report | alerts) --config FILE --state FOLDER
+// sentry (watch | once | report | alerts | accept) --config FILE --state FOLDER
 import cli
 import error
 import io
@@ -11,7 +11,7 @@ import ./poller { Board, Noticeboard }
 import ./report
 import ./shell
 import ./store { Journal }
-import ./triage
+import ./triage { Accept }
 import ./worker { Worker }
 
 // A timing gets into a history only from a saved turn, or from the worker that has just taken it.
@@ -26,10 +26,11 @@ data Sentry {
 }
 
 type Command =
-  | watch(Work)  // keep polling and measuring until stopped
-  | once(Work)   // poll once, work until every machine is idle, and print the report
-  | report       // print the culprits and ranges that have been found so far
-  | alerts       // print the outstanding slowdowns, and exit with 3 if there are any
+  | watch(Work)     // keep polling and measuring until stopped
+  | once(Work)      // poll once, work until every machine is idle, and print the report
+  | report          // print the culprits and ranges that have been found so far
+  | alerts          // print the outstanding slowdowns, and exit with 3 if there are any
+  | accept(Accept)  // accept the slowdowns in one alert
 
 data Work {
   retry_failed: Bool,  // give the revisions that failed in earlier runs a fresh start
@@ -43,7 +44,7 @@ Sentry is cli.Cli {
 
 fn print_report(setup: Config, state: Path) {
   // Each machine gets one section, which is made from its own history alone.
-  claim before report.for_machine(_, past, _, policy) {
+  claim before report.for_machine(_, past, _, _, policy) {
     setup.machines.get(report.for_machine.calls.size)?.name == past.machine
       and policy == setup.policy
   }
@@ -54,6 +55,7 @@ fn print_report(setup: Config, state: Path) {
   }
 
   store.check_exists(state)
+  accepted = store.load_ledger(state, :accepted)
 
   var sections = List<Text>()
   for machine in setup.machines {
@@ -63,7 +65,7 @@ fn print_report(setup: Config, state: Path) {
     journal = Journal.load(state, machine.name)
     list = store.load_revisions(state)
     line = journal.line(setup.policy.max_wait_turns)
-    sections.push(report.for_machine(list, journal.past, line, setup.policy))
+    sections.push(report.for_machine(list, journal.past, line, accepted, setup.policy))
   }
 
   io.write_stdout(sections.join("\n"))
@@ -105,6 +107,7 @@ fn run(command: Command, setup: Config, state: Path) -> u8 {
     :once(work) => run_once(setup, state, work)
     :report => print_report(setup, state)
     :alerts => if triage.print_alerts(setup, state) { return 3 }
+    :accept(request) => triage.accept(setup, state, request)
   }
 
   0

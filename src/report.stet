@@ -5,17 +5,25 @@ import printf
 import ./doubts { Doubt }
 import ./findings { Finding }
 import ./history { History }
+import ./ledger { Ledger }
 import ./planner
 import ./policy { Policy }
 import ./revisions { Revision, Revisions }
 import ./schedule { Schedule }
+import ./scope { Scope }
 import ./slowdowns { Point, Slowdown }
 
-pub fn for_machine(list: Revisions, past: History, waiting: Schedule, policy: Policy) -> Text {
-  spec lines = lines_for(list, past, waiting, policy)
+pub fn for_machine(
+  list: Revisions,
+  past: History,
+  waiting: Schedule,
+  accepted: Ledger,
+  policy: Policy,
+) -> Text {
+  spec lines = lines_for(list, past, waiting, accepted, policy)
   claim result.parts('\n') == lines.map(line => printf.replace_control_chars(line).bytes) + [[]]
 
-  text_of(lines_for(list, past, waiting, policy))
+  text_of(lines_for(list, past, waiting, accepted, policy))
 }
 
 // Titles, names and error messages are other people's text, and none of them can start a line.
@@ -25,7 +33,13 @@ pub fn text_of(lines: [Text]) -> Text {
   (lines.map(line => printf.replace_control_chars(line)) + [""]).join("\n")
 }
 
-fn lines_for(list: Revisions, past: History, waiting: Schedule, policy: Policy) -> List<Text> {
+fn lines_for(
+  list: Revisions,
+  past: History,
+  waiting: Schedule,
+  accepted: Ledger,
+  policy: Policy,
+) -> List<Text> {
   spec all_findings = findings.of(list, past, policy)
   spec reported = all_findings.filter(finding => finding.status is not :possible(_))
   spec is_forged = prints_forged_name(past.machine, reported, doubts.of(past, reported, policy))
@@ -60,7 +74,8 @@ fn lines_for(list: Revisions, past: History, waiting: Schedule, policy: Policy) 
 
     series = past.benchmarks[finding.benchmark]
     points = points_by_name.get_or_insert_by(finding.benchmark, () => slowdowns.points_of(series))
-    more = paragraph(list, past, finding, points, upcoming, policy)
+    reason = accepted.note_on(Scope.of(past.machine, list, finding))
+    more = paragraph(list, past, finding, points, upcoming, reason, policy)
     lines.append(more)
   }
 
@@ -83,6 +98,7 @@ fn paragraph(
   finding: Finding,
   points: [Point],
   upcoming: [Revision],
+  why_accepted: Str?,
   policy: Policy,
 ) -> List<Text> {
   spec series = past.benchmarks[finding.benchmark]
@@ -104,7 +120,13 @@ fn paragraph(
     "    {verdict(list, finding)}{if is_queued { ", queued" } else { "" }}",
   ]
 
-  lines + obstacles(list, past, finding.slowdown, policy).map(line => "    {line}")
+  acceptance: List<Text> = if why_accepted is some(reason) {
+    ["    accepted: {reason}"]
+  } else {
+    []
+  }
+
+  lines + acceptance + obstacles(list, past, finding.slowdown, policy).map(line => "    {line}")
 }
 
 fn doubt_line(doubt: Doubt) -> Text {

@@ -5,7 +5,7 @@ import ./timings { Band, Samples }
 fn report_after(turns: [Turn]) -> Text {
   var list = revisions_up_to(9)
   _ = list.merge("5 Check bounds \u{1b}twice")
-  for_machine(list, history_of(turns), Schedule(4), Policy {})
+  for_machine(list, history_of(turns), Schedule(4), Ledger([]), Policy {})
 }
 
 fn verdict_after(turns: [Turn]) -> Text { report_after(turns).lines()[2].trim() }
@@ -109,7 +109,7 @@ test "a title or an error message can't add a culprit's line" {
   _ = list.merge("5 {forged.replace("\n", "\r")}")
   failed = Turn { ..broken(9), outcome: :failed(Failure { kind: :build, detail: forged }) }
   past = history_of([timed(5, 250), timed(4, 200), timed(5, 250), timed(4, 200), failed])
-  text = for_machine(list, past, Schedule(4), Policy {})
+  text = for_machine(list, past, Schedule(4), Ledger([]), Policy {})
   expect text.lines().size == 4 and text.count("\u{fffd}") == 2
   expect text.count("\n    culprit: ") == 1 and text.contains("\n    culprit: r5 x")
 }
@@ -130,7 +130,7 @@ test "an older slowdown is marked as queued while a newer one holds the only pla
   var line = Schedule(1)
   line.follow([schedule.Lead { subject: :slowdown("sort", 6, 9), revision: 8 }])
   past = history_of([timed(3, 120), timed(6, 120), timed(9, 160), timed(9, 160), timed(0, 100)])
-  text = for_machine(revisions_up_to(9), past, line, Policy {})
+  text = for_machine(revisions_up_to(9), past, line, Ledger([]), Policy {})
   expect text.lines().filter(each => each.contains("narrowing")) == [
     "    still narrowing: after r0, up to r3 (3 revisions), queued",
     "    still narrowing: after r6, up to r9 (3 revisions)",

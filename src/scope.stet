@@ -13,3 +13,14 @@ pub fn Scope.of(machine: Str, list: Revisions, finding: Finding) -> Scope {
 }
 
 pub fn Scope.slow_end(self) -> Revision { @suspects[@suspects.size - 1] }
+
+pub fn Scope.covers(self, other: Scope) -> Bool {
+  @machine == other.machine
+    and @benchmark == other.benchmark
+    and other.suspects.all(revision => @has_suspect(revision))
+}
+
+// A gradual slowdown can have many thousands of suspects.
+pub fn Scope.has_suspect(self, revision: Revision) -> Bool {
+  @suspects.get(@suspects.partition_point(suspect => suspect < revision)) == revision
+}

@@ -1,9 +1,10 @@
-// The state folder. It has revisions.txt, and machines/NAME/ with a file for each finished turn.
-// Each file is saved whole or not at all, so a crash leaves nothing to repair.
+// The state folder. It has revisions.txt, the ledgers, and machines/NAME/ with a file for each
+// finished turn. Each file is saved whole or not at all, so a crash leaves nothing to repair.
 import error
 import io
-import json
+import json { Json }
 import ./history { History, Turn }
+import ./ledger { Entry, Ledger }
 import ./policy { Positive }
 import ./revisions { Revisions }
 import ./schedule { Schedule }
@@ -96,4 +97,45 @@ pub fn Journal.record(edit self, turn: Turn) {
   @last_number = @last_number.checked_add(1) else fail error.other("no turn numbers are left")
   io.make_folders(@folder)
   io.save("{@folder}/{@last_number.zero_pad(8)}.json", json.encode(turn))
+}
+
+pub table LedgerFile | file_name: Str {
+  accepted           | "accepted.json"
+}
+
+data SavedLedger { entries: List<Entry> }
+
+SavedLedger is Json { is_saved = true }
+
+pub fn load_ledger(state: Path, file: LedgerFile) -> Ledger {
+  path: Path = "{state}/{file.file_name}"
+  saved = io.read(path) catch io.Error { reason: :missing, .. } { return Ledger([]) }
+  decode_ledger(path, saved)
+}
+
+// Saves the entries that `change` returns, and returns how many more there are than before.
+// Commands take turns at this, so none undoes another's change.
+pub fn change_ledger<E>(
+  state: Path,
+  file: LedgerFile,
+  change: readonly fn(Ledger) -> List<Entry> fails E,
+) -> Int {
+  path: Path = "{state}/{file.file_name}"
+  var growth = 0
+  io.update(path, contents => {
+    current = if contents is some(saved) { decode_ledger(path, saved) } else { Ledger([]) }
+    entries = change(current)
+    growth = entries.size - current.entries.size
+    json.encode(SavedLedger { entries }).into_bytes()
+  })
+
+  growth
+}
+
+fn decode_ledger(path: Path, saved: [u8]) -> Ledger {
+  decoded = json.decode_saved<SavedLedger>(saved) catch e {
+    fail error.other("{path.display()}: {e}")
+  }
+
+  Ledger(decoded.entries)
 }

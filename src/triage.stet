@@ -1,15 +1,66 @@
 // The commands for going through the alerts. They don't take the sentry's lock.
+import cli
+import error
 import io
 import ./alerts { Summary }
 import ./config { Config }
-import ./regressions { Regression }
+import ./ledger { Entry, Ledger }
+import ./regressions { Regression, Verdict }
+import ./revisions { Revision }
 import ./store
 
 // Returns whether there are any.
 pub fn print_alerts(setup: Config, state: Path) -> Bool {
-  summary = Summary.of(load_regressions(setup, state))
+  summary = Summary.of(load_regressions(setup, state), store.load_ledger(state, :accepted))
   io.write_stdout(summary.text())
   not summary.alerts.is_empty()
+}
+
+pub type Reason = Text
+  where not it.is_blank() and not it.has_controls(), "can't be blank or have a control character"
+
+pub data Accept {
+  revision: Revision,  // the culprit, or the slow end of the range
+  after: Revision?,    // the fast end of the range
+  machine: Text?,      // accept only this machine's slowdowns
+  benchmark: Text?,    // accept only this benchmark's slowdowns
+  reason: Reason,      // what the report is to say of them
+}
+
+pub Accept is cli.Cli {
+  revision as "--revision N",
+  after as "--after M",
+  machine as "--machine NAME",
+  benchmark as "--benchmark NAME",
+  reason as "--reason TEXT"
+}
+
+pub fn accept(setup: Config, state: Path, request: Accept) {
+  found = load_regressions(setup, state)
+  count = store.change_ledger(state, :accepted, accepted => {
+    added = request.acceptances(found, accepted)
+    if added.is_empty() { fail error.other("no outstanding slowdown matches") }
+    accepted.entries + added
+  })
+
+  io.write_stdout("accepted {count.with_noun("slowdown", "slowdowns")}\n")
+}
+
+fn Accept.acceptances(self, found: [Regression], accepted: Ledger) -> List<Entry> {
+  chosen = alerts.not_covered(found.filter(regression => @matches(regression)), accepted)
+  chosen.map(regression => Entry { scope: regression.scope, note: @reason })
+}
+
+fn Accept.matches(self, regression: Regression) -> Bool {
+  wanted: Verdict = if @after is some(after) {
+    :range(after, @revision)
+  } else {
+    :culprit(@revision)
+  }
+
+  regression.verdict == wanted
+    and (@machine is none or @machine == regression.scope.machine)
+    and (@benchmark is none or @benchmark == regression.scope.benchmark)
 }
 
 fn load_regressions(setup: Config, state: Path) -> List<Regression> {

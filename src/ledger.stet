@@ -1,0 +1,22 @@
+// A record of the slowdowns that have been dealt with, such as those that were accepted.
+import ./scope { Scope }
+
+// An acceptance's note is its reason.
+pub data Entry { scope: Scope, note: Text }
+
+pub type Ledger {
+  pub readonly entries: List<Entry>,  // oldest first
+  by_benchmark: Map<Text, List<Entry>>,
+}
+
+pub fn Ledger.new(entries: [Entry]) -> Ledger {
+  Ledger { entries, by_benchmark: entries.group_by(entry => entry.scope.benchmark) }
+}
+
+// Returns the note of the latest entry that covers the slowdown.
+pub fn Ledger.note_on(self, slowdown: Scope) -> Str? {
+  candidates = try @by_benchmark.get(slowdown.benchmark)
+  (try candidates.last_where(entry => entry.scope.covers(slowdown))).note
+}
+
+pub fn Ledger.covers(self, slowdown: Scope) -> Bool { @note_on(slowdown) is not none }
