@@ -1,4 +1,5 @@
 // A record of the slowdowns that have been dealt with, such as those that were accepted.
+import ./revisions { Revision }
 import ./scope { Scope }
 
 // An acceptance's note is its reason.
@@ -20,3 +21,7 @@ pub fn Ledger.note_on(self, slowdown: Scope) -> Str? {
 }
 
 pub fn Ledger.covers(self, slowdown: Scope) -> Bool { @note_on(slowdown) is not none }
+
+pub fn Ledger.without_suspect(self, revision: Revision) -> List<Entry> {
+  @entries.filter(entry => not entry.scope.has_suspect(revision))
+}

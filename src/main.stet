@@ -1,4 +1,4 @@
-// sentry (watch | once | report | alerts | accept) --config FILE --state FOLDER
+// sentry (watch | once | report | alerts | accept | reopen) --config FILE --state FOLDER
 import cli
 import error
 import io
@@ -11,7 +11,7 @@ import ./poller { Board, Noticeboard }
 import ./report
 import ./shell
 import ./store { Journal }
-import ./triage { Accept }
+import ./triage { Accept, Reopen }
 import ./worker { Worker }
 
 // A timing gets into a history only from a saved turn, or from the worker that has just taken it.
@@ -31,6 +31,7 @@ type Command =
   | report          // print the culprits and ranges that have been found so far
   | alerts          // print the outstanding slowdowns, and exit with 3 if there are any
   | accept(Accept)  // accept the slowdowns in one alert
+  | reopen(Reopen)  // withdraw every acceptance that has a revision as a suspect
 
 data Work {
   retry_failed: Bool,  // give the revisions that failed in earlier runs a fresh start
@@ -108,6 +109,7 @@ fn run(command: Command, setup: Config, state: Path) -> u8 {
     :report => print_report(setup, state)
     :alerts => if triage.print_alerts(setup, state) { return 3 }
     :accept(request) => triage.accept(setup, state, request)
+    :reopen(request) => triage.reopen(setup, state, request)
   }
 
   0

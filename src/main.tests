@@ -1076,7 +1076,7 @@ test "a title can't add a line to an alert" {
 }
 
 test "the commands for alerts fail as report does" {
-  command = each("alerts", "accept --revision 2 --reason why")
+  command = each("alerts", "accept --revision 2 --reason why", "reopen --revision 2")
   with_sentry(() => {
     expect sentry(command).exit_code == 1 and sentry(command) == sentry("report")
     for (file, exit_code) in [
@@ -1195,6 +1195,7 @@ test "an acceptance doesn't hide a revision that's listed inside its range later
     script(["list"], "1\n2\n3\n")
     expect not sentry("once").stdout.contains("accepted")
     expect sentry("alerts").stdout == "culprit: r2\n  m sort: 20.0% slower (1000 -> 1200)\n"
+    expect sentry("reopen --revision 2").exit_code == 1
   })
 }
 
@@ -1202,7 +1203,7 @@ test "damaged acceptances are refused, and left as they are" {
   with_sentry(() => {
     write_two_alerts()
     write_file("state/accepted.json", "oops")
-    for command in ["report", "alerts", "accept --revision 2 --reason why"] {
+    for command in ["report", "alerts", "accept --revision 2 --reason why", "reopen --revision 2"] {
       refusal = sentry(command)
       expect refusal.exit_code == 1 and refusal.stderr.contains("accepted.json")
     }
@@ -1213,23 +1214,42 @@ test "damaged acceptances are refused, and left as they are" {
 
 const paths = "--config sentry.json --state state"
 
-test "simultaneous commands lose no acceptance" {
-  other = each("accept --revision 2 --reason same", "accept --revision 3 --reason other")
+test "simultaneous commands lose nothing that was accepted or reopened" {
+  (first, second) = each(
+    ("accept --revision 2 --reason why", "accept --revision 2 --reason same"),
+    ("accept --revision 2 --reason why", "accept --revision 3 --reason other"),
+    ("accept --revision 2 --reason why", "reopen --revision 4"),
+    ("reopen --revision 4", "accept --revision 2 --reason why"),
+  )
   with_sentry(() => {
-    write_history("arm", "sort 100 120 150")
-    scenarios.check_concurrent(
-      "accept --revision 2 --reason why {paths}",
-      "{other} {paths}",
-      reads: ["report {paths}"],
-    )
+    write_history("arm", "sort 100 120 150 200")
+    expect sentry("accept --revision 4 --reason earlier").exit_code == 0
+    scenarios.check_concurrent("{first} {paths}", "{second} {paths}", reads: ["report {paths}"])
   })
 }
 
-test "no crash loses an acceptance" {
-  command = "accept --revision 3 --reason why"
+test "no crash loses what was accepted or reopened" {
+  command = each("accept --revision 3 --reason why", "reopen --revision 2")
   with_sentry(() => {
     write_history("arm", "sort 100 120 150")
     expect sentry("accept --revision 2 --reason earlier").exit_code == 0
     scenarios.check_all_or_nothing("{command} {paths}", reads: ["report {paths}"])
+  })
+}
+
+test "reopen withdraws just the acceptances that have the revision as a suspect" {
+  suspect = each(4, 5)
+  with_sentry(() => {
+    write_two_alerts()
+    before = sentry("alerts")
+    expect sentry("accept --after 3 --revision 5 --reason why").exit_code == 0
+    expect sentry("accept --revision 2 --benchmark copy --reason why").exit_code == 0
+    expect sentry("reopen --revision 3")
+      == CommandResult { exit_code: 1, stderr: "sentry: no acceptance has r3 as a suspect\n" }
+    expect sentry("reopen --revision {suspect}")
+      == CommandResult { stdout: "reopened 2 slowdowns\n" }
+    expect sentry("reopen --revision {suspect}").exit_code == 1
+    expect sentry("reopen --revision 2") == CommandResult { stdout: "reopened 1 slowdown\n" }
+    expect sentry("alerts") == before
   })
 }

@@ -63,6 +63,27 @@ fn Accept.matches(self, regression: Regression) -> Bool {
     and (@benchmark is none or @benchmark == regression.scope.benchmark)
 }
 
+pub data Reopen {
+  revision: Revision,  // a suspect of the acceptances to withdraw
+}
+
+pub Reopen is cli.Cli { revision as "--revision N" }
+
+pub fn reopen(setup: Config, state: Path, request: Reopen) {
+  // State that `report` would refuse is refused here too.
+  _ = load_regressions(setup, state)
+  count = -store.change_ledger(state, :accepted, accepted => {
+    kept = accepted.without_suspect(request.revision)
+    if kept.size == accepted.entries.size {
+      fail error.other("no acceptance has r{request.revision} as a suspect")
+    }
+
+    kept
+  })
+
+  io.write_stdout("reopened {count.with_noun("slowdown", "slowdowns")}\n")
+}
+
 fn load_regressions(setup: Config, state: Path) -> List<Regression> {
   store.check_exists(state)
   setup.machines.flat_map(machine => regressions.load(state, machine.name, setup.policy))
