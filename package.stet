@@ -6,3 +6,4 @@ limits src/main.stet
   may edit $--state
   may run sh -c *
   only src/shell may use exec.any_program
+  only src/shell may use exec.any_input

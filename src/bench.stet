@@ -8,7 +8,7 @@ import ./timings { Runs }
 
 pub fn measure(machine: Machine, revision: Revision, policy: Policy) -> Outcome {
   // It builds once and then measures, each by this machine's own command and time limit.
-  claim before shell.run(line, arguments, timeout, _) {
+  claim before shell.run(line, arguments, timeout, _, _) {
     arguments == ["{revision}", machine.name]
       and if shell.run called {
         line == machine.measure and timeout == machine.run_timeout_seconds

@@ -32,6 +32,7 @@ fn are_distinct(machines: [Machine]) -> Bool {
 
 pub data Config {
   revisions: ShellLine,
+  notify: ShellLine? = none,
   poll_seconds: Period = 1m,
   poll_timeout_seconds: Period = 1m,
   machines: Machines,

@@ -1,8 +1,8 @@
-// A record of the slowdowns that have been dealt with, such as those that were accepted.
+// A record of the slowdowns that have been dealt with in one way: accepted, or announced.
 import ./revisions { Revision }
 import ./scope { Scope }
 
-// An acceptance's note is its reason.
+// An acceptance's note is its reason, and an announcement's is the verdict that its notice gave.
 pub data Entry { scope: Scope, note: Text }
 
 pub type Ledger {

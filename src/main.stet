@@ -7,6 +7,7 @@ import sockets
 import tasks
 import ./config { Config }
 import ./history { History }
+import ./notifier
 import ./poller { Board, Noticeboard }
 import ./report
 import ./shell
@@ -98,8 +99,10 @@ fn run_once(setup: Config, state: Path, work: Work) {
     tasks.each(edit workers, (_, worker) => { _ = worker.work_until_paused(setup) })
   }
 
+  all_announced = notifier.announce_all(setup, state)
   print_report(setup, state)
   if workers.any(worker => worker.is_down) { fail error.other("a machine was unreachable") }
+  if not all_announced { fail error.other("a notice failed") }
 }
 
 fn run(command: Command, setup: Config, state: Path) -> u8 {

@@ -1253,3 +1253,125 @@ test "reopen withdraws just the acceptances that have the revision as a suspect"
     expect sentry("alerts") == before
   })
 }
+
+// Only the revisions in the saved histories are listed, and further turns change no finding.
+fn script_notices(newest: Int) {
+  write_file("sentry.json", two_machines.replace(`"list"`, `"list", "notify": "notify"`))
+  script(["list"], List.filled_by(newest, at => "{at + 1}\n").join(""))
+  script(["ping"], "")
+  script(["build"], "")
+  script(["measure"], "other 1\n")
+  Exec.register("sh", notice_taking(1s), ["notify"])
+}
+
+fn notice_taking(delay: Duration, code: Int = 0) -> Script {
+  Script { code, steps: [:read_to_end, :sleep(delay), :stdout("sent\n")] }
+}
+
+// Returns the input of every notice that has been started.
+fn notices() -> List<Text> {
+  var inputs = List<Text>()
+  for number, call in Exec.calls {
+    if call[2] == "notify" { inputs.push(Exec.stdin_of(number)) }
+  }
+
+  inputs
+}
+
+const culprit_notice = """
+  culprit: r2
+    arm copy: 100.0% slower (10 -> 20)
+    arm sort: 20.0% slower (100 -> 120)
+    x86 sort: 20.0% slower (200 -> 240)
+
+  """
+
+const range_notice = """
+  narrowest range: after r3, up to r5 (2 revisions)
+    arm hash: 20.0% slower (50 -> 60)
+    x86 hash: 20.0% slower (80 -> 96)
+
+  """
+
+test "once announces each alert for good, and keeps what the command prints out of the report" {
+  with_sentry(() => {
+    write_two_alerts()
+    script_notices(5)
+    first = sentry("once")
+    expect first.exit_code == 0 and first.stdout == sentry("report").stdout
+    expect notices() == [culprit_notice, range_notice]
+    for command in ["accept --revision 2 --reason why", "once", "reopen --revision 2", "once"] {
+      expect sentry(command).exit_code == 0
+    }
+
+    expect notices() == [culprit_notice, range_notice]
+    expect sentry("alerts").stdout == culprit_notice + range_notice
+  })
+}
+
+test "a notice has just the slowdowns that are neither accepted nor announced" {
+  with_sentry(() => {
+    write_two_alerts()
+    script_notices(5)
+    accept = "accept --revision 2 --benchmark sort --reason why"
+    for command in [accept, "once", "reopen --revision 2", "once"] {
+      expect sentry(command).exit_code == 0
+    }
+
+    copy_line = "  arm copy: 100.0% slower (10 -> 20)\n"
+    expect notices()
+      == ["culprit: r2\n{copy_line}", range_notice, culprit_notice.replace(copy_line, "")]
+  })
+}
+
+test "a notice that fails or hangs is logged and due again, and the others are still tried" {
+  (delay, code, detail) = each((1s, 7, "exit code 7"), (24h, 0, "killed after 60s"))
+  with_sentry(() => {
+    write_two_alerts()
+    script_notices(5)
+    Exec.register_once("sh", notice_taking(delay, code), ["notify"])
+    first = sentry("once")
+    expect first.exit_code == 1 and first.stdout == sentry("report").stdout
+    expect first.stderr.lines().last_items(2)
+      == ["couldn't notify of \"culprit: r2\": {detail}", "sentry: a notice failed"]
+    expect sentry("once").exit_code == 0
+    expect notices() == [culprit_notice, range_notice, culprit_notice]
+  })
+}
+
+test "a notice that a stop or a crash cuts short is repeated, and an earlier one isn't" {
+  signal = each(SignalKind.term, SignalKind.kill)
+  with_sentry(() => {
+    write_two_alerts()
+    script_notices(5)
+    Exec.register("sh", notice_taking(50s), ["notify"])
+    process = start_sentry("once")
+    wait(90s)
+    process.signal(signal)
+    expect process.wait_for_exit(5s) is not none
+    expect sentry("once").exit_code == 0
+    expect notices() == [culprit_notice, range_notice, range_notice]
+  })
+}
+
+test "a machine that's down still has its slowdowns announced" {
+  with_sentry(() => {
+    write_two_alerts()
+    script_notices(5)
+    Exec.register("sh", Script { code: 255 }, ["ping"])
+    expect sentry("once").exit_code == 1 and notices() == [culprit_notice, range_notice]
+  })
+}
+
+test "whatever else fails, a notice that failed is due again" {
+  with_sentry(() => {
+    write_history("arm", "sort 100 120")
+    script_notices(2)
+    Exec.register("sh", notice_taking(1s, code: 1), ["notify"])
+    simulate(() => { _ = sentry("once") })
+    tried = notices().size
+    Exec.register("sh", notice_taking(1s), ["notify"])
+    expect sentry("once").exit_code == 0
+    expect notices()[tried..] == ["culprit: r2\n  arm sort: 20.0% slower (100 -> 120)\n"]
+  })
+}

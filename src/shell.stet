@@ -15,7 +15,13 @@ data TooMuchOutput {}
 
 // Runs `line` with `arguments` as $1, $2 and so on, and kills whatever it leaves running. Fails if
 // the task is canceled or the shell can't be started, since neither is the command's fault.
-pub fn run(line: Str, arguments: [Text], timeout: Duration, keeps_output: Bool = true) -> Ending {
+pub fn run(
+  line: Str,
+  arguments: [Text],
+  timeout: Duration,
+  keeps_output: Bool = true,
+  input: [u8]? = none,
+) -> Ending {
   // Output that may have been cut short is never used in silence, and half a line isn't used at
   // all.
   claim if succeeds and keeps_output and result is :succeeded(printed) {
@@ -27,8 +33,12 @@ pub fn run(line: Str, arguments: [Text], timeout: Duration, keeps_output: Bool =
   var output = List<u8>()
   ran = exec.run_streaming(
     command,
-    exec.Start { group: :tree(if keeps_output { grace } else { 0s }) },
+    exec.Start {
+      group: :tree(if keeps_output { grace } else { 0s }),
+      input_permit: if input is none { none } else { exec.any_input() },
+    },
     timeout: timeout,
+    input: input,
     stop: exec.StopOptions { grace },
     chunk => if keeps_output {
       if output.size + chunk.size > max_output_bytes { fail TooMuchOutput {} }

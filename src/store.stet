@@ -101,6 +101,7 @@ pub fn Journal.record(edit self, turn: Turn) {
 
 pub table LedgerFile | file_name: Str {
   accepted           | "accepted.json"
+  announced          | "announced.json"
 }
 
 data SavedLedger { entries: List<Entry> }
