@@ -87,6 +87,7 @@ fn watch(setup: Config, state: Path, work: Work) {
     _ = tasks.all(
       () => tasks.each(edit workers, (_, worker) => worker.keep_working(setup)),
       () => poller.keep_polling(setup, state),
+      () => notifier.keep_announcing(setup, state),
     )
   }
 }
@@ -94,12 +95,12 @@ fn watch(setup: Config, state: Path, work: Work) {
 fn run_once(setup: Config, state: Path, work: Work) {
   _lock = store.lock(state)
   var workers = load_workers(setup, state, work)
-  with Board = Noticeboard(store.load_revisions(state)) {
+  all_announced = with Board = Noticeboard(store.load_revisions(state)) {
     if not poller.poll(setup, state) { fail error.other("there's no list of revisions to work on") }
     tasks.each(edit workers, (_, worker) => { _ = worker.work_until_paused(setup) })
+    notifier.announce_once(setup, state)
   }
 
-  all_announced = notifier.announce_all(setup, state)
   print_report(setup, state)
   if workers.any(worker => worker.is_down) { fail error.other("a machine was unreachable") }
   if not all_announced { fail error.other("a notice failed") }

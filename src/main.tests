@@ -1375,3 +1375,76 @@ test "whatever else fails, a notice that failed is due again" {
     expect notices()[tried..] == ["culprit: r2\n  arm sort: 20.0% slower (100 -> 120)\n"]
   })
 }
+
+test "watch announces a slowdown that it finds, just once" {
+  with_sentry(() => {
+    script_notices(8)
+    script_library()
+    process = start_sentry("watch")
+    wait(10m)
+    expect notices() == ["culprit: r6 Change 6\n  arm sort: 20.0% slower (100 -> 120)\n"]
+    process.signal(:term)
+    expect process.wait_for_exit(5s) == 143 and process.stdout() == ""
+  })
+}
+
+test "during a long turn, watch retries a notice and heeds what's accepted or reopened" {
+  with_sentry(() => {
+    write_two_alerts()
+    script_notices(6)
+    script(["build"], "", delay: 30m)
+    Exec.register("sh", notice_taking(1s, code: 1), ["notify"])
+    process = start_sentry("watch")
+    wait(30s)
+    expect notices() == [culprit_notice, range_notice]
+    expect sentry("accept --revision 2 --reason why").exit_code == 0
+    Exec.register("sh", notice_taking(1s), ["notify"])
+    wait(3m)
+    expect notices()[2..] == [range_notice] and sentry("alerts").stdout == range_notice
+    expect sentry("reopen --revision 2").exit_code == 0
+    wait(1m)
+    expect notices()[3..] == [culprit_notice]
+    expect builds_on("arm") == ["6"] and builds_on("x86") == ["6"]
+    process.signal(:kill)
+  })
+}
+
+test "a slow notice holds up no machine and no poll, and the next heeds what happened meanwhile" {
+  with_sentry(() => {
+    write_two_alerts()
+    script_notices(5)
+    patient = `"list", "notify": "notify", "poll_timeout_seconds": 3600`
+    write_file("sentry.json", two_machines.replace(`"list"`, patient))
+    Exec.register_once("sh", notice_taking(10m), ["notify"])
+    process = start_sentry("watch")
+    wait(30s)
+    expect sentry("accept --after 3 --revision 5 --machine arm --reason why").exit_code == 0
+    script(["measure", "x86", "6"], "sort 240\nhash 80\n")
+    script(["list"], "5\n6\n")
+    wait(5m)
+    expect builds_on("arm").has("6") and builds_on("x86").has("6")
+    wait(10m)
+    expect notices() == [culprit_notice] and sentry("alerts").stdout == culprit_notice
+    process.signal(:kill)
+  })
+}
+
+test "during a long turn, a notice blames nobody whose predecessor has just been listed" {
+  with_sentry(() => {
+    script_notices(1)
+    for at, (revision, time) in [(3, 120), (1, 100), (3, 120), (1, 100)] {
+      write_turn("arm/{at + 1}.json", "arm", revision, time)
+    }
+
+    script(["list"], "1\n3\n4\n")
+    script(["build"], "", delay: 30m)
+    Exec.register("sh", notice_taking(1s, code: 1), ["notify"])
+    process = start_sentry("watch")
+    wait(30s)
+    expect notices() == ["culprit: r3\n  arm sort: 20.0% slower (100 -> 120)\n"]
+    script(["list"], "1\n2\n3\n4\n", delay: 0s)
+    wait(5m)
+    expect notices().size == 1
+    process.signal(:kill)
+  })
+}

@@ -1,24 +1,80 @@
 // Runs the `notify` command for the slowdowns that haven't been announced.
 import system { unquoted_line }
+import tasks
 import ./alerts { Alert }
 import ./config { Config }
-import ./ledger { Entry }
-import ./regressions
+import ./ledger { Entry, Ledger }
+import ./policy { Policy }
+import ./poller { Board }
+import ./regressions { Regression, Verdict }
 import ./shell
 import ./store
 
+// It works from the state folder, as `alerts` does, so it never waits for a machine or holds one
+// up.
+type Notifier { state: Path, surveys: Map<Text, Survey> = Map() }
+
+// One machine's confirmed regressions. A long history is slow to load, so they're kept until the
+// machine has another turn or the list changes.
+data Survey { turn_count: Size, list_version: Int, confirmed: List<Regression> }
+
+// Returns whether every notice succeeded.
+pub fn announce_once(setup: Config, state: Path) -> Bool {
+  var notifier = Notifier { state }
+  notifier.announce_all(setup)
+}
+
+pub fn keep_announcing(setup: Config, state: Path) {
+  var notifier = Notifier { state }
+  loop {
+    _ = notifier.announce_all(setup)
+    if tasks.sleep(setup.poll_seconds) is not :woke { return }
+  }
+}
+
 // Tries each notice that's due, in order. Returns whether they all succeeded.
-pub fn announce_all(setup: Config, state: Path) -> Bool {
+fn Notifier.announce_all(edit self, setup: Config) -> Bool {
   command = setup.notify else return true
-  found = setup.machines.flat_map(machine => regressions.load(state, machine.name, setup.policy))
+  announced = store.load_ledger(@state, :announced)
   var all_succeeded = true
-  for alert in alerts.of(alerts.not_covered(found, store.load_ledger(state, :announced))) {
-    // Some may have been accepted during an earlier notice.
-    due = Alert.of(alerts.not_covered(alert, store.load_ledger(state, :accepted))) else continue
-    if not announce(due, command, setup.poll_timeout_seconds, state) { all_succeeded = false }
+  for alert in alerts.of(@due(setup, announced)) {
+    // Turns, acceptances and reopenings go on during the earlier notices.
+    latest = Alert.of(@due(setup, announced, only: alert[0].verdict)) else continue
+    if not announce(latest, command, setup.poll_timeout_seconds, @state) { all_succeeded = false }
   }
 
   all_succeeded
+}
+
+// Returns the outstanding slowdowns that haven't been announced, or only those with one verdict.
+fn Notifier.due(
+  edit self,
+  setup: Config,
+  announced: Ledger,
+  only: Verdict? = none,
+) -> List<Regression> {
+  var found = List<Regression>()
+  for machine in setup.machines {
+    @refresh(machine.name, setup.policy)
+    confirmed = @surveys[machine.name].confirmed
+    found.append(confirmed.filter(regression => only is none or only == regression.verdict))
+  }
+
+  alerts.not_covered(alerts.not_covered(found, announced), store.load_ledger(@state, :accepted))
+}
+
+fn Notifier.refresh(edit self, machine: Str, policy: Policy) {
+  // These are read first, so that a change during the load is noticed next time.
+  (turn_count, list_version) = (store.count_turns(@state, machine), Board.version())
+  if @surveys.get(machine) is some(last)
+      and last.turn_count == turn_count
+      and last.list_version == list_version {
+    return
+  }
+
+  var confirmed = regressions.load(@state, machine, policy)
+  confirmed.retain(regression => regression.verdict is not :unconfirmed)
+  @surveys[machine] = Survey { turn_count, list_version, confirmed }
 }
 
 // Returns false, having logged why, if the command didn't succeed.

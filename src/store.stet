@@ -52,14 +52,11 @@ pub fn Journal.load(state: Path, machine: Str, skips_failures: Bool = false) -> 
 
   var journal = Journal {
     past: History(machine),
-    folder: "{state}/machines/{machine}",
+    folder: turns_folder(state, machine),
     last_number: 0,
   }
 
-  names = io.list_names(journal.folder) catch io.Error { reason: :missing, .. } { return journal }
-
-  // Other names, such as those of interrupted saves, are passed over.
-  for (number, name) in names.filter_map(each => (try turn_number(each), copy each)).sorted() {
+  for (number, name) in turn_files(journal.folder).sorted() {
     path: Path = "{journal.folder}/{name}"
     saved = io.read(path)
     turn = json.decode_saved<Turn>(saved) catch e { fail error.other("{path.display()}: {e}") }
@@ -70,6 +67,18 @@ pub fn Journal.load(state: Path, machine: Str, skips_failures: Bool = false) -> 
   }
 
   journal
+}
+
+pub fn count_turns(state: Path, machine: Str) -> Size {
+  turn_files(turns_folder(state, machine)).size
+}
+
+fn turns_folder(state: Path, machine: Str) -> Path { "{state}/machines/{machine}" }
+
+// Returns each turn's number and name. Other names, as of interrupted saves, are passed over.
+fn turn_files(folder: Path) -> List<(Int, Text)> {
+  names = io.list_names(folder) catch io.Error { reason: :missing, .. } { return [] }
+  names.filter_map(name => (try turn_number(name), copy name))
 }
 
 fn turn_number(name: Str) -> Int? { (try name.strip_suffix(".json")).parse_digits(10) }
