@@ -1,22 +1,56 @@
 // Gathers every machine's outstanding slowdowns under their verdicts.
 import ./ledger { Ledger }
-import ./regressions { Regression }
+import ./regressions { Regression, Verdict }
 import ./report
 
 // The outstanding slowdowns that have one verdict.
 pub type Alert = List<Regression> where not it.is_empty()
 
 pub fn not_covered(found: [Regression], dealt_with: Ledger) -> List<Regression> {
+  claim result == found.filter(regression => not dealt_with.has_entry_for(regression.scope))
+
   found.filter(regression => not dealt_with.covers(regression.scope))
 }
 
 // Returns the alerts by slow end, and then by fewest suspects. Each keeps its slowdowns in order.
 pub fn of(found: [Regression]) -> List<Alert> {
-  confirmed = found.filter(regression => regression.verdict is not :unconfirmed)
+  claim are_alerts_of(result, found)
+  claim every regression in found {
+    regression.verdict is :unconfirmed or any alert in result { alert.has(regression) }
+  }
+
+  groups = found.group_by(regression => regression.verdict)
+  prove every verdict, group in groups { group[0].verdict == verdict }
+  prove every verdict, group in groups { group == found.filter(each => each.verdict == verdict) }
   var gathered = List<Alert>()
-  for _, alert in confirmed.group_by(regression => regression.verdict) { gathered.push(alert) }
+  for verdict, alert in groups {
+    invariant every done in gathered {
+      groups.get(done[0].verdict) == done and done[0].verdict is not :unconfirmed
+    }
+
+    invariant every each: Verdict {
+      gathered.count(done => done[0].verdict == each)
+        == if groups.has(each) and not _rest.has(each) and each is not :unconfirmed { 1 } else { 0 }
+    }
+
+    if verdict is not :unconfirmed { gathered.push(alert) }
+  }
+
+  prove are_alerts_of(gathered, found)
   gathered.sort_by(alert => (alert[0].scope.slow_end(), alert[0].scope.suspects.size))
   gathered
+}
+
+// Each confirmed verdict has just one alert, which is all of its slowdowns and no others.
+spec fn are_alerts_of(gathered: [Alert], open: [Regression]) -> Bool {
+  every alert in gathered {
+    alert[0].verdict is not :unconfirmed
+      and alert == open.filter(each => each.verdict == alert[0].verdict)
+  }
+    and every regression in open {
+      regression.verdict is :unconfirmed
+        or gathered.count(alert => alert[0].verdict == regression.verdict) == 1
+    }
 }
 
 pub fn text_of(alert: Alert) -> Text {
@@ -28,7 +62,27 @@ pub fn text_of(alert: Alert) -> Text {
 pub data Summary { alerts: List<Alert>, unconfirmed: Size }
 
 pub fn Summary.of(found: [Regression], accepted: Ledger) -> Summary {
+  claim are_alerts_of(result.alerts, found.filter(each => not accepted.has_entry_for(each.scope)))
+
+  // A slowdown is never hidden if one of its suspects wasn't accepted for its machine and
+  // benchmark.
+  claim every regression in found {
+    regression.verdict is :unconfirmed
+      or any alert in result.alerts { alert.has(regression) }
+      or every suspect in regression.scope.suspects {
+        any entry in accepted.entries {
+          entry.scope.machine == regression.scope.machine
+            and entry.scope.benchmark == regression.scope.benchmark
+            and entry.scope.suspects.has(suspect)
+        }
+      }
+  }
+
   open = not_covered(found, accepted)
+  prove every regression in found {
+    open.has(regression) or accepted.has_entry_for(regression.scope)
+  }
+
   Summary { alerts: of(open), unconfirmed: open.count(each => each.verdict is :unconfirmed) }
 }
 

@@ -19,6 +19,10 @@ import ./worker { Worker }
 claim never uses History.add except [Journal.load, Journal.record]
 claim never uses Journal.record except [Worker.work_until_paused]
 
+// A ledger is changed only by `accept`, by `reopen`, or after a notice has succeeded.
+claim never uses store.change_ledger except [triage.accept, triage.reopen, notifier.record]
+claim never uses notifier.record except [notifier.announce]
+
 // Benchmarks a library's newest revisions, and tracks each slowdown to the change that caused it.
 data Sentry {
   config: cli.File,  // the JSON file that lists the machines and their commands

@@ -79,6 +79,16 @@ fn Notifier.refresh(edit self, machine: Str, policy: Policy) {
 
 // Returns false, having logged why, if the command didn't succeed.
 fn announce(alert: Alert, command: Str, timeout: Duration, state: Path) -> Bool {
+  // Slowdowns are recorded only once the command has succeeded with their notice as its input.
+  claim before record(announced, _) {
+    announced == alert
+      and last shell.run(line, _, _, _, input) returned :succeeded(_)
+      and line == command
+      and input == alerts.text_of(announced).bytes
+  }
+
+  claim if succeeds { result == (record returned _) }
+
   notice = alerts.text_of(alert)
   match shell.run(command, [], timeout, keeps_output: false, input: notice) {
     :succeeded(_) => record(alert, state)

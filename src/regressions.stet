@@ -5,7 +5,7 @@ import ./policy { Policy }
 import ./report
 import ./revisions { Revision, Revisions }
 import ./scope { Scope }
-import ./slowdowns
+import ./slowdowns { Point }
 import ./store { Journal }
 
 // Two confirmed slowdowns have the same verdict line just when these are equal.
@@ -22,28 +22,52 @@ pub fn load(state: Path, machine: Str, policy: Policy) -> List<Regression> {
 
 // Returns one machine's regressions, in order of benchmark name.
 pub fn of(list: Revisions, past: History, policy: Policy) -> List<Regression> {
-  var found = List<Regression>()
-  for benchmark, group in findings.of(list, past, policy).group_by(finding => finding.benchmark) {
-    points = slowdowns.points_of(past.benchmarks[benchmark])
-    for finding in group {
-      if finding.status is :possible(_) or finding.slowdown.has_recovered(points, policy) {
-        continue
-      }
-
-      found.push(Regression {
-        scope: Scope.of(past.machine, list, finding),
-        verdict: Verdict.of(finding),
-        verdict_line: report.verdict(list, finding),
-        change: report.change(finding.slowdown),
-      })
-    }
+  // Only a mend keeps a reported slowdown out.
+  claim every finding in findings.of(list, past, policy) {
+    finding.status is :possible(_)
+      or finding.slowdown.is_recovered_in(
+        slowdowns.points_of(past.benchmarks[finding.benchmark]),
+        policy,
+      )
+      or result.has(Regression.of(past.machine, list, finding))
   }
 
+  var points = Map<Text, List<Point>>()
+  for benchmark, series in past.benchmarks { points[benchmark] = slowdowns.points_of(series) }
+  prove every benchmark, series in past.benchmarks {
+    points.get(benchmark) == slowdowns.points_of(series)
+  }
+
+  unmended = findings.of(list, past, policy).filter(finding => {
+    finding.status is not :possible(_)
+      and not finding.slowdown.has_recovered(points[finding.benchmark], policy)
+  })
+
+  prove every finding in findings.of(list, past, policy) {
+    finding.status is :possible(_)
+      or finding.slowdown.is_recovered_in(points[finding.benchmark], policy)
+      or unmended.has(finding)
+  }
+
+  var found = unmended.map(finding => Regression.of(past.machine, list, finding))
   found.sort_by(regression => regression.scope.benchmark[..])
+  prove every finding in unmended { found.has(Regression.of(past.machine, list, finding)) }
   found
 }
 
+fn Regression.of(machine: Str, list: Revisions, finding: Finding) -> Regression {
+  Regression {
+    scope: Scope.of(machine, list, finding),
+    verdict: Verdict.of(finding),
+    verdict_line: report.verdict(list, finding),
+    change: report.change(finding.slowdown),
+  }
+}
+
 fn Verdict.of(finding: Finding) -> Verdict {
+  claim (result is :unconfirmed)
+    == (finding.status is not :culprit and finding.status is not :range)
+
   match finding.status {
     :culprit => :culprit(finding.slowdown.bad.revision)
     :range => :range(finding.slowdown.good.revision, finding.slowdown.bad.revision)

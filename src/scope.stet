@@ -8,6 +8,13 @@ pub type Suspects = List<Revision> where not it.is_empty() and it.is_sorted()
 pub data Scope { machine: Text, benchmark: Text, suspects: Suspects }
 
 pub fn Scope.of(machine: Str, list: Revisions, finding: Finding) -> Scope {
+  claim result.machine == machine and result.benchmark == finding.benchmark
+  claim every revision: Revision {
+    result.suspects.has(revision)
+      == (revision == finding.slowdown.bad.revision
+        or (list.numbers.has(revision) and finding.slowdown.encloses(revision)))
+  }
+
   (good, bad) = (finding.slowdown.good.revision, finding.slowdown.bad.revision)
   Scope { machine, benchmark: finding.benchmark, suspects: list.between(good, bad) + [bad] }
 }
@@ -15,12 +22,22 @@ pub fn Scope.of(machine: Str, list: Revisions, finding: Finding) -> Scope {
 pub fn Scope.slow_end(self) -> Revision { @suspects[@suspects.size - 1] }
 
 pub fn Scope.covers(self, other: Scope) -> Bool {
+  claim result == other.lies_within(self)
+
   @machine == other.machine
     and @benchmark == other.benchmark
     and other.suspects.all(revision => @has_suspect(revision))
 }
 
+pub spec fn Scope.lies_within(self, outer: Scope) -> Bool {
+  @machine == outer.machine
+    and @benchmark == outer.benchmark
+    and every revision in @suspects { outer.suspects.has(revision) }
+}
+
 // A gradual slowdown can have many thousands of suspects.
 pub fn Scope.has_suspect(self, revision: Revision) -> Bool {
+  claim result == @suspects.has(revision)
+
   @suspects.get(@suspects.partition_point(suspect => suspect < revision)) == revision
 }

@@ -47,6 +47,20 @@ pub fn accept(setup: Config, state: Path, request: Accept) {
 }
 
 fn Accept.acceptances(self, found: [Regression], accepted: Ledger) -> List<Entry> {
+  // Nothing is accepted beyond the slowdowns that were asked for.
+  claim every entry in result {
+    entry.note == @reason
+      and (@machine is none or @machine == entry.scope.machine)
+      and (@benchmark is none or @benchmark == entry.scope.benchmark)
+      and any regression in found {
+        regression.scope == entry.scope and match regression.verdict {
+          :culprit(revision) => @after is none and @revision == revision
+          :range(after, up_to) => @after == after and @revision == up_to
+          :unconfirmed => false
+        }
+      }
+  }
+
   chosen = alerts.not_covered(found.filter(regression => @matches(regression)), accepted)
   chosen.map(regression => Entry { scope: regression.scope, note: @reason })
 }
