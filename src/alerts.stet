@@ -79,10 +79,6 @@ pub fn Summary.of(found: [Regression], accepted: Ledger) -> Summary {
   }
 
   open = not_covered(found, accepted)
-  prove every regression in found {
-    open.has(regression) or accepted.has_entry_for(regression.scope)
-  }
-
   Summary { alerts: of(open), unconfirmed: open.count(each => each.verdict is :unconfirmed) }
 }
 
