@@ -1448,3 +1448,113 @@ test "during a long turn, a notice blames nobody whose predecessor has just been
     process.signal(:kill)
   })
 }
+
+test "damaged announcements are refused, and nothing is sent again" {
+  with_sentry(() => {
+    write_two_alerts()
+    script_notices(5)
+    write_file("state/announced.json", "oops")
+    for command in ["once", "watch"] {
+      refusal = sentry(command)
+      expect refusal.exit_code == 1 and refusal.stderr.contains("announced.json")
+    }
+
+    expect notices().is_empty() and scenarios.read_file("state/announced.json") == "oops"
+  })
+}
+
+// A benchmark's times from r1 to r4, and the ends of its slowdowns that haven't recovered.
+table Course | times: Str    | unmended: List<(Int, Int)> {
+  early      | "10 20 20 20" | [(1, 2)]
+  twice      | "10 20 40 40" | [(1, 2), (2, 3)]
+  hidden     | "10 - 20 20"  | [(1, 3)]
+  mixed      | "10 20 - 40"  | [(1, 2), (2, 4)]
+  mended     | "10 20 20 10" | []
+}
+
+type Hardware = arm | x86
+type Benchmark = hash | sort
+data Known { machine: Hardware, benchmark: Benchmark, ends: (Int, Int), change: Text }
+
+// `like` picks the slowdown whose verdict is given.
+type Decision = accept(like: u8, machine: Hardware?, benchmark: Benchmark?) | reopen(Listed)
+type Listed = Int where 1 <= it <= 4
+
+fn expected_alerts(outstanding: [Known]) -> CommandResult {
+  if outstanding.is_empty() { return CommandResult { stdout: "no alerts\n" } }
+  var stdout = ""
+  for (ends, verdict) in [
+    ((1, 2), "culprit: r2"),
+    ((2, 3), "culprit: r3"),
+    ((1, 3), "narrowest range: after r1, up to r3 (2 revisions)"),
+    ((2, 4), "narrowest range: after r2, up to r4 (2 revisions)"),
+  ] {
+    for at, known in outstanding.filter(one => one.ends == ends) {
+      if at == 0 { stdout.add("{verdict}\n") }
+      stdout.add("  {known.machine.name} {known.benchmark.name}: {known.change}\n")
+    }
+  }
+
+  CommandResult { exit_code: 3, stdout }
+}
+
+fn write_courses(courses: [[Course; 2]; 2]) -> List<Known> {
+  var written = List<Known>()
+  for machine in Hardware.all {
+    [hash, sort] = courses[Int(machine)]
+    write_history(machine.name, "sort {sort.times}\nhash {hash.times}")
+    for (benchmark, course) in [(Benchmark.hash, hash), (Benchmark.sort, sort)] {
+      times = course.times.words().list()
+      for ends in course.unmended {
+        change = "100.0% slower ({times[ends.0 - 1]} -> {times[ends.1 - 1]})"
+        written.push(Known { machine, benchmark, ends, change })
+      }
+    }
+  }
+
+  written
+}
+
+fn expect_count(command: Str, verb: Str, count: Int) {
+  outcome = sentry(command)
+  expect outcome.exit_code == if count == 0 { 1 } else { 0 }
+  expect outcome.stdout
+    == if count == 0 { "" } else { "{verb} {count.with_noun("slowdown", "slowdowns")}\n" }
+}
+
+test "alerts agrees with a plain model, whatever is accepted and reopened" (
+  courses: [[Course; 2]; 2],
+  decisions: [Decision; 5],
+) {
+  with_sentry(() => {
+    all = write_courses(courses)
+    var accepted = List<Known>()
+    for decision in decisions {
+      match decision {
+        :accept(like, machine, benchmark) => {
+          (good, bad) = if all.is_empty() { (1, 2) } else { all[Int(like) % all.size].ends }
+          var command = "accept --reason why --revision {bad}"
+          if bad - good > 1 { command.add(" --after {good}") }
+          if machine is some(only) { command.add(" --machine {only.name}") }
+          if benchmark is some(only) { command.add(" --benchmark {only.name}") }
+          chosen = all.filter(known => {
+            known.ends == (good, bad)
+              and (machine is none or machine == known.machine)
+              and (benchmark is none or benchmark == known.benchmark)
+              and not accepted.has(known)
+          })
+
+          expect_count(command, "accepted", chosen.size)
+          accepted.append(chosen)
+        }
+        :reopen(revision) => {
+          kept = accepted.filter(known => not (known.ends.0 < revision <= known.ends.1))
+          expect_count("reopen --revision {revision}", "reopened", accepted.size - kept.size)
+          accepted = kept
+        }
+      }
+
+      expect sentry("alerts") == expected_alerts(all.filter(known => not accepted.has(known)))
+    }
+  })
+}

@@ -31,6 +31,17 @@ test "a range says what stands in the way" {
     """
 }
 
+test "the reason for an acceptance comes between the verdict and what stands in the way" {
+  past = history_of([timed(6, 120), timed(4, 100), broken(5), broken(5), timed(6, 120)])
+  range = Scope { machine: "m", benchmark: "sort", suspects: [5, 6] }
+  accepted = Ledger([ledger.Entry { scope: range, note: "Safety first" }])
+  expect for_machine(revisions_up_to(9), past, Schedule(4), accepted, Policy {}).lines()[2..] == [
+    "    narrowest range: after r4, up to r6 (2 revisions)",
+    "    accepted: Safety first",
+    "    r5 won't build: exit code 2",
+  ]
+}
+
 test "noisy and failed revisions come in one list, oldest first" {
   obstacles = [unsteady(4, 100), broken(3), unsteady(2, 100)]
   expect report_after([timed(5, 120), timed(1, 100), timed(5, 120)] + obstacles).lines()[2..] == [
