@@ -22,16 +22,19 @@ Each takes `--config FILE` and `--state FOLDER`.
 | Command | What it does |
 |-|-|
 | `watch` | Polls for revisions and keeps every machine working, until it's stopped |
-| `once` | Polls once, works until every machine is idle, and prints the report |
+| `once` | Polls once, works until every machine is idle, sends any notices, and prints the report |
 | `report` | Prints what has been found so far, even while another sentry is running |
+| `alerts` | Prints the outstanding slowdowns, and exits with 3 if there are any |
+| `accept --revision N --reason TEXT` | Accepts the slowdowns in the alert whose culprit is N |
+| `reopen --revision N` | Withdraws every acceptance whose suspects included N |
 
 If revisions failed through no fault of their own, as with a mistake in a build command, mend the
 cause and start `watch` or `once` with `--retry-failed`.
 
 The exit code is 2 for a bad option or config. It's 1 if the state is in use, damaged or can't be
-saved, if `sh` won't start, or if `once` gets no list or finds a machine down. Slowdowns don't
-change it. A listing that's empty or has a bad line is logged and ignored, so `once` exits with 1,
-and `watch` carries on.
+saved, if `sh` won't start, if `once` gets no list, finds a machine down or has a notice fail, or if
+`accept` or `reopen` matches nothing. Slowdowns change it only for `alerts`. A listing that's empty
+or has a bad line is logged and ignored, so `once` exits with 1, and `watch` carries on.
 
 Don't edit the state folder by hand. It isn't guarded against that, so a revisions.txt that has lost
 whole lines, say, isn't seen as damaged.
@@ -50,8 +53,9 @@ exist. If a stray large number builds, no real revision below it is fresh work.
 | Field | Default | Meaning |
 |-|-|-|
 | `revisions` | | Prints a line such as `1042 Inline the comparator` for each revision. The title is optional. Slowdowns are tracked back to the oldest one listed |
-| `poll_seconds` | 60 | The pause between polls, and between checks on a machine that's down |
-| `poll_timeout_seconds` | 60 | The time limit for `revisions` and `reachable` |
+| `notify` | none | Sends the notice on its standard input, as by mail or chat. See Notices |
+| `poll_seconds` | 60 | The pause between polls, between looks for notices to send, and between checks on a machine that's down |
+| `poll_timeout_seconds` | 60 | The time limit for `revisions`, `notify` and `reachable` |
 | `machines[].name` | | Letters, digits, `-` and `_`. Timings go by this name, so give new hardware a new one |
 | `machines[].build` | | Builds revision `$1` on machine `$2` |
 | `machines[].measure` | | Runs revision `$1` once on machine `$2`, and prints a line such as `sort/small 1250` for each benchmark. Times are whole numbers above 0, in any unit |
@@ -63,6 +67,44 @@ exist. If a stray large number builds, no real revision below it is fresh work.
 | `policy.noise_percent` | 2 | Runs are noisy if their middle half spreads by more than this |
 | `policy.slowdown_percent` | 5 | A slowdown is more than this. Keep it at five times the usual difference between turns or more, or spare turns go to chasing noise |
 | `policy.max_wait_turns` | 4 | The most turns in a row that fresh work or an open investigation waits. A machine keeps half this many investigations open, rounded up, and queues the rest |
+
+## Alerts
+A slowdown's suspects are the listed revisions after its fast end, up to its slow end. It's
+outstanding if its verdict is `culprit` or `narrowest range`, and it's neither `since recovered` nor
+accepted. An alert is all the outstanding slowdowns with one verdict, on any configured machine.
+`alerts` prints them:
+
+    culprit: r37 Check bounds twice
+      arm sort: 20.0% slower (3000 -> 3600)
+      x86 sort: 20.0% slower (1000 -> 1200)
+    narrowest range: after r59, up to r62 (3 revisions)
+      arm hash: 10.0% slower (1200 -> 1320)
+
+Alerts go by slow end, oldest first, and then by fewest suspects. Their lines go by the config's
+order of machines, and then by benchmark name. With none, it prints `no alerts`. A last line such as
+`unconfirmed: 2` counts any slowdowns with other verdicts that are neither recovered nor accepted.
+Those don't change the exit code.
+
+`accept` takes the slowdowns that are now in one alert. For a range, give both ends, as in
+`--after 59 --revision 62`. `--machine NAME` and `--benchmark NAME` each limit it to those that
+match. The reason can't be blank or have a control character.
+
+An acceptance covers any slowdown of that machine and benchmark whose suspects all lie within the
+accepted one's, so it survives a range narrowing or splitting. The report prints `accepted: TEXT`
+under each covered slowdown's verdict. `alerts`, `accept` and `reopen` work beside a running sentry.
+
+## Notices
+`notify` is run for each alert that has unannounced slowdowns, one at a time and in order. Its
+standard input is the verdict and just those slowdowns' lines, and its standard output is dropped.
+`once` does this when the machines are idle, and `watch` every `poll_seconds`, even during a turn.
+
+If the command succeeds, those slowdowns are announced for good, even through a restart or `reopen`.
+An announcement covers slowdowns as an acceptance does. If it fails or outlasts
+`poll_timeout_seconds`, that's logged, the other alerts are still tried, and it's due again next
+time. A stop or a crash during a notice may repeat it.
+
+Have the command hand the notice over before it exits. Whatever it leaves running is killed at once,
+so a mailer that sends in the background would count as a success and deliver nothing.
 
 ## Blame
 One turn is slower than another if the middle half of its runs is more than `slowdown_percent` above
@@ -173,6 +215,15 @@ Proved:
   holds, and so never unless a later revision was back, in that benchmark and on that machine. Once a
   mend has lasted, no timings of later revisions take the mark away. That the line gets into the
   report whole, and that a mended slowdown stays there, are only tested.
+- **Alerts.** Each culprit or narrowest range in a machine's history is passed on for the alerts,
+  unless it has recovered. Of those that are passed on, each is in just one alert unless an acceptance
+  covers it, and then it's in none. An acceptance covers a slowdown just when it has the same machine,
+  the same benchmark and every one of its suspects. `accept` picks no slowdown that its options don't
+  match, and `reopen` picks just the acceptances with that suspect. That every machine's slowdowns are
+  passed on just once, and that the alerts are printed whole and in order, are only tested.
+- **Notices.** An alert's slowdowns are recorded as announced only after a command has succeeded with
+  their notice as its input. That the command is `notify`, what counts as its success, the notice's
+  words, what's saved, and that each one that's due is sent just once, are only tested.
 - **Waits.** Fresh work waits at most one turn, and an open investigation at most `max_wait_turns`.
   Its wait carries on for as long as its next range shares a suspect with its last. A machine is idle
   only if there's no fresh work, no baseline is due and no finding wants a turn. An untried newest
@@ -207,6 +258,9 @@ Only tested:
   is, `once` comes to an end.
 - Hung runs are killed with all that they started, and hold up no other machine.
 - A finished turn survives a crash or a power cut, on a simulated disk.
+- So does an `accept` or a `reopen` that has succeeded, and no running sentry or simultaneous command
+  loses it.
+- A slow notice holds up no machine and no poll.
 
 A history of 5,000 turns with 300 benchmarks, over 100,000 revisions, loads in about a second. A
 sentry that's working on it takes about 400 MB.

@@ -10,8 +10,7 @@ import ./regressions { Regression, Verdict }
 import ./shell
 import ./store
 
-// It works from the state folder, as `alerts` does, so it never waits for a machine or holds one
-// up.
+// It works from the state folder, as `alerts` does, so it needn't wait for a machine's turn to end.
 type Notifier { state: Path, surveys: Map<Text, Survey> = Map() }
 
 // One machine's confirmed regressions. A long history is slow to load, so they're kept until the
