@@ -43,7 +43,7 @@ pub fn accept(setup: Config, state: Path, request: Accept) {
     accepted.entries + added
   })
 
-  io.write_stdout("accepted {count.with_noun("slowdown", "slowdowns")}\n")
+  io.write_stdout("accepted {counted(count)}\n")
 }
 
 fn Accept.acceptances(self, found: [Regression], accepted: Ledger) -> List<Entry> {
@@ -95,7 +95,12 @@ pub fn reopen(setup: Config, state: Path, request: Reopen) {
     kept
   })
 
-  io.write_stdout("reopened {count.with_noun("slowdown", "slowdowns")}\n")
+  io.write_stdout("reopened {counted(count)}\n")
+}
+
+// Scripts may read this, so a large number has no commas.
+fn counted(count: Int) -> Text {
+  if count == 1 { "1 slowdown" } else { "{count} slowdowns" }
 }
 
 fn load_regressions(setup: Config, state: Path) -> List<Regression> {

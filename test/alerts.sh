@@ -144,3 +144,5 @@ for command in 'echo sent >> told' 'tee -a told'; do
 done
 
 check 3 alerts < told
+echo 'accepted 6000 slowdowns' | check 0 accept --revision 2 --reason 'All of them'
+echo 'reopened 6000 slowdowns' | check 0 reopen --revision 2
