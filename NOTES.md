@@ -1,7 +1,15 @@
 # Notes
 
 ## Open questions
-None.
+- May a skipped revision be measured as a last resort? The ticket for `skip_markers` has halving pass
+  over them. But rules 2 and 5 need a culprit's predecessor measured, and rule 5 the revision that
+  added a benchmark, whatever their titles say. The rules were kept, so one is measured when nothing
+  else can narrow a range or settle a benchmark's start. Otherwise a slowdown right after a docs
+  change would never get a culprit, and one right after a marked revision added its benchmark would
+  be missed.
+- Should the newest unmarked revision be fresh work if a newer, marked one was measured before it was
+  marked? For now it isn't. The measured one is ordinary on that machine, so it passes over the older
+  ones like any other, and its timings include their changes.
 
 ## Rules that must always hold
 1. Timings from different machines are never compared.
@@ -33,6 +41,9 @@ None.
 13. A slowdown never counts as announced unless a notice that covers it succeeded.
 14. Once `accept` or `reopen` has succeeded, no crash, running sentry or simultaneous command loses
     it.
+15. A marked revision is never fresh work, and never keeps the newest unmarked one from being
+    measured. One that a machine has measured is an ordinary revision there.
+16. With no `skip_markers`, no title has any effect on which turns are taken.
 
 ## Other rules
 - A turn is one machine building one revision and running its benchmarks until they're steady, or
@@ -41,18 +52,24 @@ None.
   revision has to be slow again in a second turn. A rise that's spread over several measured
   revisions counts only while every later one is slow. It's narrowed from its ends, so the untried
   revisions between two steady ones inside it stay untried.
-- A revision's predecessor is the one before it in the list. Numbers may skip, and lines may come
-  in any order. A revision that has been listed once is never forgotten.
+- A revision's predecessor is the one before it in the list, marked or not. Numbers may skip, and
+  lines may come in any order. A revision that has been listed once is never forgotten.
 - A listing is logged and ignored if it has a bad line or no revisions. So is one that begins more
   than one number after the newest known revision, or ends more than one before the oldest, since
   some may then be missing.
-- Fresh work is the newest revision, or if that fails, the one before it, and so on. Revisions that
-  were passed over are measured only if an investigation needs them.
-- The oldest revision that builds is the baseline. It takes an investigation's place in line, and is
-  measured again whenever the machine's number of turns has doubled.
+- Fresh work is the newest revision that isn't skipped, or if that fails, the next newest, and so on.
+  Revisions that were passed over are measured only if an investigation needs them.
+- A title is matched against the markers without the spaces around it, and a marker with its own.
+- In a range, or before a benchmark's start, skipped revisions come after all the other tries and
+  repeats. The first is the predecessor of the slow end or the start, unless that end is marked
+  itself. The rest are halved.
+- A marked revision that has only failed still counts as skipped. Under a range, it's listed like any
+  other that has failed.
+- The oldest revision that isn't skipped and builds is the baseline. It takes an investigation's place
+  in line, and is measured again whenever the machine's number of turns has doubled.
 - A newer benchmark's own baseline is measured again in the same way, once it has been found. All
-  the baselines share that one place: first the oldest revision that builds, and then the
-  benchmarks, in the order that the machine first timed them.
+  the baselines share that one place: first the machine's, and then the benchmarks', in the order
+  that the machine first timed them.
 - In the search for a benchmark's start, the untried revisions come first. Then the last revision
   that lacks it, and the failed ones after that, get a second try.
 - In finding slowdowns, and in the report's figures, a revision counts by its fastest turn, since
@@ -79,8 +96,8 @@ None.
   still being sought, it goes by the oldest revision that has timed the benchmark so far. A benchmark
   that both the oldest and the newest measured revision lack has no baseline, and gets no such line.
 - A revision that won't build, fails or hangs is stepped around. It gets a second try if it's newer
-  or older than all the measured ones, or if nothing else can narrow a range. A turn that an outage
-  cuts short counts as a try, even with `reachable`.
+  or older than all the measured ones and isn't skipped, or if nothing else can narrow a range. A turn
+  that an outage cuts short counts as a try, even with `reachable`.
 - A slowdown that doesn't show again when its ends are remeasured is reported as not reproduced,
   and is tried again after pauses that double, counted in turns.
 - A slowdown that came in one step stays in the report after it's mended, as "since recovered", if
