@@ -2,6 +2,7 @@
 import json { Json }
 import time
 import ./policy { Policy }
+import ./revisions { Marker }
 
 pub type ShellLine = Text where not it.is_blank() and not it.has(0), "must be a shell command"
 pub type Period = time.Seconds where it > 0s, "must be above 0"
@@ -32,6 +33,7 @@ fn are_distinct(machines: [Machine]) -> Bool {
 
 pub data Config {
   revisions: ShellLine,
+  skip_markers: List<Marker> = [],
   notify: ShellLine? = none,
   poll_seconds: Period = 1m,
   poll_timeout_seconds: Period = 1m,

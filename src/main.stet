@@ -69,7 +69,7 @@ fn print_report(setup: Config, state: Path) {
 
     // A running sentry saves a revision before any turn on it, so the turns are read first.
     journal = Journal.load(state, machine.name)
-    list = store.load_revisions(state)
+    list = store.load_revisions(state, setup.skip_markers)
     line = journal.line(setup.policy.max_wait_turns)
     sections.push(report.for_machine(list, journal.past, line, accepted, setup.policy))
   }
@@ -85,7 +85,7 @@ fn load_workers(setup: Config, state: Path, work: Work) -> List<Worker> {
 fn watch(setup: Config, state: Path, work: Work) {
   _lock = store.lock(state)
   var workers = load_workers(setup, state, work)
-  with Board = Noticeboard(store.load_revisions(state)) {
+  with Board = Noticeboard(store.load_revisions(state, setup.skip_markers)) {
     // If this gives no list, the machines carry on with the saved one.
     _ = poller.poll(setup, state)
     _ = tasks.all(
@@ -99,7 +99,7 @@ fn watch(setup: Config, state: Path, work: Work) {
 fn run_once(setup: Config, state: Path, work: Work) {
   _lock = store.lock(state)
   var workers = load_workers(setup, state, work)
-  all_announced = with Board = Noticeboard(store.load_revisions(state)) {
+  all_announced = with Board = Noticeboard(store.load_revisions(state, setup.skip_markers)) {
     if not poller.poll(setup, state) { fail error.other("there's no list of revisions to work on") }
     tasks.each(edit workers, (_, worker) => { _ = worker.work_until_paused(setup) })
     notifier.announce_once(setup, state)

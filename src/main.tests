@@ -87,6 +87,9 @@ test "a bad config is refused with its reason" {
       (`"list"`, `"list", "pol_seconds": 1`, "pol_seconds"),
       (`"list"`, `"list", "policy": {"min_runs": 11}`, "min_runs is above max_runs"),
       (`"list"`, `"list", "policy": {"max_wait_turns": 0}`, "max_wait_turns"),
+      (`"list"`, `"list", "skip_markers": ["[docs]", " "]`, "skip_markers"),
+      (`"list"`, `"list", "skip_markers": [""]`, "can't be blank"),
+      (`"list"`, `"list", "skip_markers": "[docs]"`, "skip_markers"),
     ] {
       write_file("sentry.json", two_machines.replace(from, to))
       refusal = sentry("report")

@@ -4,7 +4,6 @@ import tasks
 import ./alerts { Alert }
 import ./config { Config }
 import ./ledger { Entry, Ledger }
-import ./policy { Policy }
 import ./poller { Board }
 import ./regressions { Regression, Verdict }
 import ./shell
@@ -54,7 +53,7 @@ fn Notifier.due(
 ) -> List<Regression> {
   var found = List<Regression>()
   for machine in setup.machines {
-    @refresh(machine.name, setup.policy)
+    @refresh(machine.name, setup)
     confirmed = @surveys[machine.name].confirmed
     found.append(confirmed.filter(regression => only is none or only == regression.verdict))
   }
@@ -62,7 +61,7 @@ fn Notifier.due(
   alerts.not_covered(alerts.not_covered(found, announced), store.load_ledger(@state, :accepted))
 }
 
-fn Notifier.refresh(edit self, machine: Str, policy: Policy) {
+fn Notifier.refresh(edit self, machine: Str, setup: Config) {
   // These are read first, so that a change during the load is noticed next time.
   (turn_count, list_version) = (store.count_turns(@state, machine), Board.version())
   if @surveys.get(machine) is some(last)
@@ -71,7 +70,7 @@ fn Notifier.refresh(edit self, machine: Str, policy: Policy) {
     return
   }
 
-  var confirmed = regressions.load(@state, machine, policy)
+  var confirmed = regressions.load(@state, machine, setup)
   confirmed.retain(regression => regression.verdict is not :unconfirmed)
   @surveys[machine] = Survey { turn_count, list_version, confirmed }
 }

@@ -1,4 +1,5 @@
 // A regression is a slowdown in the report that hasn't recovered.
+import ./config { Config }
 import ./findings { Finding }
 import ./history { History }
 import ./policy { Policy }
@@ -14,10 +15,10 @@ pub type Verdict = culprit(Revision) | range(after: Revision, up_to: Revision) |
 // `verdict_line` and `change` are in the report's words.
 pub data Regression { scope: Scope, verdict: Verdict, verdict_line: Text, change: Text }
 
-pub fn load(state: Path, machine: Str, policy: Policy) -> List<Regression> {
+pub fn load(state: Path, machine: Str, setup: Config) -> List<Regression> {
   // A running sentry saves a revision before any turn on it, so the turns are read first.
   journal = Journal.load(state, machine)
-  of(store.load_revisions(state), journal.past, policy)
+  of(store.load_revisions(state, setup.skip_markers), journal.past, setup.policy)
 }
 
 // Returns one machine's regressions, in order of benchmark name.

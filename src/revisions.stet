@@ -3,9 +3,13 @@
 // Numbers rise with time, and may skip. A revision's predecessor is the one before it in the list.
 pub type Revision = Int where it >= 0
 
+// A text that marks each revision whose title contains it, such as "[docs]".
+pub type Marker = Text where not it.is_blank(), "can't be blank"
+
 pub type Revisions {
   pub readonly numbers: List<Revision> = [],
   titles: Map<Revision, Text> = Map(),
+  pub readonly markers: List<Marker>,
 }
   claim every i in 0..@numbers.size {
     every j in 0..i { @numbers[j] < @numbers[i] }
@@ -29,12 +33,13 @@ pub ListError is Shown {
   }
 }
 
-pub fn Revisions.new() -> Revisions { Revisions {} }
+pub fn Revisions.new(markers: [Marker] = []) -> Revisions { Revisions { markers } }
 
 // Adds the revisions of a listing, which has a line such as "1042 Inline the comparator" for each,
 // in any order. Revisions that it leaves out are kept. Returns whether anything changed.
 pub fn Revisions.merge(edit self, listing: Str) -> Bool {
   claim every number in old @numbers { @numbers.has(number) }
+  claim @markers == old @markers
 
   // With a listed revision left out, the one before it would pass for a predecessor.
   claim if succeeds and parse(listing) returns listed {
@@ -143,6 +148,10 @@ pub fn Revisions.predecessor(self, number: Revision) -> Revision? {
 
 // Returns "" for a revision that has no title.
 pub fn Revisions.title(self, number: Revision) -> Str { @titles.get(number) else "" }
+
+pub fn Revisions.is_marked(self, number: Revision) -> Bool {
+  @markers.any(marker => @title(number).contains(marker))
+}
 
 // Returns a listing that `merge` reads.
 pub fn Revisions.listing(self) -> Text {

@@ -1,5 +1,5 @@
-fn listed(listing: Str) -> Revisions {
-  var revisions = Revisions()
+fn listed(listing: Str, markers: [Marker] = []) -> Revisions {
+  var revisions = Revisions(markers)
   _ = revisions.merge(listing)
   revisions
 }
@@ -47,4 +47,29 @@ test "a listing reads back" (numbers: List<Revision>, title: Text) {
   revisions = listed(numbers.map(number => "{number} {one_line}\n").join(""))
   expect Set.of(revisions.numbers) == Set.of(numbers)
   expect listed(revisions.listing()) == revisions
+}
+
+fn Revisions.marked(self) -> List<Revision> { @numbers.filter(number => @is_marked(number)) }
+
+test "a marker matches exactly, anywhere in the title, and never in the number" {
+  listing = """
+    1 [docs] Fix a typo
+    2 Use simd
+    3 [Docs] Fix a typo
+    4 docs and code
+    5 Edit guide.md again
+    6 Reword the guide [docs]
+    7 Unroll 4 times
+    14
+    """
+
+  expect listed(listing, ["[docs]", ".md", "4"]).marked() == [1, 5, 6, 7]
+  expect listed(listing, ["[docs] ", " docs", "*"]).marked() == [1]
+  expect listed(listing).marked().is_empty()
+}
+
+test "a mark goes by the title as it was last listed" {
+  var revisions = listed("1 [docs]\n2 [docs]\n3 [docs]\n4 Code", ["[docs]"])
+  expect revisions.merge("2 Code\n3\n4 [docs]")
+  expect revisions.marked() == [1, 4]
 }

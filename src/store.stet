@@ -6,7 +6,7 @@ import json { Json }
 import ./history { History, Turn }
 import ./ledger { Entry, Ledger }
 import ./policy { Positive }
-import ./revisions { Revisions }
+import ./revisions { Marker, Revisions }
 import ./schedule { Schedule }
 
 // Keeps a second sentry out for as long as the result is held.
@@ -21,9 +21,9 @@ pub fn check_exists(state: Path) {
   if not io.exists(state) { fail error.other("there's no folder {state.display()}") }
 }
 
-pub fn load_revisions(state: Path) -> Revisions {
+pub fn load_revisions(state: Path, markers: [Marker]) -> Revisions {
   path: Path = "{state}/revisions.txt"
-  var list = Revisions()
+  var list = Revisions(markers)
   listing = io.read_text(path) catch io.Error { reason: :missing, .. } { return list }
   _ = list.merge(listing) catch e { fail error.other("{path.display()}: {e}") }
   list

@@ -105,5 +105,5 @@ fn counted(count: Int) -> Text {
 
 fn load_regressions(setup: Config, state: Path) -> List<Regression> {
   store.check_exists(state)
-  setup.machines.flat_map(machine => regressions.load(state, machine.name, setup.policy))
+  setup.machines.flat_map(machine => regressions.load(state, machine.name, setup))
 }
