@@ -9,6 +9,16 @@ pub fn revisions_up_to(newest: Revision) -> Revisions {
   list
 }
 
+pub fn with_marks(newest: Revision, marked: [Int]) -> Revisions {
+  var list = Revisions(["[docs]"])
+  _ = list.merge(List.filled_by(newest + 1, number => listed_line(number, marked)).join(""))
+  list
+}
+
+pub fn listed_line(number: Int, marked: [Int]) -> Text {
+  if marked.has(number) { "{number} [docs]\n" } else { "{number}\n" }
+}
+
 pub fn sampled(revision: Revision, samples: Samples) -> Turn {
   Turn { machine: "m", revision, outcome: :measured(Map.of_pairs([("sort", samples)])) }
 }

@@ -1561,3 +1561,66 @@ test "alerts agrees with a plain model, whatever is accepted and reopened" (
     }
   })
 }
+
+// `markers` is the inside of a JSON list.
+fn set_markers(markers: Str, setup: Str = one_machine) {
+  write_file("sentry.json", setup.replace(`"list"`, `"list", "skip_markers": ` + "[{markers}]"))
+}
+
+const ends_in_docs = """
+  1 Start
+  2 Inline the comparator
+  3 Reuse the buffer
+  4 [docs] Fix a typo
+  5 Reword the guide [docs]
+  """
+
+test "marks follow the current titles and config" {
+  with_sentry(() => {
+    script_culprit(6, newest: 5)
+    set_markers(`"[docs]"`)
+    script(["list"], ends_in_docs)
+    expect sentry("once").stdout
+      == "m: measured 2 of 5 revisions, up to r3, 2 skipped\n  no slowdowns\n"
+
+    script(["list"], ends_in_docs.replace("[docs] Fix", "Fix"))
+    expect sentry("once").stdout
+      == "m: measured 3 of 5 revisions, up to r4, 1 skipped\n  no slowdowns\n"
+
+    set_markers("")
+    expect sentry("once").stdout == "m: measured 4 of 5 revisions, up to r5\n  no slowdowns\n"
+
+    set_markers(`"[docs]", "Inline"`)
+    expect sentry("report").stdout
+      == "m: measured 4 of 5 revisions, up to r5, 1 skipped\n  no slowdowns\n"
+  })
+}
+
+test "a listing whose revisions are all marked is no error" {
+  with_sentry(() => {
+    set_markers(`"[docs]"`)
+    script(["list"], "1 [docs] Begin the guide\n2 [docs] Fix a typo\n")
+    expect sentry("once") == CommandResult { stdout: "m: nothing measured yet, 2 skipped\n" }
+  })
+}
+
+test "each machine skips just what it hasn't measured, and watch wakes for a reworded title" {
+  with_sentry(() => {
+    script_library()
+    set_markers(`"[docs]"`, two_machines)
+    script(["list"], ends_in_docs)
+    write_turn("arm/1.json", "arm", 4, 100)
+    process = start_sentry("watch")
+    wait(5m)
+    expect builds_on("arm") == ["1"] and builds_on("x86") == ["3", "1"]
+    expect sentry("report").stdout.lines().filter(line => line.contains("skipped")) == [
+      "arm: measured 2 of 5 revisions, up to r4, 1 skipped",
+      "x86: measured 2 of 5 revisions, up to r3, 2 skipped",
+    ]
+
+    script(["list"], ends_in_docs.replace("[docs] Fix", "Fix"))
+    wait(5m)
+    expect builds_on("arm") == ["1"] and builds_on("x86") == ["3", "1", "4"]
+    process.signal(:kill)
+  })
+}

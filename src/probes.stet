@@ -11,12 +11,23 @@ const max_tries = 2
 // Noise may pass too, so a noisy revision that stands in the way gets this many turns in all.
 const max_turns_while_noisy = 3
 
-// Returns a revision that's newer than all the measured ones: the newest that's untried, or else
-// the newest that has another try left.
+// Once a machine has measured a marked revision, it's an ordinary one there.
+pub fn is_skipped(revision: Revision, list: Revisions, past: History) -> Bool {
+  list.is_marked(revision) and not past.measured.has(revision)
+}
+
+// Returns an unmarked revision that's newer than all the measured ones: the newest that's untried,
+// or else the newest that has another try left.
 pub fn fresh(list: Revisions, past: History) -> Revision? {
-  // The newest revision is never passed over.
-  claim if list.numbers.last() is some(newest) and not past.measured.has(newest) {
-    if past.turns_on(newest).is_empty() { result == newest }
+  claim if result is some(revision) { not list.is_marked(revision) }
+
+  // The newest revision that isn't skipped is never passed over.
+  claim every newest in list.numbers {
+    if not list.is_marked(newest)
+        and past.turns_on(newest).is_empty()
+        and every later in list.numbers { later <= newest or is_skipped(later, list, past) } {
+      result == newest
+    }
   }
 
   // Fresh work runs out: it's listed, has a try left, and is newer than all that were measured.
@@ -29,6 +40,7 @@ pub fn fresh(list: Revisions, past: History) -> Revision? {
   var retry: Revision? = none
   for revision in reverse list.numbers {
     if past.measured.has(revision) { break }
+    if is_skipped(revision, list, past) { continue }
     if past.turns_on(revision).is_empty() { return revision }
     if retry is none and is_worth_trying(revision, past, max_tries) { retry = revision }
   }
@@ -43,6 +55,7 @@ pub fn baseline(list: Revisions, past: History, policy: Policy) -> Revision? {
   claim if result is none {
     every revision in list.numbers {
       is_spent(revision, past)
+        or is_skipped(revision, list, past)
         or any older in list.numbers { older < revision and past.measured.has(older) }
     }
   }
@@ -61,6 +74,7 @@ pub fn baseline(list: Revisions, past: History, policy: Policy) -> Revision? {
 fn oldest_that_builds(list: Revisions, past: History, policy: Policy) -> Revision? {
   var retry: Revision? = none
   for revision in list.numbers {
+    if is_skipped(revision, list, past) { continue }
     if past.turns_on(revision).is_empty() { return revision }
     if past.measured.has(revision) {
       is_due = is_stale(revision, past) or past.benchmarks.any((_, series) => {

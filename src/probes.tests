@@ -1,5 +1,6 @@
 import ./helpers {
-  broken, history_of, revisions_up_to, sampled, timed, unsteady, with_old_benchmark, without_sort,
+  broken, history_of, revisions_up_to, sampled, timed, unsteady, with_marks, with_old_benchmark,
+  without_sort,
 }
 import ./history { Turn }
 import ./timings { Samples }
@@ -29,6 +30,31 @@ test "second tries at fresh work begin with the newest" {
   turns = [timed(7, 100), broken(9), broken(8)]
   expect fresh(revisions_up_to(9), history_of(turns)) == 9
   expect fresh(revisions_up_to(9), history_of(turns + [broken(9)])) == 8
+}
+
+test "fresh work passes over the skipped revisions, even for a second try" {
+  list = with_marks(9, [6, 8, 9])
+  turns = [timed(4, 100), broken(9)]
+  expect fresh(list, history_of(turns)) == 7
+  expect fresh(list, history_of(turns + [timed(7, 100)])) is none
+  expect fresh(list, history_of(turns + [broken(7)])) == 5
+  expect fresh(list, history_of(turns + [broken(7), timed(5, 100)])) == 7
+  expect fresh(list, history_of(turns + [broken(7), timed(5, 100), broken(7)])) is none
+}
+
+test "the baseline is the oldest revision that isn't skipped and builds" {
+  list = with_marks(9, [0, 2])
+  expect baseline(list, history_of([]), Policy {}) == 1
+  turns = [broken(0), broken(1)]
+  expect baseline(list, history_of(turns), Policy {}) == 3
+  expect baseline(list, history_of(turns + [timed(3, 100)]), Policy {}) == 1
+  expect baseline(list, history_of(turns + [timed(3, 100), broken(1)]), Policy {}) is none
+}
+
+test "a marked revision that has been measured is an ordinary newest one or baseline" {
+  list = with_marks(9, [0, 9])
+  past = history_of([timed(0, 100), timed(9, 100)])
+  expect fresh(list, past) is none and baseline(list, past, Policy {}) == 0
 }
 
 test "the baseline is the oldest revision that builds" {

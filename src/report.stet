@@ -8,6 +8,7 @@ import ./history { History }
 import ./ledger { Ledger }
 import ./planner
 import ./policy { Policy }
+import ./probes { is_skipped }
 import ./revisions { Revision, Revisions }
 import ./schedule { Schedule }
 import ./scope { Scope }
@@ -51,7 +52,7 @@ fn lines_for(
 
   claim is_forged or blames_only(result, all_findings)
 
-  var lines: List<Text> = ["{past.machine}: {progress(list, past)}"]
+  var lines: List<Text> = ["{past.machine}: {progress(list, past)}{skipped_note(list, past)}"]
   found = findings.of(list, past, policy).filter(finding => finding.status is not :possible(_))
   doubted = doubts.of(past, found, policy)
   if found.is_empty() and doubted.is_empty() and past.measured.size > 1 {
@@ -83,7 +84,8 @@ fn lines_for(
   proof joining_keeps_blame(lines, warnings, all_findings)
   lines.append(warnings)
 
-  if list.numbers.last() is some(newest) and failure_line(past, newest) is some(failure) {
+  if list.numbers.last_where(revision => not is_skipped(revision, list, past)) is some(newest)
+      and failure_line(past, newest) is some(failure) {
     line = "  the newest revision failed: {failure}"
     proof joining_keeps_blame(lines, [line], all_findings)
     lines.push(line)
@@ -179,6 +181,11 @@ spec fn begins_with_words(line: [u8], words: [u8]) -> Bool {
 fn progress(list: Revisions, past: History) -> Text {
   newest = past.measured.keys().max() else return "nothing measured yet"
   "measured {past.measured.size} of {list.numbers.size.with_noun("revision", "revisions")}, up to r{newest}"
+}
+
+fn skipped_note(list: Revisions, past: History) -> Text {
+  count = list.numbers.count(revision => is_skipped(revision, list, past))
+  if count == 0 { "" } else { ", {count} skipped" }
 }
 
 pub fn change(slowdown: Slowdown) -> Text {

@@ -1,4 +1,6 @@
-import ./helpers { broken, history_of, revisions_up_to, sampled, timed, unsteady, without_sort }
+import ./helpers {
+  broken, history_of, revisions_up_to, sampled, timed, unsteady, with_marks, without_sort,
+}
 import ./history { Failure, Turn }
 import ./timings { Band, Samples }
 
@@ -106,6 +108,24 @@ test "a noisy baseline's line comes between a later slowdown and the newest revi
     "  sort: may be slower, but r0 is too noisy to tell",
     "  the newest revision failed: r9 won't build: exit code 2",
   ]
+}
+
+test "the newest revision's failure goes by the newest that isn't skipped" {
+  (turns, expected): (List<Turn>, Str) = each(
+    ([broken(9)], "m: nothing measured yet, 2 skipped\n"),
+    ([broken(7), timed(8, 100)], "m: measured 1 of 10 revisions, up to r8, 1 skipped\n"),
+    (
+      [broken(9), broken(7), timed(6, 100)],
+      """
+        m: measured 1 of 10 revisions, up to r6, 2 skipped
+          the newest revision failed: r7 won't build: exit code 2
+
+        """,
+    ),
+  )
+
+  list = with_marks(9, [8, 9])
+  expect for_machine(list, history_of(turns), Schedule(4), Ledger([]), Policy {}) == expected
 }
 
 test "no news" {
