@@ -4,6 +4,7 @@ import server/scenarios {
   CommandResult, run_command, set_disk_fault, start_command, wait, write_file,
 }
 import unix { SignalKind }
+import ./helpers { listed_line }
 
 with scenarios
 
@@ -1622,5 +1623,57 @@ test "each machine skips just what it hasn't measured, and watch wakes for a rew
     wait(5m)
     expect builds_on("arm") == ["1"] and builds_on("x86") == ["3", "1", "4"]
     process.signal(:kill)
+  })
+}
+
+// Lists the revisions up to `newest`, and marks some of them.
+fn mark_docs(marked: [Int], newest: Int) {
+  set_markers(`"[docs]"`)
+  script(["list"], List.filled_by(newest, at => listed_line(at + 1, marked)).join(""))
+}
+
+test "a slowdown is tracked to its culprit without building a skipped revision" {
+  with_sentry(() => {
+    script_culprit(4, newest: 12)
+    mark_docs([1, 5, 6, 7, 8, 9, 10, 12], newest: 12)
+    expect sentry("once").stdout == """
+      m: measured 4 of 12 revisions, up to r11, 8 skipped
+        sort: 20.0% slower (1000 -> 1200)
+          culprit: r4
+
+      """
+  })
+}
+
+test "a culprit's marked predecessor is measured, and no other skipped revision" {
+  with_sentry(() => {
+    script_culprit(6, newest: 7)
+    mark_docs([2, 3, 4, 5, 7], newest: 7)
+    expect sentry("once").stdout == """
+      m: measured 3 of 7 revisions, up to r6, 4 skipped
+        sort: 20.0% slower (1000 -> 1200)
+          culprit: r6
+
+      """
+  })
+}
+
+test "a marked revision that slows a benchmark is blamed, and not the unmarked one after it" {
+  with_sentry(() => {
+    script_culprit(3, newest: 7)
+    mark_docs([2, 3, 4, 5, 7], newest: 7)
+    expect sentry("once").exit_code == 0
+    expect sentry("alerts") == CommandResult {
+      exit_code: 3,
+      stdout: "culprit: r3 [docs]\n  m sort: 20.0% slower (1000 -> 1200)\n",
+    }
+  })
+}
+
+test "a slowdown is found right after a marked revision added its benchmark" {
+  with_sentry(() => {
+    script_added_hash(3, culprit: 4, newest: 5)
+    mark_docs([3], newest: 5)
+    expect sentry("once").stdout.ends_with(hash_blamed_on(4))
   })
 }

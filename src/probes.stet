@@ -128,7 +128,8 @@ fn earlier_start(start: Revision, list: Revisions, past: History) -> Revision? {
 
   older = list.before(start)
   lacking = older.find_last_where(revision => past.measured.has(revision))
-  halving(if lacking is some(at) { older[at..] } else { older }, past)
+  candidates = if lacking is some(at) { older[at..] } else { older }
+  halving(unskipped(candidates, list, past), past) else last_resort(candidates, start, list, past)
 }
 
 // Had the machine been slow in a baseline's turns, it would hide slowdowns. So a baseline is due
@@ -173,9 +174,16 @@ pub fn narrowing(list: Revisions, past: History, slowdown: Slowdown, policy: Pol
   }
 
   // An untried revision comes first, since it may leave the noisy ones outside the range.
-  probe = untimed(list, past, slowdown, policy)
+  probe = at_either_end(slowdown, policy, (older, newer) => {
+    halving(unskipped(list.between(older, newer), list, past), past)
+  })
+
   if probe is some(revision) and past.turns_on(revision).is_empty() { return revision }
-  noisy_obstacle(slowdown, past, policy) else probe
+  noisy_obstacle(slowdown, past, policy)
+    else probe
+    else at_either_end(slowdown, policy, (older, newer) => {
+      last_resort(list.between(older, newer), newer, list, past)
+    })
 }
 
 pub spec fn has_outlasted_noise(slowdown: Slowdown, past: History, policy: Policy) -> Bool {
@@ -208,13 +216,35 @@ spec fn is_spent(revision: Revision, past: History) -> Bool {
   past.measured.has(revision) or past.turns_on(revision).size >= 2
 }
 
-fn untimed(list: Revisions, past: History, slowdown: Slowdown, policy: Policy) -> Revision? {
+fn at_either_end(
+  slowdown: Slowdown,
+  policy: Policy,
+  pick_between: readonly fn(Revision, Revision) -> Revision?,
+) -> Revision? {
   (good, bad) = (slowdown.good.revision, slowdown.bad.revision)
 
   // A steady point inside the range is part of the way up, so only the two ends can still move.
   steady = slowdown.between.filter(point => point.band.is_steady(policy))
-  halving(list.between(good, steady.first()?.revision else bad), past)
-    else halving(list.between(steady.last()?.revision else return none, bad), past)
+  pick_between(good, steady.first()?.revision else bad)
+    else pick_between(steady.last()?.revision else return none, bad)
+}
+
+fn unskipped(candidates: [Revision], list: Revisions, past: History) -> List<Revision> {
+  candidates.filter(revision => not is_skipped(revision, list, past))
+}
+
+// A title is no evidence, so skipped revisions are measured when nothing else is left to try. The
+// candidates lead up to `newer`. Unless it's marked too, the change most likely came with it, and
+// its predecessor alone can show that.
+fn last_resort(
+  candidates: [Revision],
+  newer: Revision,
+  list: Revisions,
+  past: History,
+) -> Revision? {
+  predecessor = try candidates.last()
+  if not list.is_marked(newer) and past.turns_on(predecessor).is_empty() { return predecessor }
+  halving(candidates, past)
 }
 
 fn halving(candidates: [Revision], past: History) -> Revision? {

@@ -5,15 +5,15 @@ import ./helpers {
 import ./history { Turn }
 import ./timings { Samples }
 
-fn probe_after(turns: [Turn]) -> Revision? {
+fn probe_after(turns: [Turn], marked: [Int] = []) -> Revision? {
   past = history_of(turns)
   points = slowdowns.points_of(past.benchmarks["sort"])
   [slowdown] = slowdowns.find(points, Policy {}) else panic("one slowdown")
-  narrowing(revisions_up_to(100), past, slowdown, Policy {})
+  narrowing(with_marks(100, marked), past, slowdown, Policy {})
 }
 
-fn baseline_after(turns: [Turn]) -> Revision? {
-  baseline(revisions_up_to(9), history_of(turns), Policy {})
+fn baseline_after(turns: [Turn], marked: [Int] = []) -> Revision? {
+  baseline(with_marks(9, marked), history_of(turns), Policy {})
 }
 
 test "fresh work is the newest revision, or the newest that may build" {
@@ -87,8 +87,8 @@ test "a baseline with any noisy benchmark is due again, until it's steady or has
 }
 
 // r0 lacks sort, and has had the last two turns, so it isn't due itself.
-fn own_baseline_after(turns: [Turn]) -> Revision? {
-  baseline_after(turns + [without_sort(0), without_sort(0)])
+fn own_baseline_after(turns: [Turn], marked: [Int] = []) -> Revision? {
+  baseline_after(turns + [without_sort(0), without_sort(0)], marked)
 }
 
 test "a newer benchmark's start is found by halving, around the failures" {
@@ -197,4 +197,36 @@ test "repeats halve a range that's all noise" {
 test "a noisy revision in the middle of a gradual slowdown is measured again" {
   expect probe_after([timed(0, 100), timed(1, 103), unsteady(2, 100), timed(3, 103), timed(4, 106)])
     == 2
+}
+
+test "halving takes the middle of the revisions that aren't skipped" {
+  expect probe_after([timed(0, 100), timed(10, 120)], marked: [4, 5, 6, 7, 8, 9]) == 2
+  expect own_baseline_after([timed(9, 100)], marked: [1, 2, 3, 4, 5]) == 7
+
+  gradual = [timed(0, 100), timed(4, 102), timed(6, 104), timed(10, 106)]
+  expect probe_after(gradual, marked: [2, 3]) == 1
+  expect probe_after(gradual, marked: [1, 2, 3, 8, 9]) == 7
+}
+
+test "a skipped revision in a range comes after every repeat and second try" {
+  turns = [timed(0, 100), timed(4, 120), broken(2)]
+  expect probe_after(turns + [unsteady(1, 100)], marked: [3]) == 1
+  expect probe_after(turns + [timed(1, 100)], marked: [3]) == 2
+  expect probe_after(turns + [timed(1, 100), broken(2)], marked: [3]) == 3
+}
+
+test "of the skipped revisions, the predecessor is first, and the rest are halved if need be" {
+  marked = [1, 2, 3, 4, 5, 6, 7, 8]
+  ends = [timed(0, 100), timed(9, 120)]
+  expect probe_after(ends, marked) == 8
+  expect probe_after(ends + [timed(8, 100)], marked) is none
+  expect probe_after(ends + [each(timed(8, 120), broken(8))], marked) == 4
+}
+
+test "skipped revisions right before a benchmark's start are tried last, in case one added it" {
+  marked = [5, 6, 7, 8]
+  expect own_baseline_after([without_sort(4), timed(9, 100)], marked) == 4
+  turns = [without_sort(4), without_sort(4), timed(9, 100)]
+  expect own_baseline_after(turns, marked) == 8
+  expect own_baseline_after(turns + [timed(8, 100)], marked) == 6
 }
