@@ -1,7 +1,8 @@
 // These tests play a machine against a made-up library whose true culprits are known.
 import ./findings { Status }
 import ./helpers {
-  broken, history_of, revisions_up_to, sampled, timed, unsteady, with_old_benchmark, without_sort,
+  broken, history_of, listed_line, revisions_up_to, sampled, timed, unsteady, with_old_benchmark,
+  without_sort,
 }
 import ./history { Turn }
 import ./timings { Samples }
@@ -60,10 +61,14 @@ fn times_with(culprits: Set<Number>) -> List<Int> {
 }
 
 // Works while revisions 0 to 30 arrive, and then until there's nothing left to do.
-fn follow_library(arriving_per_turn: Batch, measure: fn(Int, Int) -> Turn) -> Lab {
-  var lab = Lab {}, list = Revisions()
+fn follow_library(
+  arriving_per_turn: Batch,
+  measure: fn(Int, Int) -> Turn,
+  marked: [Int] = [],
+) -> Lab {
+  var lab = Lab {}, list = Revisions(["[docs]"])
   for newest in 0..31 {
-    _ = list.merge("{newest}")
+    _ = list.merge(listed_line(newest, marked))
     if newest % arriving_per_turn == 0 { _ = lab.step(list, measure) }
   }
 
@@ -462,4 +467,55 @@ test "the work comes to an end even if every revision adds a benchmark" {
   var lab = Lab {}
   lab.work_until_idle(revisions_up_to(40), (revision, _) => growing_suite(revision, starts))
   expect lab.past.measured.size == 41
+}
+
+fn marked_by(marks: [Bool; 29]) -> List<Int> {
+  List.filled_by(29, at => at + 1).filter(revision => marks[revision - 1])
+}
+
+test "marks between the baseline and the newest revision change no verdict, whichever turn goes wrong" (
+  marks: [Bool; 29],
+  added: Number?,
+  culprits: Set<Number>,
+  unbuildable: Set<Number>,
+  arriving_per_turn: Batch,
+  noise: Noise?,
+) {
+  times = times_with(culprits)
+  marked = marked_by(marks)
+  var newest = 30
+  while marked.has(newest) or unbuildable.any(each => each == newest) { newest -= 1 }
+  expected = true_results(times, unbuildable)
+    .filter(((good, bad, _)) => good >= (added else 0) and bad <= newest)
+  for unlucky_turn in 0..2000 {
+    lab = follow_library(arriving_per_turn, (revision, turn) => {
+      clean = with_old_benchmark(turn_for(revision, times, unbuildable))
+      if clean.outcome is :failed(_) or (turn == unlucky_turn and noise is none) {
+        return broken(revision)
+      }
+
+      if revision < (added else 0) { return without_sort(revision) }
+      if turn == unlucky_turn and noise is some(disturbance) {
+        return with_old_benchmark(disturbed(revision, times[revision], disturbance))
+      }
+
+      clean
+    }, marked)
+
+    expect lab.results(revisions_up_to(30)) == expected
+    if unlucky_turn >= lab.past.turn_count { break }
+  }
+}
+
+test "if no marked revision is a culprit, the only ones measured are culprits' predecessors" (
+  marks: [Bool; 29],
+  culprits: Set<Number>,
+  arriving_per_turn: Batch,
+) {
+  times = times_with(culprits)
+  marked = marked_by(marks).filter(revision => times[revision] == times[revision - 1])
+  lab = follow_library(arriving_per_turn, (revision, _) => timed(revision, times[revision]), marked)
+  for revision in marked {
+    expect lab.past.measured.has(revision) == (times[revision + 1] > times[revision])
+  }
 }
