@@ -10,12 +10,24 @@ pub type Revisions {
   pub readonly numbers: List<Revision> = [],
   titles: Map<Revision, Text> = Map(),
   pub readonly markers: List<Marker>,
+  // Each benchmark's search asks about every revision in its range, so titles are matched just
+  // once.
+  marked: Set<Revision> = Set(),
 }
   claim every i in 0..@numbers.size {
     every j in 0..i { @numbers[j] < @numbers[i] }
   }
 
   claim every number, _ in @titles { @numbers.has(number) }
+
+  // No mark is stale.
+  claim every number: Revision {
+    @marked.has(number) == (@titles.get(number) is some(title) and has_marker(title, @markers))
+  }
+
+spec fn has_marker(title: Str, markers: [Marker]) -> Bool {
+  any marker in markers { title.contains(marker) }
+}
 
 pub type ListError =
   | bad_line(Int)
@@ -78,7 +90,7 @@ pub fn Revisions.merge(edit self, listing: Str) -> Bool {
 
     if @titles.get(number) is some(known) and known == title { continue }
     @insert(number)
-    @titles[number] = title
+    @set_title(number, title)
     has_changed = true
   }
 
@@ -96,6 +108,17 @@ fn Revisions.insert(edit self, number: Revision) {
 
   at = @numbers.partition_point(known => known < number)
   if at == @numbers.size or @numbers[at] != number { @numbers.insert(at, number) }
+}
+
+fn Revisions.set_title(edit self, number: Revision, title: Str) {
+  proved require @numbers.has(number)
+
+  @titles[number] = title
+  if @markers.any(marker => title.contains(marker)) {
+    @marked.add(number)
+  } else {
+    _ = @marked.swap_remove(number)
+  }
 }
 
 // Returns each line's number and title, oldest first.
@@ -149,9 +172,7 @@ pub fn Revisions.predecessor(self, number: Revision) -> Revision? {
 // Returns "" for a revision that has no title.
 pub fn Revisions.title(self, number: Revision) -> Str { @titles.get(number) else "" }
 
-pub fn Revisions.is_marked(self, number: Revision) -> Bool {
-  @markers.any(marker => @title(number).contains(marker))
-}
+pub fn Revisions.is_marked(self, number: Revision) -> Bool { @marked.has(number) }
 
 // Returns a listing that `merge` reads.
 pub fn Revisions.listing(self) -> Text {
