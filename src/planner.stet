@@ -18,6 +18,9 @@ pub fn next_job(edit line: Schedule, list: Revisions, past: History, policy: Pol
   claim if result is some(:investigate(lead)) { wanted.has(lead) }
   claim every now in line.open { wanted.has(now.lead) }
 
+  // No machine spends a turn on a marked revision just because it's new.
+  claim if result is some(:fresh(revision)) { not list.is_marked(revision) }
+
   // Fresh work gets this turn, or its wait goes up. A Schedule's own claims limit the waits.
   claim fresh is none or result is some(:fresh(_)) or line.fresh_waited > old line.fresh_waited
 

@@ -25,7 +25,9 @@ pub fn fresh(list: Revisions, past: History) -> Revision? {
   claim every newest in list.numbers {
     if not list.is_marked(newest)
         and past.turns_on(newest).is_empty()
-        and every later in list.numbers { later <= newest or is_skipped(later, list, past) } {
+        and every later in list.numbers {
+          later <= newest or (list.is_marked(later) and not past.measured.has(later))
+        } {
       result == newest
     }
   }
@@ -55,7 +57,7 @@ pub fn baseline(list: Revisions, past: History, policy: Policy) -> Revision? {
   claim if result is none {
     every revision in list.numbers {
       is_spent(revision, past)
-        or is_skipped(revision, list, past)
+        or list.is_marked(revision)
         or any older in list.numbers { older < revision and past.measured.has(older) }
     }
   }
@@ -72,6 +74,8 @@ pub fn baseline(list: Revisions, past: History, policy: Policy) -> Revision? {
 
 // When that revision isn't due, the older ones that have failed get their second try.
 fn oldest_that_builds(list: Revisions, past: History, policy: Policy) -> Revision? {
+  claim if result is some(revision) and list.is_marked(revision) { past.measured.has(revision) }
+
   var retry: Revision? = none
   for revision in list.numbers {
     if is_skipped(revision, list, past) { continue }
@@ -146,10 +150,12 @@ spec fn is_current(series: Series, past: History) -> Bool {
 }
 
 // Each revision before the benchmark's first timings has had two turns, or is older than a
-// measured one that has had two and still lacks it.
+// measured one that has had two and still lacks it. Those skipped before the baseline are let off.
 spec fn is_traced_back(series: Series, list: Revisions, past: History) -> Bool {
   every revision in list.numbers {
-    if predates(revision, series) and past.turns_on(revision).size < 2 {
+    if predates(revision, series)
+        and past.turns_on(revision).size < 2
+        and not is_skipped_before_baseline(revision, list, past) {
       any later in list.numbers {
         revision < later
           and predates(later, series)
@@ -158,6 +164,10 @@ spec fn is_traced_back(series: Series, list: Revisions, past: History) -> Bool {
       }
     }
   }
+}
+
+spec fn is_skipped_before_baseline(revision: Revision, list: Revisions, past: History) -> Bool {
+  list.is_marked(revision) and every other in past.measured { revision < other }
 }
 
 spec fn predates(revision: Revision, series: Series) -> Bool {
@@ -171,6 +181,17 @@ pub fn narrowing(list: Revisions, past: History, slowdown: Slowdown, policy: Pol
   claim if result is some(revision) {
     slowdown.encloses(revision) and list.numbers.has(revision) and past.turns_on(revision).size < 2
       or not slowdown.between.is_empty() and past.turns_on(revision).size < 3
+  }
+
+  // No turn goes to a skipped revision while another in the range has a try left.
+  claim if result is some(revision)
+      and is_skipped(revision, list, past)
+      and slowdown.between.is_empty() {
+    every other in list.numbers {
+      if slowdown.encloses(other) and not is_skipped(other, list, past) {
+        past.turns_on(other).size >= 2
+      }
+    }
   }
 
   // An untried revision comes first, since it may leave the noisy ones outside the range.

@@ -10,8 +10,7 @@ pub type Revisions {
   pub readonly numbers: List<Revision> = [],
   titles: Map<Revision, Text> = Map(),
   pub readonly markers: List<Marker>,
-  // Each benchmark's search asks about every revision in its range, so titles are matched just
-  // once.
+  // Each benchmark's search asks about its whole range, so titles are matched just once.
   marked: Set<Revision> = Set(),
 }
   claim every i in 0..@numbers.size {
@@ -172,7 +171,11 @@ pub fn Revisions.predecessor(self, number: Revision) -> Revision? {
 // Returns "" for a revision that has no title.
 pub fn Revisions.title(self, number: Revision) -> Str { @titles.get(number) else "" }
 
-pub fn Revisions.is_marked(self, number: Revision) -> Bool { @marked.has(number) }
+pub fn Revisions.is_marked(self, number: Revision) -> Bool {
+  claim if @markers.is_empty() { not result }
+
+  @marked.has(number)
+}
 
 // Returns a listing that `merge` reads.
 pub fn Revisions.listing(self) -> Text {
