@@ -133,7 +133,7 @@ fn earlier_start(start: Revision, list: Revisions, past: History) -> Revision? {
   older = list.before(start)
   lacking = older.find_last_where(revision => past.measured.has(revision))
   candidates = if lacking is some(at) { older[at..] } else { older }
-  halving(unskipped(candidates, list, past), past) else last_resort(candidates, start, list, past)
+  halving_unskipped(candidates, list, past) else last_resort(candidates, start, list, past)
 }
 
 // Had the machine been slow in a baseline's turns, it would hide slowdowns. So a baseline is due
@@ -196,7 +196,7 @@ pub fn narrowing(list: Revisions, past: History, slowdown: Slowdown, policy: Pol
 
   // An untried revision comes first, since it may leave the noisy ones outside the range.
   probe = at_either_end(slowdown, policy, (older, newer) => {
-    halving(unskipped(list.between(older, newer), list, past), past)
+    halving_unskipped(list.between(older, newer), list, past)
   })
 
   if probe is some(revision) and past.turns_on(revision).is_empty() { return revision }
@@ -250,8 +250,10 @@ fn at_either_end(
     else pick_between(steady.last()?.revision else return none, bad)
 }
 
-fn unskipped(candidates: [Revision], list: Revisions, past: History) -> List<Revision> {
-  candidates.filter(revision => not is_skipped(revision, list, past))
+fn halving_unskipped(candidates: [Revision], list: Revisions, past: History) -> Revision? {
+  // This saves copying a wide range.
+  if list.markers.is_empty() { return halving(candidates, past) }
+  halving(candidates.filter(revision => not is_skipped(revision, list, past)), past)
 }
 
 // A title is no evidence, so skipped revisions are measured when nothing else is left to try. The
