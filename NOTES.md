@@ -59,7 +59,7 @@
   some may then be missing.
 - Fresh work is the newest revision that isn't skipped, or if that fails, the next newest, and so on.
   Revisions that were passed over are measured only if an investigation needs them.
-- A title is matched against the markers without the spaces around it, and a marker with its own.
+- The spaces around a title are no part of it. Those around a marker are, and have to match.
 - In a range, or before a benchmark's start, skipped revisions come after all the other tries and
   repeats. The first is the predecessor of the slow end or the start, unless that end is marked
   itself. The rest are halved.

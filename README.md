@@ -53,6 +53,7 @@ exist. If a stray large number builds, no real revision below it is fresh work.
 | Field | Default | Meaning |
 |-|-|-|
 | `revisions` | | Prints a line such as `1042 Inline the comparator` for each revision. The title is optional. Slowdowns are tracked back to the oldest one listed |
+| `skip_markers` | `[]` | Texts such as `"[docs]"` that mark a revision by its title. None can be blank. See Skipping revisions |
 | `notify` | none | Sends the notice on its standard input, as by mail or chat. See Notices |
 | `poll_seconds` | 60 | The pause between polls, between looks for notices to send, and between checks on a machine that's down |
 | `poll_timeout_seconds` | 60 | The time limit for `revisions`, `notify` and `reachable` |
@@ -67,6 +68,32 @@ exist. If a stray large number builds, no real revision below it is fresh work.
 | `policy.noise_percent` | 2 | Runs are noisy if their middle half spreads by more than this |
 | `policy.slowdown_percent` | 5 | A slowdown is more than this. Keep it at five times the usual difference between turns or more, or spare turns go to chasing noise |
 | `policy.max_wait_turns` | 4 | The most turns in a row that fresh work or an open investigation waits. A machine keeps half this many investigations open, rounded up, and queues the rest |
+
+## Skipping revisions
+A revision is marked if its title, as last listed, contains any of `skip_markers`. The match is exact,
+and may be anywhere in the title. Case matters, no character is special, and the revision's number is
+no part of its title.
+
+A machine skips the marked revisions that it hasn't measured:
+- Fresh work is the newest revision that isn't skipped, or if that fails, the next newest, and so on.
+- The baseline is the oldest revision that isn't skipped and builds.
+- Halving takes the middle of the revisions that aren't skipped.
+
+A title is no evidence, though, so a skipped revision is measured as a last resort:
+- When nothing else can narrow a slowdown's range. That's usually just the culprit's predecessor,
+  which the rule under Blame needs. If that's slow too, the other skipped ones are halved, so a marked
+  revision can be the culprit.
+- When it comes right before the first revision that has a newer benchmark, and so may have added it.
+
+A marked revision that a machine has measured keeps its timings, and is an ordinary revision there.
+Removing a marker or rewording a title makes a revision ordinary again. `watch` follows the titles as
+it polls, and reads the markers when it starts.
+
+A machine's first line in the report ends with how many revisions it skips, if any:
+
+    m: measured 4 of 12 revisions, up to r11, 8 skipped
+
+The line `the newest revision failed` goes by the newest that isn't skipped.
 
 ## Alerts
 A slowdown's suspects are the listed revisions after its fast end, up to its slow end. It's
@@ -145,9 +172,9 @@ So a mend that only one revision shows, or that gains too little, keeps the mark
 newest revision is back.
 
 ## Baselines
-Slowdowns are tracked back to the baseline, which is the oldest revision that builds. The search for
-it doesn't halve, and each older revision costs two turns, so list only revisions that are worth
-tracking.
+Slowdowns are tracked back to the baseline, which is the oldest revision that isn't skipped and builds.
+The search for it doesn't halve, and each older revision that fails costs two turns, so list only
+revisions that are worth tracking.
 
 A benchmark that the newest measured revision has, and the baseline lacks, gets a baseline of its
 own: the oldest revision that has it. That's found by halving, and benchmarks that were added
@@ -196,6 +223,12 @@ Proved:
   tested.
 - **The list.** A listed revision is never lost, and listings with a gap between them are never
   joined. That each listing is complete is up to the `revisions` command.
+- **Skipping.** A revision is marked just when the title that the list holds for it contains one of
+  the list's markers, so with no markers none is. A marked revision is never fresh work, and a skipped
+  one is never tried as a machine's baseline. In a range with no timings of the benchmark inside,
+  narrowing picks a skipped revision only once each of the others has had two turns. That the list has
+  the config's markers and the latest titles, the rest of the order of tries, and the report's count
+  are only tested.
 - **Blame.** The report has a `culprit:` line, under its benchmark, for each finding that blames a
   revision and for nothing else. The turns in that machine's history then meet the whole rule under
   Blame, against the revision before it in the list. No title or error message can forge such a line.
@@ -226,13 +259,14 @@ Proved:
   words, what's saved, and that each one that's due is sent just once, are only tested.
 - **Waits.** Fresh work waits at most one turn, and an open investigation at most `max_wait_turns`.
   Its wait carries on for as long as its next range shares a suspect with its last. A machine is idle
-  only if there's no fresh work, no baseline is due and no finding wants a turn. An untried newest
-  revision is always the fresh work, and those that it passes over may never be measured. Carrying
-  waits over a restart is only tested.
-- **Baselines.** The search goes on until every revision before the oldest measured one has failed
-  twice. For a benchmark that the newest measured revision has, it also goes on until each revision
-  before its first timings has had two turns, back to one that was measured without it. That the
-  search halves and ends, and when a baseline is repeated, are only tested.
+  only if there's no fresh work, no baseline is due and no finding wants a turn. The newest revision
+  that isn't skipped is always the fresh work if it's untried, and those that it passes over may never
+  be measured. Carrying waits over a restart is only tested.
+- **Baselines.** The search goes on until every unmarked revision before the oldest measured one has
+  failed twice. For a benchmark that the newest measured revision has, it also goes on until each
+  revision before its first timings has had two turns, back to one that was measured without it. That
+  includes marked ones, unless they're older than every measured revision. That the search halves and
+  ends, and when a baseline is repeated, are only tested.
 - **The queue.** A slowdown queues only if every place is taken, each by something different. The
   queue opens oldest first, though that's only tested for the newer part of a range that has just
   split. A queued slowdown has no limit on its wait.
