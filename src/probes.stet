@@ -185,10 +185,11 @@ pub fn narrowing(list: Revisions, past: History, slowdown: Slowdown, policy: Pol
 
   // No turn goes to a skipped revision while another in the range has a try left.
   claim if result is some(revision)
-      and is_skipped(revision, list, past)
+      and list.is_marked(revision)
+      and not past.measured.has(revision)
       and slowdown.between.is_empty() {
     every other in list.numbers {
-      if slowdown.encloses(other) and not is_skipped(other, list, past) {
+      if slowdown.encloses(other) and (past.measured.has(other) or not list.is_marked(other)) {
         past.turns_on(other).size >= 2
       }
     }

@@ -172,6 +172,7 @@ pub fn Revisions.predecessor(self, number: Revision) -> Revision? {
 pub fn Revisions.title(self, number: Revision) -> Str { @titles.get(number) else "" }
 
 pub fn Revisions.is_marked(self, number: Revision) -> Bool {
+  claim result == (@titles.get(number) is some(title) and has_marker(title, @markers))
   claim if @markers.is_empty() { not result }
 
   @marked.has(number)
