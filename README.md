@@ -213,74 +213,75 @@ NOTES.md has the finer rules.
 
 ## What's proved, and what isn't
 Proved:
-- **Machines.** A history holds only the turns that bear its machine's name. A turn runs that
-  machine's own commands, and is recorded once, under that name and the revision that was built. Each
-  machine's jobs, and its part of the report, are worked out from its history alone. That the commands
-  reach the right hardware is up to the config.
-- **Records.** A turn's samples are the times that its runs printed, at most one from each run. The
-  sentry keeps one reading for each benchmark in each turn, with that turn's number, count of runs
-  and middle half, and no others. Parsing a run's output, and reading saved turns back, are only
-  tested.
-- **The list.** A listed revision is never lost, and listings with a gap between them are never
-  joined. That each listing is complete is up to the `revisions` command.
-- **Skipping.** A revision is marked just when the title that the list holds for it contains one of
-  the list's markers, so with no markers none is. A marked revision is never fresh work, and a skipped
-  one is never tried as a machine's baseline. In a range with no timings of the benchmark inside,
-  narrowing picks a skipped revision only once each of the others has had two turns. That the list has
-  the config's markers and the latest titles, the rest of the order of tries, and the report's count
-  are only tested.
-- **Blame.** The report has a `culprit:` line, under its benchmark, for each finding that blames a
-  revision and for nothing else. The turns in that machine's history then meet the whole rule under
-  Blame, against the revision before it in the list. No title or error message can forge such a line.
-  A benchmark's name that was edited in a saved turn to begin with spaces could. So "for nothing
-  else" isn't proved of a report that prints a name which begins with a space.
-- **Naming.** A lasting step up from one of a benchmark's measured revisions to the next is always
-  found. Its culprit is named once the turns meet the rule, unless the next measured revision is noisy
-  and has turns left. The verdict is never `too noisy to tell` if every turn of the revision was slower
-  than some turn of its predecessor. Under that verdict, a predecessor with just one turn that counts
-  is wanted again, until it has a second or has been tried twice more. That the sentry goes on to take
-  the other turns that the rule needs is only tested.
-- **Ranges.** A finding calls its range the narrowest only if its ends were slow, fast and slow again,
-  and each revision that was timed inside it is steady in its fastest turn or has had three. Each
-  listed revision inside that has no timings of the benchmark has had two turns, unless it lies
-  between two steady ones on a gradual rise.
-- **Recovery.** A slowdown's first line ends in `since recovered` just when the rule under Recovery
-  holds, and so never unless a later revision was back, in that benchmark and on that machine. Once a
-  mend has lasted, no timings of later revisions take the mark away. That the line gets into the
-  report whole, and that a mended slowdown stays there, are only tested.
-- **Alerts.** Each culprit or narrowest range in a machine's history is passed on for the alerts,
-  unless it has recovered. Of those that are passed on, each is in just one alert unless an acceptance
-  covers it, and then it's in none. An acceptance covers a slowdown just when it has the same machine,
+- **Machines.** A turn runs its machine's own commands, and is recorded once, under that machine's
+  name and the revision that was built. A machine's jobs, and its part of the report, use no other
+  machine's timings. That the commands reach the right hardware is up to the config.
+- **Records.** A turn's samples are the times that its runs printed, at most one from each run. Every
+  turn counts once for each benchmark that it timed, by its true middle half, and nothing else counts.
+- **The list.** A new listing adds all of its revisions and drops no known one. It's never joined to
+  the known ones across a gap. That each listing is complete is up to the `revisions` command.
+- **Skipping.** A revision is marked just when its title contains a marker, so with no markers none
+  is. A marked revision is never fresh work, and a skipped one is never picked as a machine's baseline.
+  While nothing inside a range has timed the benchmark, narrowing tries each of its other revisions
+  twice before it tries a skipped one. That the config's markers and the latest titles are the ones
+  used, the rest of the order of tries, and the report's count are only tested.
+- **Blame.** The report has a `culprit:` line, under the right benchmark, for each revision that's
+  blamed. That machine's turns then meet the whole rule under Blame, against the revision before it in
+  the list. No title or error message can forge such a line. A benchmark's name could, but only if a
+  saved turn was edited to begin it with spaces.
+- **Naming.** A lasting slowdown from one measured revision to the next is always found. Its culprit is
+  named once the turns meet the rule, unless the next measured revision is noisy and has turns left.
+  The verdict is never `too noisy to tell` if every turn of the revision was slower than some turn of
+  its predecessor. Under that verdict, a predecessor with just one turn that counts is due again, until
+  it has a second or has been tried twice more.
+- **Ranges.** A range is called the narrowest only if all of these hold:
+  - Its ends were slow, fast and slow again.
+  - Each revision inside that has timed the benchmark is steady in its fastest turn, or has had three.
+  - Each other revision inside has had two turns, or lies between two steady ones on a gradual rise.
+- **Recovery.** A slowdown is marked `since recovered` just when the rule under Recovery holds, and so
+  never unless a later revision was back, in that benchmark and on that machine. Once a mend has
+  lasted, no timings of later revisions take the mark away. That the marked line gets into the report,
+  and that a mended slowdown stays there, are only tested.
+- **Alerts.** Each confirmed slowdown that's gathered from the machines is in just one alert, or in
+  none if an acceptance covers it. An acceptance covers a slowdown just when it has the same machine,
   the same benchmark and every one of its suspects. `accept` picks no slowdown that its options don't
-  match, and `reopen` picks just the acceptances with that suspect. That every machine's slowdowns are
-  passed on just once, and that the alerts are printed whole and in order, are only tested.
+  match, and `reopen` picks just the acceptances with that suspect. Gathering each outstanding slowdown
+  once and with its right verdict, leaving out the recovered ones, printing the alerts and the exit
+  code are only tested.
 - **Notices.** An alert's slowdowns are recorded as announced only after a command has succeeded with
   their notice as its input. That the command is `notify`, what counts as its success, the notice's
-  words, what's saved, and that each one that's due is sent just once, are only tested.
-- **Waits.** Fresh work waits at most one turn, and an open investigation at most `max_wait_turns`.
-  Its wait carries on for as long as its next range shares a suspect with its last. A machine is idle
-  only if there's no fresh work, no baseline is due and no finding wants a turn. The newest revision
-  that isn't skipped is always the fresh work if it's untried, and those that it passes over may never
-  be measured. Carrying waits over a restart is only tested.
+  words, and that each one that's due is sent just once, are only tested.
+- **Waits.** Fresh work waits at most one turn, and an open investigation at most `max_wait_turns`,
+  even as its range narrows. A machine is given no job only if no fresh work, baseline or slowdown is
+  due a turn. The newest revision that isn't skipped is always the fresh work if it's untried, and
+  those that it passes over may never be measured. This is proved of each choice of a job. That waits
+  carry on between choices and through a restart, that each choice sees the latest list, and that an
+  idle machine wakes when the list changes, are only tested.
 - **Baselines.** The search goes on until every unmarked revision before the oldest measured one has
-  failed twice. For a benchmark that the newest measured revision has, it also goes on until each
-  revision before its first timings has had two turns, back to one that was measured without it. That
-  includes marked ones, unless they're older than every measured revision. That the search halves and
-  ends, and when a baseline is repeated, are only tested.
+  failed twice. If the newest measured revision has a newer benchmark, the search for its start goes
+  on until each revision before its first timings has had two turns, back to one that was measured
+  without it. That includes marked ones. That the search halves and ends, and when a baseline is
+  repeated, are only tested.
 - **The queue.** A slowdown queues only if every place is taken, each by something different. The
   queue opens oldest first, though that's only tested for the newer part of a range that has just
   split. A queued slowdown has no limit on its wait.
-- **Runs.** A turn builds once and has at most `max_runs` runs, and each command is given its time
-  limit. The turn is saved before the next is planned. Output that may have been cut short isn't used
-  without a line in the log, and not at all if it ends in half a line.
+- **Runs.** A turn builds once and has at most `max_runs` runs, and it's saved before the next is
+  planned. Output that may have been cut short isn't used without a line in the log, and not at all if
+  it ends in half a line.
 
-The proofs are about calls that return, so they don't rule out a panic.
+These proofs share three gaps:
+- They don't promise that an investigation ends in a culprit or a narrowest range. That a gradual
+  slowdown is found at all, and that any slowdown gets the turns that confirm it, are only tested.
+- Reading a listing or a run's output is only tested. So is getting the same list, turns, acceptances
+  and announcements back from the state folder.
+- They're about calls that return, so they don't rule out a panic.
 
 Checked at run time, whenever it's read: the config, and each saved turn's machine, times and waits.
 
 Only tested:
 - Slowdowns, gradual ones too, are halved all the way down to their culprit or the narrowest range
-  that builds, in a benchmark of any age.
+  that builds, in a benchmark of any age. This is known to fail for a gradual one whose timings jitter
+  at all: it often ends as `not reproduced`, with no alert or notice. See bug 1 in REVIEWS.md.
 - An empty listing is logged and ignored.
 - The rest of the report: its figures, titles, other verdicts, `queued` marks and `may be slower`
   lines.
@@ -290,7 +291,8 @@ Only tested:
 - One noisy turn whose runs were only slowed down leaves no range wide, costs no culprit, and hides
   no slowdown since the baseline. Rule 8 in NOTES.md has the one exception. However noisy a machine
   is, `once` comes to an end.
-- Hung runs are killed with all that they started, and hold up no other machine.
+- Each command is held to its time limit. Hung runs are killed with all that they started, and hold up
+  no other machine.
 - A finished turn survives a crash or a power cut, on a simulated disk.
 - So does an `accept` or a `reopen` that has succeeded, and no running sentry or simultaneous command
   loses it.
