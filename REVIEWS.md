@@ -26,7 +26,7 @@ run.sh is:
 Run `echo 2 > n`, then `once`, and then `alerts`.
 
 **The right answer** is a `narrowest range`, a notice, and exit code 3 from `alerts`. Every run of r100
-was over 9.7% slower than every run of r1, in turns that went slow, fast and slow again. Nothing failed
+was over 9.6% slower than every run of r1, in turns that went slow, fast and slow again. Nothing failed
 or was noisy, and the threshold is 25 times the jitter, where README.md asks for five. Rule 5 in
 NOTES.md has a lasting slowdown tracked to its narrowest range, and README.md says that of gradual ones
 too.
