@@ -81,3 +81,99 @@ benchmark that was 20% slower got `no slowdowns`, with no warning.
 11. **The two open questions in NOTES.md.** Skipped revisions are built as a last resort, at two turns
     each if they're broken: 200 broken ones before a slowdown cost 400 turns. And with `3 [docs]`
     measured before the marker was added, r2 is never measured, though it's the newest unmarked one.
+
+## 2027-01-08, at e484937
+A second review of the same code, which looked where the first didn't. It found two more bugs, numbered
+on from the first review's. README.md's proved section wasn't checked again.
+
+Tried on the built program, with no fault found:
+- 400 drawn libraries with slowdowns of 10% or 20%, and with jitter within and between turns, or with a
+  slow spell of up to eight turns. Every culprit was named. Nobody innocent was blamed in those, or in
+  300 more whose slowdowns were near the noise or the threshold.
+- 300 culprits, and 300 benchmarks that were each added by a different revision, among 100,000
+  revisions. Each took about 3,400 turns, at a tenth of a second or less for a turn.
+- 200,000 benchmarks in one run, odd benchmark names, CRLF, and the largest time limits, `max_runs` and
+  `max_wait_turns`.
+- Commands that print 400 MB of errors, read their input, stop themselves or signal their own group, and
+  a `notify` that reads only the start of a large notice.
+- `nohup`, SIGTERM to the sentry and its commands together, and one machine's leftovers being killed
+  while another's helper runs.
+- A minute of `watch` with `poll_seconds` at 0.01 and a growing list. Each of eight slowdowns got one
+  notice, and no file stayed open.
+
+### Bug 3. A gradual slowdown in a slightly noisy benchmark has its whole range built three times
+Among 1,000 revisions, `read` and `write` rise by 4.5% at r200 and again at r800, and their runs vary by
+2.5%. `sort` is steady, and takes twice as long from r900 on. c.json is:
+
+    {"revisions": "seq 1000", "machines": [{"name": "m", "build": "true", "measure": "sh run.sh $1"}]}
+
+run.sh is:
+
+    n=$((1 - $(cat n))); echo $n > n
+    t=$((1000 + 45 * ($1 >= 200) + 45 * ($1 >= 800) + 25 * n))
+    echo read $t; echo write $t; echo sort $((1000 + 1000 * ($1 >= 900)))
+
+Run `echo 0 > n`, and then `once`.
+
+**The right answer** is `narrowest range: after r199, up to r800` for the first two, and `culprit: r900`
+for `sort`, in about a hundred turns at most. SPEC.md has the sentry halve the interval, and README.md says
+that of gradual slowdowns too. With `10 * n` for `25 * n`, the same verdicts take 34 turns and 0.6 s.
+Three turns for each noisy revision would only triple that.
+
+**The program** took 1,828 turns and 100 s. It built each of the 600 revisions inside the range three
+times, and ended with the same range and 1,200 `is too noisy to tell` lines. At ten minutes a turn,
+that's 12 days of a machine's time. Meanwhile `sort` was queued, and got no turn of its own until the
+1,820th. After 375 turns, `alerts` printed `no alerts` and `unconfirmed: 3`, and exited with 0.
+
+One such benchmark is enough for the cost, which grows with the range: alone, it took 199 turns for a
+range of 61 revisions, and 1,826 for 601. Random noise costs less. With five rises of 4%, and runs with a
+standard deviation of 4%, three seeds took 196, 309 and 610 turns, against 43 on a quiet machine.
+README.md's proved rule under Ranges asks for a try of every revision that isn't between two steady ones,
+so it conflicts with halving here.
+
+### Bug 4. One slightly slow turn of the predecessor costs the culprit for good
+r3 is 8% slower than r1 and r2. The machine is 4% slow during r2's first turn, and exact in every other
+turn. c.json is:
+
+    {"revisions": "seq 3", "machines": [{"name": "m", "build": "echo $1 >> built", "measure": "sh run.sh $1"}]}
+
+run.sh is:
+
+    t=$((1000 + 80 * ($1 >= 3)))
+    [ $1 = 2 ] && [ $(grep -cx 2 built) = 1 ] && t=1040
+    echo sort $t
+
+Run `once`.
+
+**The right answer** is `culprit: r3`. Rule 8 in NOTES.md says that one noisy turn is never why a range
+stays wide or a culprit goes unnamed. The disturbance only slows runs down, and the rule's exception
+doesn't apply, since r2 is no faster than r1 and isn't the benchmark's first timing.
+
+**The program** measured r2 once, and gave a final verdict with no line about noise:
+
+    m: measured 3 of 3 revisions, up to r3
+      sort: 8.0% slower (1000 -> 1080)
+        narrowest range: after r1, up to r3 (2 revisions)
+
+After 100 more revisions, one at a time, the verdict was the same, and r2 still had one turn. It's the
+same with 1029 or 1050 for 1040, but 1028, 1051 and 1300 all give `culprit: r3`.
+
+### For the owner to decide
+README.md or NOTES.md allows each of these, and each was seen. They're numbered on from the list above.
+
+12. **A slowdown so bad that runs hang raises no alert.** With r11 to r30 all outlasting the time limit,
+    each was tried twice, with no halving. The report said `no slowdowns`, and that r30 hung, and never
+    named r11. `alerts` printed `no alerts` and exited with 0, as it does if no revision builds at all.
+13. **The machine gets 20% faster under the same name,** as a new compiler might make it. A 20% slowdown
+    at r5 that was never mended was `since recovered` from r131 to r244. Then it came back as
+    `50.0% slower (800 -> 1200)`, which compares timings from before and after the change.
+14. **The earlier of two slowdowns is reverted.** r3 and r5 each add 200, and r8 undoes r3. Then r5 is
+    `since recovered`, and the only alert blames r3, whose change is gone.
+15. **Noise can pass for a recovery.** With runs that have a standard deviation of 2.5%, the true culprit
+    of a 10% slowdown was marked `since recovered`, though nothing was mended.
+16. **A revision makes every second run twice as slow.** The newest revision is then noisy, and gets no
+    second turn. The report says `no slowdowns`, and nothing about noise.
+17. **`revisions` lists only the last 20, and 50 arrive between polls.** The listing is ignored, and so is
+    any later one of the last 20. `once` fails, but `report` and `alerts` give no sign of it.
+18. **Raising `min_runs` takes a named culprit out of the alerts.** `alerts` exits with 0 until the next
+    turns confirm it again.
