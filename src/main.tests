@@ -1677,3 +1677,24 @@ test "a slowdown is found right after a marked revision added its benchmark" {
     expect sentry("once").stdout.ends_with(hash_blamed_on(4))
   })
 }
+
+test "alerts names a machine whose newest revisions hang, until it measures a newer one" {
+  with_sentry(() => {
+    script_culprit(9, newest: 4)
+    for revision in [3, 4] { script(["measure", "{revision}"], "", delay: 24h) }
+    expect sentry("once").stdout == """
+      m: measured 2 of 4 revisions, up to r2
+        no slowdowns
+        the newest revision failed: r4 hung: a run was killed after 600s
+
+      """
+    expect sentry("alerts") == CommandResult {
+      exit_code: 3,
+      stdout: "m is stuck: r3 hung: a run was killed after 600s\n",
+    }
+
+    list_up_to(5)
+    expect sentry("once").stdout == "m: measured 3 of 5 revisions, up to r5\n  no slowdowns\n"
+    expect sentry("alerts") == CommandResult { stdout: "no alerts\n" }
+  })
+}
