@@ -1698,3 +1698,55 @@ test "alerts names a machine whose newest revisions hang, until it measures a ne
     expect sentry("alerts") == CommandResult { stdout: "no alerts\n" }
   })
 }
+
+// How a turn ends, as it's saved, and in the report's words if it hung.
+table Ending  | outcome: Str                                         | hang: Str? {
+  timed       | `{"measured":{"sort":[100,100,100]}}`                | none
+  broken      | `{"failed":{"kind":"build","detail":"exit code 2"}}` | none
+  crashed     | `{"failed":{"kind":"measure","detail":"exit code 1"}}` | none
+  build_hangs | `{"failed":{"kind":"hang","detail":"the build was killed"}}` | "hung: the build was killed"
+  run_hangs   | `{"failed":{"kind":"hang","detail":"a run was killed"}}` | "hung: a run was killed"
+}
+
+data Try { machine: Hardware, revision: Listed, ending: Ending }
+
+fn write_try(number: Int, tried: Try) {
+  name = tried.machine.name
+  write_file(
+    "state/machines/{name}/{number}.json",
+    "\{\"machine\":\"{name}\",\"revision\":{tried.revision},\"outcome\":{tried.ending.outcome}}",
+  )
+}
+
+// Goes by README.md's words.
+fn stuck_line(machine: Hardware, tries: [Try]) -> Text? {
+  own = tries.filter(tried => tried.machine == machine)
+  for revision in 1..=4 {
+    if own.any(tried => tried.revision >= revision and tried.ending is :timed) { continue }
+    latest = own.last_where(tried => tried.revision == revision) else continue
+    if latest.ending.hang is some(words) { return "{machine.name} is stuck: r{revision} {words}\n" }
+  }
+
+  none
+}
+
+test "alerts gives the all-clear just when no machine is stuck, however the turns end" (
+  tries: [Try; 8],
+  marked: Listed?,
+) {
+  with_sentry(() => {
+    set_markers(`"[docs]"`, two_machines)
+    listing = List.filled_by(4, at => listed_line(at + 1, [marked else 0]))
+    write_file("state/revisions.txt", listing.join(""))
+    for at, tried in tries {
+      write_try(at + 1, tried)
+      stuck = Hardware.all.filter_map(machine => stuck_line(machine, tries[..=at])).join("")
+      expect sentry("alerts")
+        == if stuck.is_empty() {
+          CommandResult { stdout: "no alerts\n" }
+        } else {
+          CommandResult { exit_code: 3, stdout: stuck }
+        }
+    }
+  })
+}
