@@ -44,6 +44,7 @@
 15. A marked revision is never fresh work, and never keeps the newest unmarked one from being
     measured. One that a machine has measured is an ordinary revision there.
 16. With no `skip_markers`, no title has any effect on which turns are taken.
+17. `alerts` never exits with 0 while a machine is stuck.
 
 ## Other rules
 - A turn is one machine building one revision and running its benchmarks until they're steady, or
@@ -127,6 +128,8 @@
   A slowdown that's accepted is in no alert, so to change its reason, reopen it first.
 - `reopen` counts the slowdowns as they were accepted, even if they've since split or recovered, or
   their machine has left the config.
+- A skipped revision that hung makes a machine stuck like any other. `--retry-failed` clears a hang
+  only by giving that revision another turn, or by measuring a newer one.
 - `unconfirmed` doesn't count "may be slower" lines. In an alert, benchmark names go by their bytes.
 - `watch` first looks for notices right after its first poll, and `poll_seconds` is the pause after
   each look's last notice. Each notice leaves out what was accepted or recovered before it began.

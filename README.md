@@ -24,7 +24,7 @@ Each takes `--config FILE` and `--state FOLDER`.
 | `watch` | Polls for revisions and keeps every machine working, until it's stopped |
 | `once` | Polls once, works until every machine is idle, sends any notices, and prints the report |
 | `report` | Prints what has been found so far, even while another sentry is running |
-| `alerts` | Prints the outstanding slowdowns, and exits with 3 if there are any |
+| `alerts` | Prints the outstanding slowdowns and the stuck machines, and exits with 3 if there are any |
 | `accept --revision N --reason TEXT` | Accepts the slowdowns in the alert whose culprit is N |
 | `reopen --revision N` | Withdraws every acceptance whose suspects included N |
 
@@ -33,8 +33,8 @@ cause and start `watch` or `once` with `--retry-failed`.
 
 The exit code is 2 for a bad option or config. It's 1 if the state is in use, damaged or can't be
 saved, if `sh` won't start, if `once` gets no list, finds a machine down or has a notice fail, or if
-`accept` or `reopen` matches nothing. Slowdowns change it only for `alerts`. A listing that's empty
-or has a bad line is logged and ignored, so `once` exits with 1, and `watch` carries on.
+`accept` or `reopen` matches nothing. Slowdowns and hangs change it only for `alerts`. A listing
+that's empty or has a bad line is logged and ignored, so `once` exits with 1, and `watch` carries on.
 
 Don't edit the state folder by hand. It isn't guarded against that, so a revisions.txt that has lost
 whole lines, say, isn't seen as damaged.
@@ -111,6 +111,16 @@ Alerts go by slow end, oldest first, and then by fewest suspects. Their lines go
 order of machines, and then by benchmark name. With none, it prints `no alerts`. A last line such as
 `unconfirmed: 2` counts any slowdowns with other verdicts that are neither recovered nor accepted.
 Those don't change the exit code.
+
+A machine is stuck if some revision that's newer than all it has measured hung in its latest turn, in
+the build or a run. With nothing measured, any revision counts. After the alerts and before
+`unconfirmed`, each stuck machine gets a line, in the config's order, with the oldest such revision:
+
+    m is stuck: r11 hung: a run was killed after 500ms
+
+With one, `no alerts` isn't printed, and the exit code is 3. That has limits. A stuck machine sends no
+notice and can't be accepted. Other failures give no such line, so `alerts` exits with 0 even if no new
+revision builds.
 
 `accept` takes the slowdowns that are now in one alert. For a range, give both ends, as in
 `--after 59 --revision 62`. `--machine NAME` and `--benchmark NAME` each limit it to those that
@@ -248,6 +258,9 @@ Proved:
   match, and `reopen` picks just the acceptances with that suspect. Gathering each outstanding slowdown
   once and with its right verdict, leaving out the recovered ones, printing the alerts and the exit
   code are only tested.
+- **Hangs.** A machine's turns give a line for `alerts` just when they show it to be stuck, and the
+  revision that's picked is the oldest such. The line's words, that it's printed, and the exit code are
+  only tested.
 - **Notices.** An alert's slowdowns are recorded as announced only after a command has succeeded with
   their notice as its input. That the command is `notify`, what counts as its success, the notice's
   words, and that each one that's due is sent just once, are only tested.

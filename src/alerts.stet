@@ -59,9 +59,10 @@ pub fn text_of(alert: Alert) -> Text {
 }
 
 // What the `alerts` command prints.
-pub data Summary { alerts: List<Alert>, unconfirmed: Size }
+pub data Summary { alerts: List<Alert>, stuck_lines: List<Text>, unconfirmed: Size }
 
-pub fn Summary.of(found: [Regression], accepted: Ledger) -> Summary {
+pub fn Summary.of(found: [Regression], stuck_lines: [Text], accepted: Ledger) -> Summary {
+  claim result.stuck_lines == stuck_lines
   claim are_alerts_of(result.alerts, found.filter(each => not accepted.has_entry_for(each.scope)))
 
   // A slowdown is never hidden if one of its suspects wasn't accepted for its machine and
@@ -79,14 +80,17 @@ pub fn Summary.of(found: [Regression], accepted: Ledger) -> Summary {
   }
 
   open = not_covered(found, accepted)
-  Summary { alerts: of(open), unconfirmed: open.count(each => each.verdict is :unconfirmed) }
+  unconfirmed = open.count(each => each.verdict is :unconfirmed)
+  Summary { alerts: of(open), stuck_lines, unconfirmed }
 }
 
+pub fn Summary.is_all_clear(self) -> Bool { @alerts.is_empty() and @stuck_lines.is_empty() }
+
 pub fn Summary.text(self) -> Text {
-  listed = if @alerts.is_empty() {
+  listed = if @is_all_clear() {
     "no alerts\n"
   } else {
-    @alerts.map(alert => text_of(alert)).join("")
+    @alerts.map(alert => text_of(alert)).join("") + report.text_of(@stuck_lines)
   }
 
   if @unconfirmed == 0 { listed } else { "{listed}unconfirmed: {@unconfirmed}\n" }

@@ -84,6 +84,16 @@ pub type History {
       == any turn in @taken { turn.revision == revision and turn.outcome is :measured(_) }
   }
 
+  claim every revision: Revision {
+    @measured.has(revision) or @failures.get(revision) == latest_failure(@taken, revision)
+  }
+
+// How the revision's latest turn failed, if it did.
+spec fn latest_failure(taken: [Turn], revision: Revision) -> Failure? {
+  latest = try taken.last_where(turn => turn.revision == revision)
+  if latest.outcome is :failed(failure) { failure } else { none }
+}
+
 pub spec fn Turn.samples(self, name: Text) -> Samples? {
   if @outcome is :measured(benchmarks) { benchmarks.get(name) } else { none }
 }
@@ -207,4 +217,28 @@ pub fn History.turns_on(self, revision: Revision) -> [Size] {
 pub fn History.measured_span(self) -> (Revision, Revision)? {
   measured = @measured.keys()
   (try measured.min(), try measured.max())
+}
+
+// Returns the oldest revision that's newer than all the measured ones, and hung in its latest turn.
+pub fn History.stuck_at(self) -> Revision? {
+  claim if result is some(revision) { @is_stuck_at(revision) }
+  claim every revision: Revision {
+    if @is_stuck_at(revision) { result is some(oldest) and oldest <= revision }
+  }
+
+  newest_measured = @measured.keys().max() else -1
+  prove every turn in @taken {
+    turn.revision <= newest_measured or turn.outcome is :failed(_)
+  }
+
+  hung = @failures.keys()
+    .filter(revision => revision > newest_measured and @failures[revision].kind is :hang)
+  prove every revision in hung { not @measured.has(revision) }
+  hung.min()
+}
+
+pub spec fn History.is_stuck_at(self, revision: Revision) -> Bool {
+  latest_failure(@taken, revision) is some(failure)
+    and failure.kind is :hang
+    and every turn in @taken { turn.revision < revision or turn.outcome is :failed(_) }
 }

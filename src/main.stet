@@ -34,7 +34,7 @@ type Command =
   | watch(Work)     // keep polling and measuring until stopped
   | once(Work)      // poll once, work until every machine is idle, and print the report
   | report          // print the culprits and ranges that have been found so far
-  | alerts          // print the outstanding slowdowns, and exit with 3 if there are any
+  | alerts          // print the outstanding slowdowns and stuck machines, and exit with 3 if any
   | accept(Accept)  // accept the slowdowns in one alert
   | reopen(Reopen)  // withdraw every acceptance that has a revision as a suspect
 

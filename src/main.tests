@@ -1750,3 +1750,30 @@ test "alerts gives the all-clear just when no machine is stuck, however the turn
     }
   })
 }
+
+test "a stuck machine comes between the alerts and the count, with no notice or acceptance" {
+  with_sentry(() => {
+    write_history("arm", "sort 100 120")
+    script_notices(4)
+    write_file("state/revisions.txt", "1\n2\n3\n4\n")
+    write_turn("x86/1.json", "x86", 1, 100)
+    write_turn("x86/2.json", "x86", 2, 150)
+    write_try(5, Try { machine: :arm, revision: 4, ending: :run_hangs })
+    write_try(3, Try { machine: :x86, revision: 3, ending: :build_hangs })
+    alert = "culprit: r2\n  arm sort: 20.0% slower (100 -> 120)\n"
+    rest = """
+      arm is stuck: r4 hung: a run was killed
+      x86 is stuck: r3 hung: the build was killed
+      unconfirmed: 1
+
+      """
+    expect sentry("alerts") == CommandResult { exit_code: 3, stdout: alert + rest }
+
+    script(["build"], "", delay: 24h)
+    expect sentry("once").exit_code == 0 and notices() == [alert]
+    expect sentry("accept --revision 3 --reason why").exit_code == 1
+    expect sentry("accept --revision 2 --reason why").exit_code == 0
+    still_stuck = sentry("alerts")
+    expect still_stuck.exit_code == 3 and still_stuck.stdout.starts_with("arm is stuck: r3 hung")
+  })
+}

@@ -70,7 +70,7 @@ fn Notifier.refresh(edit self, machine: Str, setup: Config) {
     return
   }
 
-  var confirmed = regressions.load(@state, machine, setup)
+  var confirmed = regressions.load(@state, machine, setup).regressions
   confirmed.retain(regression => regression.verdict is not :unconfirmed)
   @surveys[machine] = Survey { turn_count, list_version, confirmed }
 }

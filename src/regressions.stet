@@ -15,10 +15,16 @@ pub type Verdict = culprit(Revision) | range(after: Revision, up_to: Revision) |
 // `verdict_line` and `change` are in the report's words.
 pub data Regression { scope: Scope, verdict: Verdict, verdict_line: Text, change: Text }
 
-pub fn load(state: Path, machine: Str, setup: Config) -> List<Regression> {
+// What's wrong on one machine. Hangs can hide a slowdown, since they leave nothing to compare.
+pub data Standing { regressions: List<Regression>, stuck_line: Text? }
+
+pub fn load(state: Path, machine: Str, setup: Config) -> Standing {
   // A running sentry saves a revision before any turn on it, so the turns are read first.
   journal = Journal.load(state, machine)
-  of(store.load_revisions(state, setup.skip_markers), journal.past, setup.policy)
+  Standing {
+    regressions: of(store.load_revisions(state, setup.skip_markers), journal.past, setup.policy),
+    stuck_line: report.stuck_line(journal.past),
+  }
 }
 
 // Returns one machine's regressions, in order of benchmark name.

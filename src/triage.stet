@@ -9,11 +9,12 @@ import ./regressions { Regression, Verdict }
 import ./revisions { Revision }
 import ./store
 
-// Returns whether there are any.
+// Returns whether there are any, or a machine is stuck.
 pub fn print_alerts(setup: Config, state: Path) -> Bool {
-  summary = Summary.of(load_regressions(setup, state), store.load_ledger(state, :accepted))
+  (found, stuck_lines) = load_standings(setup, state)
+  summary = Summary.of(found, stuck_lines, store.load_ledger(state, :accepted))
   io.write_stdout(summary.text())
-  not summary.alerts.is_empty()
+  not summary.is_all_clear()
 }
 
 pub type Reason = Text
@@ -36,7 +37,7 @@ pub Accept is cli.Cli {
 }
 
 pub fn accept(setup: Config, state: Path, request: Accept) {
-  found = load_regressions(setup, state)
+  (found, _) = load_standings(setup, state)
   count = store.change_ledger(state, :accepted, accepted => {
     added = request.acceptances(found, accepted)
     if added.is_empty() { fail error.other("no outstanding slowdown matches") }
@@ -85,7 +86,7 @@ pub Reopen is cli.Cli { revision as "--revision N" }
 
 pub fn reopen(setup: Config, state: Path, request: Reopen) {
   // State that `report` would refuse is refused here too.
-  _ = load_regressions(setup, state)
+  _ = load_standings(setup, state)
   count = -store.change_ledger(state, :accepted, accepted => {
     kept = accepted.without_suspect(request.revision)
     if kept.size == accepted.entries.size {
@@ -103,7 +104,15 @@ fn counted(count: Int) -> Text {
   if count == 1 { "1 slowdown" } else { "{count} slowdowns" }
 }
 
-fn load_regressions(setup: Config, state: Path) -> List<Regression> {
+// Returns every machine's regressions, and the lines of those that are stuck.
+fn load_standings(setup: Config, state: Path) -> (List<Regression>, List<Text>) {
   store.check_exists(state)
-  setup.machines.flat_map(machine => regressions.load(state, machine.name, setup))
+  var found = List<Regression>(), stuck_lines = List<Text>()
+  for machine in setup.machines {
+    standing = regressions.load(state, machine.name, setup)
+    found.append(standing.regressions)
+    if standing.stuck_line is some(line) { stuck_lines.push(line) }
+  }
+
+  (found, stuck_lines)
 }
