@@ -519,3 +519,22 @@ test "if no marked revision is a culprit, the only ones measured are culprits' p
     expect lab.past.measured.has(revision) == (times[revision + 1] > times[revision])
   }
 }
+
+// read and write rise by 4.5% twice, and their runs vary by 2.5%. sort doubles at r900.
+fn slightly_noisy(revision: Int) -> Turn {
+  low = 1000 + 45 * [200, 800].count(rise => rise <= revision)
+  noisy: Samples = [low, low + 25, low]
+  sort: Samples = List.filled(3, if revision < 900 { 1000 } else { 2000 })
+  benchmarks = Map<Text, Samples>.of_pairs([("read", noisy), ("write", noisy), ("sort", sort)])
+  Turn { machine: "m", revision, outcome: :measured(benchmarks) }
+}
+
+test "a gradual slowdown in a slightly noisy benchmark is halved, and holds up no other" {
+  list = revisions_up_to(1000)
+  var lab = Lab {}
+  while lab.step(list, (revision, _) => slightly_noisy(revision)) {
+    expect lab.past.turn_count <= 150
+  }
+
+  expect lab.results(list) == [(199, 800, :range), (199, 800, :range), (899, 900, :culprit)]
+}
