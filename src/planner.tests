@@ -538,3 +538,53 @@ test "a gradual slowdown in a slightly noisy benchmark is halved, and holds up n
 
   expect lab.results(list) == [(199, 800, :range), (199, 800, :range), (899, 900, :culprit)]
 }
+
+// From r200 to r800, the time rises this many times by the same amount, and by `percent` in all.
+type Rises = Int where 4 <= it <= 600
+type Growth = Int where 12 <= it <= 16
+data Slope { rises: Rises, percent: Growth }
+
+fn Slope.time_at(self, revision: Int) -> Int {
+  risen = (revision - 200).clamp(0, 600) * @rises / 600
+  100_000 + 1000 * @percent * risen / @rises
+}
+
+type Permille = Int where 0 <= it <= 60
+
+test "a gradual slowdown is halved, whatever its shape and however much its runs vary" (
+  slope: Slope,
+  spread: Permille,
+) {
+  list = revisions_up_to(1000)
+  var lab = Lab {}
+  while lab.step(list, (revision, _) => {
+    low = slope.time_at(revision)
+    sampled(revision, [low, low + low * spread / 1000, low])
+  }) {
+    expect lab.past.turn_count <= 150
+  }
+
+  expect not lab.results(list).is_empty()
+  expect lab.results(list).all(((_, _, status)) => status is :range)
+}
+
+type Step = Int where 6 <= it <= 30
+type Percentage = Int where 0 <= it <= 30
+
+// A noisy revision has runs above its true time. After the culprit, it has some below that too, as
+// far down as the time before the culprit.
+test "a culprit is found among any revisions that stay noisy, if it and its predecessor aren't" (
+  culprit: Number,
+  step: Step,
+  noises: [(Percentage, Percentage)?; 29],
+  arriving_per_turn: Batch,
+) {
+  lab = follow_library(arriving_per_turn, (revision, _) => {
+    time = if revision < culprit { 1000 } else { 1000 + 10 * step }
+    if revision == culprit or revision == culprit - 1 { return timed(revision, time) }
+    some(some((below, above))) = noises.get(revision - 1) else return timed(revision, time)
+    sampled(revision, [max(time - 10 * below, 1000), time, time + 10 * above])
+  })
+
+  expect lab.results(revisions_up_to(30)).has((culprit - 1, culprit, :culprit))
+}
