@@ -51,8 +51,7 @@
   until `max_runs`.
 - A slowdown is lasting if the next measured revision is slow too. If there's none yet, the slow
   revision has to be slow again in a second turn. A rise that's spread over several measured
-  revisions counts only while every later one is slow. It's narrowed from its ends, so the untried
-  revisions between two steady ones inside it stay untried.
+  revisions counts only while every later one is slow.
 - A revision's predecessor is the one before it in the list, marked or not. Numbers may skip, and
   lines may come in any order. A revision that has been listed once is never forgotten.
 - A listing is logged and ignored if it has a bad line or no revisions. So is one that begins more

@@ -169,6 +169,14 @@ revision is fast didn't last, and leaves the report.
 Under a range, the report lists the revisions inside it that failed or are noisy. A range that's wide
 because a revision lacks the benchmark gets no extra line.
 
+## Gradual slowdowns
+A rise that's spread over several revisions gets a range, which is narrowed from its ends. An untried
+revision inside it is plainly part of the way up, and isn't built, if either of these holds:
+- It lies between two steady revisions that are inside the range.
+- The nearest timed revisions on each side are inside the range, and too close for a step. The top of
+  the later one's middle half, less the benchmark's own noise, is at most `slowdown_percent` above the
+  bottom of the earlier one's. That noise is the spread of the middle half at the range's quieter end.
+
 ## Recovery
 Here each revision counts by its fastest turn, and those that haven't timed the benchmark are passed
 over. A revision is back if its median is at most `slowdown_percent` above the top of the middle half
@@ -247,7 +255,8 @@ Proved:
 - **Ranges.** A range is called the narrowest only if all of these hold:
   - Its ends were slow, fast and slow again.
   - Each revision inside that has timed the benchmark is steady in its fastest turn, or has had three.
-  - Each other revision inside has had two turns, or lies between two steady ones on a gradual rise.
+  - Each other revision inside has had two turns, or is plainly part of the way up, by the rule under
+    Gradual slowdowns.
 - **Recovery.** A slowdown is marked `since recovered` just when the rule under Recovery holds, and so
   never unless a later revision was back, in that benchmark and on that machine. Once a mend has
   lasted, no timings of later revisions take the mark away. That the marked line gets into the report,
@@ -298,6 +307,8 @@ Only tested:
 - An empty listing is logged and ignored.
 - The rest of the report: its figures, titles, other verdicts, `queued` marks and `may be slower`
   lines.
+- A gradual slowdown is halved even if all its runs are noisy, and a culprit is found between revisions
+  that are too noisy to tell.
 - Noisy runs are repeated, one slow spell gets nobody blamed, and one turn that fails by bad luck
   changes no verdict.
 - A revision that can't be blamed gets the verdict and the further turns that are described above.

@@ -3,6 +3,7 @@ import ./history { History, Series }
 import ./policy { Policy }
 import ./revisions { Revision, Revisions }
 import ./slowdowns { Point, Slowdown }
+import ./timings { Timing, exceeds }
 
 // A failure or a missing benchmark may have been a fluke, so a revision that stands in the way gets
 // a second turn.
@@ -196,16 +197,12 @@ pub fn narrowing(list: Revisions, past: History, slowdown: Slowdown, policy: Pol
   }
 
   // An untried revision comes first, since it may leave the noisy ones outside the range.
-  probe = at_either_end(slowdown, policy, (older, newer) => {
-    halving_unskipped(list.between(older, newer), list, past)
-  })
-
+  stretches = open_stretches(slowdown, policy)
+  probe = first_probe(stretches, list, past, is_last_resort: false)
   if probe is some(revision) and past.turns_on(revision).is_empty() { return revision }
   noisy_obstacle(slowdown, past, policy)
     else probe
-    else at_either_end(slowdown, policy, (older, newer) => {
-      last_resort(list.between(older, newer), newer, list, past)
-    })
+    else first_probe(stretches, list, past, is_last_resort: true)
 }
 
 pub spec fn has_outlasted_noise(slowdown: Slowdown, past: History, policy: Policy) -> Bool {
@@ -215,8 +212,7 @@ pub spec fn has_outlasted_noise(slowdown: Slowdown, past: History, policy: Polic
   }
 }
 
-// Each revision inside the range has had two turns, unless this benchmark is steady there, or at
-// ones on both sides of it.
+// Each revision inside the range has had two turns, unless it's plainly part of the way up.
 pub spec fn has_tried_all(
   list: Revisions,
   slowdown: Slowdown,
@@ -225,12 +221,23 @@ pub spec fn has_tried_all(
 ) -> Bool {
   every revision in list.numbers {
     if slowdown.encloses(revision) and past.turns_on(revision).size < 2 {
-      any point in slowdown.between { point.revision <= revision and point.band.is_steady(policy) }
-        and any point in slowdown.between {
-          point.revision >= revision and point.band.is_steady(policy)
-        }
+      is_on_the_way_up(revision, slowdown, policy)
     }
   }
+}
+
+// This benchmark is steady there, or at ones on both sides of it inside the range. Or the nearest
+// ones on each side are no slowdown apart, even by their extremes, less the noise of either end.
+spec fn is_on_the_way_up(revision: Revision, slowdown: Slowdown, policy: Policy) -> Bool {
+  (inside, good, bad) = (slowdown.between, slowdown.good.band, slowdown.bad.band)
+  noise = min(good.high - good.low, bad.high - bad.low)
+  (any point in inside { point.revision <= revision and point.band.is_steady(policy) }
+      and any point in inside { point.revision >= revision and point.band.is_steady(policy) })
+    or any at in 1..inside.size {
+      inside[at - 1].revision < revision < inside[at].revision
+        and (inside[at].band.high - noise) * 100
+          <= inside[at - 1].band.low * (100 + policy.slowdown_percent)
+    }
 }
 
 // It has been measured, or has failed twice.
@@ -238,17 +245,102 @@ spec fn is_spent(revision: Revision, past: History) -> Bool {
   past.measured.has(revision) or past.turns_on(revision).size >= 2
 }
 
-fn at_either_end(
+// Returns the ends of each part of a range that's worth searching, oldest first. Those are its two
+// ends, which may still move, and wherever noise may be hiding a step.
+fn open_stretches(slowdown: Slowdown, policy: Policy) -> List<(Revision, Revision)> {
+  claim if slowdown.between.is_empty() {
+    result == [(slowdown.good.revision, slowdown.bad.revision)]
+  }
+
+  claim every revision: Revision {
+    if slowdown.encloses(revision) { is_accounted_for(revision, result, slowdown, policy) }
+  }
+
+  steady = slowdown.between.filter(point => point.band.is_steady(policy))
+  var stretches = List<(Revision, Revision)>(), start = slowdown.good.revision
+  for at, point in slowdown.between {
+    invariant every revision: Revision {
+      if slowdown.good.revision < revision <= start {
+        is_accounted_for(revision, stretches, slowdown, policy)
+      }
+    }
+
+    var resume: Revision? = if point.band.is_steady(policy) { point.revision } else { none }
+    if slowdown.between.get(at + 1) is some(next)
+        and (lies_among(point, next, steady) or not may_hide_step(point, next, slowdown, policy)) {
+      resume = next.revision
+    }
+
+    next_start = resume else continue
+    if start < point.revision { stretches.push((start, point.revision)) }
+    start = next_start
+  }
+
+  stretches + [(start, slowdown.bad.revision)]
+}
+
+spec fn is_accounted_for(
+  revision: Revision,
+  stretches: [(Revision, Revision)],
   slowdown: Slowdown,
   policy: Policy,
-  pick_between: readonly fn(Revision, Revision) -> Revision?,
-) -> Revision? {
-  (good, bad) = (slowdown.good.revision, slowdown.bad.revision)
+) -> Bool {
+  lies_in(revision, stretches)
+    or any point in slowdown.between { point.revision == revision }
+    or is_on_the_way_up(revision, slowdown, policy)
+}
 
-  // A steady point inside the range is part of the way up, so only the two ends can still move.
-  steady = slowdown.between.filter(point => point.band.is_steady(policy))
-  pick_between(good, steady.first()?.revision else bad)
-    else pick_between(steady.last()?.revision else return none, bad)
+// A steady point inside a range is part of the way up, and so is all that lies between two of them.
+fn lies_among(older: Point, newer: Point, steady: [Point]) -> Bool {
+  (some(first), some(last)) = (steady.first(), steady.last()) else return false
+  first.revision <= older.revision and newer.revision <= last.revision
+}
+
+// Compares the ends that are furthest apart, since a noisy point may be anywhere in its band. The
+// noise that both of the range's ends have is just the benchmark's own, and is left out.
+fn may_hide_step(older: Point, newer: Point, slowdown: Slowdown, policy: Policy) -> Bool {
+  usual_noise = min(slowdown.good.band.spread(), slowdown.bad.band.spread())
+  Timing.of(newer.band.high - usual_noise) is some(slowest)
+    and exceeds(slowest, older.band.low, policy.slowdown_percent)
+}
+
+fn first_probe(
+  stretches: [(Revision, Revision)],
+  list: Revisions,
+  past: History,
+  is_last_resort: Bool,
+) -> Revision? {
+  claim if result is some(revision) {
+    list.numbers.has(revision)
+      and past.turns_on(revision).size < 2
+      and (is_last_resort or not is_skipped(revision, list, past))
+      and lies_in(revision, stretches)
+  }
+
+  claim if result is none {
+    every revision in list.numbers {
+      if lies_in(revision, stretches) and (is_last_resort or not is_skipped(revision, list, past)) {
+        past.turns_on(revision).size >= 2
+      }
+    }
+  }
+
+  for (older, newer) in stretches {
+    candidates = list.between(older, newer)
+    probe = if is_last_resort {
+      last_resort(candidates, newer, list, past)
+    } else {
+      halving_unskipped(candidates, list, past)
+    }
+
+    if probe is not none { return probe }
+  }
+
+  none
+}
+
+spec fn lies_in(revision: Revision, stretches: [(Revision, Revision)]) -> Bool {
+  any stretch in stretches { stretch.0 < revision < stretch.1 }
 }
 
 fn halving_unskipped(candidates: [Revision], list: Revisions, past: History) -> Revision? {

@@ -172,6 +172,20 @@ test "a gradual slowdown is narrowed from its ends" {
   expect probe_after(turns + [timed(1, 102), timed(99, 104)]) is none
 }
 
+test "noisy revisions are searched between just if their extremes are a slowdown apart" {
+  ends = [timed(0, 1000), timed(100, 1090), sampled(1, [1020, 1020, 1045])]
+  expect probe_after(ends + [sampled(99, [1045, 1045, 1071])]) == 99
+  expect probe_after(ends + [sampled(99, [1045, 1045, 1072])]) == 50
+}
+
+test "the noise that both ends of a range have doesn't count towards that" {
+  turns = [sampled(0, [1000, 1000, 1030]), sampled(1, [1040, 1040, 1070])]
+  noisy_end = sampled(100, [1120, 1120, 1155])
+  expect probe_after(turns + [noisy_end, sampled(99, [1080, 1080, 1122])]) == 1
+  expect probe_after(turns + [noisy_end, sampled(99, [1080, 1080, 1123])]) == 50
+  expect probe_after(turns + [timed(100, 1120), sampled(99, [1080, 1080, 1122])]) == 50
+}
+
 test "a noisy revision is stepped around" {
   noisy = [1, 99].map(revision => sampled(revision, [100, 110, 120]))
   expect probe_after([timed(0, 100), timed(100, 120)] + noisy) == 50

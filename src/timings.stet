@@ -57,6 +57,8 @@ pub fn exceeds(time: Timing, base: Timing, percent: Percent) -> Bool {
   i128(time - base) * 100 > i128(base) * percent
 }
 
+pub fn Band.spread(self) -> Int { @high - @low }
+
 pub fn Band.is_steady(self, policy: Policy) -> Bool {
   claim result == (@high * 100 <= @low * (100 + policy.noise_percent))
 
