@@ -588,3 +588,28 @@ test "a culprit is found among any revisions that stay noisy, if it and its pred
 
   expect lab.results(revisions_up_to(30)).has((culprit - 1, culprit, :culprit))
 }
+
+// r3 is 8% slower than r1 and r2, except that r2's first turns take `disturbed_time`.
+fn results_with_slow_predecessor(disturbed_time: Int, turns: Int) -> List<(Int, Int, Status)> {
+  var lab = Lab {}, list = Revisions(), left = turns
+  _ = list.merge("1\n2\n3\n")
+  lab.work_until_idle(list, (revision, _) => {
+    if revision != 2 or left == 0 {
+      return timed(revision, if revision == 3 { 1080 } else { 1000 })
+    }
+
+    left -= 1
+    timed(2, disturbed_time)
+  })
+
+  lab.results(list)
+}
+
+test "one slow turn of the predecessor doesn't cost the culprit, however slow it is" {
+  time = each(1028, 1029, 1040, 1050, 1051, 1080, 1300)
+  expect results_with_slow_predecessor(time, turns: 1) == [(2, 3, :culprit)]
+}
+
+test "a predecessor that's always part of the way up leaves a range" {
+  expect results_with_slow_predecessor(1040, turns: 99) == [(1, 3, :range)]
+}
