@@ -613,3 +613,75 @@ test "one slow turn of the predecessor doesn't cost the culprit, however slow it
 test "a predecessor that's always part of the way up leaves a range" {
   expect results_with_slow_predecessor(1040, turns: 99) == [(1, 3, :range)]
 }
+
+// What a revision adds to the time of the one before it, in percent.
+table Rise | percent: Int {
+  flat     | 0
+  slight   | 2
+  small    | 6
+  medium   | 8
+  large    | 30
+}
+
+type Slowing = Int where 1 <= it <= 12
+
+// Plays the library with one turn slowed evenly, so that it looks steady. Returns the same turns
+// undisturbed too.
+fn slowed_once(
+  times: [Int],
+  arriving_per_turn: Batch,
+  slow_turn: Int,
+  percent: Slowing,
+) -> (Lab, List<Turn>) {
+  var undisturbed = List<Turn>()
+  lab = follow_library(arriving_per_turn, (revision, turn) => {
+    undisturbed.push(timed(revision, times[revision]))
+    timed(revision, times[revision] * (if turn == slow_turn { 100 + percent } else { 100 }) / 100)
+  })
+
+  (lab, undisturbed)
+}
+
+// Rule 8's exception: it's the only turn of the baseline, or of a revision that gained speed.
+fn Lab.is_excused(self, slowed: Turn, times: [Int]) -> Bool {
+  if @past.turns_on(slowed.revision).size > 1 { return false }
+  previous = @past.measured.keys().filter(other => other < slowed.revision).max() else return true
+  times[slowed.revision] < times[previous]
+}
+
+test "one turn that's slowed evenly costs no culprit, whenever it falls" (
+  rises: [(Number, Rise); 5],
+  arriving_per_turn: Batch,
+  percent: Slowing,
+) {
+  rise_at = Map.of_pairs(rises)
+  var times: List<Int> = [10_000]
+  for revision in 1..=30 {
+    times.push(times[revision - 1] * (100 + (rise_at.get(revision)?.percent else 0)) / 100)
+  }
+
+  for slow_turn in 0..2000 {
+    (lab, undisturbed) = slowed_once(times, arriving_per_turn, slow_turn, percent)
+    if lab.is_excused(undisturbed.get(slow_turn) else break, times) { continue }
+    results = lab.results(revisions_up_to(30))
+    for revision, rise in rise_at {
+      expect results.has((revision - 1, revision, :culprit)) == (rise.percent > 5)
+    }
+  }
+}
+
+test "one turn that's slowed evenly hides no step in a library that also gets faster" (
+  levels: [Level; 10],
+  arriving_per_turn: Batch,
+  percent: Slowing,
+) {
+  times = List.filled_by(31, revision => 1000 + 30 * levels[revision * 10 / 31])
+  for slow_turn in 0..2000 {
+    (lab, undisturbed) = slowed_once(times, arriving_per_turn, slow_turn, percent)
+    if lab.is_excused(undisturbed.get(slow_turn) else break, times) { continue }
+    results = lab.results(revisions_up_to(30))
+    for (good, bad, _) in Lab { past: history_of(undisturbed) }.results(revisions_up_to(30)) {
+      expect bad > good + 1 or results.has((good, bad, :culprit))
+    }
+  }
+}
