@@ -26,11 +26,12 @@
 6. A hung run is killed with all that it started, and holds up no other machine.
 7. A finished turn survives a crash or a power cut.
 8. One noisy turn, whenever it falls, is never why a range stays wide, a culprit goes unnamed or a
-   slowdown since the baseline is missed. This covers disturbances that only slow runs down. Not
-   every noisy turn is repeated, so it has one exception. If a disturbance slows nearly every run of
-   the only turn of a revision that's faster than those before it, nothing hints at the speedup, and
-   a slowdown right after it is missed. The same goes for the first timings of a benchmark that has
-   no baseline, because both the oldest and the newest measured revision lack it.
+   slowdown since the baseline is missed. This covers disturbances that only slow runs down, evenly
+   or not. Not every such turn is repeated, so it has one exception. If a disturbance slows nearly
+   every run of the only turn of a baseline, or of a revision that's faster than those before it,
+   nothing hints at its true speed, and a slowdown after it is missed. The same goes for the first
+   timings of a benchmark that has no baseline, because both the oldest and the newest measured
+   revision lack it.
 9. However noisy a machine is, `once` comes to an end.
 10. Once a mend has lasted, a later change that slows the benchmark doesn't take the "since recovered"
     mark away.
@@ -90,6 +91,9 @@
   - a noisy revision that makes a slowdown look lasting, though its faster runs don't
   - a noisy revision whose faster runs would make a later, steady one a slowdown. The report says
     nothing of that slowdown until it shows.
+- The second turn for a revision just inside a range is given until it has timed the benchmark twice,
+  or has had three turns in all. So is one for a revision that's part of the way up to the next, if
+  that would otherwise be a lasting step from the one before. The report says nothing of that one.
 - Under any range, finished or not, the report lists the revisions between its ends that have failed
   or are noisy in that benchmark, oldest first. The ends themselves aren't listed.
 - The "may be slower" line counts the baseline's failed turns among its three. While a baseline is

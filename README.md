@@ -177,6 +177,10 @@ revision inside it is plainly part of the way up, and isn't built, if either of 
   the later one's middle half, less the benchmark's own noise, is at most `slowdown_percent` above the
   bottom of the earlier one's. That noise is the spread of the middle half at the range's quieter end.
 
+A turn that was slowed evenly looks like part of the way up too. So once a range is confirmed, the
+first and the last revision timed inside it each get a second turn, which may narrow it or name a
+culprit. The range is an alert meanwhile, but its notice waits for those turns.
+
 ## Recovery
 Here each revision counts by its fastest turn, and those that haven't timed the benchmark are passed
 over. A revision is back if its median is at most `slowdown_percent` above the top of the middle half
@@ -312,9 +316,9 @@ Only tested:
 - Noisy runs are repeated, one slow spell gets nobody blamed, and one turn that fails by bad luck
   changes no verdict.
 - A revision that can't be blamed gets the verdict and the further turns that are described above.
-- One noisy turn whose runs were only slowed down leaves no range wide, costs no culprit, and hides
-  no slowdown since the baseline. Rule 8 in NOTES.md has the one exception. However noisy a machine
-  is, `once` comes to an end.
+- One turn whose runs were only slowed down, evenly or not, leaves no range wide, costs no culprit, and
+  hides no slowdown since the baseline. Rule 8 in NOTES.md has the one exception. However noisy a
+  machine is, `once` comes to an end.
 - Each command is held to its time limit. Hung runs are killed with all that they started, and hold up
   no other machine.
 - A finished turn survives a crash or a power cut, on a simulated disk.

@@ -9,13 +9,13 @@ import ./timings { Band }
 
 // A case that holds a revision wants it measured next.
 pub type Status =
-  | possible(Revision)   // Nothing shows it yet, but noise at its good end may be hiding it.
+  | possible(Revision)   // Nothing shows it yet, but a disturbed good end may be hiding it.
   | suspected(Revision)  // The newest measured revision has been slow in just one turn.
   | narrowing(Revision)
   | confirming(Revision)  // The range is as narrow as it gets, and its evidence is measured again.
   | unreproduced          // That didn't show the slowdown, and it's too soon to try again.
   | too_noisy(Revision?)  // A turn of the bad revision is no slower than its predecessor's fastest.
-  | range                 // It's confirmed, but can't be pinned on one revision.
+  | range(Revision?)      // It's confirmed, but can't be pinned on one revision.
   | culprit               // The slowdown's bad revision is to blame.
 
 pub data Finding { benchmark: Text, slowdown: Slowdown, status: Status }
@@ -24,8 +24,8 @@ pub fn Status.next_revision(self) -> Revision? {
   match self {
     :possible(revision) | :suspected(revision) | :narrowing(revision) | :confirming(revision) =>
       revision
-    :too_noisy(repeat) => repeat
-    :unreproduced | :range | :culprit => none
+    :too_noisy(repeat) | :range(repeat) => repeat
+    :unreproduced | :culprit => none
   }
 }
 
@@ -59,7 +59,9 @@ fn of_benchmark(list: Revisions, past: History, benchmark: Text, policy: Policy)
   points = slowdowns.points_of(series)
   seen = slowdowns.find(points, policy)
   prove every slowdown in seen { slowdown.is_from(series) }
-  possible = hidden_by_noise(points, seen, past, policy).map(slowdown => {
+  hidden = hidden_by_noise(points, seen, past, policy)
+    + hidden_by_one_turn(series, points, seen, past, policy)
+  possible = hidden.map(slowdown => {
     Finding { benchmark, slowdown, status: :possible(slowdown.good.revision) }
   })
 
@@ -108,6 +110,18 @@ fn hidden_by_noise(
   })
 }
 
+// One slow turn can make a step look gradual, and then no range ends there if it's mended later.
+fn hidden_by_one_turn(
+  series: Series,
+  points: [Point],
+  seen: [Slowdown],
+  past: History,
+  policy: Policy,
+) -> List<Slowdown> {
+  masked = slowdowns.masked(points, policy, point => probes.is_unchecked(point, series, past))
+  masked.filter(slowdown => not seen.any(other => other.bad == slowdown.bad))
+}
+
 pub spec fn Finding.is_justified(self, list: Revisions, past: History, policy: Policy) -> Bool {
   opaque
 
@@ -118,7 +132,7 @@ pub spec fn Finding.is_justified(self, list: Revisions, past: History, policy: P
     :culprit => is_guilty(list, past.taken, @benchmark, good, bad, policy)
     :too_noisy(next) => is_too_noisy(series[good], series[bad], policy)
       and (next == good or has_had_second_chance(series[good], past.turns_on(good), policy))
-    :range => was_reproduced(series[good], series[bad], policy)
+    :range(_) => was_reproduced(series[good], series[bad], policy)
       and has_outlasted_noise(@slowdown, past, policy)
       and has_tried_all(list, @slowdown, past, policy)
     else => true
@@ -203,9 +217,9 @@ fn assess(
     has_had_second_chance(good_readings, past.turns_on(slowdown.good.revision), policy)
   }
 
-  claim if result is :range { was_reproduced(good_readings, bad_readings, policy) }
-  claim if result is :range { has_outlasted_noise(slowdown, past, policy) }
-  claim if result is :range { has_tried_all(list, slowdown, past, policy) }
+  claim if result is :range(_) { was_reproduced(good_readings, bad_readings, policy) }
+  claim if result is :range(_) { has_outlasted_noise(slowdown, past, policy) }
+  claim if result is :range(_) { has_tried_all(list, slowdown, past, policy) }
 
   (good, bad) = (slowdown.good.revision, slowdown.bad.revision)
   if slowdown.latest.revision == bad and past.turns_on(bad).last() == series[bad][0].turn {
@@ -231,7 +245,7 @@ fn assess(
   }
 
   if noisy is some(witness) { return :confirming(witness.revision) }
-  if not is_single { return :range }
+  if not is_single { return :range(probes.unchecked_edge(slowdown, series, past)) }
   if faster.size >= 2 { return :culprit }
 
   // One fast turn may have been luck. The attempts at another count from when the evidence last

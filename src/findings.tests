@@ -22,7 +22,7 @@ test "blame takes slow, fast and slow again" {
 
 test "a range with a broken revision in it blames nobody" {
   turns = [timed(6, 120), timed(4, 100), broken(5), broken(5), timed(6, 120)]
-  expect status_after(turns) == :range
+  expect status_after(turns) == :range(none)
 }
 
 test "a predecessor is the previous revision in the list, until one turns up in between" {
@@ -106,7 +106,7 @@ test "a turn with too few runs doesn't speak for a revision, nor is it the prede
 
 test "a wider range stands, whatever the other turns of its ends show" {
   turns = [timed(6, 120), timed(4, 100), broken(5), broken(5), timed(6, 120)]
-  expect status_after(turns + [unsteady(6, 100)]) == :range
+  expect status_after(turns + [unsteady(6, 100)]) == :range(none)
 }
 
 test "a predecessor gets another turn if it has just one full one, disturbed or not" {
@@ -169,12 +169,28 @@ test "the attempts at a predecessor's second fast turn count from its first" {
 }
 
 test "any later noisy revision that makes a gradual rise look lasting is repeated" {
-  turns = [timed(2, 106), timed(0, 100), timed(1, 103), timed(2, 106), timed(3, 106)]
-  expect status_after(turns) == :range
+  turns = [timed(2, 106), timed(0, 100), timed(1, 103), timed(1, 103), timed(2, 106), timed(3, 106)]
+  expect status_after(turns) == :range(none)
   expect status_after(turns + [sampled(4, [100, 130, 130])]) == :confirming(4)
 }
 
 test "a revision that has stayed noisy is no reason to repeat an earlier one" {
   erratic = List.filled(3, unsteady(9, 120))
   expect statuses_after(erratic + [timed(0, 120), unsteady(5, 100)]) == []
+}
+
+test "a revision next to either end of a range is timed twice, unless it has had three turns" {
+  turns = [timed(4, 106), timed(0, 100), timed(4, 106), timed(1, 102), timed(2, 103), timed(3, 104)]
+  expect status_after(turns) == :range(3)
+  expect status_after(turns + [broken(3)]) == :range(3)
+  expect status_after(turns + [broken(3), broken(3)]) == :range(1)
+  expect status_after(turns + [timed(3, 104)]) == :range(1)
+  expect status_after(turns + [timed(3, 104), timed(1, 102)]) == :range(none)
+}
+
+test "a revision that's part of the way up to a step that was mended is timed twice" {
+  turns = [timed(0, 100), timed(1, 104), timed(2, 108), timed(3, 108), timed(4, 100)]
+  expect statuses_after(turns) == [:possible(1)]
+  expect statuses_after(turns + [timed(1, 104)]) == []
+  expect statuses_after(turns + [timed(1, 100)]) == [:confirming(2)]
 }

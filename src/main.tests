@@ -1777,3 +1777,24 @@ test "a stuck machine comes between the alerts and the count, with no notice or 
     expect still_stuck.exit_code == 3 and still_stuck.stdout.starts_with("arm is stuck: r3 hung")
   })
 }
+
+test "a range is an alert during its second look, but the notice waits and names the culprit" {
+  with_sentry(() => {
+    script_notices(3)
+    write_file("sentry.json", one_machine.replace(`"list"`, `"list", "notify": "notify"`))
+    for at, (revision, time) in [(3, 1080), (1, 1000), (3, 1080), (2, 1040), (1, 1000)] {
+      write_turn("m/{at + 1}.json", "m", revision, time)
+    }
+
+    script(["build"], "", delay: 10m)
+    script(["measure"], "sort 1000\n")
+    script(["measure", "3"], "sort 1080\n")
+    process = start_sentry("watch")
+    wait(5m)
+    change = "  m sort: 8.0% slower (1000 -> 1080)\n"
+    expect sentry("alerts").stdout == "narrowest range: after r1, up to r3 (2 revisions)\n{change}"
+    wait(1h)
+    expect notices() == ["culprit: r3\n{change}"]
+    process.signal(:kill)
+  })
+}

@@ -70,8 +70,9 @@ fn Notifier.refresh(edit self, machine: Str, setup: Config) {
     return
   }
 
+  // A range's announcement would cover its culprit, so it waits for a turn that may name one.
   var confirmed = regressions.load(@state, machine, setup).regressions
-  confirmed.retain(regression => regression.verdict is not :unconfirmed)
+  confirmed.retain(regression => regression.verdict is not :unconfirmed and regression.is_settled)
   @surveys[machine] = Survey { turn_count, list_version, confirmed }
 }
 

@@ -81,7 +81,7 @@ fn true_results(times: [Int], unbuildable: Set<Number>) -> List<(Int, Int, Statu
   for bad in 1..=30 {
     if unbuildable.has(bad) { continue }
     if times[bad] > times[good] {
-      expected.push((good, bad, if bad == good + 1 { :culprit } else { :range }))
+      expected.push((good, bad, if bad == good + 1 { :culprit } else { :range(none) }))
     }
 
     good = bad
@@ -217,7 +217,13 @@ test "a noisy turn on a range's good end doesn't keep it wide" {
 
 test "a noisy turn after a blip doesn't hide the gradual slowdown around it" {
   turns = [timed(0, 1000), timed(1, 1200), sampled(2, [1030, 1300, 1300])]
-  expect results_after(turns, [1000, 1200, 1030, 1060]) == [(0, 3, :range)]
+  expect results_after(turns, [1000, 1200, 1030, 1060]) == [(0, 3, :range(none))]
+}
+
+// Returns the ends of each slowdown that the turns show.
+fn slowdowns_in(turns: [Turn]) -> List<(Int, Int)> {
+  found = Lab { past: history_of(turns) }.results(revisions_up_to(30))
+  found.filter(((_, _, status)) => status is not :possible(_)).map(((good, bad, _)) => (good, bad))
 }
 
 type Level = Int where 0 <= it <= 8
@@ -241,8 +247,8 @@ test "one noisy turn hides nothing in a library that also gets faster" (
     })
 
     results = lab.results(revisions_up_to(30))
-    for (good, bad, _) in Lab { past: history_of(undisturbed) }.results(revisions_up_to(30)) {
-      expect results.has((good, bad, if bad == good + 1 { :culprit } else { :range }))
+    for (good, bad) in slowdowns_in(undisturbed) {
+      expect results.has((good, bad, if bad == good + 1 { :culprit } else { :range(none) }))
     }
 
     if noisy_turn >= lab.past.turn_count { break }
@@ -536,7 +542,8 @@ test "a gradual slowdown in a slightly noisy benchmark is halved, and holds up n
     expect lab.past.turn_count <= 150
   }
 
-  expect lab.results(list) == [(199, 800, :range), (199, 800, :range), (899, 900, :culprit)]
+  expect lab.results(list)
+    == [(199, 800, :range(none)), (199, 800, :range(none)), (899, 900, :culprit)]
 }
 
 // From r200 to r800, the time rises this many times by the same amount, and by `percent` in all.
@@ -557,15 +564,14 @@ test "a gradual slowdown is halved, whatever its shape and however much its runs
 ) {
   list = revisions_up_to(1000)
   var lab = Lab {}
-  while lab.step(list, (revision, _) => {
+  lab.work_until_idle(list, (revision, _) => {
     low = slope.time_at(revision)
     sampled(revision, [low, low + low * spread / 1000, low])
-  }) {
-    expect lab.past.turn_count <= 150
-  }
+  })
 
-  expect not lab.results(list).is_empty()
-  expect lab.results(list).all(((_, _, status)) => status is :range)
+  results = lab.results(list)
+  expect results.all(((_, _, status)) => status is :range(none))
+  expect lab.past.turn_count <= 150 * results.size
 }
 
 type Step = Int where 6 <= it <= 30
@@ -611,7 +617,7 @@ test "one slow turn of the predecessor doesn't cost the culprit, however slow it
 }
 
 test "a predecessor that's always part of the way up leaves a range" {
-  expect results_with_slow_predecessor(1040, turns: 99) == [(1, 3, :range)]
+  expect results_with_slow_predecessor(1040, turns: 99) == [(1, 3, :range(none))]
 }
 
 // What a revision adds to the time of the one before it, in percent.
@@ -680,8 +686,17 @@ test "one turn that's slowed evenly hides no step in a library that also gets fa
     (lab, undisturbed) = slowed_once(times, arriving_per_turn, slow_turn, percent)
     if lab.is_excused(undisturbed.get(slow_turn) else break, times) { continue }
     results = lab.results(revisions_up_to(30))
-    for (good, bad, _) in Lab { past: history_of(undisturbed) }.results(revisions_up_to(30)) {
+    for (good, bad) in slowdowns_in(undisturbed) {
       expect bad > good + 1 or results.has((good, bad, :culprit))
     }
   }
+}
+
+test "a slow turn doesn't hide a step that was mended, inside a wider gradual rise" {
+  times = [1000, 1030, 1060, 1060, 1120, 1120, 1030, 1060]
+  turns = List.filled_by(
+    8,
+    revision => timed(revision, if revision == 3 { 1091 } else { times[revision] }),
+  )
+  expect results_after(turns, times).has((3, 4, :culprit))
 }

@@ -394,6 +394,17 @@ pub fn is_worth_repeating(point: Point, past: History, policy: Policy) -> Bool {
   not point.band.is_steady(policy) and past.turns_on(point.revision).size < max_turns_while_noisy
 }
 
+// A turn that was slowed evenly looks like part of the way up. So a point that's next to either end
+// of a range gets a second look, in case it's really an end itself.
+pub fn unchecked_edge(slowdown: Slowdown, series: Series, past: History) -> Revision? {
+  edges = slowdown.between.last_items(1) + slowdown.between.first_items(1)
+  edges.first_where(point => is_unchecked(point, series, past))?.revision
+}
+
+pub fn is_unchecked(point: Point, series: Series, past: History) -> Bool {
+  series[point.revision].size == 1 and is_worth_trying(point.revision, past, max_turns_while_noisy)
+}
+
 fn is_worth_trying(revision: Revision, past: History, tries: Int) -> Bool {
   past.turns_on(revision).size < tries
 }

@@ -12,8 +12,14 @@ import ./store { Journal }
 // Two confirmed slowdowns have the same verdict line just when these are equal.
 pub type Verdict = culprit(Revision) | range(after: Revision, up_to: Revision) | unconfirmed
 
-// `verdict_line` and `change` are in the report's words.
-pub data Regression { scope: Scope, verdict: Verdict, verdict_line: Text, change: Text }
+// `verdict_line` and `change` are in the report's words. It's settled if it wants no turn.
+pub data Regression {
+  scope: Scope,
+  verdict: Verdict,
+  is_settled: Bool,
+  verdict_line: Text,
+  change: Text,
+}
 
 // What's wrong on one machine. Hangs can hide a slowdown, since they leave nothing to compare.
 pub data Standing { regressions: List<Regression>, stuck_line: Text? }
@@ -66,6 +72,7 @@ fn Regression.of(machine: Str, list: Revisions, finding: Finding) -> Regression 
   Regression {
     scope: Scope.of(machine, list, finding),
     verdict: Verdict.of(finding),
+    is_settled: finding.status.next_revision() is none,
     verdict_line: report.verdict(list, finding),
     change: report.change(finding.slowdown),
   }
@@ -73,11 +80,11 @@ fn Regression.of(machine: Str, list: Revisions, finding: Finding) -> Regression 
 
 fn Verdict.of(finding: Finding) -> Verdict {
   claim (result is :unconfirmed)
-    == (finding.status is not :culprit and finding.status is not :range)
+    == (finding.status is not :culprit and finding.status is not :range(_))
 
   match finding.status {
     :culprit => :culprit(finding.slowdown.bad.revision)
-    :range => :range(finding.slowdown.good.revision, finding.slowdown.bad.revision)
+    :range(_) => :range(finding.slowdown.good.revision, finding.slowdown.bad.revision)
     else => :unconfirmed
   }
 }

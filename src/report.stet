@@ -208,7 +208,7 @@ pub fn verdict(list: Revisions, finding: Finding) -> Text {
   span = "after r{good}, up to r{bad} ({count.with_noun("revision", "revisions")})"
   match finding.status {
     :culprit => "culprit: r{bad} {list.title(bad)}".trim()
-    :range => "narrowest range: {span}"
+    :range(_) => "narrowest range: {span}"
     :possible(_) => panic("a slowdown that nothing shows isn't reported")
     :suspected(_) => "seen only once: {span}"
     :narrowing(_) => "still narrowing: {span}"

@@ -151,6 +151,23 @@ pub fn possible(points: [Point], policy: Policy, is_doubted: fn(Point) -> Bool) 
   })
 }
 
+// Returns the steps that would begin at a doubted point, if it were as fast as the one before it.
+pub fn masked(points: [Point], policy: Policy, is_doubted: fn(Point) -> Bool) -> List<Slowdown> {
+  var found = List<Slowdown>()
+  for at in 2..points.size {
+    (earlier, good, bad) = (points[at - 2], points[at - 1], points[at])
+    if stays_slower(bad, points.get(at + 1), earlier, policy)
+        and not stays_slower(bad, points.get(at + 1), good, policy)
+        and not good.band.is_slower_than(earlier.band, policy)
+        and is_doubted(good) {
+      latest = points[points.size - 1]
+      found.push(Slowdown { good, between: [], bad, weak_witnesses: [], latest })
+    }
+  }
+
+  found
+}
+
 // Returns the last place, at `from` or after, that both the last point and `later` are slower than.
 fn start_of_rise(points: [Point], from: Int, fastest: Int, later: Point?, policy: Policy) -> Int? {
   point = points[points.size - 1]
