@@ -171,11 +171,10 @@ because a revision lacks the benchmark gets no extra line.
 
 ## Gradual slowdowns
 A rise that's spread over several revisions gets a range, which is narrowed from its ends. An untried
-revision inside it is plainly part of the way up, and isn't built, if either of these holds:
-- It lies between two steady revisions that are inside the range.
-- The nearest timed revisions on each side are inside the range, and too close for a step. The top of
-  the later one's middle half, less the benchmark's own noise, is at most `slowdown_percent` above the
-  bottom of the earlier one's. That noise is the spread of the middle half at the range's quieter end.
+revision inside it is plainly part of the way up, and isn't built, if it lies between two others inside
+it that are too close for a step. Those are the nearest timed ones, or two steady ones. The top of the
+later one's middle half, less the benchmark's own noise, has to be at most `slowdown_percent` above the
+bottom of the earlier one's. That noise is the spread of the middle half at the range's quieter end.
 
 A turn that was slowed evenly looks like part of the way up too. So once a range is confirmed, the
 first and the last revision timed inside it each get a second turn, which may narrow it or name a

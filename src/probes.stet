@@ -212,7 +212,8 @@ pub spec fn has_outlasted_noise(slowdown: Slowdown, past: History, policy: Polic
   }
 }
 
-// Each revision inside the range has had two turns, unless it's plainly part of the way up.
+// Each revision inside the range has timed this benchmark, has had two turns, or is plainly part of
+// the way up.
 pub spec fn has_tried_all(
   list: Revisions,
   slowdown: Slowdown,
@@ -221,23 +222,23 @@ pub spec fn has_tried_all(
 ) -> Bool {
   every revision in list.numbers {
     if slowdown.encloses(revision) and past.turns_on(revision).size < 2 {
-      is_on_the_way_up(revision, slowdown, policy)
+      needs_no_try(revision, slowdown, policy)
     }
   }
 }
 
-// This benchmark is steady there, or at ones on both sides of it inside the range. Or the nearest
-// ones on each side are no slowdown apart, even by their extremes, less the noise of either end.
-spec fn is_on_the_way_up(revision: Revision, slowdown: Slowdown, policy: Policy) -> Bool {
+// It's timed, or lies between two inside the range that are neighbors or steady, and too close for
+// a step. That goes by their extremes, less the noise at the range's quieter end.
+spec fn needs_no_try(revision: Revision, slowdown: Slowdown, policy: Policy) -> Bool {
   (inside, good, bad) = (slowdown.between, slowdown.good.band, slowdown.bad.band)
   noise = min(good.high - good.low, bad.high - bad.low)
-  (any point in inside { point.revision <= revision and point.band.is_steady(policy) }
-      and any point in inside { point.revision >= revision and point.band.is_steady(policy) })
-    or any at in 1..inside.size {
-      inside[at - 1].revision < revision < inside[at].revision
-        and (inside[at].band.high - noise) * 100
-          <= inside[at - 1].band.low * (100 + policy.slowdown_percent)
+  any point in inside { point.revision == revision } or any from, older in inside {
+    any to, newer in inside {
+      older.revision < revision < newer.revision
+        and (to == from + 1 or (older.band.is_steady(policy) and newer.band.is_steady(policy)))
+        and (newer.band.high - noise) * 100 <= older.band.low * (100 + policy.slowdown_percent)
     }
+  }
 }
 
 // It has been measured, or has failed twice.
@@ -253,47 +254,54 @@ fn open_stretches(slowdown: Slowdown, policy: Policy) -> List<(Revision, Revisio
   }
 
   claim every revision: Revision {
-    if slowdown.encloses(revision) { is_accounted_for(revision, result, slowdown, policy) }
+    if slowdown.encloses(revision) {
+      lies_in(revision, result) or needs_no_try(revision, slowdown, policy)
+    }
   }
 
-  steady = slowdown.between.filter(point => point.band.is_steady(policy))
   var stretches = List<(Revision, Revision)>(), start = slowdown.good.revision
   for at, point in slowdown.between {
     invariant every revision: Revision {
       if slowdown.good.revision < revision <= start {
-        is_accounted_for(revision, stretches, slowdown, policy)
+        lies_in(revision, stretches) or needs_no_try(revision, slowdown, policy)
       }
     }
 
-    var resume: Revision? = if point.band.is_steady(policy) { point.revision } else { none }
-    if slowdown.between.get(at + 1) is some(next)
-        and (lies_among(point, next, steady) or not may_hide_step(point, next, slowdown, policy)) {
-      resume = next.revision
-    }
-
-    next_start = resume else continue
+    if point.revision < start { continue }
+    resume = end_of_plain_rise(slowdown, at, policy) else continue
     if start < point.revision { stretches.push((start, point.revision)) }
-    start = next_start
+    start = resume
   }
 
   stretches + [(start, slowdown.bad.revision)]
 }
 
-spec fn is_accounted_for(
-  revision: Revision,
-  stretches: [(Revision, Revision)],
-  slowdown: Slowdown,
-  policy: Policy,
-) -> Bool {
-  lies_in(revision, stretches)
-    or any point in slowdown.between { point.revision == revision }
-    or is_on_the_way_up(revision, slowdown, policy)
-}
+// Returns a revision up to which nothing needs a try, from the point at `at` inside the range.
+fn end_of_plain_rise(slowdown: Slowdown, at: Size, policy: Policy) -> Revision? {
+  require at < slowdown.between.size
+  claim if result is some(end) {
+    every revision: Revision {
+      if slowdown.between[at].revision <= revision <= end {
+        needs_no_try(revision, slowdown, policy)
+      }
+    }
+  }
 
-// A steady point inside a range is part of the way up, and so is all that lies between two of them.
-fn lies_among(older: Point, newer: Point, steady: [Point]) -> Bool {
-  (some(first), some(last)) = (steady.first(), steady.last()) else return false
-  first.revision <= older.revision and newer.revision <= last.revision
+  (point, later) = (slowdown.between[at], slowdown.between[at + 1..])
+  is_steady = point.band.is_steady(policy)
+
+  // Between two steady points, a noisy one is just a disturbed turn, and starts no search.
+  if is_steady
+      and later.first_where(each => each.band.is_steady(policy)) is some(next)
+      and not may_hide_step(point, next, slowdown, policy) {
+    return next.revision
+  }
+
+  if later.first() is some(next) and not may_hide_step(point, next, slowdown, policy) {
+    return next.revision
+  }
+
+  if is_steady { point.revision } else { none }
 }
 
 // Compares the ends that are furthest apart, since a noisy point may be anywhere in its band. The

@@ -186,6 +186,16 @@ test "the noise that both ends of a range have doesn't count towards that" {
   expect probe_after(turns + [timed(100, 1120), sampled(99, [1080, 1080, 1122])]) == 50
 }
 
+test "steady revisions are searched between too, if their extremes are a slowdown apart" {
+  turns = [timed(0, 1000), sampled(1, [1000, 1000, 1010]), timed(100, 1060)]
+  expect probe_after(turns + [sampled(99, [1050, 1060, 1060])]) == 50
+}
+
+test "a noisy revision between two steady ones that are close starts no search" {
+  turns = [timed(0, 100), timed(1, 102), unsteady(30, 102), timed(99, 104), timed(100, 106)]
+  expect probe_after(turns) == 30
+}
+
 test "a noisy revision is stepped around" {
   noisy = [1, 99].map(revision => sampled(revision, [100, 110, 120]))
   expect probe_after([timed(0, 100), timed(100, 120)] + noisy) == 50
