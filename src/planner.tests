@@ -700,3 +700,29 @@ test "a slow turn doesn't hide a step that was mended, inside a wider gradual ri
   )
   expect results_after(turns, times).has((3, 4, :culprit))
 }
+
+test "a gradual slowdown that one lucky turn only just shows is confirmed over a wider range" {
+  var lab = Lab {}, list = Revisions()
+  _ = list.merge("1\n2\n3\n4\n")
+  lab.work_until_idle(list, (revision, turn) => {
+    timed(revision, if turn == 1 { 1000 } else { [1002, 1025, 1051, 1070][revision - 1] })
+  })
+
+  expect lab.past.turns_on(1)[0] == 1 and lab.results(list) == [(1, 4, :range(none))]
+}
+
+test "a rise of 10% whose runs vary by 0.2% ends in a range, whatever the seed" {
+  newest = each(100, 1000)
+  list = revisions_up_to(newest)
+  for seed in 1..=40 {
+    var lab = Lab {}, state = seed
+    lab.work_until_idle(list, (revision, _) => {
+      sampled(revision, List.filled_by(3, _ => {
+        state = (state * 1103515245 + 12345) % 2147483648
+        100_000 + revision * 10_000 / newest + state / 65536 % 200
+      }))
+    })
+
+    expect lab.results(list) is [(_, _, :range(none))]
+  }
+}
