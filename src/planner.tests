@@ -5,6 +5,7 @@ import ./helpers {
   without_sort,
 }
 import ./history { Turn }
+import ./regressions
 import ./timings { Samples }
 
 type Lab { line: Schedule = Schedule(4), past: History = history_of([]) }
@@ -724,5 +725,57 @@ test "a rise of 10% whose runs vary by 0.2% ends in a range, whatever the seed" 
     })
 
     expect lab.results(list) is [(_, _, :range(none))]
+  }
+}
+
+// In tenths of a percent, what a turn adds to the true time. The default policy is for up to 1%.
+type Wobble = Int where 0 <= it <= 10
+
+fn wobbly(revision: Int, time: Int, wobbles: [Wobble], turn: Int) -> Turn {
+  timed(revision, time + time * wobbles[turn % wobbles.size] / 1000)
+}
+
+fn Lab.has_alert(self, list: Revisions) -> Bool {
+  regressions.of(list, @past, Policy {}).any(regression => regression.verdict is not :unconfirmed)
+}
+
+// In tenths of a percent. Many are near the threshold, and any two are well beyond it.
+type Climb = Int where 40 <= it <= 55
+type Length = Int where 1 <= it <= 10
+
+test "a lasting gradual slowdown ends in an alert, however the turns wobble" (
+  climbs: [(Climb, Length); 2],
+  wobbles: [Wobble; 23],
+  arriving_per_turn: Batch,
+) {
+  var times: List<Int> = List.filled(5, 100_000)
+  for (climb, length) in climbs {
+    from = times[times.size - 1]
+    for step in 1..=length { times.push(from + from * climb * step / length / 1000) }
+  }
+
+  times.grow_to(31, times[times.size - 1])
+  lab = follow_library(arriving_per_turn, (revision, turn) => {
+    wobbly(revision, times[revision], wobbles, turn)
+  })
+
+  expect lab.has_alert(revisions_up_to(30))
+}
+
+test "a machine that turns slow, at once or by degrees, raises no alert and wastes few turns" (
+  start: Number,
+  length: Length,
+  percent: Percentage,
+  wobbles: [Wobble; 23],
+) {
+  var lab = Lab {}, list = Revisions()
+  for newest in 0..=40 {
+    _ = list.merge("{newest}")
+    while lab.step(list, (revision, turn) => {
+      time = 100_000 + 1000 * percent * (turn - start).clamp(0, length) / length
+      wobbly(revision, time, wobbles, turn)
+    }) {
+      expect not lab.has_alert(list) and lab.past.turn_count <= 120
+    }
   }
 }
