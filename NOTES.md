@@ -10,6 +10,10 @@
 - Should the newest unmarked revision be fresh work if a newer, marked one was measured before it was
   marked? For now it isn't. The measured one is ordinary on that machine, so it passes over the older
   ones like any other, and its timings include their changes.
+- Should a gradual slowdown alert if its one nameable step looks recovered? Say that 4% comes by
+  degrees and then 5.1% at once, which gets a culprit. If the newest revision is 0.2% quicker by luck,
+  that's `since recovered` and there's no alert, though rule 18 asks for one. For now that stays, since
+  the owner keeps noise that passes for a recovery as a limit (point 15 in REVIEWS.md).
 
 ## Rules that must always hold
 1. Timings from different machines are never compared.
@@ -22,7 +26,8 @@
    first, until one closes, and the report marks them as queued.
 5. A lasting slowdown is tracked to its culprit by halving, or to the narrowest range that the
    revisions which won't build, lack its benchmark or stay noisy allow. That goes for a benchmark of
-   any age, from the revision that added it onward.
+   any age, from the revision that added it onward. A gradual one's range is as narrow as can be
+   confirmed.
 6. A hung run is killed with all that it started, and holds up no other machine.
 7. A finished turn survives a crash or a power cut.
 8. One noisy turn, whenever it falls, is never why a range stays wide, a culprit goes unnamed or a
@@ -46,6 +51,8 @@
     measured. One that a machine has measured is an ordinary revision there.
 16. With no `skip_markers`, no title has any effect on which turns are taken.
 17. `alerts` never exits with 0 while a machine is stuck.
+18. A lasting gradual slowdown that's well beyond the threshold and the noise ends in an alert, while a
+    machine that merely turns slow raises none.
 
 ## Other rules
 - A turn is one machine building one revision and running its benchmarks until they're steady, or
@@ -104,6 +111,9 @@
   that an outage cuts short counts as a try, even with `reachable`.
 - A slowdown that doesn't show again when its ends are remeasured is reported as not reproduced,
   and is tried again after pauses that double, counted in turns.
+- A widened range contains the narrow one, lasts as a gradual rise has to, and takes in no other
+  slowdown whole unless that has failed to show again too. It begins earlier only if at least half of
+  the narrow one's rise showed again. A step inside it is still tried again, and may yet be blamed.
 - A slowdown that came in one step stays in the report after it's mended, as "since recovered", if
   the next measured revision was slow too.
 - That mark isn't saved, and goes by all the timings so far. So it can change if the slowdown's ends

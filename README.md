@@ -176,6 +176,12 @@ it that are too close for a step. Those are the nearest timed ones, or two stead
 later one's middle half, less the benchmark's own noise, has to be at most `slowdown_percent` above the
 bottom of the earlier one's. That noise is the spread of the middle half at the range's quieter end.
 
+The narrowest range of a rise is only just a slowdown, so with any jitter its ends may never be slow,
+fast and slow again. After two attempts, it's widened until it has as much to spare as those fell short
+by, and the wider range needs the same evidence. So a range may overlap its neighbor. A single revision
+that's `not reproduced` or `too noisy to tell` is widened too, if the rise goes on before or after it.
+With no wider range to confirm, as on a machine that has turned slow, the narrow one keeps its verdict.
+
 A turn that was slowed evenly looks like part of the way up too. So once a range is confirmed, the
 first and the last revision timed inside it each get a second turn, which may narrow it or name a
 culprit. The range is an alert meanwhile, but its notice waits for those turns.
@@ -190,7 +196,8 @@ of the slowdown's fast end. A slowdown in the report, whatever its verdict, is m
   comparison under Blame. That mend has lasted, and keeps the mark whatever comes after it.
 
 So a mend that only one revision shows, or that gains too little, keeps the mark only while the
-newest revision is back.
+newest revision is back. Noise can pass for that, above all after a culprit that's right at the
+threshold, and then it's in no alert even if a smaller rise came before it.
 
 ## Baselines
 Slowdowns are tracked back to the baseline, which is the oldest revision that isn't skipped and builds.
@@ -250,8 +257,9 @@ Proved:
   blamed. That machine's turns then meet the whole rule under Blame, against the revision before it in
   the list. No title or error message can forge such a line. A benchmark's name could, but only if a
   saved turn was edited to begin it with spaces.
-- **Naming.** A lasting slowdown from one measured revision to the next is always found. Its culprit is
-  named once the turns meet the rule, unless the next measured revision is noisy and has turns left.
+- **Naming.** A lasting slowdown from one measured revision to the next is always found, by itself or
+  within a widened range. Its culprit is named once the turns meet the rule, unless the next measured
+  revision is noisy and has turns left.
   The verdict is never `too noisy to tell` if every turn of the revision was slower than some turn of
   its predecessor. Under that verdict, a predecessor with just one turn that counts is due again, until
   it has a second or has been tried twice more.
@@ -305,8 +313,9 @@ Checked at run time, whenever it's read: the config, and each saved turn's machi
 
 Only tested:
 - Slowdowns, gradual ones too, are halved all the way down to their culprit or the narrowest range
-  that builds, in a benchmark of any age. This is known to fail for a gradual one whose timings jitter
-  at all: it often ends as `not reproduced`, with no alert or notice. See bug 1 in REVIEWS.md.
+  that builds, in a benchmark of any age.
+- A lasting gradual slowdown that's well beyond the threshold and the noise ends in an alert, and a
+  machine that merely turns slow raises none.
 - An empty listing is logged and ignored.
 - The rest of the report: its figures, titles, other verdicts, `queued` marks and `may be slower`
   lines.

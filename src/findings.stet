@@ -14,6 +14,7 @@ pub type Status =
   | narrowing(Revision)
   | confirming(Revision)  // The range is as narrow as it gets, and its evidence is measured again.
   | unreproduced          // That didn't show the slowdown, and it's too soon to try again.
+  | retrying(Revision)    // It's time to.
   | too_noisy(Revision?)  // A turn of the bad revision is no slower than its predecessor's fastest.
   | range(Revision?)      // It's confirmed, but can't be pinned on one revision.
   | culprit               // The slowdown's bad revision is to blame.
@@ -22,12 +23,15 @@ pub data Finding { benchmark: Text, slowdown: Slowdown, status: Status }
 
 pub fn Status.next_revision(self) -> Revision? {
   match self {
-    :possible(revision) | :suspected(revision) | :narrowing(revision) | :confirming(revision) =>
-      revision
+    :possible(revision) | :suspected(revision) | :narrowing(revision) => revision
+    :confirming(revision) | :retrying(revision) => revision
     :too_noisy(repeat) | :range(repeat) => repeat
     :unreproduced | :culprit => none
   }
 }
+
+// The evidence was sought, and fell short.
+fn Status.has_stalled(self) -> Bool { self is :unreproduced | :retrying(_) | :too_noisy(none) }
 
 // Returns one machine's findings, oldest first.
 pub fn of(list: Revisions, past: History, policy: Policy) -> List<Finding> {
@@ -65,7 +69,80 @@ fn of_benchmark(list: Revisions, past: History, benchmark: Text, policy: Policy)
     Finding { benchmark, slowdown, status: :possible(slowdown.good.revision) }
   })
 
-  possible + seen.map(slowdown => judge(list, past, benchmark, slowdown, policy))
+  narrowest = seen.map(slowdown => judge(list, past, benchmark, slowdown, policy))
+  var found = narrowest.map(finding => widen(list, past, points, finding, narrowest, policy))
+  prove covers_each_step(narrowest, list, past, benchmark, series, points, policy)
+  prove covers_each_step(found, list, past, benchmark, series, points, policy)
+
+  // Neighbors may have been widened to the same range.
+  found.dedup()
+  prove covers_each_step(found, list, past, benchmark, series, points, policy)
+  possible + found
+}
+
+// The narrowest range of a gradual rise is only just a slowdown, by the fastest turns of its ends,
+// so their other turns may never show it. Then a wider one stands in for it, if there is one.
+fn widen(
+  list: Revisions,
+  past: History,
+  points: [Point],
+  finding: Finding,
+  narrowest: [Finding],
+  policy: Policy,
+) -> Finding {
+  spec series = past.benchmarks[finding.benchmark]
+  proved require past.benchmarks.has(finding.benchmark) and points == slowdowns.points_of(series)
+  proved require finding.status is not :possible(_) and finding.is_justified(list, past, policy)
+  claim result.stands_for(finding) and result.is_justified(list, past, policy)
+
+  if not finding.status.has_stalled() { return finding }
+  apart = narrowest.filter(other => not other.status.has_stalled()).map(other => other.slowdown)
+  var widest = finding, fallback = finding
+  while widest.status.has_stalled() {
+    invariant widest.stands_for(finding) and widest.is_justified(list, past, policy)
+    invariant fallback.stands_for(finding) and fallback.is_justified(list, past, policy)
+
+    // If every range stalls, the machine may have been slow, and each still gets its retries.
+    if widest.status is :retrying(_) and fallback.status is not :retrying(_) { fallback = widest }
+    margin = shortfall(past.benchmarks[finding.benchmark], widest.slowdown) else return fallback
+    wider = widest.slowdown.widened(points, margin, apart, policy) else return fallback
+    widest = judge(list, past, finding.benchmark, wider, policy)
+  }
+
+  // A step keeps its retries, since they may yet name a culprit.
+  retries = narrowest.filter_map(other => {
+    :retrying(revision) = other.status else return none
+    if other.slowdown.between.is_empty() and widest.slowdown.contains(other.slowdown) {
+      revision
+    } else {
+      none
+    }
+  })
+
+  if widest.status is :range(none) {
+    Finding { ..widest, status: :range(retries.first()) }
+  } else {
+    widest
+  }
+}
+
+// It's the same finding, or is a reported one that contains it. A culprit is never replaced.
+spec fn Finding.stands_for(self, narrow: Finding) -> Bool {
+  @benchmark == narrow.benchmark
+    and @status is not :possible(_)
+    and @slowdown.contains(narrow.slowdown)
+    and (narrow.status is not :culprit or self == narrow)
+}
+
+// Returns how much less of a rise the ends have shown on being measured again. The good end counts
+// by its fastest turn since the bad end's first, but no one turn speaks for it.
+fn shortfall(series: Series, slowdown: Slowdown) -> Int? {
+  (good, bad) = (series[slowdown.good.revision], series[slowdown.bad.revision])
+  second_fastest = try good.map(reading => reading.band.high).sorted().get(1)
+  repeats = good.filter(reading => reading.turn > bad[0].turn).map(reading => reading.band.high)
+  before = max(repeats.min() else second_fastest, second_fastest)
+  after = try bad.map(reading => reading.band.low).min()
+  (before - slowdown.good.band.high).checked_add(slowdown.bad.band.low - after)
 }
 
 fn judge(
@@ -146,7 +223,7 @@ spec fn has_had_second_chance(readings: [Reading], turns: [Size], policy: Policy
   }
 }
 
-// Each lasting step has a finding, which names the culprit if the case is clear.
+// Each lasting step lies within a finding, which names the culprit if the case is clear.
 spec fn covers_each_step(
   found: [Finding],
   list: Revisions,
@@ -160,10 +237,11 @@ spec fn covers_each_step(
     if is_lasting_step(points, at, policy) {
       any finding in found {
         finding.status is not :possible(_)
-          and (finding.status is :culprit
+          and ((finding.status is :culprit and finding.slowdown.bad == points[at])
             or not is_clear_case(list, past, series, points, at, policy))
           and finding.benchmark == benchmark
-          and finding.slowdown.bad == points[at]
+          and finding.slowdown.good.revision <= points[at - 1].revision
+          and finding.slowdown.bad.revision >= points[at].revision
       }
     }
   }
@@ -323,7 +401,12 @@ fn is_slower(reading: Reading, band: Band, policy: Policy) -> Bool {
 }
 
 fn Needed.status(self, past: History) -> Status {
-  if @is_due(past) { :confirming(@revision) } else { :unreproduced }
+  if @attempts(past).size < 2 { return :confirming(@revision) }
+  if @is_due(past) { :retrying(@revision) } else { :unreproduced }
+}
+
+fn Needed.attempts(self, past: History) -> List<Size> {
+  past.turns_on(@revision).filter(turn => turn > @after_turn)
 }
 
 // The first two attempts are due at once, and then the pause between them doubles. So a machine
@@ -331,7 +414,7 @@ fn Needed.status(self, past: History) -> Status {
 fn Needed.is_due(self, past: History) -> Bool {
   claim result or past.turns_on(@revision).count(turn => turn > @after_turn) >= 2
 
-  attempts = past.turns_on(@revision).filter(turn => turn > @after_turn)
+  attempts = @attempts(past)
   first = attempts.first() else return true
   last = attempts[attempts.size - 1]
   past.turn_count - 1 - last >= last - first

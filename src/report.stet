@@ -212,7 +212,7 @@ pub fn verdict(list: Revisions, finding: Finding) -> Text {
     :possible(_) => panic("a slowdown that nothing shows isn't reported")
     :suspected(_) => "seen only once: {span}"
     :narrowing(_) => "still narrowing: {span}"
-    :confirming(_) => "still confirming: {span}"
+    :confirming(_) | :retrying(_) => "still confirming: {span}"
     :too_noisy(_) => "too noisy to tell: {span}"
     :unreproduced => "not reproduced, perhaps because the machine slowed down or failed: {span}"
   }
