@@ -1,15 +1,6 @@
 # Notes
 
 ## Open questions
-- May a skipped revision be measured as a last resort? The ticket for `skip_markers` has halving pass
-  over them. But rules 2 and 5 need a culprit's predecessor measured, and rule 5 the revision that
-  added a benchmark, whatever their titles say. The rules were kept, so one is measured when nothing
-  else can narrow a range or settle a benchmark's start. Otherwise a slowdown right after a docs
-  change would never get a culprit, and one right after a marked revision added its benchmark would
-  be missed.
-- Should the newest unmarked revision be fresh work if a newer, marked one was measured before it was
-  marked? For now it isn't. The measured one is ordinary on that machine, so it passes over the older
-  ones like any other, and its timings include their changes.
 - Should a gradual slowdown alert if its one nameable step looks recovered? Say that 4% comes by
   degrees and then 5.1% at once, which gets a culprit. If the newest revision is 0.2% quicker by luck,
   that's `since recovered` and there's no alert, though rule 18 asks for one. For now that stays, since
