@@ -1798,3 +1798,62 @@ test "a range is an alert during its second look, but the notice waits and names
     process.signal(:kill)
   })
 }
+
+type Gap = Int where 1 <= it <= 5
+type Width = Int where 4 <= it <= 400
+type Crowd = Int where 1 <= it <= 12
+
+// Saves turns that confirm a gradual rise of each benchmark, from the first revision to the last.
+fn write_wide_range(numbers: [Int], benchmarks: Crowd) {
+  write_file("state/revisions.txt", numbers.map(number => "{number}\n").join(""))
+  last = numbers.size - 1
+  for turn in 0..8 {
+    (place, time) = [(last, 106), (last - 1, 103), (1, 103), (0, 100)][turn % 4]
+    timings = List.filled_by(benchmarks, at => "\"b{at}\":[{time},{time},{time}]")
+    outcome = "\{\"measured\":\{{timings.join(",")}}}"
+    write_file(
+      "state/machines/arm/{turn + 1}.json",
+      "\{\"machine\":\"arm\",\"revision\":{numbers[place]},\"outcome\":{outcome}}",
+    )
+  }
+}
+
+test "a ledger takes no more room than the list and a line for each slowdown, however wide" (
+  gaps: [Gap; 7],
+  width: Width,
+  benchmarks: Crowd,
+) {
+  var numbers: List<Int> = [1]
+  for at in 1..width { numbers.push(numbers[at - 1] + gaps[at % 7]) }
+  listing = numbers.map(number => "{number}\n").join("")
+  with_sentry(() => {
+    script_notices(1)
+    script(["list"], listing)
+    write_wide_range(numbers, benchmarks)
+    expect sentry("once").exit_code == 0 and notices().size == 1
+    expect sentry("accept --after 1 --revision {numbers[width - 1]} --reason why").exit_code == 0
+    for file in ["announced", "accepted"] {
+      expect scenarios.read_file("state/{file}.json") is some(saved)
+        and saved.size <= listing.size + 200 * benchmarks
+    }
+  })
+}
+
+test "the ledgers of an earlier release cover just the suspects that they list" {
+  with_sentry(() => {
+    script_notices(5)
+    write_history("arm", "sort 100 100 120 120 150\nhash 50 50 50 60 60")
+    sort = `{"scope":{"machine":"arm","benchmark":"sort","suspects":[2,4,5]},"note":"why"}`
+    hash = `{"scope":{"machine":"arm","benchmark":"hash","suspects":[3,4]},"note":"culprit"}`
+    write_file("state/accepted.json", "\{\"entries\":[{sort}]}")
+    write_file("state/announced.json", "\{\"entries\":[{hash}]}")
+    unheard = "culprit: r3\n  arm sort: 20.0% slower (100 -> 120)\n"
+    for _ in 0..2 {
+      expect sentry("once").exit_code == 0 and notices() == [unheard]
+    }
+
+    expect sentry("alerts").stdout == "{unheard}culprit: r4\n  arm hash: 20.0% slower (50 -> 60)\n"
+    expect sentry("reopen --revision 3").exit_code == 1
+    expect sentry("reopen --revision 4").stdout == "reopened 1 slowdown\n"
+  })
+}
