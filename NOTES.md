@@ -126,6 +126,8 @@
 - An acceptance or an announcement keeps the suspects that were listed when it was made. A number
   that the list skipped isn't one, even if it's listed later. So `reopen` doesn't match it, and a
   slowdown that has it as a suspect isn't covered.
+- Acceptances and announcements in an earlier release's format still count. They're saved again in
+  today's, which that release refuses, when they next change or a sentry with `notify` first looks.
 - One acceptance or announcement has to cover a slowdown alone. If several acceptances do, the report
   gives the latest reason.
 - `accept --after` matches only a `narrowest range`, and without `--after` only a culprit matches.

@@ -274,10 +274,11 @@ Proved:
   and that a mended slowdown stays there, are only tested.
 - **Alerts.** Each confirmed slowdown that's gathered from the machines is in just one alert, or in
   none if an acceptance covers it. An acceptance covers a slowdown just when it has the same machine,
-  the same benchmark and every one of its suspects. `accept` picks no slowdown that its options don't
-  match, and `reopen` picks just the acceptances with that suspect. Gathering each outstanding slowdown
-  once and with its right verdict, leaving out the recovered ones, printing the alerts and the exit
-  code are only tested.
+  the same benchmark and every one of its suspects. An acceptance or an announcement has just the
+  suspects that it was made with, whatever is added after it. `accept` picks no slowdown that its
+  options don't match, and `reopen` picks just the acceptances with that suspect. Gathering each
+  outstanding slowdown once and with its right verdict, leaving out the recovered ones, printing the
+  alerts and the exit code are only tested.
 - **Hangs.** A machine's turns give a line for `alerts` just when they show it to be stuck, and the
   revision that's picked is the oldest such. The line's words, that it's printed, and the exit code are
   only tested.
@@ -335,4 +336,5 @@ Only tested:
 - A slow notice holds up no machine and no poll.
 
 A history of 5,000 turns with 300 benchmarks, over 100,000 revisions, loads in about a second. A
-sentry that's working on it takes about 400 MB.
+sentry that's working on it takes about 400 MB. Notices of 300 ranges that are each some 40,000
+revisions wide, on four machines, take about eight seconds and add under a megabyte to the state folder.

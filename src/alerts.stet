@@ -71,10 +71,10 @@ pub fn Summary.of(found: [Regression], stuck_lines: [Text], accepted: Ledger) ->
     regression.verdict is :unconfirmed
       or any alert in result.alerts { alert.has(regression) }
       or every suspect in regression.scope.suspects {
-        any entry in accepted.entries {
-          entry.scope.machine == regression.scope.machine
-            and entry.scope.benchmark == regression.scope.benchmark
-            and entry.scope.suspects.has(suspect)
+        any row in accepted.rows {
+          row.machine == regression.scope.machine
+            and row.benchmark == regression.scope.benchmark
+            and accepted.has_suspect(row, suspect)
         }
       }
   }

@@ -5,7 +5,7 @@ fn sort_on_arm(suspects: Suspects) -> Scope {
 }
 
 fn ledger_of(entries: [(Suspects, Text)]) -> Ledger {
-  Ledger(entries.map(((suspects, note)) => Entry { scope: sort_on_arm(suspects), note }))
+  Ledger.of(entries.map(((suspects, note)) => Entry { scope: sort_on_arm(suspects), note }))
 }
 
 test "an entry covers the parts of its range, on its own machine and in its own benchmark" {
@@ -24,4 +24,21 @@ test "two entries don't add up to cover a wider range" {
 test "the latest entry that covers a slowdown gives the note" {
   ledger = ledger_of([([4], "first"), ([4, 5], "second"), ([5, 6], "third")])
   expect ledger.note_on(sort_on_arm([4])) == "second"
+}
+
+type Number = Int where 0 <= it <= 7
+
+test "entries that are added one at a time keep just their own suspects, however they interleave" (
+  drawn: [(Number, Set<Number>); 4],
+) {
+  var ledger = Ledger.of([]), lists = List<Suspects>()
+  for (one, others) in drawn {
+    suspects = Set.of(others.keys() + [one]).keys().sorted().map(number => Revision(number))
+    lists.push(suspects)
+    ledger = ledger.plus([Entry { scope: sort_on_arm(suspects), note: "why" }])
+    for revision in 0..=7 {
+      expect ledger.rows.map(row => ledger.has_suspect(row, revision))
+        == lists.map(list => list.has(revision))
+    }
+  }
 }

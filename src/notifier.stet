@@ -7,7 +7,7 @@ import ./ledger { Entry, Ledger }
 import ./poller { Board }
 import ./regressions { Regression, Verdict }
 import ./shell
-import ./store
+import ./store { LedgerFile }
 
 // It works from the state folder, as `alerts` does, so it needn't wait for a machine's turn to end.
 type Notifier { state: Path, surveys: Map<Text, Survey> = Map() }
@@ -16,14 +16,23 @@ type Notifier { state: Path, surveys: Map<Text, Survey> = Map() }
 // machine has another turn or the list changes.
 data Survey { turn_count: Size, list_version: Int, confirmed: List<Regression> }
 
+fn Notifier.new(setup: Config, state: Path) -> Notifier {
+  // Each notice reads both ledgers.
+  if setup.notify is not none {
+    for file in LedgerFile.all { store.upgrade_ledger(state, file) }
+  }
+
+  Notifier { state }
+}
+
 // Returns whether every notice succeeded.
 pub fn announce_once(setup: Config, state: Path) -> Bool {
-  var notifier = Notifier { state }
+  var notifier = Notifier(setup, state)
   notifier.announce_all(setup)
 }
 
 pub fn keep_announcing(setup: Config, state: Path) {
-  var notifier = Notifier { state }
+  var notifier = Notifier(setup, state)
   loop {
     _ = notifier.announce_all(setup)
     if tasks.sleep(setup.poll_seconds) is not :woke { return }
@@ -102,5 +111,5 @@ fn announce(alert: Alert, command: Str, timeout: Duration, state: Path) -> Bool 
 
 fn record(alert: Alert, state: Path) {
   added = alert.map(regression => Entry { scope: regression.scope, note: regression.verdict_line })
-  _ = store.change_ledger(state, :announced, announced => announced.entries + added)
+  _ = store.change_ledger(state, :announced, announced => announced.plus(added))
 }

@@ -7,7 +7,7 @@ import ./timings { Band, Samples }
 fn report_after(turns: [Turn]) -> Text {
   var list = revisions_up_to(9)
   _ = list.merge("5 Check bounds \u{1b}twice")
-  for_machine(list, history_of(turns), Schedule(4), Ledger([]), Policy {})
+  for_machine(list, history_of(turns), Schedule(4), Ledger.of([]), Policy {})
 }
 
 fn verdict_after(turns: [Turn]) -> Text { report_after(turns).lines()[2].trim() }
@@ -36,7 +36,7 @@ test "a range says what stands in the way" {
 test "the reason for an acceptance comes between the verdict and what stands in the way" {
   past = history_of([timed(6, 120), timed(4, 100), broken(5), broken(5), timed(6, 120)])
   range = Scope { machine: "m", benchmark: "sort", suspects: [5, 6] }
-  accepted = Ledger([ledger.Entry { scope: range, note: "Safety first" }])
+  accepted = Ledger.of([ledger.Entry { scope: range, note: "Safety first" }])
   expect for_machine(revisions_up_to(9), past, Schedule(4), accepted, Policy {}).lines()[2..] == [
     "    narrowest range: after r4, up to r6 (2 revisions)",
     "    accepted: Safety first",
@@ -125,7 +125,7 @@ test "the newest revision's failure goes by the newest that isn't skipped" {
   )
 
   list = with_marks(9, [8, 9])
-  expect for_machine(list, history_of(turns), Schedule(4), Ledger([]), Policy {}) == expected
+  expect for_machine(list, history_of(turns), Schedule(4), Ledger.of([]), Policy {}) == expected
 }
 
 test "no news" {
@@ -140,7 +140,7 @@ test "a title or an error message can't add a culprit's line" {
   _ = list.merge("5 {forged.replace("\n", "\r")}")
   failed = Turn { ..broken(9), outcome: :failed(Failure { kind: :build, detail: forged }) }
   past = history_of([timed(5, 250), timed(4, 200), timed(5, 250), timed(4, 200), failed])
-  text = for_machine(list, past, Schedule(4), Ledger([]), Policy {})
+  text = for_machine(list, past, Schedule(4), Ledger.of([]), Policy {})
   expect text.lines().size == 4 and text.count("\u{fffd}") == 2
   expect text.count("\n    culprit: ") == 1 and text.contains("\n    culprit: r5 x")
 }
@@ -161,7 +161,7 @@ test "an older slowdown is marked as queued while a newer one holds the only pla
   var line = Schedule(1)
   line.follow([schedule.Lead { subject: :slowdown("sort", 6, 9), revision: 8 }])
   past = history_of([timed(3, 120), timed(6, 120), timed(9, 160), timed(9, 160), timed(0, 100)])
-  text = for_machine(revisions_up_to(9), past, line, Ledger([]), Policy {})
+  text = for_machine(revisions_up_to(9), past, line, Ledger.of([]), Policy {})
   expect text.lines().filter(each => each.contains("narrowing")) == [
     "    still narrowing: after r0, up to r3 (3 revisions), queued",
     "    still narrowing: after r6, up to r9 (3 revisions)",

@@ -21,20 +21,6 @@ pub fn Scope.of(machine: Str, list: Revisions, finding: Finding) -> Scope {
 
 pub fn Scope.slow_end(self) -> Revision { @suspects[@suspects.size - 1] }
 
-pub fn Scope.covers(self, other: Scope) -> Bool {
-  claim result == other.lies_within(self)
-
-  @machine == other.machine
-    and @benchmark == other.benchmark
-    and other.suspects.all(revision => @has_suspect(revision))
-}
-
-pub spec fn Scope.lies_within(self, outer: Scope) -> Bool {
-  @machine == outer.machine
-    and @benchmark == outer.benchmark
-    and every revision in @suspects { outer.suspects.has(revision) }
-}
-
 // A gradual slowdown can have many thousands of suspects.
 pub fn Scope.has_suspect(self, revision: Revision) -> Bool {
   claim result == @suspects.has(revision)

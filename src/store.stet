@@ -4,9 +4,9 @@ import error
 import io
 import json { Json }
 import ./history { History, Turn }
-import ./ledger { Entry, Ledger }
+import ./ledger { Entry, Ledger, Row }
 import ./policy { Positive }
-import ./revisions { Marker, Revisions }
+import ./revisions { Marker, Revision, Revisions }
 import ./schedule { Schedule }
 
 // Keeps a second sentry out for as long as the result is held.
@@ -113,33 +113,51 @@ pub table LedgerFile | file_name: Str {
   announced          | "announced.json"
 }
 
-data SavedLedger { entries: List<Entry> }
+data SavedLedger { revisions: Set<Revision>, rows: List<Row> }
 
-SavedLedger is Json { is_saved = true }
+SavedLedger is Json {
+  is_saved = true
+  version = 2
+  fn upgrade(take old: SavedLedgerV1) -> SavedLedger { SavedLedger.of(Ledger.of(old.entries)) }
+}
+
+// Each entry listed all of its suspects.
+data SavedLedgerV1 { entries: List<Entry> }
+
+SavedLedgerV1 is Json
+
+fn SavedLedger.of(ledger: Ledger) -> SavedLedger {
+  SavedLedger { revisions: ledger.revisions, rows: ledger.rows }
+}
 
 pub fn load_ledger(state: Path, file: LedgerFile) -> Ledger {
   path: Path = "{state}/{file.file_name}"
-  saved = io.read(path) catch io.Error { reason: :missing, .. } { return Ledger([]) }
+  saved = io.read(path) catch io.Error { reason: :missing, .. } { return Ledger.of([]) }
   decode_ledger(path, saved)
 }
 
-// Saves the entries that `change` returns, and returns how many more there are than before.
+// Saves the ledger that `change` returns, and returns how many more rows it has than before.
 // Commands take turns at this, so none undoes another's change.
 pub fn change_ledger<E>(
   state: Path,
   file: LedgerFile,
-  change: readonly fn(Ledger) -> List<Entry> fails E,
+  change: readonly fn(Ledger) -> Ledger fails E,
 ) -> Int {
   path: Path = "{state}/{file.file_name}"
   var growth = 0
   io.update(path, contents => {
-    current = if contents is some(saved) { decode_ledger(path, saved) } else { Ledger([]) }
-    entries = change(current)
-    growth = entries.size - current.entries.size
-    json.encode(SavedLedger { entries }).into_bytes()
+    current = if contents is some(saved) { decode_ledger(path, saved) } else { Ledger.of([]) }
+    changed = change(current)
+    growth = changed.rows.size - current.rows.size
+    json.encode(SavedLedger.of(changed)).into_bytes()
   })
 
   growth
+}
+
+// Saves a ledger again in today's format, since the first one can take seconds to read.
+pub fn upgrade_ledger(state: Path, file: LedgerFile) {
+  if io.exists("{state}/{file.file_name}") { _ = change_ledger(state, file, ledger => ledger) }
 }
 
 fn decode_ledger(path: Path, saved: [u8]) -> Ledger {
@@ -147,5 +165,5 @@ fn decode_ledger(path: Path, saved: [u8]) -> Ledger {
     fail error.other("{path.display()}: {e}")
   }
 
-  Ledger(decoded.entries)
+  Ledger(decoded.revisions, decoded.rows)
 }

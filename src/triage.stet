@@ -41,7 +41,7 @@ pub fn accept(setup: Config, state: Path, request: Accept) {
   count = store.change_ledger(state, :accepted, accepted => {
     added = request.acceptances(found, accepted)
     if added.is_empty() { fail error.other("no outstanding slowdown matches") }
-    accepted.entries + added
+    accepted.plus(added)
   })
 
   io.write_stdout("accepted {counted(count)}\n")
@@ -89,7 +89,7 @@ pub fn reopen(setup: Config, state: Path, request: Reopen) {
   _ = load_standings(setup, state)
   count = -store.change_ledger(state, :accepted, accepted => {
     kept = accepted.without_suspect(request.revision)
-    if kept.size == accepted.entries.size {
+    if kept.rows.size == accepted.rows.size {
       fail error.other("no acceptance has r{request.revision} as a suspect")
     }
 
