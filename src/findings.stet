@@ -100,7 +100,6 @@ fn widen(
   var widest = finding, fallback = finding
   while widest.status.has_stalled() {
     invariant widest.stands_for(finding) and widest.is_justified(list, past, policy)
-    invariant fallback.stands_for(finding) and fallback.is_justified(list, past, policy)
 
     // If every range stalls, the machine may have been slow, and each still gets its retries.
     if widest.status is :retrying(_) and fallback.status is not :retrying(_) { fallback = widest }

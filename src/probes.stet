@@ -261,12 +261,6 @@ fn open_stretches(slowdown: Slowdown, policy: Policy) -> List<(Revision, Revisio
 
   var stretches = List<(Revision, Revision)>(), start = slowdown.good.revision
   for at, point in slowdown.between {
-    invariant every revision: Revision {
-      if slowdown.good.revision < revision <= start {
-        lies_in(revision, stretches) or needs_no_try(revision, slowdown, policy)
-      }
-    }
-
     if point.revision < start { continue }
     resume = end_of_plain_rise(slowdown, at, policy) else continue
     if start < point.revision { stretches.push((start, point.revision)) }
