@@ -133,7 +133,8 @@ under each covered slowdown's verdict. `alerts`, `accept` and `reopen` work besi
 ## Notices
 `notify` is run for each alert that has unannounced slowdowns, one at a time and in order. Its
 standard input is the verdict and just those slowdowns' lines, and its standard output is dropped.
-`once` does this when the machines are idle, and `watch` every `poll_seconds`, even during a turn.
+`once` does this when the machines are idle, and `watch` every `poll_seconds`, even during a turn. A
+range is left out while it's due a turn that may narrow it.
 
 If the command succeeds, those slowdowns are announced for good, even through a restart or `reopen`.
 An announcement covers slowdowns as an acceptance does. If it fails or outlasts

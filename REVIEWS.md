@@ -1,4 +1,6 @@
 # Reviews
+Bugs 1 to 4 and point 12 have since been fixed, and point 11's questions are settled as the program has
+them. The owner keeps the other points as limits.
 
 ## 2027-01-08, at 33ce4de
 Two bugs were found, and neither is in `skip_markers`.

@@ -16,7 +16,7 @@ pub type Status =
   | unreproduced          // That didn't show the slowdown, and it's too soon to try again.
   | retrying(Revision)    // It's time to.
   | too_noisy(Revision?)  // A turn of the bad revision is no slower than its predecessor's fastest.
-  | range(Revision?)      // It's confirmed, but can't be pinned on one revision.
+  | range(Revision?)      // It's confirmed but has no culprit, though a turn may yet name one.
   | culprit               // The slowdown's bad revision is to blame.
 
 pub data Finding { benchmark: Text, slowdown: Slowdown, status: Status }
