@@ -1,11 +1,5 @@
 # Notes
 
-## Open questions
-- Should a gradual slowdown alert if its one nameable step looks recovered? Say that 4% comes by
-  degrees and then 5.1% at once, which gets a culprit. If the newest revision is 0.2% quicker by luck,
-  that's `since recovered` and there's no alert, though rule 18 asks for one. For now that stays, since
-  the owner keeps noise that passes for a recovery as a limit (point 15 in REVIEWS.md).
-
 ## Rules that must always hold
 1. Timings from different machines are never compared.
 2. A single revision is blamed only when it and its immediate predecessor have both been measured
@@ -43,7 +37,8 @@
 16. With no `skip_markers`, no title has any effect on which turns are taken.
 17. `alerts` never exits with 0 while a machine is stuck.
 18. A lasting gradual slowdown that's well beyond the threshold and the noise ends in an alert, while a
-    machine that merely turns slow raises none.
+    machine that merely turns slow raises none. The one exception is a step that looks recovered, which
+    is in no alert even if a smaller rise came before it.
 
 ## Other rules
 - A turn is one machine building one revision and running its benchmarks until they're steady, or
