@@ -1,15 +1,14 @@
 // Decides what each slowdown needs next, and who is to blame for it.
 import ./blame { beats_every_turn, is_guilty, is_on_record, is_too_noisy, was_reproduced }
-import ./history { History, Reading, Series, is_oldest_first, readings_in }
+import ./history { History, Reading, Series, is_oldest_first }
 import ./policy { Policy }
 import ./probes { has_outlasted_noise, has_tried_all }
 import ./revisions { Revision, Revisions }
-import ./slowdowns { Point, Slowdown, is_lasting_step }
+import ./slowdowns { Point, Slowdown, Trend, is_lasting_step }
 import ./timings { Band }
 
 // A case that holds a revision wants it measured next.
 pub type Status =
-  | possible(Revision)   // Nothing shows it yet, but a disturbed good end may be hiding it.
   | suspected(Revision)  // The newest measured revision has been slow in just one turn.
   | narrowing(Revision)
   | confirming(Revision)  // The range is as narrow as it gets, and its evidence is measured again.
@@ -23,7 +22,7 @@ pub data Finding { benchmark: Text, slowdown: Slowdown, status: Status }
 
 pub fn Status.next_revision(self) -> Revision? {
   match self {
-    :possible(revision) | :suspected(revision) | :narrowing(revision) => revision
+    :suspected(revision) | :narrowing(revision) => revision
     :confirming(revision) | :retrying(revision) => revision
     :too_noisy(repeat) | :range(repeat) => repeat
     :unreproduced | :culprit => none
@@ -47,29 +46,37 @@ pub fn of(list: Revisions, past: History, policy: Policy) -> List<Finding> {
     covers_each_step(result, list, past, benchmark, series, slowdowns.points_of(series), policy)
   }
 
+  // They're just those of its benchmarks.
+  claim every finding: Finding {
+    result.has(finding) == any benchmark, series in past.benchmarks {
+      of_benchmark(list, past, benchmark, Trend.of(series, policy), policy).has(finding)
+    }
+  }
+
   var found = List<Finding>()
-  for benchmark, _ in past.benchmarks { found.append(of_benchmark(list, past, benchmark, policy)) }
+  for benchmark, series in past.benchmarks {
+    found.append(of_benchmark(list, past, benchmark, Trend.of(series, policy), policy))
+  }
+
   found.sort_by_int(finding => finding.slowdown.bad.revision)
   found
 }
 
-fn of_benchmark(list: Revisions, past: History, benchmark: Text, policy: Policy) -> List<Finding> {
-  require past.benchmarks.has(benchmark)
+pub fn of_benchmark(
+  list: Revisions,
+  past: History,
+  benchmark: Text,
+  trend: Trend,
+  policy: Policy,
+) -> List<Finding> {
+  spec series = past.benchmarks[benchmark]
+  proved require past.benchmarks.has(benchmark) and trend == Trend.of(series, policy)
   claim every finding in result { finding.is_justified(list, past, policy) }
-  claim past.benchmarks.get(benchmark) is some(series)
-    and covers_each_step(result, list, past, benchmark, series, slowdowns.points_of(series), policy)
+  claim covers_each_step(result, list, past, benchmark, series, slowdowns.points_of(series), policy)
 
-  series = past.benchmarks[benchmark]
-  points = slowdowns.points_of(series)
-  seen = slowdowns.find(points, policy)
-  prove every slowdown in seen { slowdown.is_from(series) }
-  hidden = hidden_by_noise(points, seen, past, policy)
-    + hidden_by_one_turn(series, points, seen, past, policy)
-  possible = hidden.map(slowdown => {
-    Finding { benchmark, slowdown, status: :possible(slowdown.good.revision) }
-  })
-
-  narrowest = seen.map(slowdown => judge(list, past, benchmark, slowdown, policy))
+  points = trend.points
+  prove every slowdown in trend.slowdowns { slowdown.is_from(series) }
+  narrowest = trend.slowdowns.map(slowdown => judge(list, past, benchmark, slowdown, policy))
   var found = narrowest.map(finding => widen(list, past, points, finding, narrowest, policy))
   prove covers_each_step(narrowest, list, past, benchmark, series, points, policy)
   prove covers_each_step(found, list, past, benchmark, series, points, policy)
@@ -77,7 +84,7 @@ fn of_benchmark(list: Revisions, past: History, benchmark: Text, policy: Policy)
   // Neighbors may have been widened to the same range.
   found.dedup()
   prove covers_each_step(found, list, past, benchmark, series, points, policy)
-  possible + found
+  found
 }
 
 // The narrowest range of a gradual rise is only just a slowdown, by the fastest turns of its ends,
@@ -92,7 +99,7 @@ fn widen(
 ) -> Finding {
   spec series = past.benchmarks[finding.benchmark]
   proved require past.benchmarks.has(finding.benchmark) and points == slowdowns.points_of(series)
-  proved require finding.status is not :possible(_) and finding.is_justified(list, past, policy)
+  proved require finding.is_justified(list, past, policy)
   claim result.stands_for(finding) and result.is_justified(list, past, policy)
 
   if not finding.status.has_stalled() { return finding }
@@ -128,7 +135,6 @@ fn widen(
 // It's the same finding, or is a reported one that contains it. A culprit is never replaced.
 spec fn Finding.stands_for(self, narrow: Finding) -> Bool {
   @benchmark == narrow.benchmark
-    and @status is not :possible(_)
     and @slowdown.contains(narrow.slowdown)
     and (narrow.status is not :culprit or self == narrow)
 }
@@ -155,7 +161,7 @@ fn judge(
   spec bad = slowdown.bad.revision
   proved require past.benchmarks.get(benchmark) is some(series) and slowdown.is_from(series)
   claim result.benchmark == benchmark and result.slowdown == slowdown
-  claim result.status is not :possible(_) and result.is_justified(list, past, policy)
+  claim result.is_justified(list, past, policy)
   claim if is_on_record(list, past.benchmarks[benchmark], good, bad, policy)
       and slowdown.between.is_empty() {
     result.status is :culprit
@@ -171,37 +177,9 @@ fn judge(
   Finding { benchmark, slowdown, status }
 }
 
-// No earlier revision can stand in for a noisy one that's faster than they are. So a slowdown from
-// there isn't seen until that revision has been measured again.
-fn hidden_by_noise(
-  points: [Point],
-  seen: [Slowdown],
-  past: History,
-  policy: Policy,
-) -> List<Slowdown> {
-  possible =
-    slowdowns.possible(points, policy, point => probes.is_worth_repeating(point, past, policy))
-  possible.filter(slowdown => {
-    not seen.any(other => other.good.revision <= slowdown.good.revision < other.bad.revision)
-  })
-}
-
-// One slow turn can make a step look gradual, and then no range ends there if it's mended later.
-fn hidden_by_one_turn(
-  series: Series,
-  points: [Point],
-  seen: [Slowdown],
-  past: History,
-  policy: Policy,
-) -> List<Slowdown> {
-  masked = slowdowns.masked(points, policy, point => probes.is_unchecked(point, series, past))
-  masked.filter(slowdown => not seen.any(other => other.bad == slowdown.bad))
-}
-
 pub spec fn Finding.is_justified(self, list: Revisions, past: History, policy: Policy) -> Bool {
   opaque
 
-  if @status is :possible(_) { return true }
   (good, bad) = (@slowdown.good.revision, @slowdown.bad.revision)
   series = past.benchmarks.get(@benchmark) else return false
   @slowdown.is_from(series) and match @status {
@@ -235,8 +213,7 @@ spec fn covers_each_step(
   every at in 1..points.size {
     if is_lasting_step(points, at, policy) {
       any finding in found {
-        finding.status is not :possible(_)
-          and ((finding.status is :culprit and finding.slowdown.bad == points[at])
+        ((finding.status is :culprit and finding.slowdown.bad == points[at])
             or not is_clear_case(list, past, series, points, at, policy))
           and finding.benchmark == benchmark
           and finding.slowdown.good.revision <= points[at - 1].revision
@@ -288,7 +265,6 @@ fn assess(
       or any point in slowdown.weak_witnesses { probes.is_worth_repeating(point, past, policy) }
   }
 
-  claim result is not :possible(_)
   claim if result is :too_noisy(_) { is_too_noisy(good_readings, bad_readings, policy) }
   claim if result is :too_noisy(next) and next != slowdown.good.revision {
     has_had_second_chance(good_readings, past.turns_on(slowdown.good.revision), policy)

@@ -1,8 +1,10 @@
-import ./helpers { broken, history_of, revisions_up_to, sampled, timed, unsteady }
+import ./helpers { broken, history_of, hunches_in, revisions_up_to, sampled, timed, unsteady }
 import ./history { Turn }
 
 fn status_after(turns: [Turn], policy: Policy = Policy {}) -> Status {
-  [finding] = of(revisions_up_to(100), history_of(turns), policy) else panic("one finding")
+  past = history_of(turns)
+  expect hunches_in(past, policy).is_empty()
+  [finding] = of(revisions_up_to(100), past, policy) else panic("one finding")
   finding.status
 }
 
@@ -60,24 +62,6 @@ test "a turn with too few runs is no evidence" {
   reproduced = short[..] + [timed(5, 120), timed(4, 100), timed(5, 120)]
   expect status_after(reproduced) == :confirming(4)
   expect status_after(reproduced + [timed(4, 100)]) == :culprit
-}
-
-fn statuses_after(turns: [Turn]) -> List<Status> {
-  of(revisions_up_to(100), history_of(turns), Policy {}).map(finding => finding.status)
-}
-
-test "a noisy revision that may be hiding a slowdown gets three turns in all" {
-  turns = [timed(0, 120), unsteady(5, 100), timed(9, 120)]
-  expect statuses_after(turns) == [:possible(5)]
-  expect statuses_after(turns + [unsteady(5, 100)]) == [:possible(5)]
-  expect statuses_after(turns + [unsteady(5, 100), unsteady(5, 100)]) == []
-}
-
-test "noise that can't be hiding a slowdown, or is all that a benchmark gives, costs no turns" {
-  expect statuses_after([timed(0, 100), unsteady(5, 100), timed(9, 100)]) == []
-  expect statuses_after([timed(0, 120), unsteady(5, 100), unsteady(9, 120)]) == []
-  expect statuses_after([timed(5, 120), unsteady(4, 80), timed(5, 120), unsteady(4, 80)])
-    == [:culprit]
 }
 
 test "a noisy revision that makes a slowdown look lasting gets three turns in all" {
@@ -174,11 +158,6 @@ test "any later noisy revision that makes a gradual rise look lasting is repeate
   expect status_after(turns + [sampled(4, [100, 130, 130])]) == :confirming(4)
 }
 
-test "a revision that has stayed noisy is no reason to repeat an earlier one" {
-  erratic = List.filled(3, unsteady(9, 120))
-  expect statuses_after(erratic + [timed(0, 120), unsteady(5, 100)]) == []
-}
-
 test "a revision next to either end of a range is timed twice, unless it has had three turns" {
   turns = [timed(4, 106), timed(0, 100), timed(4, 106), timed(1, 102), timed(2, 103), timed(3, 104)]
   expect status_after(turns) == :range(3)
@@ -186,13 +165,6 @@ test "a revision next to either end of a range is timed twice, unless it has had
   expect status_after(turns + [broken(3), broken(3)]) == :range(1)
   expect status_after(turns + [timed(3, 104)]) == :range(1)
   expect status_after(turns + [timed(3, 104), timed(1, 102)]) == :range(none)
-}
-
-test "a revision that's part of the way up to a step that was mended is timed twice" {
-  turns = [timed(0, 100), timed(1, 104), timed(2, 108), timed(3, 108), timed(4, 100)]
-  expect statuses_after(turns) == [:possible(1)]
-  expect statuses_after(turns + [timed(1, 104)]) == []
-  expect statuses_after(turns + [timed(1, 100)]) == [:confirming(2)]
 }
 
 // Returns the ends and status of each finding, once revision n has had `times[n]` in three rounds.
@@ -203,7 +175,9 @@ fn after_rounds(luckiest: [Int], times: [Int], more: [Turn] = []) -> List<(Int, 
     for revision, time in times { turns.push(timed(revision, time)) }
   }
 
-  of(revisions_up_to(100), history_of(turns + more), Policy {})
+  past = history_of(turns + more)
+  expect hunches_in(past).is_empty()
+  of(revisions_up_to(100), past, Policy {})
     .map(each => (each.slowdown.good.revision, each.slowdown.bad.revision, each.status))
 }
 

@@ -1,6 +1,9 @@
 // Builds lists and histories for the other tests. The machine is "m", and the benchmark "sort".
 import ./history { Failure, History, Outcome, Turn }
+import ./hunches { Hunch }
+import ./policy { Policy }
 import ./revisions { Revision, Revisions }
+import ./slowdowns { Trend }
 import ./timings { Samples, Timing }
 
 pub fn revisions_up_to(newest: Revision) -> Revisions {
@@ -48,4 +51,9 @@ pub fn history_of(turns: [Turn]) -> History {
   var past = History("m")
   for turn in turns { past.add(turn) }
   past
+}
+
+pub fn hunches_in(past: History, policy: Policy = Policy {}) -> List<Hunch> {
+  series = past.benchmarks["sort"]
+  hunches.of(series, Trend.of(series, policy), past, policy)
 }

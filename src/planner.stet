@@ -1,10 +1,12 @@
 // Picks one machine's next job.
 import ./findings { Finding }
 import ./history { History }
+import ./hunches { Hunch }
 import ./policy { Policy }
 import ./probes
 import ./revisions { Revision, Revisions }
 import ./schedule { Job, Lead, Schedule, Subject, carries_on, overlaps }
+import ./slowdowns { Trend }
 
 // Returns none if there's nothing to do until the list changes.
 pub fn next_job(edit line: Schedule, list: Revisions, past: History, policy: Policy) -> Job? {
@@ -71,15 +73,27 @@ fn leads(list: Revisions, past: History, policy: Policy) -> List<Lead> {
   spec baseline = probes.baseline(list, past, policy)
   spec all_findings = findings.of(list, past, policy)
 
-  // There's a lead for the baseline if it's due, for each finding that wants a turn, and no other.
+  // There's a lead for the baseline if it's due, for each finding that wants a turn, for each
+  // hunch, and no other.
   claim if baseline is some(revision) { result.has(Lead { subject: :baseline, revision }) }
   claim every finding in all_findings {
     finding.status.next_revision() is none or any lead in result { is_lead_of(lead, finding) }
   }
 
+  claim every benchmark, series in past.benchmarks {
+    every hunch in hunches.of(series, Trend.of(series, policy), past, policy) {
+      any lead in result { is_lead_of_hunch(lead, benchmark, hunch) }
+    }
+  }
+
   claim every lead in result {
     (lead.subject is :baseline and baseline == lead.revision)
       or any finding in all_findings { is_lead_of(lead, finding) }
+      or any benchmark, series in past.benchmarks {
+        any hunch in hunches.of(series, Trend.of(series, policy), past, policy) {
+          is_lead_of_hunch(lead, benchmark, hunch)
+        }
+      }
   }
 
   claim every at, lead in result {
@@ -91,13 +105,31 @@ fn leads(list: Revisions, past: History, policy: Policy) -> List<Lead> {
     found.push(Lead { subject: :baseline, revision })
   }
 
-  for finding in findings.of(list, past, policy) {
+  for benchmark, _ in past.benchmarks { found.append(leads_in(benchmark, list, past, policy)) }
+  found.sort_by_int(lead => if lead.subject is :slowdown(_, _, bad) { bad } else { -1 })
+  found
+}
+
+fn leads_in(benchmark: Text, list: Revisions, past: History, policy: Policy) -> List<Lead> {
+  require past.benchmarks.has(benchmark)
+
+  series = past.benchmarks[benchmark]
+  trend = Trend.of(series, policy)
+  var found = hunches.of(series, trend, past, policy).map(hunch => {
+    Lead { subject: :slowdown(benchmark, hunch.good, hunch.bad), revision: hunch.good }
+  })
+
+  for finding in findings.of_benchmark(list, past, benchmark, trend, policy) {
     revision = finding.status.next_revision() else continue
     (good, bad) = (finding.slowdown.good.revision, finding.slowdown.bad.revision)
     found.push(Lead { subject: :slowdown(finding.benchmark, good, bad), revision })
   }
 
   found
+}
+
+spec fn is_lead_of_hunch(lead: Lead, benchmark: Text, hunch: Hunch) -> Bool {
+  lead.subject == :slowdown(benchmark, hunch.good, hunch.bad) and lead.revision == hunch.good
 }
 
 spec fn is_lead_of(lead: Lead, finding: Finding) -> Bool {

@@ -1,8 +1,8 @@
 // These tests play a machine against a made-up library whose true culprits are known.
 import ./findings { Status }
 import ./helpers {
-  broken, history_of, listed_line, revisions_up_to, sampled, timed, unsteady, with_old_benchmark,
-  without_sort,
+  broken, history_of, hunches_in, listed_line, revisions_up_to, sampled, timed, unsteady,
+  with_old_benchmark, without_sort,
 }
 import ./history { Turn }
 import ./regressions
@@ -22,6 +22,7 @@ fn Lab.work_until_idle(edit self, list: Revisions, measure: fn(Int, Int) -> Turn
   while @step(list, measure) { expect @past.turn_count < 2000 }
 }
 
+// Returns the ends and the status of each finding.
 fn Lab.results(self, list: Revisions) -> List<(Int, Int, Status)> {
   findings.of(list, @past, Policy {})
     .map(each => (each.slowdown.good.revision, each.slowdown.bad.revision, each.status))
@@ -224,7 +225,7 @@ test "a noisy turn after a blip doesn't hide the gradual slowdown around it" {
 // Returns the ends of each slowdown that the turns show.
 fn slowdowns_in(turns: [Turn]) -> List<(Int, Int)> {
   found = Lab { past: history_of(turns) }.results(revisions_up_to(30))
-  found.filter(((_, _, status)) => status is not :possible(_)).map(((good, bad, _)) => (good, bad))
+  found.map(((good, bad, _)) => (good, bad))
 }
 
 type Level = Int where 0 <= it <= 8
@@ -328,6 +329,7 @@ test "a flood of revisions doesn't stop an investigation, nor the other way roun
   }
 
   expect lab.results(list) == [3, 104, 105, 217].map(bad => (bad - 1, bad, Status.culprit))
+  expect hunches_in(lab.past).is_empty()
 }
 
 test "whatever the timings are, the work comes to an end" (times: List<u8>) {

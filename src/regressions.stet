@@ -37,12 +37,10 @@ pub fn load(state: Path, machine: Str, setup: Config) -> Standing {
 pub fn of(list: Revisions, past: History, policy: Policy) -> List<Regression> {
   // Only a mend keeps a reported slowdown out.
   claim every finding in findings.of(list, past, policy) {
-    finding.status is :possible(_)
-      or finding.slowdown.is_recovered_in(
-        slowdowns.points_of(past.benchmarks[finding.benchmark]),
-        policy,
-      )
-      or result.has(Regression.of(past.machine, list, finding))
+    finding.slowdown.is_recovered_in(
+      slowdowns.points_of(past.benchmarks[finding.benchmark]),
+      policy,
+    ) or result.has(Regression.of(past.machine, list, finding))
   }
 
   var points = Map<Text, List<Point>>()
@@ -52,14 +50,11 @@ pub fn of(list: Revisions, past: History, policy: Policy) -> List<Regression> {
   }
 
   unmended = findings.of(list, past, policy).filter(finding => {
-    finding.status is not :possible(_)
-      and not finding.slowdown.has_recovered(points[finding.benchmark], policy)
+    not finding.slowdown.has_recovered(points[finding.benchmark], policy)
   })
 
   prove every finding in findings.of(list, past, policy) {
-    finding.status is :possible(_)
-      or finding.slowdown.is_recovered_in(points[finding.benchmark], policy)
-      or unmended.has(finding)
+    finding.slowdown.is_recovered_in(points[finding.benchmark], policy) or unmended.has(finding)
   }
 
   var found = unmended.map(finding => Regression.of(past.machine, list, finding))

@@ -42,8 +42,8 @@ fn lines_for(
   policy: Policy,
 ) -> List<Text> {
   spec all_findings = findings.of(list, past, policy)
-  spec reported = all_findings.filter(finding => finding.status is not :possible(_))
-  spec is_forged = prints_forged_name(past.machine, reported, doubts.of(past, reported, policy))
+  spec is_forged =
+    prints_forged_name(past.machine, all_findings, doubts.of(past, all_findings, policy))
 
   // A `culprit:` line is printed for each finding that blames a revision, and for nothing else.
   claim every finding in all_findings {
@@ -53,7 +53,7 @@ fn lines_for(
   claim is_forged or blames_only(result, all_findings)
 
   var lines: List<Text> = ["{past.machine}: {progress(list, past)}{skipped_note(list, past)}"]
-  found = findings.of(list, past, policy).filter(finding => finding.status is not :possible(_))
+  found = findings.of(list, past, policy)
   doubted = doubts.of(past, found, policy)
   if found.is_empty() and doubted.is_empty() and past.measured.size > 1 {
     lines.push("  no slowdowns")
@@ -209,7 +209,6 @@ pub fn verdict(list: Revisions, finding: Finding) -> Text {
   match finding.status {
     :culprit => "culprit: r{bad} {list.title(bad)}".trim()
     :range(_) => "narrowest range: {span}"
-    :possible(_) => panic("a slowdown that nothing shows isn't reported")
     :suspected(_) => "seen only once: {span}"
     :narrowing(_) => "still narrowing: {span}"
     :confirming(_) | :retrying(_) => "still confirming: {span}"

@@ -219,7 +219,6 @@ test "the report owns up to a noisy baseline just when it may be hiding a slowdo
     turns.grow_by(tries.failed, broken(revision))
 
     reported = findings.of(revisions_up_to(9), history_of(turns), Policy {})
-      .filter(finding => finding.status is not :possible(_))
     var expected = List<Text>()
     if doubtful_baseline(library[..=revision]) is some(start)
         and not reported.any(finding => finding.slowdown.good.revision == start) {
@@ -291,7 +290,6 @@ fn earns_mark(library: [Timed], good: Int, bad: Int) -> Bool {
 // Returns the ends of each reported slowdown, and whether it's marked.
 fn marks_after(turns: [Turn]) -> List<(Int, Int, Bool)> {
   reported = findings.of(revisions_up_to(9), history_of(turns), Policy {})
-    .filter(finding => finding.status is not :possible(_))
   text = report_after(turns)
   headings = text.lines().filter(line => line.contains("% slower"))
   expect headings.size == reported.size

@@ -84,6 +84,15 @@ pub spec fn Slowdown.is_step(self, points: [Point], at: Int) -> Bool {
     and every witness in @weak_witnesses { points.get(at + 1) == witness }
 }
 
+// One benchmark's points, and the slowdowns among them. A long history makes these slow to work
+// out, so they're passed around together.
+pub data Trend { points: List<Point>, slowdowns: List<Slowdown> }
+
+pub fn Trend.of(series: Series, policy: Policy) -> Trend {
+  points = points_of(series)
+  Trend { points, slowdowns: find(points, policy) }
+}
+
 // Returns slowdowns that don't overlap, oldest first.
 pub fn find(points: [Point], policy: Policy) -> List<Slowdown> {
   claim every slowdown in result { slowdown.is_span_of(points) }
@@ -206,39 +215,6 @@ fn weak_among(witnesses: [Point], good: Point, policy: Policy) -> List<Point> {
   witnesses.filter(later => not later.band.is_slower_than(good.band, policy))
 }
 
-// Returns the slowdowns that would begin at a doubted point, if it were as fast as its band allows.
-// They have to end at a steady point, or an erratic benchmark would be full of them.
-pub fn possible(points: [Point], policy: Policy, is_doubted: fn(Point) -> Bool) -> List<Slowdown> {
-  doubted = Set.of(points.filter(is_doubted).map(point => point.revision))
-  if doubted.is_empty() { return [] }
-  at_best = points.map(point => {
-    if is_doubted(point) { Point { ..point, band: Band.of([point.band.low]) } } else { point }
-  })
-
-  find(at_best, policy).filter(slowdown => {
-    doubted.has(slowdown.good.revision)
-      and not doubted.has(slowdown.bad.revision)
-      and slowdown.bad.band.is_steady(policy)
-  })
-}
-
-// Returns the steps that would begin at a doubted point, if it were as fast as the one before it.
-pub fn masked(points: [Point], policy: Policy, is_doubted: fn(Point) -> Bool) -> List<Slowdown> {
-  var found = List<Slowdown>()
-  for at in 2..points.size {
-    (earlier, good, bad) = (points[at - 2], points[at - 1], points[at])
-    if stays_slower(bad, points.get(at + 1), earlier, policy)
-        and not stays_slower(bad, points.get(at + 1), good, policy)
-        and not good.band.is_slower_than(earlier.band, policy)
-        and is_doubted(good) {
-      latest = points[points.size - 1]
-      found.push(Slowdown { good, between: [], bad, weak_witnesses: [], latest })
-    }
-  }
-
-  found
-}
-
 // Returns the last place, at `from` or after, that both the last point and `later` are slower than.
 fn start_of_rise(points: [Point], from: Int, fastest: Int, later: Point?, policy: Policy) -> Int? {
   point = points[points.size - 1]
@@ -260,7 +236,7 @@ fn fastest_after_each(points: [Point]) -> List<Point?> {
 }
 
 // A slow point is only a blip if the later one is fast again.
-fn stays_slower(point: Point, later: Point?, earlier: Point, policy: Policy) -> Bool {
+pub fn stays_slower(point: Point, later: Point?, earlier: Point, policy: Policy) -> Bool {
   if later is some(witness) and is_back(witness, earlier, policy) { return false }
   point.band.is_slower_than(earlier.band, policy)
 }
