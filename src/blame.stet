@@ -124,3 +124,10 @@ pub spec fn is_too_noisy(good: [Reading], bad: [Reading], policy: Policy) -> Boo
     }
   }
 }
+
+// A revision has two full turns, or has been tried twice since its only one.
+pub spec fn has_had_second_chance(readings: [Reading], turns: [Size], policy: Policy) -> Bool {
+  readings.count(reading => reading.runs >= policy.min_runs) >= 2 or any only in readings {
+    only.runs >= policy.min_runs and turns.count(turn => turn > only.turn) >= 2
+  }
+}

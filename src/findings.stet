@@ -1,36 +1,13 @@
-// Decides what each slowdown needs next, and who is to blame for it.
-import ./blame { beats_every_turn, is_guilty, is_on_record, is_too_noisy, was_reproduced }
-import ./history { History, Reading, Series, is_oldest_first }
+// Gathers one machine's slowdowns, each with what it needs next or who is to blame for it.
+import ./blame { has_had_second_chance, is_guilty, is_on_record, is_too_noisy, was_reproduced }
+import ./evidence { Status }
+import ./history { History, Series }
 import ./policy { Policy }
 import ./probes { has_outlasted_noise, has_tried_all }
 import ./revisions { Revision, Revisions }
 import ./slowdowns { Point, Slowdown, Trend, is_lasting_step }
-import ./timings { Band }
-
-// A case that holds a revision wants it measured next.
-pub type Status =
-  | suspected(Revision)  // The newest measured revision has been slow in just one turn.
-  | narrowing(Revision)
-  | confirming(Revision)  // The range is as narrow as it gets, and its evidence is measured again.
-  | unreproduced          // That didn't show the slowdown, and it's too soon to try again.
-  | retrying(Revision)    // It's time to.
-  | too_noisy(Revision?)  // A turn of the bad revision is no slower than its predecessor's fastest.
-  | range(Revision?)      // It's confirmed but has no culprit, though a turn may yet name one.
-  | culprit               // The slowdown's bad revision is to blame.
 
 pub data Finding { benchmark: Text, slowdown: Slowdown, status: Status }
-
-pub fn Status.next_revision(self) -> Revision? {
-  match self {
-    :suspected(revision) | :narrowing(revision) => revision
-    :confirming(revision) | :retrying(revision) => revision
-    :too_noisy(repeat) | :range(repeat) => repeat
-    :unreproduced | :culprit => none
-  }
-}
-
-// The evidence was sought, and fell short.
-fn Status.has_stalled(self) -> Bool { self is :unreproduced | :retrying(_) | :too_noisy(none) }
 
 // Returns one machine's findings, oldest first.
 pub fn of(list: Revisions, past: History, policy: Policy) -> List<Finding> {
@@ -169,7 +146,7 @@ fn judge(
   }
 
   series = past.benchmarks[benchmark]
-  status = assess(list, past, series, slowdown, policy)
+  status = evidence.assess(list, past, series, slowdown, policy)
   prove if status is :culprit { is_guilty(list, past.taken, benchmark, good, bad, policy) } by {
     blame.readings_show_guilt(list, past, benchmark, good, bad, policy)
   }
@@ -190,13 +167,6 @@ pub spec fn Finding.is_justified(self, list: Revisions, past: History, policy: P
       and has_outlasted_noise(@slowdown, past, policy)
       and has_tried_all(list, @slowdown, past, policy)
     else => true
-  }
-}
-
-// A revision has two full turns, or has been tried twice since its only one.
-spec fn has_had_second_chance(readings: [Reading], turns: [Size], policy: Policy) -> Bool {
-  readings.count(reading => reading.runs >= policy.min_runs) >= 2 or any only in readings {
-    only.runs >= policy.min_runs and turns.count(turn => turn > only.turn) >= 2
   }
 }
 
@@ -240,157 +210,4 @@ spec fn is_clear_case(
     and if points.get(at + 1) is some(next) {
       next.band.is_steady(policy) or past.turns_on(next.revision).size >= 3
     }
-}
-
-fn assess(
-  list: Revisions,
-  past: History,
-  series: Series,
-  slowdown: Slowdown,
-  policy: Policy,
-) -> Status {
-  spec good_readings = series[slowdown.good.revision]
-  spec bad_readings = series[slowdown.bad.revision]
-  proved require series.has(slowdown.good.revision) and series.has(slowdown.bad.revision)
-  proved require is_oldest_first(bad_readings)
-  proved require every reading in bad_readings {
-    past.turns_on(slowdown.bad.revision).last() is some(last) and reading.turn <= last
-  }
-
-  spec meets_rule =
-    is_on_record(list, series, slowdown.good.revision, slowdown.bad.revision, policy)
-  claim if result is :culprit { meets_rule }
-  claim if meets_rule and slowdown.between.is_empty() {
-    result is :culprit
-      or any point in slowdown.weak_witnesses { probes.is_worth_repeating(point, past, policy) }
-  }
-
-  claim if result is :too_noisy(_) { is_too_noisy(good_readings, bad_readings, policy) }
-  claim if result is :too_noisy(next) and next != slowdown.good.revision {
-    has_had_second_chance(good_readings, past.turns_on(slowdown.good.revision), policy)
-  }
-
-  claim if result is :range(_) { was_reproduced(good_readings, bad_readings, policy) }
-  claim if result is :range(_) { has_outlasted_noise(slowdown, past, policy) }
-  claim if result is :range(_) { has_tried_all(list, slowdown, past, policy) }
-
-  (good, bad) = (slowdown.good.revision, slowdown.bad.revision)
-  if slowdown.latest.revision == bad and past.turns_on(bad).last() == series[bad][0].turn {
-    return :suspected(bad)
-  }
-
-  if probes.narrowing(list, past, slowdown, policy) is some(probe) { return :narrowing(probe) }
-
-  // Noise can make a blip look lasting, and so hide a rise that runs through it.
-  noisy =
-    slowdown.weak_witnesses.first_where(point => probes.is_worth_repeating(point, past, policy))
-
-  is_single = list.predecessor(bad) == good
-  before = full_turns(series[good], policy)
-  faster = faster_than_all(series[good], series[bad], policy)
-  if is_single and faster.is_empty() and not before.is_empty() {
-    return :too_noisy(second_look(before, good, past) else noisy?.revision)
-  }
-
-  reproduced_in = match evidence(series, slowdown, policy) {
-    :missing(needed) => return needed.status(past)
-    :complete(turn) => turn
-  }
-
-  if noisy is some(witness) { return :confirming(witness.revision) }
-  if not is_single { return :range(probes.unchecked_edge(slowdown, series, past)) }
-  if faster.size >= 2 { return :culprit }
-
-  // One fast turn may have been luck. The attempts at another count from when the evidence last
-  // changed. If any turn of the bad revision began them anew, two investigations could keep each
-  // other going forever.
-  closest = full_turns(series[bad], policy).min_by(slow => slow.band.low)
-    else panic("a reproduced slowdown has full turns")
-  after_turn = max(reproduced_in, max(faster[0].turn, closest.turn))
-  Needed { revision: good, after_turn }.status(past)
-}
-
-// A turn is full if it has `min_runs` runs. Others are left from before that was raised.
-fn full_turns(readings: [Reading], policy: Policy) -> List<Reading> {
-  readings.filter(reading => reading.runs >= policy.min_runs)
-}
-
-// Returns the full turns in `good` that every full turn in `bad` is slower than.
-fn faster_than_all(good: [Reading], bad: [Reading], policy: Policy) -> List<Reading> {
-  claim result.size == good.count(fast => beats_every_turn(fast, bad, policy))
-
-  good.filter(fast => {
-    fast.runs >= policy.min_runs
-      and bad.all(slow => slow.runs < policy.min_runs or is_slower(slow, fast.band, policy))
-  })
-}
-
-// Returns the good revision if it has just one full turn. A turn that was slowed evenly looks like
-// any other, and could cost the culprit.
-fn second_look(full: [Reading], good: Revision, past: History) -> Revision? {
-  [only] = full else return none
-  needed = Needed { revision: good, after_turn: only.turn }
-  if needed.is_due(past) { good } else { none }
-}
-
-// A revision has to be measured again, later than this turn.
-data Needed { revision: Revision, after_turn: Size }
-
-// The next step of "slow, fast, slow again", or the turn that made the third.
-type Evidence = missing(Needed) | complete(turn: Size)
-
-fn evidence(series: Series, slowdown: Slowdown, policy: Policy) -> Evidence {
-  claim (result is :complete(_))
-    == was_reproduced(series[slowdown.good.revision], series[slowdown.bad.revision], policy)
-
-  (good, bad) = (slowdown.good.revision, slowdown.bad.revision)
-  (good_readings, bad_readings) = (series[good], series[bad])
-  var latest_fast_turn: Size? = none
-  for fast in good_readings {
-    if fast.runs < policy.min_runs { continue }
-    if not bad_readings.any(slow => slow.turn < fast.turn and is_slower(slow, fast.band, policy)) {
-      continue
-    }
-
-    again =
-      bad_readings.first_where(slow => slow.turn > fast.turn and is_slower(slow, fast.band, policy))
-    if again is some(slow) { return :complete(slow.turn) }
-
-    // A turn that only beat a slow spell's timings is no use, and has to be repeated itself.
-    if slowdown.bad.band.is_slower_than(fast.band, policy) { latest_fast_turn = fast.turn }
-  }
-
-  if latest_fast_turn is some(turn) { return :missing(Needed { revision: bad, after_turn: turn }) }
-  if bad_readings.first_where(slow => is_slower(slow, slowdown.good.band, policy)) is some(slow) {
-    return :missing(Needed { revision: good, after_turn: slow.turn })
-  }
-
-  // `min_runs` has been raised since the bad revision's fastest turn.
-  short = bad_readings.last_where(reading => reading.runs < policy.min_runs)
-    else panic("the fastest turn was slower, so it must be short of runs")
-  :missing(Needed { revision: bad, after_turn: short.turn })
-}
-
-fn is_slower(reading: Reading, band: Band, policy: Policy) -> Bool {
-  reading.runs >= policy.min_runs and reading.band.is_slower_than(band, policy)
-}
-
-fn Needed.status(self, past: History) -> Status {
-  if @attempts(past).size < 2 { return :confirming(@revision) }
-  if @is_due(past) { :retrying(@revision) } else { :unreproduced }
-}
-
-fn Needed.attempts(self, past: History) -> List<Size> {
-  past.turns_on(@revision).filter(turn => turn > @after_turn)
-}
-
-// The first two attempts are due at once, and then the pause between them doubles. So a machine
-// that was slow for a while gets another look, and one that stays slow wastes few turns.
-fn Needed.is_due(self, past: History) -> Bool {
-  claim result or past.turns_on(@revision).count(turn => turn > @after_turn) >= 2
-
-  attempts = @attempts(past)
-  first = attempts.first() else return true
-  last = attempts[attempts.size - 1]
-  past.turn_count - 1 - last >= last - first
 }

@@ -1,4 +1,5 @@
-import ./findings { Status }
+import ./evidence { Status }
+import ./findings
 import ./helpers { history_of, hunches_in, revisions_up_to, timed, unsteady }
 import ./history { Turn }
 

@@ -1,5 +1,5 @@
 // These tests play a machine against a made-up library whose true culprits are known.
-import ./findings { Status }
+import ./evidence { Status }
 import ./helpers {
   broken, history_of, hunches_in, listed_line, revisions_up_to, sampled, timed, unsteady,
   with_old_benchmark, without_sort,
