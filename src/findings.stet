@@ -1,11 +1,16 @@
 // Gathers one machine's slowdowns, each with what it needs next or who is to blame for it.
+part findings/grounds, findings/widening
+
 import ./blame { has_had_second_chance, is_guilty, is_on_record, is_too_noisy, was_reproduced }
 import ./evidence { Status }
 import ./history { History, Series }
 import ./policy { Policy }
 import ./probes { has_outlasted_noise, has_tried_all }
 import ./revisions { Revision, Revisions }
-import ./slowdowns { Point, Slowdown, Trend, is_lasting_step }
+import ./slowdowns {
+  Point, Slowdown, Trend, fastest_after_each, is_lasting_step, stays_slower, weak_among,
+}
+import ./timings { exceeds }
 
 pub data Finding { benchmark: Text, slowdown: Slowdown, status: Status }
 
@@ -39,6 +44,7 @@ pub fn of(list: Revisions, past: History, policy: Policy) -> List<Finding> {
   found
 }
 
+// `trend` is the benchmark's own, which the caller may need too.
 pub fn of_benchmark(
   list: Revisions,
   past: History,
@@ -62,69 +68,6 @@ pub fn of_benchmark(
   found.dedup()
   prove covers_each_step(found, list, past, benchmark, series, points, policy)
   found
-}
-
-// The narrowest range of a gradual rise is only just a slowdown, by the fastest turns of its ends,
-// so their other turns may never show it. Then a wider one stands in for it, if there is one.
-fn widen(
-  list: Revisions,
-  past: History,
-  points: [Point],
-  finding: Finding,
-  narrowest: [Finding],
-  policy: Policy,
-) -> Finding {
-  spec series = past.benchmarks[finding.benchmark]
-  proved require past.benchmarks.has(finding.benchmark) and points == slowdowns.points_of(series)
-  proved require finding.is_justified(list, past, policy)
-  claim result.stands_for(finding) and result.is_justified(list, past, policy)
-
-  if not finding.status.has_stalled() { return finding }
-  apart = narrowest.filter(other => not other.status.has_stalled()).map(other => other.slowdown)
-  var widest = finding, fallback = finding
-  while widest.status.has_stalled() {
-    invariant widest.stands_for(finding) and widest.is_justified(list, past, policy)
-
-    // If every range stalls, the machine may have been slow, and each still gets its retries.
-    if widest.status is :retrying(_) and fallback.status is not :retrying(_) { fallback = widest }
-    margin = shortfall(past.benchmarks[finding.benchmark], widest.slowdown) else return fallback
-    wider = widest.slowdown.widened(points, margin, apart, policy) else return fallback
-    widest = judge(list, past, finding.benchmark, wider, policy)
-  }
-
-  // A step keeps its retries, since they may yet name a culprit.
-  retries = narrowest.filter_map(other => {
-    :retrying(revision) = other.status else return none
-    if other.slowdown.between.is_empty() and widest.slowdown.contains(other.slowdown) {
-      revision
-    } else {
-      none
-    }
-  })
-
-  if widest.status is :range(none) {
-    Finding { ..widest, status: :range(retries.first()) }
-  } else {
-    widest
-  }
-}
-
-// It's the same finding, or is a reported one that contains it. A culprit is never replaced.
-spec fn Finding.stands_for(self, narrow: Finding) -> Bool {
-  @benchmark == narrow.benchmark
-    and @slowdown.contains(narrow.slowdown)
-    and (narrow.status is not :culprit or self == narrow)
-}
-
-// Returns how much less of a rise the ends have shown on being measured again. The good end counts
-// by its fastest turn since the bad end's first, but no one turn speaks for it.
-fn shortfall(series: Series, slowdown: Slowdown) -> Int? {
-  (good, bad) = (series[slowdown.good.revision], series[slowdown.bad.revision])
-  second_fastest = try good.map(reading => reading.band.high).sorted().get(1)
-  repeats = good.filter(reading => reading.turn > bad[0].turn).map(reading => reading.band.high)
-  before = max(repeats.min() else second_fastest, second_fastest)
-  after = try bad.map(reading => reading.band.low).min()
-  (before - slowdown.good.band.high).checked_add(slowdown.bad.band.low - after)
 }
 
 fn judge(
@@ -152,62 +95,4 @@ fn judge(
   }
 
   Finding { benchmark, slowdown, status }
-}
-
-pub spec fn Finding.is_justified(self, list: Revisions, past: History, policy: Policy) -> Bool {
-  opaque
-
-  (good, bad) = (@slowdown.good.revision, @slowdown.bad.revision)
-  series = past.benchmarks.get(@benchmark) else return false
-  @slowdown.is_from(series) and match @status {
-    :culprit => is_guilty(list, past.taken, @benchmark, good, bad, policy)
-    :too_noisy(next) => is_too_noisy(series[good], series[bad], policy)
-      and (next == good or has_had_second_chance(series[good], past.turns_on(good), policy))
-    :range(_) => was_reproduced(series[good], series[bad], policy)
-      and has_outlasted_noise(@slowdown, past, policy)
-      and has_tried_all(list, @slowdown, past, policy)
-    else => true
-  }
-}
-
-// Each lasting step lies within a finding, which names the culprit if the case is clear.
-spec fn covers_each_step(
-  found: [Finding],
-  list: Revisions,
-  past: History,
-  benchmark: Text,
-  series: Series,
-  points: [Point],
-  policy: Policy,
-) -> Bool {
-  every at in 1..points.size {
-    if is_lasting_step(points, at, policy) {
-      any finding in found {
-        ((finding.status is :culprit and finding.slowdown.bad == points[at])
-            or not is_clear_case(list, past, series, points, at, policy))
-          and finding.benchmark == benchmark
-          and finding.slowdown.good.revision <= points[at - 1].revision
-          and finding.slowdown.bad.revision >= points[at].revision
-      }
-    }
-  }
-}
-
-// The evidence for a step is all in, and the next point isn't a noisy one with turns left.
-spec fn is_clear_case(
-  list: Revisions,
-  past: History,
-  series: Series,
-  points: [Point],
-  at: Int,
-  policy: Policy,
-) -> Bool {
-  opaque
-
-  require 1 <= at < points.size
-
-  is_on_record(list, series, points[at - 1].revision, points[at].revision, policy)
-    and if points.get(at + 1) is some(next) {
-      next.band.is_steady(policy) or past.turns_on(next.revision).size >= 3
-    }
 }

@@ -147,71 +147,7 @@ pub fn find(points: [Point], policy: Policy) -> List<Slowdown> {
   found
 }
 
-// Returns the narrowest lasting rise around this one that's a slowdown with `margin` to spare, and
-// contains none of those that are to be kept `apart`. It's none if this one has that to spare.
-pub fn Slowdown.widened(
-  self,
-  points: [Point],
-  margin: Int,
-  apart: [Slowdown],
-  policy: Policy,
-) -> Slowdown? {
-  proved require every at, point in points {
-    every before in 0..at { points[before].revision < point.revision }
-  }
-
-  claim if result is some(wider) { wider.is_span_of(points) and wider.contains(self) }
-
-  (some(good_at), some(bad_at)) = (points.find(@good), points.find(@bad)) else return none
-
-  // If this rise didn't last at all, it's no part of a greater one.
-  if has_margin(@bad, @good, margin, policy)
-      or points[bad_at..].any(point => point.band.median <= @good.band.high) {
-    return none
-  }
-
-  // Older timings may be from before the machine turned slow, unless most of this rise came again.
-  is_near_miss = margin <= (@bad.band.low - @good.band.high) / 2
-  previous = apart.last_where(other => other.good.revision < @good.revision)
-  first = if is_near_miss {
-    points[..good_at].partition_point(
-      point => previous is some(other) and point.revision <= other.good.revision
-    )
-  } else {
-    good_at
-  }
-
-  starts = points[first..=good_at]
-  fastest = try starts.min_by(point => point.band.high)
-  fastest_later = fastest_after_each(points)
-  next = apart.first_where(other => other.bad.revision > @bad.revision)
-  for to in bad_at..points.size {
-    bad = points[to]
-    if next?.bad == bad { break }
-    if not has_margin(bad, fastest, margin, policy) { continue }
-    from = first
-      + (starts.find_last_where(good => {
-        has_margin(bad, good, margin, policy) and stays_slower(bad, fastest_later[to], good, policy)
-      }) else continue)
-
-    return Slowdown {
-      good: points[from],
-      between: points[from + 1..to],
-      bad,
-      weak_witnesses: weak_among(points[to + 1..], points[from], policy),
-      latest: @latest,
-    }
-  }
-
-  none
-}
-
-fn has_margin(bad: Point, good: Point, margin: Int, policy: Policy) -> Bool {
-  good.band.high.checked_add(margin) is some(slowed)
-    and exceeds(bad.band.low, slowed, policy.slowdown_percent)
-}
-
-fn weak_among(witnesses: [Point], good: Point, policy: Policy) -> List<Point> {
+pub fn weak_among(witnesses: [Point], good: Point, policy: Policy) -> List<Point> {
   witnesses.filter(later => not later.band.is_slower_than(good.band, policy))
 }
 
@@ -223,7 +159,8 @@ fn start_of_rise(points: [Point], from: Int, fastest: Int, later: Point?, policy
     + (try points[from..].find_last_where(earlier => stays_slower(point, later, earlier, policy)))
 }
 
-fn fastest_after_each(points: [Point]) -> List<Point?> {
+// Returns, for each point, the later one with the lowest median.
+pub fn fastest_after_each(points: [Point]) -> List<Point?> {
   var found = List<Point?>(), fastest: Point? = none
   for point in reverse points {
     found.push(fastest)
