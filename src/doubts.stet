@@ -2,7 +2,7 @@
 import ./findings { Finding }
 import ./history { History }
 import ./policy { Policy }
-import ./probes
+import ./probes/limits
 import ./revisions { Revision }
 import ./slowdowns { Point }
 import ./timings { exceeds }
@@ -34,7 +34,7 @@ pub fn of(past: History, reported: [Finding], policy: Policy) -> List<Doubt> {
 // The baseline is noisy with no turns left, and every later point is slower than its faster runs.
 fn may_hide_slowdown(baseline: Point, later: [Point], past: History, policy: Policy) -> Bool {
   not baseline.band.is_steady(policy)
-    and not probes.is_worth_repeating(baseline, past, policy)
+    and not limits.is_noisy_with_turn_left(baseline, past, policy)
     and not later.is_empty()
     and later.all(point => exceeds(point.band.low, baseline.band.low, policy.slowdown_percent))
 }

@@ -5,6 +5,7 @@ import ./blame {
 import ./history { History, Reading, Series, is_oldest_first }
 import ./policy { Policy }
 import ./probes { has_outlasted_noise, has_tried_all }
+import ./probes/limits
 import ./retries { Needed }
 import ./revisions { Revision, Revisions }
 import ./slowdowns { Slowdown }
@@ -53,8 +54,9 @@ pub fn assess(
     is_on_record(list, series, slowdown.good.revision, slowdown.bad.revision, policy)
   claim if result is :culprit { meets_rule }
   claim if meets_rule and slowdown.between.is_empty() {
-    result is :culprit
-      or any point in slowdown.weak_witnesses { probes.is_worth_repeating(point, past, policy) }
+    result is :culprit or any point in slowdown.weak_witnesses {
+      limits.is_noisy_with_turn_left(point, past, policy)
+    }
   }
 
   claim if result is :too_noisy(_) { is_too_noisy(good_readings, bad_readings, policy) }
@@ -93,7 +95,7 @@ fn confirm_range(slowdown: Slowdown, series: Series, past: History, policy: Poli
   match reproduction(series, slowdown, policy) {
     :missing(needed) => waiting_for(needed, past)
     :complete(_) if witness is some(revision) => :confirming(revision)
-    :complete(_) => :range(probes.unchecked_edge(slowdown, series, past))
+    :complete(_) => :range(probes.edge_timed_once(slowdown, series, past))
   }
 }
 
@@ -134,7 +136,7 @@ fn waiting_for(needed: Needed, past: History) -> Status {
 // slowdown look lasting. A blip that's taken for one would hide a rise that runs through it.
 fn noisy_witness(slowdown: Slowdown, past: History, policy: Policy) -> Revision? {
   slowdown.weak_witnesses.first_where(
-    point => probes.is_worth_repeating(point, past, policy)
+    point => limits.is_noisy_with_turn_left(point, past, policy)
   )?.revision
 }
 

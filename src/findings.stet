@@ -6,6 +6,7 @@ import ./evidence { Status }
 import ./history { History, Series }
 import ./policy { Policy }
 import ./probes { has_outlasted_noise, has_tried_all }
+import ./probes/limits
 import ./revisions { Revision, Revisions }
 import ./slowdowns {
   Point, Slowdown, Trend, fastest_after_each, is_lasting_step, stays_slower, weak_among,
@@ -84,8 +85,9 @@ fn judge(
   claim result.is_justified(list, past, policy)
   claim if is_on_record(list, past.benchmarks[benchmark], good, bad, policy)
       and slowdown.between.is_empty() {
-    result.status is :culprit
-      or any point in slowdown.weak_witnesses { probes.is_worth_repeating(point, past, policy) }
+    result.status is :culprit or any point in slowdown.weak_witnesses {
+      limits.is_noisy_with_turn_left(point, past, policy)
+    }
   }
 
   series = past.benchmarks[benchmark]

@@ -2,7 +2,7 @@
 // reported. It only earns that turn's revision another turn, after which it may be a finding.
 import ./history { History, Series }
 import ./policy { Policy }
-import ./probes
+import ./probes/limits
 import ./revisions { Revision }
 import ./slowdowns { Point, Trend, stays_slower }
 import ./timings { Band }
@@ -18,7 +18,7 @@ pub fn of(series: Series, trend: Trend, past: History, policy: Policy) -> List<H
 // No earlier revision can stand in for a noisy one that's faster than they are. So these are the
 // slowdowns that would begin at a noisy point, if it were as fast as its band allows.
 fn from_noisy_turns(trend: Trend, past: History, policy: Policy) -> List<Hunch> {
-  noisy = trend.points.filter(point => probes.is_worth_repeating(point, past, policy))
+  noisy = trend.points.filter(point => limits.is_noisy_with_turn_left(point, past, policy))
   if noisy.is_empty() { return [] }
   in_doubt = Set.of(noisy.map(point => point.revision))
   at_best = trend.points.map(point => {
@@ -56,7 +56,7 @@ fn from_evenly_slowed_turns(
     if stays_slower(bad, points.get(at + 1), earlier, policy)
         and not stays_slower(bad, points.get(at + 1), good, policy)
         and not good.band.is_slower_than(earlier.band, policy)
-        and probes.is_unchecked(good, series, past)
+        and limits.is_timed_once_with_turn_left(good, series, past)
         and not trend.slowdowns.any(seen => seen.bad == bad) {
       found.push(Hunch { good: good.revision, bad: bad.revision })
     }

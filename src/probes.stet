@@ -1,21 +1,13 @@
 // Chooses which revision to measure: the newest, the baseline, or one that narrows a slowdown.
 import ./history { History, Series }
 import ./policy { Policy }
+import ./probes/limits {
+  has_try_left, is_noisy_with_turn_left, is_skipped, is_spent, is_timed_once_with_turn_left,
+  is_untried,
+}
 import ./revisions { Revision, Revisions }
 import ./slowdowns { Point, Slowdown }
 import ./timings { Timing, exceeds }
-
-// A failure or a missing benchmark may have been a fluke, so a revision that stands in the way gets
-// a second turn.
-const max_tries = 2
-
-// Noise may pass too, so a noisy revision that stands in the way gets this many turns in all.
-const max_turns_while_noisy = 3
-
-// Once a machine has measured a marked revision, it's an ordinary one there.
-pub fn is_skipped(revision: Revision, list: Revisions, past: History) -> Bool {
-  list.is_marked(revision) and not past.measured.has(revision)
-}
 
 // Returns an unmarked revision that's newer than all the measured ones: the newest that's untried,
 // or else the newest that has another try left.
@@ -44,8 +36,8 @@ pub fn fresh(list: Revisions, past: History) -> Revision? {
   for revision in reverse list.numbers {
     if past.measured.has(revision) { break }
     if is_skipped(revision, list, past) { continue }
-    if past.turns_on(revision).is_empty() { return revision }
-    if retry is none and is_worth_trying(revision, past, max_tries) { retry = revision }
+    if is_untried(revision, past) { return revision }
+    if retry is none and has_try_left(revision, past) { retry = revision }
   }
 
   retry
@@ -80,17 +72,17 @@ fn oldest_that_builds(list: Revisions, past: History, policy: Policy) -> Revisio
   var retry: Revision? = none
   for revision in list.numbers {
     if is_skipped(revision, list, past) { continue }
-    if past.turns_on(revision).is_empty() { return revision }
+    if is_untried(revision, past) { return revision }
     if past.measured.has(revision) {
       is_due = is_stale(revision, past) or past.benchmarks.any((_, series) => {
         series.get(revision) is some(readings)
-          and is_worth_repeating(Point.of(revision, readings), past, policy)
+          and is_noisy_with_turn_left(Point.of(revision, readings), past, policy)
       })
 
       return if is_due { revision } else { retry }
     }
 
-    if retry is none and is_worth_trying(revision, past, max_tries) { retry = revision }
+    if retry is none and has_try_left(revision, past) { retry = revision }
   }
 
   retry
@@ -110,7 +102,8 @@ fn start_of_newer_benchmark(list: Revisions, past: History, policy: Policy) -> R
     if series.has(oldest) or not series.has(newest) { continue }
     start = series.keys().min() else panic("the newest revision has timed it")
     if earlier_start(start, list, past) is some(probe) { return probe }
-    if is_stale(start, past) or is_worth_repeating(Point.of(start, series[start]), past, policy) {
+    if is_stale(start, past)
+        or is_noisy_with_turn_left(Point.of(start, series[start]), past, policy) {
       return start
     }
   }
@@ -198,11 +191,9 @@ pub fn narrowing(list: Revisions, past: History, slowdown: Slowdown, policy: Pol
 
   // An untried revision comes first, since it may leave the noisy ones outside the range.
   stretches = open_stretches(slowdown, policy)
-  probe = first_probe(stretches, list, past, is_last_resort: false)
-  if probe is some(revision) and past.turns_on(revision).is_empty() { return revision }
-  noisy_obstacle(slowdown, past, policy)
-    else probe
-    else first_probe(stretches, list, past, is_last_resort: true)
+  probe = unskipped_probe(stretches, list, past)
+  if probe is some(revision) and is_untried(revision, past) { return revision }
+  noisy_obstacle(slowdown, past, policy) else probe else last_resort_probe(stretches, list, past)
 }
 
 pub spec fn has_outlasted_noise(slowdown: Slowdown, past: History, policy: Policy) -> Bool {
@@ -239,11 +230,6 @@ spec fn needs_no_try(revision: Revision, slowdown: Slowdown, policy: Policy) -> 
         and (newer.band.high - noise) * 100 <= older.band.low * (100 + policy.slowdown_percent)
     }
   }
-}
-
-// It has been measured, or has failed twice.
-spec fn is_spent(revision: Revision, past: History) -> Bool {
-  past.measured.has(revision) or past.turns_on(revision).size >= 2
 }
 
 // Returns the ends of each part of a range that's worth searching, oldest first. Those are its two
@@ -306,36 +292,48 @@ fn may_hide_step(older: Point, newer: Point, slowdown: Slowdown, policy: Policy)
     and exceeds(slowest, older.band.low, policy.slowdown_percent)
 }
 
-fn first_probe(
-  stretches: [(Revision, Revision)],
-  list: Revisions,
-  past: History,
-  is_last_resort: Bool,
-) -> Revision? {
+// Halves the oldest stretch that has an unskipped revision with a try left.
+fn unskipped_probe(stretches: [(Revision, Revision)], list: Revisions, past: History) -> Revision? {
   claim if result is some(revision) {
     list.numbers.has(revision)
       and past.turns_on(revision).size < 2
-      and (is_last_resort or not is_skipped(revision, list, past))
+      and not is_skipped(revision, list, past)
       and lies_in(revision, stretches)
   }
 
   claim if result is none {
     every revision in list.numbers {
-      if lies_in(revision, stretches) and (is_last_resort or not is_skipped(revision, list, past)) {
+      if lies_in(revision, stretches) and not is_skipped(revision, list, past) {
         past.turns_on(revision).size >= 2
       }
     }
   }
 
   for (older, newer) in stretches {
-    candidates = list.between(older, newer)
-    probe = if is_last_resort {
-      last_resort(candidates, newer, list, past)
-    } else {
-      halving_unskipped(candidates, list, past)
-    }
+    if halving_unskipped(list.between(older, newer), list, past) is some(probe) { return probe }
+  }
 
-    if probe is not none { return probe }
+  none
+}
+
+// The same, but it takes skipped revisions too.
+fn last_resort_probe(
+  stretches: [(Revision, Revision)],
+  list: Revisions,
+  past: History,
+) -> Revision? {
+  claim if result is some(revision) {
+    list.numbers.has(revision) and past.turns_on(revision).size < 2 and lies_in(revision, stretches)
+  }
+
+  claim if result is none {
+    every revision in list.numbers {
+      if lies_in(revision, stretches) { past.turns_on(revision).size >= 2 }
+    }
+  }
+
+  for (older, newer) in stretches {
+    if last_resort(list.between(older, newer), newer, list, past) is some(probe) { return probe }
   }
 
   none
@@ -361,7 +359,7 @@ fn last_resort(
   past: History,
 ) -> Revision? {
   predecessor = try candidates.last()
-  if not list.is_marked(newer) and past.turns_on(predecessor).is_empty() { return predecessor }
+  if not list.is_marked(newer) and is_untried(predecessor, past) { return predecessor }
   halving(candidates, past)
 }
 
@@ -376,8 +374,8 @@ fn halving(candidates: [Revision], past: History) -> Revision? {
     result == candidates.get(candidates.size / 2)
   }
 
-  middle_of_longest_stretch(candidates, past, 1)
-    else middle_of_longest_stretch(candidates, past, max_tries)
+  middle_of_longest_stretch(candidates, revision => is_untried(revision, past))
+    else middle_of_longest_stretch(candidates, revision => has_try_left(revision, past))
 }
 
 // Returns the middle one of the noisy revisions in a range that have a turn left. The good end
@@ -387,53 +385,42 @@ fn noisy_obstacle(slowdown: Slowdown, past: History, policy: Policy) -> Revision
   claim if result is some(revision) { past.turns_on(revision).size < 3 }
 
   if slowdown.between.is_empty() { return none }
-  noisy =
-    ([slowdown.good] + slowdown.between).filter(point => is_worth_repeating(point, past, policy))
+  noisy = ([slowdown.good] + slowdown.between).filter(
+    point => is_noisy_with_turn_left(point, past, policy)
+  )
   noisy.get(noisy.size / 2)?.revision
-}
-
-pub fn is_worth_repeating(point: Point, past: History, policy: Policy) -> Bool {
-  not point.band.is_steady(policy) and past.turns_on(point.revision).size < max_turns_while_noisy
 }
 
 // A turn that was slowed evenly looks like part of the way up. So a point that's next to either end
 // of a range gets a second look, in case it's really an end itself.
-pub fn unchecked_edge(slowdown: Slowdown, series: Series, past: History) -> Revision? {
+pub fn edge_timed_once(slowdown: Slowdown, series: Series, past: History) -> Revision? {
   edges = slowdown.between.last_items(1) + slowdown.between.first_items(1)
-  edges.first_where(point => is_unchecked(point, series, past))?.revision
-}
-
-pub fn is_unchecked(point: Point, series: Series, past: History) -> Bool {
-  series[point.revision].size == 1 and is_worth_trying(point.revision, past, max_turns_while_noisy)
-}
-
-fn is_worth_trying(revision: Revision, past: History, tries: Int) -> Bool {
-  past.turns_on(revision).size < tries
+  edges.first_where(point => is_timed_once_with_turn_left(point, series, past))?.revision
 }
 
 // With nothing tried, this is the middle. Otherwise it's well clear of the failures, since broken
 // revisions tend to come in a row.
-fn middle_of_longest_stretch(candidates: [Revision], past: History, tries: Int) -> Revision? {
+fn middle_of_longest_stretch(candidates: [Revision], is_wanted: fn(Revision) -> Bool) -> Revision? {
   claim if result is some(revision) { candidates.has(revision) }
-  claim if result is some(revision) { is_worth_trying(revision, past, tries) }
+  claim if result is some(revision) { is_wanted(revision) }
   claim if result is none {
-    every revision in candidates { not is_worth_trying(revision, past, tries) }
+    every revision in candidates { not is_wanted(revision) }
   }
 
-  claim if every revision in candidates { is_worth_trying(revision, past, tries) } {
+  claim if every revision in candidates { is_wanted(revision) } {
     result == candidates.get(candidates.size / 2)
   }
 
   var start = 0, longest = 0, middle: Revision? = none
   for at, revision in candidates {
     invariant 0 <= start <= at and longest >= 0 and (middle is none) == (longest == 0)
-    invariant every each in start..at { is_worth_trying(candidates[each], past, tries) }
+    invariant every each in start..at { is_wanted(candidates[each]) }
 
-    invariant if every each in candidates { is_worth_trying(each, past, tries) } {
+    invariant if every each in candidates { is_wanted(each) } {
       start == 0 and longest == at and (at == 0 or middle == candidates[at / 2])
     }
 
-    if not is_worth_trying(revision, past, tries) {
+    if not is_wanted(revision) {
       start = at + 1
     } else if at + 1 - start > longest {
       longest = at + 1 - start

@@ -8,7 +8,7 @@ import ./history { History }
 import ./ledger { Ledger }
 import ./planner
 import ./policy { Policy }
-import ./probes { is_skipped }
+import ./probes/limits { is_skipped }
 import ./revisions { Revision, Revisions }
 import ./schedule { Schedule }
 import ./scope { Scope }
