@@ -4,8 +4,8 @@ import ./blame {
 }
 import ./history { History, Reading, Series, is_oldest_first }
 import ./policy { Policy }
-import ./probes { has_outlasted_noise, has_tried_all }
 import ./probes/limits
+import ./probes/narrowing { has_outlasted_noise, has_tried_all }
 import ./retries { Needed }
 import ./revisions { Revision, Revisions }
 import ./slowdowns { Slowdown }
@@ -74,7 +74,7 @@ pub fn assess(
   if is_seen_only_once(slowdown, series, past) { return :suspected(bad) }
 
   // The evidence is about the range's ends, so it's no use until they've stopped moving.
-  if probes.narrowing(list, past, slowdown, policy) is some(probe) { return :narrowing(probe) }
+  if narrowing.next(list, past, slowdown, policy) is some(probe) { return :narrowing(probe) }
 
   if list.predecessor(bad) == good {
     confirm_culprit(slowdown, series, past, policy)
@@ -95,7 +95,7 @@ fn confirm_range(slowdown: Slowdown, series: Series, past: History, policy: Poli
   match reproduction(series, slowdown, policy) {
     :missing(needed) => waiting_for(needed, past)
     :complete(_) if witness is some(revision) => :confirming(revision)
-    :complete(_) => :range(probes.edge_timed_once(slowdown, series, past))
+    :complete(_) => :range(narrowing.edge_timed_once(slowdown, series, past))
   }
 }
 

@@ -5,8 +5,8 @@ import ./blame { has_had_second_chance, is_guilty, is_on_record, is_too_noisy, w
 import ./evidence { Status }
 import ./history { History, Series }
 import ./policy { Policy }
-import ./probes { has_outlasted_noise, has_tried_all }
 import ./probes/limits
+import ./probes/narrowing { has_outlasted_noise, has_tried_all }
 import ./revisions { Revision, Revisions }
 import ./slowdowns {
   Point, Slowdown, Trend, fastest_after_each, is_lasting_step, stays_slower, weak_among,

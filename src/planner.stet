@@ -3,14 +3,15 @@ import ./findings { Finding }
 import ./history { History }
 import ./hunches { Hunch }
 import ./policy { Policy }
-import ./probes
+import ./probes/baselines
+import ./probes/fresh_work
 import ./revisions { Revision, Revisions }
 import ./schedule { Job, Lead, Schedule, Subject, carries_on, overlaps }
 import ./slowdowns { Trend }
 
 // Returns none if there's nothing to do until the list changes.
 pub fn next_job(edit line: Schedule, list: Revisions, past: History, policy: Policy) -> Job? {
-  spec fresh = probes.fresh(list, past)
+  spec fresh = fresh_work.next(list, past)
   spec wanted = leads(list, past, policy)
   claim line.max_wait == old line.max_wait
 
@@ -54,7 +55,7 @@ pub fn next_job(edit line: Schedule, list: Revisions, past: History, policy: Pol
     }
   }
 
-  line.take_turn(probes.fresh(list, past))
+  line.take_turn(fresh_work.next(list, past))
 }
 
 // Returns the revisions that the open investigations will measure next.
@@ -70,7 +71,7 @@ pub fn upcoming(
 
 // Oldest first, so that new slowdowns can't keep an old one from being opened.
 fn leads(list: Revisions, past: History, policy: Policy) -> List<Lead> {
-  spec baseline = probes.baseline(list, past, policy)
+  spec baseline = baselines.next(list, past, policy)
   spec all_findings = findings.of(list, past, policy)
 
   // There's a lead for the baseline if it's due, for each finding that wants a turn, for each
@@ -101,7 +102,7 @@ fn leads(list: Revisions, past: History, policy: Policy) -> List<Lead> {
   }
 
   var found = List<Lead>()
-  if probes.baseline(list, past, policy) is some(revision) {
+  if baselines.next(list, past, policy) is some(revision) {
     found.push(Lead { subject: :baseline, revision })
   }
 
