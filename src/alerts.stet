@@ -1,7 +1,9 @@
-// Gathers every machine's outstanding slowdowns under their verdicts.
+// Gathers every machine's outstanding slowdowns under their verdicts, and names the stuck machines.
+import ./history { History }
 import ./ledger { Ledger }
 import ./regressions { Regression, Verdict }
 import ./report
+import ./revisions { Revision }
 
 // The outstanding slowdowns that have one verdict.
 pub type Alert = List<Regression> where not it.is_empty()
@@ -56,6 +58,13 @@ spec fn are_alerts_of(gathered: [Alert], open: [Regression]) -> Bool {
 pub fn text_of(alert: Alert) -> Text {
   lines = alert.map(each => "  {each.scope.machine} {each.scope.benchmark}: {each.change}")
   report.text_of([alert[0].verdict_line] + lines)
+}
+
+// Hangs can hide a slowdown, since they leave nothing to compare.
+pub fn stuck_line(past: History) -> Text? {
+  claim (result is none) == every revision: Revision { not past.is_stuck_at(revision) }
+
+  "{past.machine} is stuck: {try report.failure_line(past, try past.stuck_at())}"
 }
 
 // What the `alerts` command prints.

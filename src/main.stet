@@ -11,7 +11,7 @@ import ./notifier
 import ./poller { Board, Noticeboard }
 import ./report
 import ./shell
-import ./store { Journal }
+import ./store { Journal, Snapshot }
 import ./triage { Accept, Reopen }
 import ./worker { Worker }
 
@@ -74,9 +74,7 @@ fn print_report(setup: Config, state: Path) {
   for machine in setup.machines {
     invariant sections == report.for_machine.calls.map(call => call.result else "")
 
-    // A running sentry saves a revision before any turn on it, so the turns are read first.
-    journal = Journal.load(state, machine.name)
-    list = store.load_revisions(state, setup.skip_markers)
+    Snapshot { journal, list } = Snapshot.load(state, machine.name, setup.skip_markers)
     line = journal.line(setup.policy.max_wait_turns)
     sections.push(report.for_machine(list, journal.past, line, accepted, setup.policy))
   }

@@ -7,14 +7,14 @@ import ./ledger { Entry, Ledger }
 import ./poller { Board }
 import ./regressions { Regression, Verdict }
 import ./shell
-import ./store { LedgerFile }
+import ./store { LedgerFile, Snapshot }
 
 // It works from the state folder, as `alerts` does, so it needn't wait for a machine's turn to end.
 type Notifier { state: Path, surveys: Map<Text, Survey> = Map() }
 
-// One machine's confirmed regressions. A long history is slow to load, so they're kept until the
-// machine has another turn or the list changes.
-data Survey { turn_count: Size, list_version: Int, confirmed: List<Regression> }
+// One machine's regressions that are ready for a notice. A long history is slow to load, so they're
+// kept until the machine has another turn or the list changes.
+data Survey { turn_count: Size, list_version: Int, ready: List<Regression> }
 
 fn Notifier.new(setup: Config, state: Path) -> Notifier {
   // Each notice reads both ledgers.
@@ -63,8 +63,8 @@ fn Notifier.due(
   var found = List<Regression>()
   for machine in setup.machines {
     @refresh(machine.name, setup)
-    confirmed = @surveys[machine.name].confirmed
-    found.append(confirmed.filter(regression => only is none or only == regression.verdict))
+    ready = @surveys[machine.name].ready
+    found.append(ready.filter(regression => only is none or only == regression.verdict))
   }
 
   alerts.not_covered(alerts.not_covered(found, announced), store.load_ledger(@state, :accepted))
@@ -79,10 +79,15 @@ fn Notifier.refresh(edit self, machine: Str, setup: Config) {
     return
   }
 
-  // A range's announcement would cover its culprit, so it waits for a turn that may name one.
-  var confirmed = regressions.load(@state, machine, setup).regressions
-  confirmed.retain(regression => regression.verdict is not :unconfirmed and regression.is_settled)
-  @surveys[machine] = Survey { turn_count, list_version, confirmed }
+  saved = Snapshot.load(@state, machine, setup.skip_markers)
+  var ready = regressions.of(saved.list, saved.journal.past, setup.policy)
+  ready.retain(regression => is_ready(regression))
+  @surveys[machine] = Survey { turn_count, list_version, ready }
+}
+
+// A range's announcement would cover its culprit, so it waits for a turn that may name one.
+fn is_ready(regression: Regression) -> Bool {
+  regression.verdict is not :unconfirmed and regression.is_settled
 }
 
 // Returns false, having logged why, if the command didn't succeed.

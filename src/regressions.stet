@@ -1,5 +1,4 @@
 // A regression is a slowdown in the report that hasn't recovered.
-import ./config { Config }
 import ./findings { Finding }
 import ./history { History }
 import ./policy { Policy }
@@ -7,7 +6,6 @@ import ./report
 import ./revisions { Revision, Revisions }
 import ./scope { Scope }
 import ./slowdowns { Point }
-import ./store { Journal }
 
 // Two confirmed slowdowns have the same verdict line just when these are equal.
 pub type Verdict = culprit(Revision) | range(after: Revision, up_to: Revision) | unconfirmed
@@ -19,18 +17,6 @@ pub data Regression {
   is_settled: Bool,
   verdict_line: Text,
   change: Text,
-}
-
-// What's wrong on one machine. Hangs can hide a slowdown, since they leave nothing to compare.
-pub data Standing { regressions: List<Regression>, stuck_line: Text? }
-
-pub fn load(state: Path, machine: Str, setup: Config) -> Standing {
-  // A running sentry saves a revision before any turn on it, so the turns are read first.
-  journal = Journal.load(state, machine)
-  Standing {
-    regressions: of(store.load_revisions(state, setup.skip_markers), journal.past, setup.policy),
-    stuck_line: report.stuck_line(journal.past),
-  }
 }
 
 // Returns one machine's regressions, in order of benchmark name.

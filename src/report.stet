@@ -228,13 +228,7 @@ fn obstacles(list: Revisions, past: History, slowdown: Slowdown, policy: Policy)
   })
 }
 
-pub fn stuck_line(past: History) -> Text? {
-  claim (result is none) == every revision: Revision { not past.is_stuck_at(revision) }
-
-  "{past.machine} is stuck: {try failure_line(past, try past.stuck_at())}"
-}
-
-fn failure_line(past: History, revision: Revision) -> Text? {
+pub fn failure_line(past: History, revision: Revision) -> Text? {
   if past.measured.has(revision) { return none }
   failure = try past.failures.get(revision)
   "r{revision} {failure.kind.description}: {failure.detail}"

@@ -69,6 +69,17 @@ pub fn Journal.load(state: Path, machine: Str, skips_failures: Bool = false) -> 
   journal
 }
 
+// What the state folder has on one machine, for code that may read it beside a running sentry.
+pub data Snapshot { journal: Journal, list: Revisions }
+
+pub fn Snapshot.load(state: Path, machine: Str, markers: [Marker]) -> Snapshot {
+  claim if succeeds { result.journal.past.machine == machine }
+
+  // A running sentry saves a revision before any turn on it, so the turns are read first.
+  journal = Journal.load(state, machine)
+  Snapshot { journal, list: load_revisions(state, markers) }
+}
+
 pub fn count_turns(state: Path, machine: Str) -> Size {
   turn_files(turns_folder(state, machine)).size
 }

@@ -4,14 +4,20 @@ import error
 import io
 import ./alerts { Summary }
 import ./config { Config }
+import ./history { History }
 import ./ledger { Entry, Ledger }
 import ./regressions { Regression, Verdict }
-import ./revisions { Revision }
-import ./store
+import ./revisions { Revision, Revisions }
+import ./store { Snapshot }
 
 // Returns whether there are any, or a machine is stuck.
 pub fn print_alerts(setup: Config, state: Path) -> Bool {
-  (found, stuck_lines) = load_standings(setup, state)
+  var found = List<Regression>(), stuck_lines = List<Text>()
+  for_each_machine(setup, state, (list, past) => {
+    found.append(regressions.of(list, past, setup.policy))
+    if alerts.stuck_line(past) is some(line) { stuck_lines.push(line) }
+  })
+
   summary = Summary.of(found, stuck_lines, store.load_ledger(state, :accepted))
   io.write_stdout(summary.text())
   not summary.is_all_clear()
@@ -37,7 +43,12 @@ pub Accept is cli.Cli {
 }
 
 pub fn accept(setup: Config, state: Path, request: Accept) {
-  (found, _) = load_standings(setup, state)
+  var found = List<Regression>()
+  for_each_machine(
+    setup,
+    state,
+    (list, past) => found.append(regressions.of(list, past, setup.policy)),
+  )
   count = store.change_ledger(state, :accepted, accepted => {
     added = request.acceptances(found, accepted)
     if added.is_empty() { fail error.other("no outstanding slowdown matches") }
@@ -86,7 +97,7 @@ pub Reopen is cli.Cli { revision as "--revision N" }
 
 pub fn reopen(setup: Config, state: Path, request: Reopen) {
   // State that `report` would refuse is refused here too.
-  _ = load_standings(setup, state)
+  for_each_machine(setup, state, (_, _) => {})
   count = -store.change_ledger(state, :accepted, accepted => {
     kept = accepted.without_suspect(request.revision)
     if kept.rows.size == accepted.rows.size {
@@ -104,15 +115,11 @@ fn counted(count: Int) -> Text {
   if count == 1 { "1 slowdown" } else { "{count} slowdowns" }
 }
 
-// Returns every machine's regressions, and the lines of those that are stuck.
-fn load_standings(setup: Config, state: Path) -> (List<Regression>, List<Text>) {
+// A long history is large, so just one machine's is loaded at a time.
+fn for_each_machine(setup: Config, state: Path, visit: fn(Revisions, History)) {
   store.check_exists(state)
-  var found = List<Regression>(), stuck_lines = List<Text>()
   for machine in setup.machines {
-    standing = regressions.load(state, machine.name, setup)
-    found.append(standing.regressions)
-    if standing.stuck_line is some(line) { stuck_lines.push(line) }
+    saved = Snapshot.load(state, machine.name, setup.skip_markers)
+    visit(saved.list, saved.journal.past)
   }
-
-  (found, stuck_lines)
 }
