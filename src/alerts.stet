@@ -9,7 +9,7 @@ import ./revisions { Revision }
 pub type Alert = List<Regression> where not it.is_empty()
 
 pub fn not_covered(found: [Regression], dealt_with: Ledger) -> List<Regression> {
-  claim result == found.filter(regression => not dealt_with.has_entry_for(regression.scope))
+  claim result == found.filter(regression => not dealt_with.has_row_for(regression.scope))
 
   found.filter(regression => not dealt_with.covers(regression.scope))
 }
@@ -72,7 +72,7 @@ pub data Summary { alerts: List<Alert>, stuck_lines: List<Text>, unconfirmed: Si
 
 pub fn Summary.of(found: [Regression], stuck_lines: [Text], accepted: Ledger) -> Summary {
   claim result.stuck_lines == stuck_lines
-  claim are_alerts_of(result.alerts, found.filter(each => not accepted.has_entry_for(each.scope)))
+  claim are_alerts_of(result.alerts, found.filter(each => not accepted.has_row_for(each.scope)))
 
   // A slowdown is never hidden if one of its suspects wasn't accepted for its machine and
   // benchmark.

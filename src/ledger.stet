@@ -2,11 +2,15 @@
 import ./revisions { Revision }
 import ./scope { Scope }
 
-// An acceptance's note is its reason, and an announcement's is the verdict that its notice gave.
+// A slowdown to add to a ledger, which keeps it as a Row. An acceptance's note is its reason, and
+// an announcement's is the verdict that its notice gave.
+//
+// This is also how version 1 of the ledger files saved it, so its fields can't change unless
+// `store.SavedLedgerV1` first gets a copy of them.
 pub data Entry { scope: Scope, note: Text }
 
-// An entry as it's kept. Wide ranges share many thousands of suspects, so the ledger has each one
-// just once, and a row's are those from `first` to `last`.
+// A slowdown in a ledger, and in today's ledger files. Wide ranges share many thousands of
+// suspects, so the ledger has each one just once, and a row's are those from `first` to `last`.
 pub data Row {
   machine: Text,
   benchmark: Text,
@@ -43,11 +47,11 @@ pub fn Ledger.has_suspect(self, row: Row, revision: Revision) -> Bool {
   row.spans(revision) and @revisions.has(revision) and not row.omitted.has(revision)
 }
 
-pub spec fn Ledger.has_entry_for(self, slowdown: Scope) -> Bool {
-  any row in @rows { @is_entry_for(row, slowdown) }
+pub spec fn Ledger.has_row_for(self, slowdown: Scope) -> Bool {
+  any row in @rows { @is_row_for(row, slowdown) }
 }
 
-spec fn Ledger.is_entry_for(self, row: Row, slowdown: Scope) -> Bool {
+spec fn Ledger.is_row_for(self, row: Row, slowdown: Scope) -> Bool {
   row.machine == slowdown.machine
     and row.benchmark == slowdown.benchmark
     and every revision in slowdown.suspects { @has_suspect(row, revision) }
@@ -119,11 +123,11 @@ fn Row.omitting(self, unseen: Set<Revision>) -> Row {
   Row { ..self, omitted: @omitted.union(unseen.filter(revision => @spans(revision))) }
 }
 
-// Returns the note of the latest entry that covers the slowdown.
+// Returns the note of the latest row that covers the slowdown.
 pub fn Ledger.note_on(self, slowdown: Scope) -> Str? {
-  claim (result is not none) == @has_entry_for(slowdown)
+  claim (result is not none) == @has_row_for(slowdown)
   claim if result is some(note) {
-    any row in @rows { @is_entry_for(row, slowdown) and row.note == note }
+    any row in @rows { @is_row_for(row, slowdown) and row.note == note }
   }
 
   candidates = try @by_benchmark.get(slowdown.benchmark)
@@ -137,7 +141,7 @@ pub fn Ledger.note_on(self, slowdown: Scope) -> Str? {
 }
 
 pub fn Ledger.covers(self, slowdown: Scope) -> Bool {
-  claim result == @has_entry_for(slowdown)
+  claim result == @has_row_for(slowdown)
 
   @note_on(slowdown) is not none
 }

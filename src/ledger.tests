@@ -8,7 +8,7 @@ fn ledger_of(entries: [(Suspects, Text)]) -> Ledger {
   Ledger.of(entries.map(((suspects, note)) => Entry { scope: sort_on_arm(suspects), note }))
 }
 
-test "an entry covers the parts of its range, on its own machine and in its own benchmark" {
+test "a row covers the parts of its range, on its own machine and in its own benchmark" {
   ledger = ledger_of([([4, 5, 7], "why")])
   expect ledger.covers(sort_on_arm([4, 5, 7])) and ledger.covers(sort_on_arm([each(4, 5, 7)]))
   expect not ledger.covers(sort_on_arm([3, 4])) and not ledger.covers(sort_on_arm([7, 8]))
@@ -17,11 +17,11 @@ test "an entry covers the parts of its range, on its own machine and in its own 
   expect not ledger.covers(Scope { ..sort_on_arm([4]), benchmark: "hash" })
 }
 
-test "two entries don't add up to cover a wider range" {
+test "two rows don't add up to cover a wider range" {
   expect not ledger_of([([4], "one"), ([5], "two")]).covers(sort_on_arm([4, 5]))
 }
 
-test "the latest entry that covers a slowdown gives the note" {
+test "the latest row that covers a slowdown gives the note" {
   ledger = ledger_of([([4], "first"), ([4, 5], "second"), ([5, 6], "third")])
   expect ledger.note_on(sort_on_arm([4])) == "second"
 }

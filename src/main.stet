@@ -19,15 +19,10 @@ import ./worker { Worker }
 claim never uses History.add except [Journal.load, Journal.record]
 claim never uses Journal.record except [Worker.work_until_paused]
 
-// Apart from its format, a ledger is changed only by `accept`, by `reopen`, or after a notice has
-// succeeded.
-claim never uses store.change_ledger except [
-  triage.accept,
-  triage.reopen,
-  notifier.record,
-  store.upgrade_ledger,
-]
-
+// A ledger is changed only by `accept`, by `reopen`, or after a notice has succeeded. Nothing else
+// updates its file but the upgrade, which saves just what it read.
+claim never uses store.change_ledger except [triage.accept, triage.reopen, notifier.record]
+claim never uses io.update except [store.change_ledger, store.upgrade_ledger]
 claim never uses notifier.record except [notifier.announce]
 
 // Benchmarks a library's newest revisions, and tracks each slowdown to the change that caused it.

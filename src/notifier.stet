@@ -16,27 +16,27 @@ type Notifier { state: Path, surveys: Map<Text, Survey> = Map() }
 // kept until the machine has another turn or the list changes.
 data Survey { turn_count: Size, list_version: Int, ready: List<Regression> }
 
-fn Notifier.new(setup: Config, state: Path) -> Notifier {
-  // Each notice reads both ledgers.
-  if setup.notify is not none {
-    for file in LedgerFile.all { store.upgrade_ledger(state, file) }
-  }
-
-  Notifier { state }
-}
-
 // Returns whether every notice succeeded.
 pub fn announce_once(setup: Config, state: Path) -> Bool {
-  var notifier = Notifier(setup, state)
+  upgrade_ledgers(setup, state)
+  var notifier = Notifier { state }
   notifier.announce_all(setup)
 }
 
 pub fn keep_announcing(setup: Config, state: Path) {
-  var notifier = Notifier(setup, state)
+  upgrade_ledgers(setup, state)
+  var notifier = Notifier { state }
   loop {
     _ = notifier.announce_all(setup)
     if tasks.sleep(setup.poll_seconds) is not :woke { return }
   }
+}
+
+// The ledgers are read again and again for notices, and one in the older format can take seconds
+// each time. So they're saved in today's format first, unless no notices are sent.
+fn upgrade_ledgers(setup: Config, state: Path) {
+  if setup.notify is none { return }
+  for file in LedgerFile.all { store.upgrade_ledger(state, file) }
 }
 
 // Tries each notice that's due, in order. Returns whether they all succeeded.

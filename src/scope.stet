@@ -5,6 +5,8 @@ import ./revisions { Revision, Revisions }
 // The listed revisions after a slowdown's fast end, up to its slow end.
 pub type Suspects = List<Revision> where not it.is_empty() and it.is_sorted()
 
+// Version 1 of the ledger files saved this inside each `ledger.Entry`, so neither it nor Suspects
+// can change unless `store.SavedLedgerV1` first gets a copy of them.
 pub data Scope { machine: Text, benchmark: Text, suspects: Suspects }
 
 pub fn Scope.of(machine: Str, list: Revisions, finding: Finding) -> Scope {

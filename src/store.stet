@@ -132,7 +132,7 @@ SavedLedger is Json {
   fn upgrade(take old: SavedLedgerV1) -> SavedLedger { SavedLedger.of(Ledger.of(old.entries)) }
 }
 
-// Each entry listed all of its suspects.
+// Each entry listed all of its suspects. Entry and Scope are part of this format.
 data SavedLedgerV1 { entries: List<Entry> }
 
 SavedLedgerV1 is Json
@@ -147,34 +147,52 @@ pub fn load_ledger(state: Path, file: LedgerFile) -> Ledger {
   decode_ledger(path, saved)
 }
 
-// Saves the ledger that `change` returns, and returns how many more rows it has than before.
-// Commands take turns at this, so none undoes another's change.
+pub data RowCounts { before: Size, after: Size }
+
+// Saves the ledger that `change` returns. Commands take turns at this, so none undoes another's
+// change.
 pub fn change_ledger<E>(
   state: Path,
   file: LedgerFile,
   change: readonly fn(Ledger) -> Ledger fails E,
-) -> Int {
+) -> RowCounts {
   path: Path = "{state}/{file.file_name}"
-  var growth = 0
+  var counts = RowCounts { before: 0, after: 0 }
   io.update(path, contents => {
-    current = if contents is some(saved) { decode_ledger(path, saved) } else { Ledger.of([]) }
+    current = decode_ledger(path, contents)
     changed = change(current)
-    growth = changed.rows.size - current.rows.size
-    json.encode(SavedLedger.of(changed)).into_bytes()
+    counts = RowCounts { before: current.rows.size, after: changed.rows.size }
+    encode_ledger(changed)
   })
 
-  growth
+  counts
 }
 
-// Saves a ledger again in today's format, since the first one can take seconds to read.
+// Saves a ledger again in today's format, if it has a file.
 pub fn upgrade_ledger(state: Path, file: LedgerFile) {
-  if io.exists("{state}/{file.file_name}") { _ = change_ledger(state, file, ledger => ledger) }
+  claim never uses files except [files.read, io.update]
+  claim io.update.calls.size <= 1
+
+  path: Path = "{state}/{file.file_name}"
+  if not io.exists(path) { return }
+  io.update(path, contents => {
+    // It saves just what it read.
+    claim if succeeds and contents is some(saved) {
+      json.decode_saved<SavedLedger>(saved) returns read and result == json.encode(read).bytes
+    }
+
+    encode_ledger(decode_ledger(path, contents))
+  })
 }
 
-fn decode_ledger(path: Path, saved: [u8]) -> Ledger {
+// With no file, the ledger is empty.
+fn decode_ledger(path: Path, contents: [u8]?) -> Ledger {
+  saved = contents else return Ledger.of([])
   decoded = json.decode_saved<SavedLedger>(saved) catch e {
     fail error.other("{path.display()}: {e}")
   }
 
   Ledger(decoded.revisions, decoded.rows)
 }
+
+fn encode_ledger(ledger: Ledger) -> List<u8> { json.encode(SavedLedger.of(ledger)).into_bytes() }

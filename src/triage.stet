@@ -49,13 +49,13 @@ pub fn accept(setup: Config, state: Path, request: Accept) {
     state,
     (list, past) => found.append(regressions.of(list, past, setup.policy)),
   )
-  count = store.change_ledger(state, :accepted, accepted => {
+  rows = store.change_ledger(state, :accepted, accepted => {
     added = request.acceptances(found, accepted)
     if added.is_empty() { fail error.other("no outstanding slowdown matches") }
     accepted.plus(added)
   })
 
-  io.write_stdout("accepted {counted(count)}\n")
+  io.write_stdout("accepted {counted(rows.after - rows.before)}\n")
 }
 
 fn Accept.acceptances(self, found: [Regression], accepted: Ledger) -> List<Entry> {
@@ -98,7 +98,7 @@ pub Reopen is cli.Cli { revision as "--revision N" }
 pub fn reopen(setup: Config, state: Path, request: Reopen) {
   // State that `report` would refuse is refused here too.
   for_each_machine(setup, state, (_, _) => {})
-  count = -store.change_ledger(state, :accepted, accepted => {
+  rows = store.change_ledger(state, :accepted, accepted => {
     kept = accepted.without_suspect(request.revision)
     if kept.rows.size == accepted.rows.size {
       fail error.other("no acceptance has r{request.revision} as a suspect")
@@ -107,7 +107,7 @@ pub fn reopen(setup: Config, state: Path, request: Reopen) {
     kept
   })
 
-  io.write_stdout("reopened {counted(count)}\n")
+  io.write_stdout("reopened {counted(rows.before - rows.after)}\n")
 }
 
 // Scripts may read this, so a large number has no commas.
