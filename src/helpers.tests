@@ -1,5 +1,5 @@
 // Builds lists and histories for the other tests. The machine is "m", and the benchmark "sort".
-import ./history { Failure, History, Outcome, Turn }
+import ./history { Failure, History, Turn }
 import ./hunches { Hunch }
 import ./policy { Policy }
 import ./revisions { Revision, Revisions }

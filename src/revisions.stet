@@ -143,10 +143,6 @@ pub fn Revisions.between(self, older: Revision, newer: Revision) -> [Revision] {
     if older < number < newer { result.has(number) }
   }
 
-  claim if result.is_empty() {
-    every number in @numbers { not (older < number < newer) }
-  }
-
   later = @numbers[@numbers.partition_point(number => number <= older)..]
   later[..later.partition_point(number => number < newer)]
 }
