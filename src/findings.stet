@@ -4,10 +4,11 @@ part findings/grounds, findings/widening
 import ./blame { has_had_second_chance, is_guilty, is_on_record, is_too_noisy, was_reproduced }
 import ./evidence { Status }
 import ./history { History, Series }
+import ./hunches { Hunch }
 import ./policy { Policy }
 import ./probes/limits
 import ./probes/narrowing { has_outlasted_noise, has_tried_all }
-import ./revisions { Revision, Revisions }
+import ./revisions { Revisions }
 import ./slowdowns {
   Point, Slowdown, Trend, fastest_after_each, is_lasting_step, stays_slower, weak_among,
 }
@@ -15,8 +16,12 @@ import ./timings { exceeds }
 
 pub data Finding { benchmark: Text, slowdown: Slowdown, status: Status }
 
+// What one benchmark's timings show, and what they may be hiding.
+pub data Outlook { benchmark: Text, findings: List<Finding>, hunches: List<Hunch> }
+
 // Returns one machine's findings, oldest first.
 pub fn of(list: Revisions, past: History, policy: Policy) -> List<Finding> {
+  spec all = outlooks(list, past, policy)
   claim every at, finding in result {
     every before in 0..at {
       result[before].slowdown.bad.revision <= finding.slowdown.bad.revision
@@ -29,35 +34,66 @@ pub fn of(list: Revisions, past: History, policy: Policy) -> List<Finding> {
     covers_each_step(result, list, past, benchmark, series, slowdowns.points_of(series), policy)
   }
 
-  // They're just those of its benchmarks.
-  claim every finding: Finding {
-    result.has(finding) == any benchmark, series in past.benchmarks {
-      of_benchmark(list, past, benchmark, Trend.of(series, policy), policy).has(finding)
-    }
+  // They're just those in the outlooks.
+  claim every finding in result {
+    any outlook in all { outlook.findings.has(finding) }
+  }
+
+  claim every outlook in all {
+    every finding in outlook.findings { result.has(finding) }
   }
 
   var found = List<Finding>()
-  for benchmark, series in past.benchmarks {
-    found.append(of_benchmark(list, past, benchmark, Trend.of(series, policy), policy))
+  for outlook in take outlooks(list, past, policy) { found.append(take outlook.findings) }
+  found.sort_by_int(finding => finding.slowdown.bad.revision)
+  prove every outlook in all {
+    every finding in outlook.findings { found.has(finding) }
   }
 
-  found.sort_by_int(finding => finding.slowdown.bad.revision)
   found
 }
 
-// `trend` is the benchmark's own, which the caller may need too.
-pub fn of_benchmark(
-  list: Revisions,
-  past: History,
-  benchmark: Text,
-  trend: Trend,
-  policy: Policy,
-) -> List<Finding> {
-  spec series = past.benchmarks[benchmark]
-  proved require past.benchmarks.has(benchmark) and trend == Trend.of(series, policy)
-  claim every finding in result { finding.is_justified(list, past, policy) }
-  claim covers_each_step(result, list, past, benchmark, series, slowdowns.points_of(series), policy)
+// Returns an outlook for each benchmark, in the order that the machine first timed them.
+pub fn outlooks(list: Revisions, past: History, policy: Policy) -> List<Outlook> {
+  claim every outlook in result {
+    every finding in outlook.findings { finding.is_justified(list, past, policy) }
+  }
 
+  claim every benchmark, series in past.benchmarks {
+    any outlook in result {
+      covers_each_step(
+        outlook.findings,
+        list,
+        past,
+        benchmark,
+        series,
+        slowdowns.points_of(series),
+        policy,
+      )
+    }
+  }
+
+  var found = List<Outlook>()
+  for benchmark, _ in past.benchmarks { found.push(Outlook.of(list, past, benchmark, policy)) }
+  found
+}
+
+fn Outlook.of(list: Revisions, past: History, benchmark: Text, policy: Policy) -> Outlook {
+  require past.benchmarks.has(benchmark)
+  claim every finding in result.findings { finding.is_justified(list, past, policy) }
+  claim past.benchmarks.get(benchmark) is some(series)
+    and covers_each_step(
+      result.findings,
+      list,
+      past,
+      benchmark,
+      series,
+      slowdowns.points_of(series),
+      policy,
+    )
+
+  series = past.benchmarks[benchmark]
+  trend = Trend.of(series, policy)
   points = trend.points
   prove every slowdown in trend.slowdowns { slowdown.is_from(series) }
   narrowest = trend.slowdowns.map(slowdown => judge(list, past, benchmark, slowdown, policy))
@@ -68,7 +104,7 @@ pub fn of_benchmark(
   // Neighbors may have been widened to the same range.
   found.dedup()
   prove covers_each_step(found, list, past, benchmark, series, points, policy)
-  found
+  Outlook { benchmark, findings: found, hunches: hunches.of(series, trend, past, policy) }
 }
 
 fn judge(

@@ -1,13 +1,12 @@
 // Picks one machine's next job.
-import ./findings { Finding }
+import ./findings { Finding, Outlook }
 import ./history { History }
 import ./hunches { Hunch }
 import ./policy { Policy }
 import ./probes/baselines
 import ./probes/fresh_work
 import ./revisions { Revision, Revisions }
-import ./schedule { Job, Lead, Schedule, Subject, carries_on, overlaps }
-import ./slowdowns { Trend }
+import ./schedule { Job, Lead, Schedule, carries_on, overlaps }
 
 // Returns none if there's nothing to do until the list changes.
 pub fn next_job(edit line: Schedule, list: Revisions, past: History, policy: Policy) -> Job? {
@@ -72,29 +71,15 @@ pub fn upcoming(
 // Oldest first, so that new slowdowns can't keep an old one from being opened.
 fn leads(list: Revisions, past: History, policy: Policy) -> List<Lead> {
   spec baseline = baselines.next(list, past, policy)
-  spec all_findings = findings.of(list, past, policy)
+  spec outlooks = findings.outlooks(list, past, policy)
 
   // There's a lead for the baseline if it's due, for each finding that wants a turn, for each
   // hunch, and no other.
   claim if baseline is some(revision) { result.has(Lead { subject: :baseline, revision }) }
-  claim every finding in all_findings {
-    finding.status.next_revision() is none or any lead in result { is_lead_of(lead, finding) }
-  }
-
-  claim every benchmark, series in past.benchmarks {
-    every hunch in hunches.of(series, Trend.of(series, policy), past, policy) {
-      any lead in result { is_lead_of_hunch(lead, benchmark, hunch) }
-    }
-  }
-
+  claim every outlook in outlooks { has_leads_for(outlook, result) }
   claim every lead in result {
     (lead.subject is :baseline and baseline == lead.revision)
-      or any finding in all_findings { is_lead_of(lead, finding) }
-      or any benchmark, series in past.benchmarks {
-        any hunch in hunches.of(series, Trend.of(series, policy), past, policy) {
-          is_lead_of_hunch(lead, benchmark, hunch)
-        }
-      }
+      or any outlook in outlooks { comes_from(lead, outlook) }
   }
 
   claim every at, lead in result {
@@ -106,27 +91,40 @@ fn leads(list: Revisions, past: History, policy: Policy) -> List<Lead> {
     found.push(Lead { subject: :baseline, revision })
   }
 
-  for benchmark, _ in past.benchmarks { found.append(leads_in(benchmark, list, past, policy)) }
+  for outlook in findings.outlooks(list, past, policy) { found.append(leads_in(outlook)) }
   found.sort_by_int(lead => if lead.subject is :slowdown(_, _, bad) { bad } else { -1 })
   found
 }
 
-fn leads_in(benchmark: Text, list: Revisions, past: History, policy: Policy) -> List<Lead> {
-  require past.benchmarks.has(benchmark)
+fn leads_in(outlook: Outlook) -> List<Lead> {
+  claim has_leads_for(outlook, result)
+  claim every lead in result { comes_from(lead, outlook) }
 
-  series = past.benchmarks[benchmark]
-  trend = Trend.of(series, policy)
-  var found = hunches.of(series, trend, past, policy).map(hunch => {
-    Lead { subject: :slowdown(benchmark, hunch.good, hunch.bad), revision: hunch.good }
+  var found = outlook.hunches.map(hunch => {
+    Lead { subject: :slowdown(outlook.benchmark, hunch.good, hunch.bad), revision: hunch.good }
   })
 
-  for finding in findings.of_benchmark(list, past, benchmark, trend, policy) {
+  for finding in outlook.findings {
     revision = finding.status.next_revision() else continue
     (good, bad) = (finding.slowdown.good.revision, finding.slowdown.bad.revision)
     found.push(Lead { subject: :slowdown(finding.benchmark, good, bad), revision })
   }
 
   found
+}
+
+spec fn has_leads_for(outlook: Outlook, found: [Lead]) -> Bool {
+  every finding in outlook.findings {
+    finding.status.next_revision() is none or any lead in found { is_lead_of(lead, finding) }
+  }
+    and every hunch in outlook.hunches {
+      any lead in found { is_lead_of_hunch(lead, outlook.benchmark, hunch) }
+    }
+}
+
+spec fn comes_from(lead: Lead, outlook: Outlook) -> Bool {
+  any finding in outlook.findings { is_lead_of(lead, finding) }
+    or any hunch in outlook.hunches { is_lead_of_hunch(lead, outlook.benchmark, hunch) }
 }
 
 spec fn is_lead_of_hunch(lead: Lead, benchmark: Text, hunch: Hunch) -> Bool {
