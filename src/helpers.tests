@@ -1,4 +1,5 @@
-// Builds lists and histories for the other tests. The machine is "m", and the benchmark "sort".
+// Builds listings, turns and histories for the other tests. The machine is "m", and the benchmark
+// "sort".
 import ./history { Failure, History, Turn }
 import ./hunches { Hunch }
 import ./policy { Policy }
@@ -6,24 +7,37 @@ import ./revisions { Revision, Revisions }
 import ./slowdowns { Trend }
 import ./timings { Samples, Timing }
 
+pub fn numbers(first: Int, last: Int) -> List<Int> {
+  List.filled_by(last - first + 1, at => first + at)
+}
+
+// A revision whose title is "" has just its number.
+pub fn titled_listing(listed: [Int], title_of: fn(Int) -> Text) -> Text {
+  listed.map(number => "{number} {title_of(number)}".trim() + "\n").join("")
+}
+
+pub fn listing_of(listed: [Int], marked: [Int] = []) -> Text {
+  titled_listing(listed, number => if marked.has(number) { "[docs]" } else { "" })
+}
+
 pub fn revisions_up_to(newest: Revision) -> Revisions {
   var list = Revisions()
-  _ = list.merge(List.filled_by(newest + 1, number => "{number}\n").join(""))
+  _ = list.merge(listing_of(numbers(0, newest)))
   list
 }
 
 pub fn with_marks(newest: Revision, marked: [Int]) -> Revisions {
   var list = Revisions(["[docs]"])
-  _ = list.merge(List.filled_by(newest + 1, number => listed_line(number, marked)).join(""))
+  _ = list.merge(listing_of(numbers(0, newest), marked))
   list
 }
 
-pub fn listed_line(number: Int, marked: [Int]) -> Text {
-  if marked.has(number) { "{number} [docs]\n" } else { "{number}\n" }
+pub fn measured(revision: Revision, benchmarks: [(Text, Samples)]) -> Turn {
+  Turn { machine: "m", revision, outcome: :measured(Map.of_pairs(benchmarks)) }
 }
 
 pub fn sampled(revision: Revision, samples: Samples) -> Turn {
-  Turn { machine: "m", revision, outcome: :measured(Map.of_pairs([("sort", samples)])) }
+  measured(revision, [("sort", samples)])
 }
 
 pub fn timed(revision: Revision, time: Timing) -> Turn { sampled(revision, [time, time, time]) }
@@ -43,9 +57,7 @@ pub fn with_old_benchmark(take turn: Turn) -> Turn {
   turn
 }
 
-pub fn without_sort(revision: Revision) -> Turn {
-  with_old_benchmark(Turn { machine: "m", revision, outcome: :measured(Map()) })
-}
+pub fn without_sort(revision: Revision) -> Turn { with_old_benchmark(measured(revision, [])) }
 
 pub fn history_of(turns: [Turn]) -> History {
   var past = History("m")

@@ -4,7 +4,7 @@ import server/scenarios {
   CommandResult, run_command, set_disk_fault, start_command, wait, write_file,
 }
 import unix { SignalKind }
-import ./helpers { listed_line }
+import ./helpers { listing_of, numbers, titled_listing }
 
 with scenarios
 
@@ -22,12 +22,22 @@ fn sentry(command: Str) -> CommandResult {
   run_command("{command} --config sentry.json --state state")
 }
 
-fn write_turn(file: Str, machine: Str, revision: Int, time: Int) {
-  outcome = `{"measured":{"sort":` + "[{time},{time},{time}]" + `}}`
+// `outcome` is its JSON. This is spelled out, so that a change to the saved format is noticed.
+fn write_outcome(file: Str, machine: Str, revision: Int, outcome: Str) {
   write_file(
     "state/machines/{file}",
     "\{\"machine\":\"{machine}\",\"revision\":{revision},\"outcome\":{outcome}}",
   )
+}
+
+// Each benchmark has three runs of the same time.
+fn write_timings(file: Str, machine: Str, revision: Int, times: [(Text, Int)]) {
+  timings = times.map(((name, time)) => "\"{name}\":[{time},{time},{time}]")
+  write_outcome(file, machine, revision, "\{\"measured\":\{{timings.join(",")}}}")
+}
+
+fn write_turn(file: Str, machine: Str, revision: Int, time: Int) {
+  write_timings(file, machine, revision, [("sort", time)])
 }
 
 test "the report is made from the saved turns, in the order of their numbers" {
@@ -105,7 +115,7 @@ fn script(arguments: [Text], output: Str, delay: Duration = 1s) {
 }
 
 fn list_up_to(newest: Int) {
-  script(["list"], List.filled_by(newest, at => "{at + 1} Change {at + 1}\n").join(""))
+  script(["list"], titled_listing(numbers(1, newest), number => "Change {number}"))
 }
 
 // Revision 6 slows sort down on arm alone, and x86 is ten times slower throughout.
@@ -449,7 +459,7 @@ const one_machine =
 // sort takes 1000 before the culprit and 1200 from it on.
 fn script_culprit(culprit: Int, newest: Int) {
   write_file("sentry.json", one_machine)
-  script(["list"], List.filled_by(newest, at => "{at + 1}\n").join(""))
+  script(["list"], listing_of(numbers(1, newest)))
   script(["build"], "")
   script(["measure"], "sort 1200\n")
   for revision in 1..culprit { script(["measure", "{revision}"], "sort 1000\n") }
@@ -782,7 +792,7 @@ test "a newest revision that lacks a benchmark gets no second try until a newer 
 test "a benchmark that an earlier run never traced back gets its baseline" {
   with_sentry(() => {
     script_added_hash(20, culprit: 60, newest: 100)
-    write_file("state/revisions.txt", List.filled_by(100, at => "{at + 1} \n").join(""))
+    write_file("state/revisions.txt", listing_of(numbers(1, 100)).replace("\n", " \n"))
     write_file(
       "state/machines/m/00000001.json",
       `{"machine":"m","revision":100,"outcome":{"measured":{"sort":[1000,1000,1000],"hash":[1000,1000,1000]}}}`,
@@ -1014,17 +1024,11 @@ test "a mend lasts only if two revisions in a row are back, and the slow end is 
 fn write_history(machine: Str, times: Str) {
   rows = times.lines().map(line => line.words().list())
   newest = rows[0].size - 1
-  write_file("state/revisions.txt", List.filled_by(newest, at => "{at + 1}\n").join(""))
+  write_file("state/revisions.txt", listing_of(numbers(1, newest)))
   for turn in 0..2 * newest {
     revision = newest - turn % newest
-    timings = rows
-      .filter(row => row[revision] != "-")
-      .map(row => "\"{row[0]}\":[{row[revision]},{row[revision]},{row[revision]}]")
-    outcome = "\{\"measured\":\{{timings.join(",")}}}"
-    write_file(
-      "state/machines/{machine}/{turn + 1}.json",
-      "\{\"machine\":\"{machine}\",\"revision\":{revision},\"outcome\":{outcome}}",
-    )
+    timings = rows.filter_map(row => (Text(row[0]), try row[revision].to_int()))
+    write_timings("{machine}/{turn + 1}.json", machine, revision, timings)
   }
 }
 
@@ -1261,7 +1265,7 @@ test "reopen withdraws just the acceptances that have the revision as a suspect"
 // Only the revisions in the saved histories are listed, and further turns change no finding.
 fn script_notices(newest: Int) {
   write_file("sentry.json", two_machines.replace(`"list"`, `"list", "notify": "notify"`))
-  script(["list"], List.filled_by(newest, at => "{at + 1}\n").join(""))
+  script(["list"], listing_of(numbers(1, newest)))
   script(["ping"], "")
   script(["build"], "")
   script(["measure"], "other 1\n")
@@ -1629,7 +1633,7 @@ test "each machine skips just what it hasn't measured, and watch wakes for a rew
 // Lists the revisions up to `newest`, and marks some of them.
 fn mark_docs(marked: [Int], newest: Int) {
   set_markers(`"[docs]"`)
-  script(["list"], List.filled_by(newest, at => listed_line(at + 1, marked)).join(""))
+  script(["list"], listing_of(numbers(1, newest), marked))
 }
 
 test "a slowdown is tracked to its culprit without building a skipped revision" {
@@ -1712,10 +1716,7 @@ data Try { machine: Hardware, revision: Listed, ending: Ending }
 
 fn write_try(number: Int, tried: Try) {
   name = tried.machine.name
-  write_file(
-    "state/machines/{name}/{number}.json",
-    "\{\"machine\":\"{name}\",\"revision\":{tried.revision},\"outcome\":{tried.ending.outcome}}",
-  )
+  write_outcome("{name}/{number}.json", name, tried.revision, tried.ending.outcome)
 }
 
 // Goes by README.md's words.
@@ -1736,8 +1737,7 @@ test "alerts gives the all-clear just when no machine is stuck, however the turn
 ) {
   with_sentry(() => {
     set_markers(`"[docs]"`, two_machines)
-    listing = List.filled_by(4, at => listed_line(at + 1, [marked else 0]))
-    write_file("state/revisions.txt", listing.join(""))
+    write_file("state/revisions.txt", listing_of(numbers(1, 4), [marked else 0]))
     for at, tried in tries {
       write_try(at + 1, tried)
       stuck = Hardware.all.filter_map(machine => stuck_line(machine, tries[..=at])).join("")
@@ -1804,17 +1804,13 @@ type Width = Int where 4 <= it <= 400
 type Crowd = Int where 1 <= it <= 12
 
 // Saves turns that confirm a gradual rise of each benchmark, from the first revision to the last.
-fn write_wide_range(numbers: [Int], benchmarks: Crowd) {
-  write_file("state/revisions.txt", numbers.map(number => "{number}\n").join(""))
-  last = numbers.size - 1
+fn write_wide_range(listed: [Int], benchmarks: Crowd) {
+  write_file("state/revisions.txt", listing_of(listed))
+  last = listed.size - 1
   for turn in 0..8 {
     (place, time) = [(last, 106), (last - 1, 103), (1, 103), (0, 100)][turn % 4]
-    timings = List.filled_by(benchmarks, at => "\"b{at}\":[{time},{time},{time}]")
-    outcome = "\{\"measured\":\{{timings.join(",")}}}"
-    write_file(
-      "state/machines/arm/{turn + 1}.json",
-      "\{\"machine\":\"arm\",\"revision\":{numbers[place]},\"outcome\":{outcome}}",
-    )
+    timings = List.filled_by(benchmarks, at => ("b{at}", time))
+    write_timings("arm/{turn + 1}.json", "arm", listed[place], timings)
   }
 }
 
@@ -1823,15 +1819,15 @@ test "a ledger takes no more room than the list and a line for each slowdown, ho
   width: Width,
   benchmarks: Crowd,
 ) {
-  var numbers: List<Int> = [1]
-  for at in 1..width { numbers.push(numbers[at - 1] + gaps[at % 7]) }
-  listing = numbers.map(number => "{number}\n").join("")
+  var listed: List<Int> = [1]
+  for at in 1..width { listed.push(listed[at - 1] + gaps[at % 7]) }
+  listing = listing_of(listed)
   with_sentry(() => {
     script_notices(1)
     script(["list"], listing)
-    write_wide_range(numbers, benchmarks)
+    write_wide_range(listed, benchmarks)
     expect sentry("once").exit_code == 0 and notices().size == 1
-    expect sentry("accept --after 1 --revision {numbers[width - 1]} --reason why").exit_code == 0
+    expect sentry("accept --after 1 --revision {listed[width - 1]} --reason why").exit_code == 0
     for file in ["announced", "accepted"] {
       expect scenarios.read_file("state/{file}.json") is some(saved)
         and saved.size <= listing.size + 200 * benchmarks

@@ -1,8 +1,8 @@
 // These tests play a machine against a made-up library whose true culprits are known.
 import ./evidence { Status }
 import ./helpers {
-  broken, history_of, hunches_in, listed_line, revisions_up_to, sampled, timed, unsteady,
-  with_old_benchmark, without_sort,
+  broken, history_of, hunches_in, listing_of, measured, numbers, revisions_up_to, sampled, timed,
+  unsteady, with_old_benchmark, without_sort,
 }
 import ./history { Turn }
 import ./regressions
@@ -70,7 +70,7 @@ fn follow_library(
 ) -> Lab {
   var lab = Lab {}, list = Revisions(["[docs]"])
   for newest in 0..31 {
-    _ = list.merge(listed_line(newest, marked))
+    _ = list.merge(listing_of([newest], marked))
     if newest % arriving_per_turn == 0 { _ = lab.step(list, measure) }
   }
 
@@ -117,9 +117,9 @@ type Delay = Int where 0 <= it <= 60
 type Spread = Int where 4 <= it <= 60
 
 // In percent, what a disturbance adds to every run, and how much more to one or two of the three.
-data Noise { delay: Delay, spread: Spread, slows_most_runs: Bool }
+data Disturbance { delay: Delay, spread: Spread, slows_most_runs: Bool }
 
-fn disturbed(revision: Int, time: Int, noise: Noise) -> Turn {
+fn disturbed(revision: Int, time: Int, noise: Disturbance) -> Turn {
   low = time * (100 + noise.delay) / 100
   high = low * (100 + noise.spread) / 100
   sampled(revision, [low, if noise.slows_most_runs { high } else { low }, high])
@@ -129,7 +129,7 @@ test "one noisy turn changes no verdict, whenever it falls" (
   culprits: Set<Number>,
   unbuildable: Set<Number>,
   arriving_per_turn: Batch,
-  noise: Noise,
+  noise: Disturbance,
 ) {
   times = times_with(culprits)
   for noisy_turn in 0..2000 {
@@ -144,7 +144,7 @@ test "one noisy turn changes no verdict, whenever it falls" (
   }
 }
 
-type Mishap = failure | omission | noise(Noise)
+type Mishap = failure | omission | noise(Disturbance)
 
 test "slowdowns are found in a benchmark of any age, whichever turn goes wrong" (
   added: Number,
@@ -186,7 +186,7 @@ test "one noisy turn doesn't cost a culprit whose own turns differ a little" {
       lab.work_until_idle(list, (revision, turn) => {
         time = if revision == 2 { 1200 } else { 1000 }
         if turn == noisy_turn {
-          return disturbed(revision, time, Noise { delay: 0, spread, slows_most_runs: false })
+          return disturbed(revision, time, Disturbance { delay: 0, spread, slows_most_runs: false })
         }
 
         if revision == 2 and turn > 0 { return sampled(2, [1180, 1180, 1203]) }
@@ -239,7 +239,7 @@ test "one noisy turn hides nothing in a library that also gets faster" (
   slows_most_runs: Bool,
 ) {
   times = List.filled_by(31, revision => 1000 + 30 * levels[revision * 10 / 31])
-  noise = Noise { delay: 0, spread, slows_most_runs }
+  noise = Disturbance { delay: 0, spread, slows_most_runs }
   for noisy_turn in 0..2000 {
     var undisturbed = List<Turn>()
     lab = follow_library(arriving_per_turn, (revision, turn) => {
@@ -351,22 +351,22 @@ test "however several benchmarks jitter, the work comes to an end" (
 ) {
   var lab = Lab {}
   lab.work_until_idle(revisions_up_to(3), (revision, turn) => {
-    var benchmarks = Map<Text, Samples>()
+    var benchmarks = List<(Text, Samples)>()
     for number, drawn in first_turns.get(turn) else later_turns[revision] {
       jitter = drawn else continue
       low = 1000 + 60 * revision + 30 * jitter.offset
-      benchmarks["b{number}"] = [low, low, low + 30 * jitter.spread]
+      benchmarks.push(("b{number}", [low, low, low + 30 * jitter.spread]))
     }
 
     if benchmarks.is_empty() { return broken(revision) }
-    Turn { machine: "m", revision, outcome: :measured(benchmarks) }
+    measured(revision, benchmarks)
   })
 }
 
 test "however noisy the turns are, the work ends with each range's noise tried three times" (
   culprits: Set<Number>,
   arriving_per_turn: Batch,
-  noises: List<Noise?>,
+  noises: List<Disturbance?>,
 ) {
   times = times_with(culprits)
   lab = follow_library(arriving_per_turn, (revision, turn) => {
@@ -383,9 +383,9 @@ test "however noisy the turns are, the work ends with each range's noise tried t
 
 test "ranges that noise makes overlap don't give one slowdown both places in the line" {
   noises = [
-    Noise { delay: 24, spread: 4, slows_most_runs: false },
-    Noise { delay: 0, spread: 18, slows_most_runs: true },
-    Noise { delay: 5, spread: 13, slows_most_runs: false },
+    Disturbance { delay: 24, spread: 4, slows_most_runs: false },
+    Disturbance { delay: 0, spread: 18, slows_most_runs: true },
+    Disturbance { delay: 5, spread: 13, slows_most_runs: false },
   ]
 
   // `Lab.step` checks the line at each turn.
@@ -429,22 +429,17 @@ test "the queue opens oldest first, whichever benchmark was printed first" {
 }
 
 fn three_slowdowns(revision: Int) -> Turn {
-  var benchmarks = Map<Text, Samples>()
-  for (name, culprit) in [("late", 11), ("early", 3), ("middle", 7)] {
-    benchmarks[name] = List.filled(3, time_at(revision, [culprit]))
-  }
-
-  Turn { machine: "m", revision, outcome: :measured(benchmarks) }
+  culprits: List<(Text, Int)> = [("late", 11), ("early", 3), ("middle", 7)]
+  measured(
+    revision,
+    culprits.map(((name, culprit)) => (name, List.filled(3, time_at(revision, [culprit])))),
+  )
 }
 
 // Each revision in `starts` adds a benchmark.
 fn growing_suite(revision: Int, starts: [Int]) -> Turn {
-  var benchmarks = Map<Text, Samples>()
-  for number, start in starts {
-    if start <= revision { benchmarks["b{number}"] = [100, 100, 100] }
-  }
-
-  with_old_benchmark(Turn { machine: "m", revision, outcome: :measured(benchmarks) })
+  added = numbers(0, starts.size - 1).filter(number => starts[number] <= revision)
+  with_old_benchmark(measured(revision, added.map(number => ("b{number}", [100, 100, 100]))))
 }
 
 test "benchmarks that were added together among 1,024 revisions share at most 16 turns" {
@@ -472,14 +467,14 @@ test "all the baselines share one place in line, and are found despite a flood o
 }
 
 test "the work comes to an end even if every revision adds a benchmark" {
-  starts = List.filled_by(40, at => at + 1)
+  starts = numbers(1, 40)
   var lab = Lab {}
   lab.work_until_idle(revisions_up_to(40), (revision, _) => growing_suite(revision, starts))
   expect lab.past.measured.size == 41
 }
 
 fn marked_by(marks: [Bool; 29]) -> List<Int> {
-  List.filled_by(29, at => at + 1).filter(revision => marks[revision - 1])
+  numbers(1, 29).filter(revision => marks[revision - 1])
 }
 
 test "marks between the baseline and the newest revision change no verdict, whichever turn goes wrong" (
@@ -488,7 +483,7 @@ test "marks between the baseline and the newest revision change no verdict, whic
   culprits: Set<Number>,
   unbuildable: Set<Number>,
   arriving_per_turn: Batch,
-  noise: Noise?,
+  noise: Disturbance?,
 ) {
   times = times_with(culprits)
   marked = marked_by(marks)
@@ -534,8 +529,7 @@ fn slightly_noisy(revision: Int) -> Turn {
   low = 1000 + 45 * [200, 800].count(rise => rise <= revision)
   noisy: Samples = [low, low + 25, low]
   sort: Samples = List.filled(3, if revision < 900 { 1000 } else { 2000 })
-  benchmarks = Map<Text, Samples>.of_pairs([("read", noisy), ("write", noisy), ("sort", sort)])
-  Turn { machine: "m", revision, outcome: :measured(benchmarks) }
+  measured(revision, [("read", noisy), ("write", noisy), ("sort", sort)])
 }
 
 test "a gradual slowdown in a slightly noisy benchmark is halved, and holds up no other" {

@@ -1,8 +1,8 @@
 import ./helpers {
-  broken, history_of, revisions_up_to, sampled, timed, unsteady, with_marks, without_sort,
+  broken, history_of, measured, revisions_up_to, sampled, timed, unsteady, with_marks, without_sort,
 }
 import ./history { Failure, Turn }
-import ./timings { Band, Samples }
+import ./timings { Band }
 
 fn report_after(turns: [Turn]) -> Text {
   var list = revisions_up_to(9)
@@ -54,18 +54,10 @@ test "noisy and failed revisions come in one list, oldest first" {
   ]
 }
 
-fn sort_and_hash(revision: Revision, sort: Samples, hash: Samples) -> Turn {
-  Turn {
-    machine: "m",
-    revision,
-    outcome: :measured(Map.of_pairs([("sort", sort), ("hash", hash)])),
-  }
-}
-
 test "noise in one benchmark neither holds up another's range nor is listed under it" {
-  slow = sort_and_hash(3, [106, 106, 106], [48, 48, 48])
-  fast = sort_and_hash(1, [100, 100, 100], [40, 40, 40])
-  mixed = sort_and_hash(2, [103, 103, 103], [40, 52, 40])
+  slow = measured(3, [("sort", [106, 106, 106]), ("hash", [48, 48, 48])])
+  fast = measured(1, [("sort", [100, 100, 100]), ("hash", [40, 40, 40])])
+  mixed = measured(2, [("sort", [103, 103, 103]), ("hash", [40, 52, 40])])
   expect report_after([slow, fast, slow, mixed]) == """
     m: measured 3 of 10 revisions, up to r3
       sort: 6.0% slower (100 -> 106)
@@ -171,15 +163,15 @@ test "an older slowdown is marked as queued while a newer one holds the only pla
 // In steps of 2.5%: how far a turn's faster runs are above the usual time, and its slowest above
 // those.
 type Steps = Int where 0 <= it <= 8
-data Jitter { offset: Steps, spread: Steps, slows_most_runs: Bool }
+data Scatter { offset: Steps, spread: Steps, slows_most_runs: Bool }
 
 // A revision's first turns time sort. The rest leave it out, or fail.
-type Jitters = List<Jitter> where it.size <= 3
+type Scatters = List<Scatter> where it.size <= 3
 type Few = Int where 0 <= it <= 2
-data Tries { timed: Jitters, lacking: Few, failed: Few }
+data Tries { timed: Scatters, lacking: Few, failed: Few }
 
 // Each revision usually takes 5% longer than the last, so that comparisons fall near the threshold.
-fn Jitter.ends(self, revision: Int) -> (Int, Int) {
+fn Scatter.ends(self, revision: Int) -> (Int, Int) {
   low = 1000 + 50 * revision + 25 * @offset
   (low, low + 25 * @spread)
 }
@@ -192,8 +184,8 @@ fn doubtful_baseline(library: [Tries]) -> Int? {
 
   var fastest = List<(Int, Int)>()
   for revision, tries in library {
-    jitter = tries.timed.min_by(each => each.offset + each.spread) else continue
-    fastest.push(jitter.ends(revision))
+    scatter = tries.timed.min_by(each => each.offset + each.spread) else continue
+    fastest.push(scatter.ends(revision))
   }
 
   start = try library.find_where(tries => not tries.timed.is_empty())
@@ -210,9 +202,9 @@ test "the report owns up to a noisy baseline just when it may be hiding a slowdo
 ) {
   var turns = List<Turn>()
   for revision, tries in library {
-    for jitter in tries.timed {
-      (low, high) = jitter.ends(revision)
-      turns.push(sampled(revision, [low, if jitter.slows_most_runs { high } else { low }, high]))
+    for scatter in tries.timed {
+      (low, high) = scatter.ends(revision)
+      turns.push(sampled(revision, [low, if scatter.slows_most_runs { high } else { low }, high]))
     }
 
     turns.grow_by(tries.lacking, without_sort(revision))

@@ -1,8 +1,7 @@
 import ../helpers {
-  broken, history_of, timed, unsteady, with_marks, with_old_benchmark, without_sort,
+  broken, history_of, measured, timed, unsteady, with_marks, with_old_benchmark, without_sort,
 }
 import ../history { Turn }
-import ../timings { Samples }
 import ./fresh_work
 
 fn baseline_after(turns: [Turn], marked: [Int] = []) -> Revision? {
@@ -44,8 +43,7 @@ test "the baseline is due again when the number of turns has doubled" {
 }
 
 test "a baseline with any noisy benchmark is due again, until it's steady or has had three turns" {
-  benchmarks = Map<Text, Samples>.of_pairs([("sort", [100, 100, 100]), ("hash", [40, 40, 52])])
-  noisy_hash = Turn { machine: "m", revision: 0, outcome: :measured(benchmarks) }
+  noisy_hash = measured(0, [("sort", [100, 100, 100]), ("hash", [40, 40, 52])])
   expect baseline_after([noisy_hash]) == 0
   expect baseline_after([noisy_hash, noisy_hash]) == 0
   expect baseline_after([noisy_hash, noisy_hash, noisy_hash]) is none
@@ -86,8 +84,7 @@ test "a benchmark's own baseline gets three turns for its noise, and none for an
   expect own_baseline_after([timed(9, 100), noisy, noisy]) == 1
   expect own_baseline_after([timed(9, 100), noisy, noisy, each(noisy, broken(1))]) is none
 
-  benchmarks = Map<Text, Samples>.of_pairs([("sort", [100, 100, 100]), ("old", [50, 50, 65])])
-  noisy_old = Turn { machine: "m", revision: 1, outcome: :measured(benchmarks) }
+  noisy_old = measured(1, [("sort", [100, 100, 100]), ("old", [50, 50, 65])])
   expect own_baseline_after([with_old_benchmark(timed(9, 100)), timed(5, 100), noisy_old]) is none
 }
 

@@ -1,6 +1,5 @@
-import ../helpers { broken, history_of, sampled, timed, unsteady, with_marks }
+import ../helpers { broken, history_of, measured, sampled, timed, unsteady, with_marks }
 import ../history { Turn }
-import ../timings { Samples }
 
 fn probe_after(turns: [Turn], marked: [Int] = []) -> Revision? {
   past = history_of(turns)
@@ -31,8 +30,7 @@ test "a broken revision gets one more try, once nothing else is left" {
 }
 
 test "a revision that lacks the benchmark gets one more try too" {
-  only_hash = Map<Text, Samples>.of_pairs([("hash", [40, 40, 40])])
-  lacking = Turn { machine: "m", revision: 1, outcome: :measured(only_hash) }
+  lacking = measured(1, [("hash", [40, 40, 40])])
   turns = [timed(0, 100), timed(3, 120), lacking]
   expect probe_after(turns) == 2
   expect probe_after(turns + [timed(2, 120)]) == 1
