@@ -78,6 +78,35 @@ fn follow_library(
   lab
 }
 
+// `unspoiled` is the turns that the lab took, as they'd have been if nothing had gone wrong.
+data Play { lab: Lab, unspoiled: List<Turn>, spoiled_revision: Revision? }
+
+// Follows the library once for each of its turns, with just that one spoiled, and last with none.
+// `usual` and `spoil` each get a revision.
+fn spoil_each_turn(
+  arriving_per_turn: Batch,
+  usual: fn(Int) -> Turn,
+  spoil: fn(Int) -> Turn,
+  marked: [Int] = [],
+) -> List<Play> {
+  var plays = List<Play>()
+  for spoiled_turn in 0..2000 {
+    var unspoiled = List<Turn>()
+    lab = follow_library(arriving_per_turn, (revision, turn) => {
+      unspoiled.push(usual(revision))
+      if turn == spoiled_turn { spoil(revision) } else { usual(revision) }
+    }, marked)
+
+    spoiled_revision = unspoiled.get(spoiled_turn)?.revision
+    plays.push(Play { lab, unspoiled, spoiled_revision })
+    if spoiled_revision is none { break }
+  }
+
+  plays
+}
+
+fn Play.results(self) -> List<(Int, Int, Status)> { @lab.results(revisions_up_to(30)) }
+
 fn true_results(times: [Int], unbuildable: Set<Number>) -> List<(Int, Int, Status)> {
   var expected = List<(Int, Int, Status)>(), good = 0
   for bad in 1..=30 {
@@ -103,14 +132,12 @@ test "one turn that fails by bad luck changes no verdict, whenever it falls" (
   arriving_per_turn: Batch,
 ) {
   times = times_with(culprits)
-  for unlucky_turn in 0..2000 {
-    lab = follow_library(arriving_per_turn, (revision, turn) => {
-      if turn == unlucky_turn { broken(revision) } else { turn_for(revision, times, unbuildable) }
-    })
-
-    expect lab.results(revisions_up_to(30)) == true_results(times, unbuildable)
-    if unlucky_turn >= lab.past.turn_count { break }
-  }
+  plays = spoil_each_turn(
+    arriving_per_turn,
+    revision => turn_for(revision, times, unbuildable),
+    revision => broken(revision),
+  )
+  for play in plays { expect play.results() == true_results(times, unbuildable) }
 }
 
 type Delay = Int where 0 <= it <= 60
@@ -132,19 +159,53 @@ test "one noisy turn changes no verdict, whenever it falls" (
   noise: Disturbance,
 ) {
   times = times_with(culprits)
-  for noisy_turn in 0..2000 {
-    lab = follow_library(arriving_per_turn, (revision, turn) => {
+  plays = spoil_each_turn(
+    arriving_per_turn,
+    revision => turn_for(revision, times, unbuildable),
+    revision => {
       clean = turn_for(revision, times, unbuildable)
-      if turn != noisy_turn or clean.outcome is :failed(_) { return clean }
-      disturbed(revision, times[revision], noise)
-    })
+      if clean.outcome is :failed(_) { clean } else { disturbed(revision, times[revision], noise) }
+    },
+  )
 
-    expect lab.results(revisions_up_to(30)) == true_results(times, unbuildable)
-    if noisy_turn >= lab.past.turn_count { break }
-  }
+  for play in plays { expect play.results() == true_results(times, unbuildable) }
 }
 
 type Mishap = failure | omission | noise(Disturbance)
+
+// Every revision has an old benchmark, and those from `added` on have sort too.
+data Library { times: List<Int>, unbuildable: Set<Number>, added: Int, marked: List<Int> = [] }
+
+// Returns the newest revision that builds and isn't marked. No later one is ever measured.
+fn Library.newest(self) -> Int {
+  var newest = 30
+  while @marked.has(newest) or @unbuildable.any(each => each == newest) { newest -= 1 }
+  newest
+}
+
+fn Library.turn(self, revision: Int, mishap: Mishap? = none) -> Turn {
+  clean = with_old_benchmark(turn_for(revision, @times, @unbuildable))
+  if clean.outcome is :failed(_) or mishap is some(:failure) { return broken(revision) }
+  if revision < @added { return without_sort(revision) }
+  match mishap {
+    some(:noise(noise)) => with_old_benchmark(disturbed(revision, @times[revision], noise))
+    // If the newest revision leaves it out, nothing tells that from its removal.
+    some(:omission) if revision != @newest() => without_sort(revision)
+    else => clean
+  }
+}
+
+fn Library.expect_true_results(self, arriving_per_turn: Batch, mishap: Mishap) {
+  expected = true_results(@times, @unbuildable)
+    .filter(((good, bad, _)) => good >= @added and bad <= @newest())
+  plays = spoil_each_turn(
+    arriving_per_turn,
+    revision => @turn(revision),
+    revision => @turn(revision, mishap),
+    @marked,
+  )
+  for play in plays { expect play.results() == expected }
+}
 
 test "slowdowns are found in a benchmark of any age, whichever turn goes wrong" (
   added: Number,
@@ -153,29 +214,8 @@ test "slowdowns are found in a benchmark of any age, whichever turn goes wrong" 
   arriving_per_turn: Batch,
   mishap: Mishap,
 ) {
-  times = times_with(culprits)
-  expected = true_results(times, unbuildable).filter(((good, _, _)) => good >= added)
-  for unlucky_turn in 0..2000 {
-    lab = follow_library(arriving_per_turn, (revision, turn) => {
-      clean = with_old_benchmark(turn_for(revision, times, unbuildable))
-      if clean.outcome is :failed(_) or (turn == unlucky_turn and mishap is :failure) {
-        return broken(revision)
-      }
-
-      if revision < added { return without_sort(revision) }
-      if turn != unlucky_turn { return clean }
-      if mishap is :noise(noise) {
-        return with_old_benchmark(disturbed(revision, times[revision], noise))
-      }
-
-      // If the last revision that builds leaves it out, nothing tells that from its removal.
-      is_last = unbuildable.count(each => each > revision) == 30 - revision
-      if is_last { clean } else { without_sort(revision) }
-    })
-
-    expect lab.results(revisions_up_to(30)) == expected
-    if unlucky_turn >= lab.past.turn_count { break }
-  }
+  library = Library { times: times_with(culprits), unbuildable, added }
+  library.expect_true_results(arriving_per_turn, mishap)
 }
 
 test "one noisy turn doesn't cost a culprit whose own turns differ a little" {
@@ -240,21 +280,26 @@ test "one noisy turn hides nothing in a library that also gets faster" (
 ) {
   times = List.filled_by(31, revision => 1000 + 30 * levels[revision * 10 / 31])
   noise = Disturbance { delay: 0, spread, slows_most_runs }
-  for noisy_turn in 0..2000 {
-    var undisturbed = List<Turn>()
-    lab = follow_library(arriving_per_turn, (revision, turn) => {
-      clean = timed(revision, times[revision])
-      undisturbed.push(clean)
-      if turn == noisy_turn { disturbed(revision, times[revision], noise) } else { clean }
-    })
-
-    results = lab.results(revisions_up_to(30))
-    for (good, bad) in slowdowns_in(undisturbed) {
+  plays = spoil_each_turn(
+    arriving_per_turn,
+    revision => timed(revision, times[revision]),
+    revision => disturbed(revision, times[revision], noise),
+  )
+  for play in plays {
+    results = play.results()
+    for (good, bad) in slowdowns_in(play.unspoiled) {
       expect results.has((good, bad, if bad == good + 1 { :culprit } else { :range(none) }))
     }
-
-    if noisy_turn >= lab.past.turn_count { break }
   }
+}
+
+// The spoiled turn takes `percent` of the usual time in every run, so that it looks steady.
+fn scale_each_turn(times: [Int], arriving_per_turn: Batch, percent: Int) -> List<Play> {
+  spoil_each_turn(
+    arriving_per_turn,
+    revision => timed(revision, times[revision]),
+    revision => timed(revision, times[revision] * percent / 100),
+  )
 }
 
 type Luck = Int where 1 <= it <= 60
@@ -265,17 +310,10 @@ test "one lucky turn never gets an innocent revision blamed, whenever it falls" 
   percent_faster: Luck,
 ) {
   times = times_with(culprits)
-  for lucky_turn in 0..2000 {
-    lab = follow_library(arriving_per_turn, (revision, turn) => {
-      percent = if turn == lucky_turn { 100 - percent_faster } else { 100 }
-      timed(revision, times[revision] * percent / 100)
-    })
-
-    for (good, bad, status) in lab.results(revisions_up_to(30)) {
+  for play in scale_each_turn(times, arriving_per_turn, 100 - percent_faster) {
+    for (good, bad, status) in play.results() {
       expect status != :culprit or times[bad] > times[good]
     }
-
-    if lucky_turn >= lab.past.turn_count { break }
   }
 }
 
@@ -485,30 +523,15 @@ test "marks between the baseline and the newest revision change no verdict, whic
   arriving_per_turn: Batch,
   noise: Disturbance?,
 ) {
-  times = times_with(culprits)
-  marked = marked_by(marks)
-  var newest = 30
-  while marked.has(newest) or unbuildable.any(each => each == newest) { newest -= 1 }
-  expected = true_results(times, unbuildable)
-    .filter(((good, bad, _)) => good >= (added else 0) and bad <= newest)
-  for unlucky_turn in 0..2000 {
-    lab = follow_library(arriving_per_turn, (revision, turn) => {
-      clean = with_old_benchmark(turn_for(revision, times, unbuildable))
-      if clean.outcome is :failed(_) or (turn == unlucky_turn and noise is none) {
-        return broken(revision)
-      }
-
-      if revision < (added else 0) { return without_sort(revision) }
-      if turn == unlucky_turn and noise is some(disturbance) {
-        return with_old_benchmark(disturbed(revision, times[revision], disturbance))
-      }
-
-      clean
-    }, marked)
-
-    expect lab.results(revisions_up_to(30)) == expected
-    if unlucky_turn >= lab.past.turn_count { break }
+  library = Library {
+    times: times_with(culprits),
+    unbuildable,
+    added: added else 0,
+    marked: marked_by(marks),
   }
+
+  mishap: Mishap = if noise is some(disturbance) { :noise(disturbance) } else { :failure }
+  library.expect_true_results(arriving_per_turn, mishap)
 }
 
 test "if no marked revision is a culprit, the only ones measured are culprits' predecessors" (
@@ -628,28 +651,14 @@ table Rise | percent: Int {
 
 type Slowing = Int where 1 <= it <= 12
 
-// Plays the library with one turn slowed evenly, so that it looks steady. Returns the same turns
-// undisturbed too.
-fn slowed_once(
-  times: [Int],
-  arriving_per_turn: Batch,
-  slow_turn: Int,
-  percent: Slowing,
-) -> (Lab, List<Turn>) {
-  var undisturbed = List<Turn>()
-  lab = follow_library(arriving_per_turn, (revision, turn) => {
-    undisturbed.push(timed(revision, times[revision]))
-    timed(revision, times[revision] * (if turn == slow_turn { 100 + percent } else { 100 }) / 100)
-  })
-
-  (lab, undisturbed)
-}
-
-// Rule 8's exception: it's the only turn of the baseline, or of a revision that gained speed.
-fn Lab.is_excused(self, slowed: Turn, times: [Int]) -> Bool {
-  if @past.turns_on(slowed.revision).size > 1 { return false }
-  previous = @past.measured.keys().filter(other => other < slowed.revision).max() else return true
-  times[slowed.revision] < times[previous]
+// Nothing hints at a revision's true speed if the slowed turn is the only one of the baseline, or
+// of a revision that gained speed. NOTES.md has that as the exception to its rule on one noisy
+// turn.
+fn Play.is_excused(self, times: [Int]) -> Bool {
+  slowed = @spoiled_revision else return false
+  if @lab.past.turns_on(slowed).size > 1 { return false }
+  previous = @lab.past.measured.keys().filter(other => other < slowed).max() else return true
+  times[slowed] < times[previous]
 }
 
 test "one turn that's slowed evenly costs no culprit, whenever it falls" (
@@ -663,10 +672,9 @@ test "one turn that's slowed evenly costs no culprit, whenever it falls" (
     times.push(times[revision - 1] * (100 + (rise_at.get(revision)?.percent else 0)) / 100)
   }
 
-  for slow_turn in 0..2000 {
-    (lab, undisturbed) = slowed_once(times, arriving_per_turn, slow_turn, percent)
-    if lab.is_excused(undisturbed.get(slow_turn) else break, times) { continue }
-    results = lab.results(revisions_up_to(30))
+  for play in scale_each_turn(times, arriving_per_turn, 100 + percent) {
+    if play.is_excused(times) { continue }
+    results = play.results()
     for revision, rise in rise_at {
       expect results.has((revision - 1, revision, :culprit)) == (rise.percent > 5)
     }
@@ -679,11 +687,10 @@ test "one turn that's slowed evenly hides no step in a library that also gets fa
   percent: Slowing,
 ) {
   times = List.filled_by(31, revision => 1000 + 30 * levels[revision * 10 / 31])
-  for slow_turn in 0..2000 {
-    (lab, undisturbed) = slowed_once(times, arriving_per_turn, slow_turn, percent)
-    if lab.is_excused(undisturbed.get(slow_turn) else break, times) { continue }
-    results = lab.results(revisions_up_to(30))
-    for (good, bad) in slowdowns_in(undisturbed) {
+  for play in scale_each_turn(times, arriving_per_turn, 100 + percent) {
+    if play.is_excused(times) { continue }
+    results = play.results()
+    for (good, bad) in slowdowns_in(play.unspoiled) {
       expect bad > good + 1 or results.has((good, bad, :culprit))
     }
   }
