@@ -1,6 +1,7 @@
 // What `alerts` prints of the slowdowns.
 import server/scenarios { CommandResult, write_file }
-import ../main { sentry, two_machines, with_sentry }
+import ../helpers { listing_of, numbers }
+import ../main { one_machine, sentry, two_machines, with_sentry }
 import ./saved_turns { Hardware, Listed, write_history, write_turn }
 
 with scenarios
@@ -163,5 +164,30 @@ test "alerts agrees with a plain model, whatever is accepted and reopened" (
 
       expect sentry("alerts") == expected_alerts(all.filter(known => not accepted.has(known)))
     }
+  })
+}
+
+test "slowdowns that are still being narrowed or are queued are counted, and raise no alert" {
+  with_sentry(() => {
+    write_file("sentry.json", one_machine)
+    write_file("state/revisions.txt", listing_of(numbers(1, 10)))
+    for at, (revision, time) in [(4, 1200), (7, 1500), (10, 1800), (1, 1000)] {
+      write_turn("m/{at + 1}.json", "m", revision, time)
+    }
+
+    expect sentry("report") == CommandResult {
+      stdout: """
+        m: measured 4 of 10 revisions, up to r10
+          sort: 20.0% slower (1000 -> 1200)
+            still narrowing: after r1, up to r4 (3 revisions)
+          sort: 25.0% slower (1200 -> 1500)
+            still narrowing: after r4, up to r7 (3 revisions)
+          sort: 20.0% slower (1500 -> 1800)
+            seen only once: after r7, up to r10 (3 revisions), queued
+
+        """,
+    }
+
+    expect sentry("alerts") == CommandResult { stdout: "no alerts\nunconfirmed: 3\n" }
   })
 }

@@ -1,9 +1,9 @@
 // The files of acceptances and announcements: their size, their formats and damage to them.
-import server/scenarios { write_file }
+import server/scenarios { CommandResult, write_file }
 import ../helpers { listing_of }
 import ../main { sentry, with_sentry }
-import ./fake_library { notices, script, script_notices }
-import ./saved_turns { write_history, write_timings, write_two_alerts }
+import ./fake_library { notices, script, script_culprit, script_notices }
+import ./saved_turns { write_history, write_outcome, write_timings, write_turn, write_two_alerts }
 
 with scenarios
 
@@ -86,5 +86,54 @@ test "the ledgers of an earlier release cover just the suspects that they list" 
     expect sentry("alerts").stdout == "{unheard}culprit: r4\n  arm hash: 20.0% slower (50 -> 60)\n"
     expect sentry("reopen --revision 3").exit_code == 1
     expect sentry("reopen --revision 4").stdout == "reopened 1 slowdown\n"
+  })
+}
+
+test "acceptances in either format hide just what they cover, beside a stuck machine" {
+  with_sentry(() => {
+    write_history("x86", "sort 1000 1200\nhash 500 600")
+    write_file("state/revisions.txt", "1\n2 Check bounds twice\n3\n")
+    write_turn("arm/1.json", "arm", 1, 3000)
+    write_turn("arm/2.json", "arm", 2, 3600)
+    hang = `{"failed":{"kind":"hang","detail":"the build was killed after 3600s"}}`
+    write_outcome("arm/3.json", "arm", 3, hang)
+    verdict = "culprit: r2 Check bounds twice\n"
+    rest = "arm is stuck: r3 hung: the build was killed after 3600s\nunconfirmed: 1\n"
+
+    write_file(
+      "state/accepted.json",
+      `{"entries": [{"scope": {"machine": "x86", "benchmark": "hash", "suspects": [2]}, "note": "A stronger hash"}]}`,
+    )
+    expect sentry("alerts") == CommandResult {
+      exit_code: 3,
+      stdout: "{verdict}  x86 sort: 20.0% slower (1000 -> 1200)\n{rest}",
+    }
+
+    expect sentry("accept --revision 2 --machine arm --reason 'Too soon'")
+      == CommandResult { exit_code: 1, stderr: "sentry: no outstanding slowdown matches\n" }
+
+    write_file(
+      "state/accepted.json",
+      `{"stet_version": 2, "revisions": [1, 2, 3], "rows": [{"machine": "x86", "benchmark": "hash", "first": 1, "last": 3, "omitted": [2], "note": "Known"}, {"machine": "x86", "benchmark": "sort", "first": 1, "last": 3, "omitted": [], "note": "Known"}]}`,
+    )
+    expect sentry("alerts") == CommandResult {
+      exit_code: 3,
+      stdout: "{verdict}  x86 hash: 20.0% slower (500 -> 600)\n{rest}",
+    }
+  })
+}
+
+test "a ledger is saved again in today's format when a sentry with notify looks, and not before" {
+  with_sentry(() => {
+    older =
+      `{"entries":[{"scope":{"machine":"m","benchmark":"sort","suspects":[2,4]},"note":"why"}]}`
+    write_file("state/accepted.json", older)
+    script_culprit(2, newest: 1)
+    expect sentry("once").exit_code == 0 and scenarios.read_file("state/accepted.json") == older
+
+    script_notices(1)
+    expect sentry("once").exit_code == 0 and scenarios.read_file("state/announced.json") is none
+    expect scenarios.read_file("state/accepted.json")
+      == `{"stet_version":2,"revisions":[2,4],"rows":[{"machine":"m","benchmark":"sort","first":2,"last":4,"omitted":[],"note":"why"}]}`
   })
 }

@@ -2,7 +2,7 @@
 import exec { Script }
 import server/scenarios { CommandResult, run_command, wait, write_file }
 import ../main { one_machine, sentry, start_sentry, with_sentry }
-import ./fake_library { builds_on, final_report, script, script_library }
+import ./fake_library { builds_on, final_report, list_up_to, script, script_library }
 
 with scenarios
 
@@ -93,5 +93,25 @@ test "an outage during the oldest revision's turn hides no slowdown" {
     expect process.wait_for_exit(5m) == 1
     script(["ping"], "")
     expect sentry("once").stdout.contains("culprit: r2 Change 2")
+  })
+}
+
+test "once reports on a machine that's down beside one whose newest revision prints a bad time" {
+  with_sentry(() => {
+    script_library()
+    list_up_to(3)
+    Exec.register("sh", Script { code: 1 }, ["ping"])
+    script(["measure", "x86"], "sort 12\n")
+    script(["measure", "x86", "3"], "sort 12.5\n")
+    partial = sentry("once")
+    expect partial.exit_code == 1 and partial.stderr.contains("unreachable")
+    expect partial.stdout == """
+      arm: nothing measured yet
+
+      x86: measured 2 of 3 revisions, up to r2
+        no slowdowns
+        the newest revision failed: r3 couldn't be measured: line 1 isn't a name and a whole number above 0
+
+      """
   })
 }

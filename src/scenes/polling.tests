@@ -1,6 +1,6 @@
 // Polling for revisions, and the listings that are ignored.
-import server/scenarios { CommandResult, set_disk_fault, wait }
-import ../main { sentry, start_sentry, with_sentry }
+import server/scenarios { CommandResult, set_disk_fault, wait, write_file }
+import ../main { one_machine, sentry, start_sentry, with_sentry }
 import ./fake_library {
   builds_on, final_report, list_up_to, r3_is_blamed, script, script_culprit, script_library,
 }
@@ -123,5 +123,31 @@ test "once succeeds just if its listing has a revision and no bad line, whatever
       expect outcome.stderr.starts_with("ignored the list of revisions: ")
       expect scenarios.read_file("state/revisions.txt") == known
     }
+  })
+}
+
+test "a listing may skip numbers and come in any order, but not begin beyond the known ones" {
+  with_sentry(() => {
+    write_file(
+      "sentry.json",
+      one_machine.replace(`"list"`, `"list", "policy": {"slowdown_percent": 10}`),
+    )
+    script(["list"], "35 Drop the cache\n10 Start\n20 Tidy up\n")
+    script(["build"], "")
+    script(["measure"], "hash 1000\nsort 1000\n")
+
+    // hash is right at the config's threshold, and sort is just beyond it.
+    script(["measure", "35"], "hash 1100\nsort 1101\n")
+    first = sentry("once")
+    expect first.exit_code == 0 and first.stdout == """
+      m: measured 3 of 3 revisions, up to r35
+        sort: 10.1% slower (1000 -> 1101)
+          culprit: r35 Drop the cache
+
+      """
+
+    script(["list"], "37 Too far ahead\n")
+    refusal = sentry("once")
+    expect refusal.exit_code == 1 and refusal.stdout == "" and refusal.stderr.contains("missing")
   })
 }
