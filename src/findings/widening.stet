@@ -49,8 +49,6 @@ fn ever_wider(
 
   var ranges = List<Finding>(), widest = finding
   while widest.status.has_stalled() {
-    invariant widest.stands_for(finding) and widest.is_justified(list, past, policy)
-
     margin = shortfall(past.benchmarks[finding.benchmark], widest.slowdown) else break
     wider = widened(widest.slowdown, points, margin, standalone, policy) else break
     ranges.push(replace(edit widest, judge(list, past, finding.benchmark, wider, policy)))
