@@ -1,12 +1,17 @@
 # Continuous Benchmark Sentry
 
-Keeps benchmark machines busy on a library's newest revisions, and uses their spare time to track
-each slowdown to the change that caused it.
+The sentry is for a library whose changes arrive faster than its benchmarks can run. It keeps your
+benchmark machines busy on the newest revisions, and uses their spare time to track each slowdown to
+the change that caused it. You give it shell commands that list, build and measure revisions, and it
+tells you the culprit, or the narrowest range of revisions that it could establish.
+
+## Try it
+Run these from the top of the project:
 
     stet build -o tmp/sentry
     tmp/sentry once --config demo/sentry.json --state tmp/demo
 
-That takes five seconds on a made-up library. It logs each turn, and prints a report that begins:
+That takes five seconds on a made-up library. It logs its progress, and prints a report that begins:
 
     arm: measured 19 of 100 revisions, up to r100
       sort: 20.0% slower (3000 -> 3600)
@@ -16,8 +21,60 @@ That takes five seconds on a made-up library. It logs each turn, and prints a re
         r60 won't build: exit code 2: hash.c: unknown type
         r61 won't build: exit code 2: hash.c: unknown type
 
+On the machine `arm`, revision 37 made the benchmark `sort` slower. One of three revisions slowed
+`hash`, and the sentry can't tell which, since two of them won't build.
+
+## Watch a library
+The sentry's main job is `watch`, which keeps going as new revisions arrive. It needs a config such as
+this one, which is in demo/small.json:
+
+    {
+      "revisions": "sh demo/library.sh list",
+      "machines": [
+        {
+          "name": "x86",
+          "build": "sh demo/library.sh build $1",
+          "measure": "sh demo/library.sh measure $1 $2"
+        }
+      ]
+    }
+
+For your own library, replace the three commands. `revisions` prints a line such as
+`1042 Inline the comparator` for each revision. `build` builds the revision whose number is `$1`, and
+`measure` runs its benchmarks once and prints a line such as `sort/small 1250` for each.
+
+    tmp/sentry watch --config demo/small.json --state tmp/watched
+
+That runs until you stop it with Ctrl-C. It keeps what it measures in the state folder, and carries on
+from there when you start it again. Meanwhile, you can ask what it has found from another terminal:
+
+    tmp/sentry report --config demo/small.json --state tmp/watched
+
+Read [Limits](#limits) before you rely on it, and [What's proved](#whats-proved) and
+[What's only tested](#whats-only-tested) to see how far it has been checked.
+
+## How it works
+Each machine works by itself, and its timings are never compared with another's.
+
+- A **turn** is one machine building one revision and then running `measure` several times. The runs go
+  on until every benchmark is steady, or until `max_runs`. A benchmark is **noisy** if the middle half
+  of its times spreads by more than `noise_percent`, and **steady** otherwise.
+- **Fresh work** is a turn on the newest revision, or if that fails, on the next newest, and so on. The
+  revisions that it passes over are measured only if an investigation needs them.
+- The **baseline** is the oldest revision that builds and isn't skipped (see Skipping revisions). It's
+  what the first fresh work is compared with, so slowdowns are tracked back to there. It's measured
+  again whenever the machine's number of turns has doubled.
+- A **slowdown** is a lasting rise of more than `slowdown_percent` from one revision, its fast end, to a
+  later one, its slow end. It's lasting if the next measured revision is slow too. If there's none yet,
+  the slow end has to be slow again in a second turn.
+- An **investigation** halves a slowdown's range, in turns between those of fresh work, and steps around
+  the revisions that fail. Open investigations wait in line for their turns, and measuring the baseline
+  takes a place in that line too.
+- A revision's **predecessor** is the one before it in the list. When the range is down to one revision
+  and its predecessor, both are measured again, and the revision may be named as the **culprit**.
+
 ## Commands
-Each takes `--config FILE` and `--state FOLDER`.
+Each command takes `--config FILE` and `--state FOLDER`.
 
 | Command | What it does |
 |-|-|
@@ -33,26 +90,24 @@ cause and start `watch` or `once` with `--retry-failed`.
 
 The exit code is 2 for a bad option or config. It's 1 if the state is in use, damaged or can't be
 saved, if `sh` won't start, if `once` gets no list, finds a machine down or has a notice fail, or if
-`accept` or `reopen` matches nothing. Slowdowns and hangs change it only for `alerts`. A listing
-that's empty or has a bad line is logged and ignored, so `once` exits with 1, and `watch` carries on.
-
-Don't edit the state folder by hand. It isn't guarded against that, so a revisions.txt that has lost
-whole lines, say, isn't seen as damaged.
+`accept` or `reopen` matches nothing. Slowdowns and hangs change it only for `alerts`.
 
 ## The config file
-It's JSON, like demo/sentry.json. Commands run under `sh` in the sentry's working folder, and fail
-by a nonzero exit code. They can reach a machine by `ssh`, but the sentry only kills local
-processes, so give the remote command its own `timeout`.
+The config is JSON, and demo/sentry.json shows one with two machines. Its commands run under `sh` in the
+sentry's working folder, and fail by a nonzero exit code. They can reach a machine by `ssh`.
 
-A command may leave a process running, which is then killed. After a listing or a run, that process
-first gets two seconds to finish printing, and the command's time limit includes them.
+Whatever a command leaves running is killed, so a build can't start a server for the runs. After a
+listing or a run, that process first gets two seconds to finish printing, and the command's time limit
+includes them.
 
-A number that has been listed is never forgotten, so make `build` fail for a revision that doesn't
-exist. If a stray large number builds, no real revision below it is fresh work.
+A listing's numbers may skip, its lines may come in any order, and it may leave out revisions that were
+listed before. It's logged and ignored if it's empty or has a bad line. So is one that begins more than
+one number after the newest known revision, or ends more than one before the oldest, since some may
+then be missing. `once` then exits with 1, and `watch` carries on.
 
 | Field | Default | Meaning |
 |-|-|-|
-| `revisions` | | Prints a line such as `1042 Inline the comparator` for each revision. The title is optional. Slowdowns are tracked back to the oldest one listed |
+| `revisions` | | Prints a line such as `1042 Inline the comparator` for each revision. The title is optional. Slowdowns are tracked back to the oldest one that builds and isn't skipped |
 | `skip_markers` | `[]` | Texts such as `"[docs]"` that mark a revision by its title. None can be blank. See Skipping revisions |
 | `notify` | none | Sends the notice on its standard input, as by mail or chat. See Notices |
 | `poll_seconds` | 60 | The pause between polls, between looks for notices to send, and between checks on a machine that's down |
@@ -63,7 +118,7 @@ exist. If a stray large number builds, no real revision below it is fresh work.
 | `machines[].reachable` | none | Succeeds if machine `$1` is up. With it, an outage fails only the turn that it cuts short, which counts as one of that revision's two tries. Without it, an outage looks like broken revisions |
 | `machines[].build_timeout_seconds` | 3600 | When a build counts as hung |
 | `machines[].run_timeout_seconds` | 600 | When one run of `measure` counts as hung |
-| `policy.min_runs` | 3 | The fewest runs in a turn. A turn is one build and its runs |
+| `policy.min_runs` | 3 | The fewest runs in a turn |
 | `policy.max_runs` | 10 | The most runs in a turn, if they stay noisy |
 | `policy.noise_percent` | 2 | Runs are noisy if their middle half spreads by more than this |
 | `policy.slowdown_percent` | 5 | A slowdown is more than this. Keep it at five times the usual difference between turns or more, or spare turns go to chasing noise |
@@ -74,10 +129,8 @@ A revision is marked if its title, as last listed, contains any of `skip_markers
 and may be anywhere in the title. Case matters, no character is special, and the revision's number is
 no part of its title.
 
-A machine skips the marked revisions that it hasn't measured:
-- Fresh work is the newest revision that isn't skipped, or if that fails, the next newest, and so on.
-- The baseline is the oldest revision that isn't skipped and builds.
-- Halving takes the middle of the revisions that aren't skipped.
+A machine skips the marked revisions that it hasn't measured. They're never its fresh work or its
+baseline, and halving takes the middle of the other revisions.
 
 A title is no evidence, though, so a skipped revision is measured as a last resort:
 - When nothing else can narrow a slowdown's range. That's usually just the culprit's predecessor,
@@ -118,9 +171,7 @@ the build or a run. With nothing measured, any revision counts. After the alerts
 
     m is stuck: r11 hung: a run was killed after 500ms
 
-With one, `no alerts` isn't printed, and the exit code is 3. That has limits. A stuck machine sends no
-notice and can't be accepted. Other failures give no such line, so `alerts` exits with 0 even if no new
-revision builds.
+With one, `no alerts` isn't printed, and the exit code is 3.
 
 `accept` takes the slowdowns that are now in one alert. For a range, give both ends, as in
 `--after 59 --revision 62`. `--machine NAME` and `--benchmark NAME` each limit it to those that
@@ -141,9 +192,6 @@ An announcement covers slowdowns as an acceptance does. If it fails or outlasts
 `poll_timeout_seconds`, that's logged, the other alerts are still tried, and it's due again next
 time. A stop or a crash during a notice may repeat it.
 
-Have the command hand the notice over before it exits. Whatever it leaves running is killed at once,
-so a mailer that sends in the background would count as a success and deliver nothing.
-
 ## Blame
 One turn is slower than another if the middle half of its runs is more than `slowdown_percent` above
 all of the other's middle half. Every turn with `min_runs` runs of the benchmark counts, noisy or
@@ -160,22 +208,17 @@ three turns if need be. Two attempts come at once. Then the slowdown is `not rep
 tried again after pauses that double. Culprits in an older state folder face the same rule. A wider
 range needs only the first kind of evidence, from its two ends.
 
-The rule has limits. Chance can still pass it, as when an innocent revision's predecessor is lucky
-twice. And a slowdown that's near a benchmark's jitter may get no culprit.
-
-Only measured revisions are compared. So if a slowdown is mended and then brought back between two
-measured revisions, only one of the two changes may be named. And a culprit whose next measured
-revision is fast didn't last, and leaves the report.
-
-Under a range, the report lists the revisions inside it that failed or are noisy. A range that's wide
-because a revision lacks the benchmark gets no extra line.
+Under a range, the report lists the revisions inside it that failed or are noisy.
 
 ## Gradual slowdowns
-A rise that's spread over several revisions gets a range, which is narrowed from its ends. An untried
-revision inside it is plainly part of the way up, and isn't built, if it lies between two others inside
-it that are too close for a step. Those are the nearest timed ones, or two steady ones. The top of the
-later one's middle half, less the benchmark's own noise, has to be at most `slowdown_percent` above the
-bottom of the earlier one's. That noise is the spread of the middle half at the range's quieter end.
+A rise that's spread over several measured revisions is lasting only while every later one is slow. It
+gets a range, which is narrowed from its ends.
+
+An untried revision inside the range is plainly part of the way up, and isn't built, if it lies between
+two others inside it that are too close for a step. Those are the nearest timed ones, or two steady
+ones. The top of the later one's middle half, less the benchmark's own noise, has to be at most
+`slowdown_percent` above the bottom of the earlier one's. That noise is the spread of the middle half
+at the range's quieter end.
 
 The narrowest range of a rise is only just a slowdown, so with any jitter its ends may never be slow,
 fast and slow again. After two attempts, it's widened until it has as much to spare as those fell short
@@ -197,26 +240,13 @@ of the slowdown's fast end. A slowdown in the report, whatever its verdict, is m
   comparison under Blame. That mend has lasted, and keeps the mark whatever comes after it.
 
 So a mend that only one revision shows, or that gains too little, keeps the mark only while the
-newest revision is back. Noise can pass for that, above all after a culprit that's right at the
-threshold, and then it's in no alert even if a smaller rise came before it.
+newest revision is back.
 
-## Baselines
-Slowdowns are tracked back to the baseline, which is the oldest revision that isn't skipped and builds.
-The search for it doesn't halve, and each older revision that fails costs two turns, so list only
-revisions that are worth tracking.
-
+## Newer benchmarks
 A benchmark that the newest measured revision has, and the baseline lacks, gets a baseline of its
 own: the oldest revision that has it. That's found by halving, and benchmarks that were added
 together share those turns. Adding a benchmark is no slowdown. All the baselines share one
 investigation's place in line, which is the only place if `max_wait_turns` is below 3.
-
-The halving takes it that a benchmark stays once it's added. One that comes and goes may get a later
-start, and a slowdown before that start is missed. It isn't traced back at all while the newest
-measured revision lacks it.
-
-A newest revision that lacks a benchmark gets no second try, since that looks like the benchmark's
-removal. So if its one turn leaves a benchmark out by a fluke, the report can say `no slowdowns`
-without having compared it, until a newer revision is measured.
 
 ## Noise
 If a revision's timings are still noisy after `max_runs`, and that keeps a slowdown's range wide or
@@ -235,35 +265,108 @@ by its fastest turn:
   above the low end of the baseline's.
 
 These lines follow the slowdowns, in order of name, and bring no more turns. With one, `no slowdowns`
-isn't printed. Any other noisy revision that's faster than those before it can hide a slowdown too,
-and the report doesn't mention that.
+isn't printed.
 
 NOTES.md has the finer rules.
 
-## What's proved, and what isn't
-Proved:
+## Limits
+### Slowdowns that can be missed
+In each of these, the report can say `no slowdowns` and give no warning.
+- **The oldest revision is marked.** The next one is then the baseline, so a slowdown that it brought
+  isn't seen.
+- **The newest revision changes code and has a marker too,** as in `Rewrite sort, update [docs]`. Nothing
+  is seen until an unmarked revision follows.
+- **The baseline's only turn is slowed evenly.** Nothing hints at its true speed, so a later slowdown is
+  missed until the baseline is measured again, which waits for the machine's turns to double. Any
+  revision that's faster than those before it can hide a slowdown in the same way, or by staying noisy.
+- **The newest revision's only turn leaves a benchmark out** by a fluke. That looks like the benchmark's
+  removal and gets no second try, so the benchmark isn't compared until a newer revision is measured.
+- **The newest revision slows only some runs,** such as every second one. It's then noisy and gets no
+  second turn, and the report says nothing about the noise.
+- **A benchmark comes and goes.** The search for its start takes it that a benchmark stays once it's
+  added, so it may find a later start and miss a slowdown before that. A benchmark isn't traced back at
+  all while the newest measured revision lacks it.
+- **A stray large number is listed, and builds.** No real revision below it is then fresh work, and no
+  command forgets a number. So make `build` fail for a revision that doesn't exist.
+- **A culprit's next measured revision is fast.** The slowdown then didn't last, and leaves the report,
+  even if many unmeasured revisions between the two were slow.
+
+### Verdicts that can mislead
+- **A slowdown is mended and brought back** between two measured revisions. Only one of the two changes
+  may be named, even if it's no longer the cause.
+- **The earlier of two slowdowns is reverted.** Recovery goes by timings alone, so the later one can be
+  marked `since recovered`, while the alert blames the change that's gone.
+- **Noise can pass for a recovery,** above all after a culprit that's right at the threshold. The slowdown
+  is then in no alert, even if a smaller rise came before it.
+- **A machine gets faster under the same name,** as with a new compiler. A slowdown that was never mended
+  can then be `since recovered` for a while, and come back with figures that compare timings from before
+  and after. So give such a machine a new name.
+- **Chance can pass the rule on blame,** as when an innocent revision's predecessor is lucky twice. And a
+  slowdown that's near a benchmark's jitter may get no culprit.
+- **A range is wide because a revision lacks the benchmark.** No line in the report says so.
+
+### Alerts and notices that can be missed
+- **`notify` sends in the background.** Whatever it leaves running is killed at once, so the alert counts
+  as announced for good and nothing is delivered. Have it hand the notice over before it exits.
+- **`revisions` lists only the latest few,** and more than that arrive between polls. That listing and
+  the later ones are ignored until one reaches back to the known revisions. That's logged and `once`
+  fails, but `report` and `alerts` give no sign of it.
+- **`min_runs` is raised.** Earlier turns then have too few runs to count, so a named culprit leaves the
+  alerts, and `alerts` can exit with 0 until new turns confirm it again.
+- **Only hangs make a machine stuck,** so `alerts` exits with 0 even if no new revision builds. A stuck
+  machine sends no notice, and can't be accepted.
+
+### Running it
+- **The state folder isn't guarded against edits by hand.** If revisions.txt loses whole lines, say, it
+  isn't seen as damaged, and a culprit can become a range until they're listed again.
+- **Only local processes are killed,** so give a command that runs over `ssh` its own `timeout`.
+- **The search for the baseline doesn't halve.** Each older revision that fails costs two turns, so list
+  only revisions that are worth tracking.
+- **A queued slowdown has no limit on its wait.** `max_wait_turns` is for the open investigations.
+- **A long history takes memory.** One of 5,000 turns with 300 benchmarks, over 100,000 revisions, loads
+  in about a second, and a sentry that's working on it takes about 400 MB. Notices of 300 ranges that are
+  each some 40,000 revisions wide, on four machines, take about eight seconds and 1.7 GB, and add under a
+  megabyte to the state folder.
+
+## What's proved
+`stet prove --thorough` proves these for every input. The proofs are about calls that return, so they
+don't rule out a panic, and they don't promise that an investigation ends in a culprit or a narrowest
+range. They take the config on trust: that its commands reach the right hardware, and that each listing
+is complete.
+
 - **Machines.** A turn runs its machine's own commands, and is recorded once, under that machine's
   name and the revision that was built. A machine's jobs, and its part of the report, use no other
-  machine's timings. That the commands reach the right hardware is up to the config.
+  machine's timings.
+- **Runs.** A turn builds once and has at most `max_runs` runs, and it's saved before the next is
+  planned. Output that may have been cut short isn't used without a line in the log, and not at all if
+  it ends in half a line.
 - **Records.** A turn's samples are the times that its runs printed, at most one from each run. Every
   turn counts once for each benchmark that it timed, by its true middle half, and nothing else counts.
 - **The list.** A new listing adds all of its revisions and drops no known one. It's never joined to
-  the known ones across a gap. That each listing is complete is up to the `revisions` command.
+  the known ones across a gap.
 - **Skipping.** A revision is marked just when its title contains a marker, so with no markers none
   is. A marked revision is never fresh work, and a skipped one is never picked as a machine's baseline.
   While nothing inside a range has timed the benchmark, narrowing tries each of its other revisions
-  twice before it tries a skipped one. That the config's markers and the latest titles are the ones
-  used, the rest of the order of tries, and the report's count are only tested.
+  twice before it tries a skipped one.
+- **Waits.** In each choice of a job, fresh work waits at most one turn, and an open investigation at
+  most `max_wait_turns`, even as its range narrows. A machine is given no job only if no fresh work,
+  baseline or slowdown is due a turn. The newest revision that isn't skipped is always the fresh work if
+  it's untried.
+- **The queue.** A slowdown queues only if every place is taken, each by something different. The
+  queue opens oldest first, leaving aside the newer part of a range that has just split.
+- **Baselines.** The search goes on until every unmarked revision before the oldest measured one has
+  failed twice. If the newest measured revision has a newer benchmark, the search for its start goes
+  on until each revision before its first timings has had two turns, back to one that was measured
+  without it. That includes marked ones.
 - **Blame.** The report has a `culprit:` line, under the right benchmark, for each revision that's
   blamed. That machine's turns then meet the whole rule under Blame, against the revision before it in
   the list. No title or error message can forge such a line. A benchmark's name could, but only if a
   saved turn was edited to begin it with spaces.
 - **Naming.** A lasting slowdown from one measured revision to the next is always found, by itself or
   within a widened range. Its culprit is named once the turns meet the rule, unless the next measured
-  revision is noisy and has turns left.
-  The verdict is never `too noisy to tell` if every turn of the revision was slower than some turn of
-  its predecessor. Under that verdict, a predecessor with just one turn that counts is due again, until
-  it has a second or has been tried twice more.
+  revision is noisy and has turns left. The verdict is never `too noisy to tell` if every turn of the
+  revision was slower than some turn of its predecessor. Under that verdict, a predecessor with just one
+  turn that counts is due again, until it has a second or has been tried twice more.
 - **Ranges.** A range is called the narrowest only if all of these hold:
   - Its ends were slow, fast and slow again.
   - Each revision inside that has timed the benchmark is steady in its fastest turn, or has had three.
@@ -271,71 +374,66 @@ Proved:
     Gradual slowdowns.
 - **Recovery.** A slowdown is marked `since recovered` just when the rule under Recovery holds, and so
   never unless a later revision was back, in that benchmark and on that machine. Once a mend has
-  lasted, no timings of later revisions take the mark away. That the marked line gets into the report,
-  and that a mended slowdown stays there, are only tested.
+  lasted, no timings of later revisions take the mark away.
 - **Alerts.** Each confirmed slowdown that's gathered from the machines is in just one alert, or in
   none if an acceptance covers it. An acceptance covers a slowdown just when it has the same machine,
-  the same benchmark and every one of its suspects. An acceptance or an announcement has just the
-  suspects that it was made with, whatever is added after it. `accept` picks no slowdown that its
-  options don't match, and `reopen` picks just the acceptances with that suspect. Gathering each
-  outstanding slowdown once and with its right verdict, leaving out the recovered ones, printing the
-  alerts and the exit code are only tested.
-- **Hangs.** A machine's turns give a line for `alerts` just when they show it to be stuck, and the
-  revision that's picked is the oldest such. The line's words, that it's printed, and the exit code are
-  only tested.
+  the same benchmark and every one of its suspects. `accept` picks no slowdown that its options don't
+  match, and `reopen` picks just the acceptances with that suspect.
+- **Stuck machines.** A machine's turns give a line for `alerts` just when they show it to be stuck, and
+  the revision that's picked is the oldest such.
 - **Notices.** An alert's slowdowns are recorded as announced only after a command has succeeded with
-  their notice as its input. That the command is `notify`, what counts as its success, the notice's
-  words, and that each one that's due is sent just once, are only tested.
-- **Waits.** Fresh work waits at most one turn, and an open investigation at most `max_wait_turns`,
-  even as its range narrows. A machine is given no job only if no fresh work, baseline or slowdown is
-  due a turn. The newest revision that isn't skipped is always the fresh work if it's untried, and
-  those that it passes over may never be measured. This is proved of each choice of a job. That waits
-  carry on between choices and through a restart, that each choice sees the latest list, and that an
-  idle machine wakes when the list changes, are only tested.
-- **Baselines.** The search goes on until every unmarked revision before the oldest measured one has
-  failed twice. If the newest measured revision has a newer benchmark, the search for its start goes
-  on until each revision before its first timings has had two turns, back to one that was measured
-  without it. That includes marked ones. That the search halves and ends, and when a baseline is
-  repeated, are only tested.
-- **The queue.** A slowdown queues only if every place is taken, each by something different. The
-  queue opens oldest first, though that's only tested for the newer part of a range that has just
-  split. A queued slowdown has no limit on its wait.
-- **Runs.** A turn builds once and has at most `max_runs` runs, and it's saved before the next is
-  planned. Output that may have been cut short isn't used without a line in the log, and not at all if
-  it ends in half a line.
+  their notice as its input.
+- **Acceptances and announcements.** Each has just the suspects that it was made with, whatever is added
+  after it. When their files are saved again in today's format, each gets just what was read from it.
 
-These proofs share three gaps:
-- They don't promise that an investigation ends in a culprit or a narrowest range. That a gradual
-  slowdown is found at all, and that any slowdown gets the turns that confirm it, are only tested.
-- Reading a listing or a run's output is only tested. So is getting the same list, turns, acceptances
-  and announcements back from the state folder.
-- They're about calls that return, so they don't rule out a panic.
+The config is checked at run time whenever it's read, and so are each saved turn's machine, times and
+waits.
 
-Checked at run time, whenever it's read: the config, and each saved turn's machine, times and waits.
+## What's only tested
+`stet test --thorough --scripts` tries these on examples, drawn libraries and simulated faults.
 
-Only tested:
-- Slowdowns, gradual ones too, are halved all the way down to their culprit or the narrowest range
-  that builds, in a benchmark of any age.
-- A lasting gradual slowdown that's well beyond the threshold and the noise ends in an alert, and a
-  machine that merely turns slow raises none.
-- An empty listing is logged and ignored.
-- The rest of the report: its figures, titles, other verdicts, `queued` marks and `may be slower`
-  lines.
-- A gradual slowdown is halved even if all its runs are noisy, and a culprit is found between revisions
-  that are too noisy to tell.
-- Noisy runs are repeated, one slow spell gets nobody blamed, and one turn that fails by bad luck
-  changes no verdict.
-- A revision that can't be blamed gets the verdict and the further turns that are described above.
-- One turn whose runs were only slowed down, evenly or not, leaves no range wide, costs no culprit, and
-  hides no slowdown since the baseline. Rule 8 in NOTES.md has the one exception. However noisy a
-  machine is, `once` comes to an end.
-- Each command is held to its time limit. Hung runs are killed with all that they started, and hold up
-  no other machine.
-- A finished turn survives a crash or a power cut, on a simulated disk.
-- So does an `accept` or a `reopen` that has succeeded, and no running sentry or simultaneous command
-  loses it.
-- A slow notice holds up no machine and no poll.
+- **Reading.** A listing and a run's output are read rightly, and an empty listing is logged and ignored.
+  The state folder gives back the same list, turns, acceptances and announcements, in either format.
+- **Crashes.** A finished turn survives a crash or a power cut, on a simulated disk. So does an `accept`
+  or a `reopen` that has succeeded, and no running sentry or simultaneous command loses it.
+- **Time limits.** Each command is held to its limit. Hung runs are killed with all that they started,
+  and hold up no other machine.
+- **Skipping.** The config's markers and the latest titles are the ones used, the other tries come in
+  the order that's described, and the report's count is right.
+- **Waits and the queue.** Waits carry on between choices and through a restart, each choice sees the
+  latest list, and an idle machine wakes when the list changes. The newer part of a range that has just
+  split takes its proper place in the queue.
+- **Baselines.** The search for a benchmark's start halves and ends, and a baseline is repeated when
+  it's due.
+- **Investigations.** Slowdowns are halved all the way down to their culprit or the narrowest range that
+  builds, in a benchmark of any age, and get the turns that confirm them. A revision that can't be
+  blamed gets the verdict and the further turns that are described above.
+- **Gradual slowdowns.** They're found and halved, even if all their runs are noisy. A lasting one that's
+  well beyond the threshold and the noise ends in an alert, unless its step looks recovered. A machine
+  that merely turns slow raises none.
+- **Noise.** Noisy runs are repeated, a culprit is found between revisions that are too noisy to tell,
+  and however noisy a machine is, `once` comes to an end.
+- **Bad luck.** One slow spell gets nobody blamed, and one turn that fails by chance changes no verdict.
+  One turn whose runs were only slowed down, evenly or not, leaves no range wide, costs no culprit, and
+  hides no slowdown since the baseline. The exception is an only turn that's slowed evenly, under Limits.
+- **The report.** A mended slowdown stays in it, with its mark. Its figures, titles, other verdicts,
+  `queued` marks and `may be slower` lines are right.
+- **Alerts.** Each outstanding slowdown is gathered once and with its right verdict, and the recovered
+  ones are left out. The alerts and the stuck machines' lines are printed in the right words, and the
+  exit code is right.
+- **Notices.** The command that's run is `notify`, its success is judged rightly, and a notice has the
+  right words. Each one that's due is sent just once, and a slow one holds up no machine and no poll.
 
-A history of 5,000 turns with 300 benchmarks, over 100,000 revisions, loads in about a second. A
-sentry that's working on it takes about 400 MB. Notices of 300 ranges that are each some 40,000
-revisions wide, on four machines, take about eight seconds and add under a megabyte to the state folder.
+## The code
+src/main.stet has the commands. For each machine, `worker` asks `planner` for a job, has `bench` take the
+turn, and saves it by `store`. Everything else is worked out from those turns, which `history` holds.
+
+| To see how the sentry | Read, in src/ |
+|-|-|
+| finds slowdowns, and those that noise may be hiding | `slowdowns`, `hunches` and `doubts` |
+| reaches a verdict | `findings`, `evidence` and `retries`, with the claims' terms in `blame` |
+| picks a revision, and shares out the turns | probes/ and `schedule` |
+| reports, alerts and notifies | `report`, `regressions`, `alerts`, `triage`, `notifier` and `ledger` |
+
+A module's tests are beside it. Those in src/lab/ play the planner against made-up libraries, those in
+src/scenes/ run the whole program on a simulated machine, and the scripts in test/ run the built one.

@@ -1,5 +1,5 @@
 #!/bin/sh
-# Runs the built program, $PROGRAM, on the demo that README.md shows.
+# Runs the built program, $PROGRAM, on the two examples that README.md shows.
 set -eu
 
 cp -R "$(dirname "$0")/../demo" .
@@ -29,3 +29,16 @@ grep -q '^arm: r51 hung: a run was killed after 5s' log
 
 "$PROGRAM" report --config demo/sentry.json --state state > printed
 diff expected printed
+
+# The small config under `watch`, which finds what `once` did on x86.
+"$PROGRAM" watch --config demo/small.json --state watched 2> log &
+sentry=$!
+trap 'kill $sentry; wait' EXIT
+sed -n '/^x86/,$p' expected > expected_x86
+for _ in $(seq 300); do
+  "$PROGRAM" report --config demo/small.json --state watched > printed 2>&1 || true
+  if cmp -s expected_x86 printed; then break; fi
+  sleep 0.1
+done
+
+diff expected_x86 printed
