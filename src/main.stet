@@ -19,11 +19,21 @@ import ./worker { Worker }
 claim never uses History.add except [Journal.load, Journal.record]
 claim never uses Journal.record except [Worker.work_until_paused]
 
-// A ledger is changed only by `accept`, by `reopen`, or after a notice has succeeded. Nothing else
-// updates its file but the upgrade, which saves just what it read.
+// A ledger is changed only by `accept`, by `reopen`, or after a notice has succeeded.
 claim never uses store.change_ledger except [triage.accept, triage.reopen, notifier.record]
-claim never uses io.update except [store.change_ledger, store.upgrade_ledger]
 claim never uses notifier.record except [notifier.announce]
+
+// Besides the config's commands, only these write a file. The ledgers' upgrade saves just what it
+// read.
+claim never uses files except [
+  files.read,
+  shell.run,
+  store.lock,
+  store.save_revisions,
+  Journal.record,
+  store.change_ledger,
+  store.upgrade_ledger,
+]
 
 // Benchmarks a library's newest revisions, and tracks each slowdown to the change that caused it.
 data Sentry {
